@@ -1,0 +1,16 @@
+# Notes
+
+## Open questions
+- **Is a label's place where it was read, or where a perfect tape would have it?** Tape never runs at quite its nominal speed, so a `Tape` answers with the sample at which the label was read. A `Timebase` gives the nominal position.
+- **How general is a rule for skipped labels?** It skips the first few labels of any chosen minutes, the same in every hour. That covers NTSC and PAL-M drop frame. It can't skip in the middle of a minute.
+- **What is a captured stream?** Words that a timecode reader has already decoded, each with the sample at which its frame starts. Decoding the timecode track's audio is left to the caller.
+- **Which flags?** The six of SMPTE timecode. The word's layout is this package's own, since SMPTE's has no room for more than 40 frames a second.
+
+## Rules that must always hold
+1. Stepping forward and back, by any amount, returns the same label with the same flags.
+2. A skipped label is never produced, and nor is any other that the rate doesn't have.
+3. Adding or subtracting lands on the label that counting frames one at a time would reach.
+4. Sample positions never drift: a computed one is within half a sample of exact, however far along it is.
+5. A label's sample leads back to that label.
+6. A label that occurs twice on a tape, or more often, returns every place, and no other.
+7. A run never hides a break, and a continuous stretch is never split.

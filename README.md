@@ -1,0 +1,3 @@
+# timecode
+
+A Stet package for tape timecode, held as packed decimal digits in one word.
