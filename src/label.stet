@@ -1,0 +1,51 @@
+// A timecode label, as decimal digits and flags in one word.
+
+import ./digits { Digits }
+
+// The flags of SMPTE timecode, in the order of their bits. Arithmetic passes them through.
+pub type Flag = drop_frame | color_frame | field_mark | group_0 | group_1 | group_2
+
+const flag_count = 6
+
+// Read in hexadecimal, the word is `GG_HH_MM_SS_0FFF`, where GG is the flags. Labels come from a
+// Rate, which checks them. `==` compares the flags too, and `is_same_time` doesn't.
+pub type Label { pub readonly word: u64 }
+
+// Returns none if the word has bits above the flags. The digits are left for a Rate to check.
+internal inline fn Label.of_word(word: u64) -> Label? {
+  if word >> (digits.width + flag_count) == 0 { Label { word } } else { none }
+}
+
+internal inline fn Label.time(self) -> Digits { @word & digits.mask }
+
+internal inline fn Label.with_time(self, time: Digits) -> Label {
+  Label { word: (@word & ~digits.mask) | time }
+}
+
+pub fn Label.hours(self) -> Int { digits.hours_of(@time()) }
+pub fn Label.minutes(self) -> Int { digits.minutes_of(@time()) }
+pub fn Label.seconds(self) -> Int { digits.seconds_of(@time()) }
+pub fn Label.frames(self) -> Int { digits.frames_of(@time()) }
+
+// Whether two labels have the same digits, whatever their flags.
+pub fn Label.is_same_time(self, other: Label) -> Bool { @time() == other.time() }
+
+pub fn Label.has_flag(self, flag: Flag) -> Bool { @word & flag.bit() != 0 }
+
+pub fn Label.with_flag(self, flag: Flag, is_set: Bool = true) -> Label {
+  Label { word: if is_set { @word | flag.bit() } else { @word & ~flag.bit() } }
+}
+
+// The flag's bit in a label's word.
+pub fn Flag.bit(self) -> u64 { u64(1) << (digits.width + Int(self)) }
+
+// A label prints as 01:02:03:04, or as 01:02:03;04 if it's flagged as drop frame.
+pub Label is Shown {
+  fn text(self) -> Text {
+    clock = "{@hours().zero_pad(2)}:{@minutes().zero_pad(2)}:{@seconds().zero_pad(2)}"
+    separator = if @has_flag(:drop_frame) { ";" } else { ":" }
+    "{clock}{separator}{@frames().zero_pad(2)}"
+  }
+}
+
+pub Label is Equal
