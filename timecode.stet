@@ -4,6 +4,27 @@
 pub module
 
 import ./src/label
+import ./src/rate
 
 pub type Label = label.Label
 pub type Flag = label.Flag
+
+pub type Rate = rate.Rate
+pub type Skip = rate.Skip
+pub type InvalidRate = rate.InvalidRate
+pub type InvalidLabel = rate.InvalidLabel
+
+pub const fps_23_976: Rate = standard(24, (24_000, 1001))
+pub const fps_24: Rate = standard(24, (24, 1))
+pub const fps_25: Rate = standard(25, (25, 1))
+pub const fps_29_97: Rate = standard(30, (30_000, 1001))
+pub const fps_29_97_drop: Rate = standard(30, (30_000, 1001), dropped: 2)
+pub const fps_30: Rate = standard(30, (30, 1))
+pub const fps_30_drop: Rate = standard(30, (30, 1), dropped: 2)
+
+// Drop frame skips labels in every minute but each tenth.
+fn standard(labels_per_second: Int, speed: (Int, Int), dropped: Int = 0) -> Rate {
+  Rate.new(labels_per_second, speed, Skip.new(dropped, minute => minute % 10 != 0)) catch _ {
+    panic("the standard rates are valid")
+  }
+}

@@ -94,6 +94,9 @@ internal inline fn frames_of(time: Digits) -> Int {
   100 * from_pair(u8.wrap(time >> 8)) + from_pair(u8.wrap(time))
 }
 
+// Keeps just the seconds and frames.
+internal inline fn within_minute(time: Digits) -> Digits { time & 0xff_ffff }
+
 inline fn to_decimal(number: Int) -> u16 {
   require 0 <= number < 10_000
 

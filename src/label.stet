@@ -16,6 +16,8 @@ internal inline fn Label.of_word(word: u64) -> Label? {
   if word >> (digits.width + flag_count) == 0 { Label { word } } else { none }
 }
 
+internal inline fn Label.of_time(time: Digits) -> Label { Label { word: time } }
+
 internal inline fn Label.time(self) -> Digits { @word & digits.mask }
 
 internal inline fn Label.with_time(self, time: Digits) -> Label {

@@ -1,0 +1,38 @@
+// A slow, plain timecode clock to compare the package with. It keeps four separate numbers, and
+// only `build` and `time_of` call the package.
+
+import timecode { Label, Rate, Skip }
+
+pub data Time { hours: Int, minutes: Int, seconds: Int, frames: Int }
+
+type PerSecond = Int where 1 <= it <= 1000
+
+// Any rate's way of counting. It's made of numbers that a test can generate freely.
+pub data PlainRate { per_second: PerSecond, skip_choice: u16, skips_in: [Bool; 60] }
+
+pub fn PlainRate.of(per_second: Int, skipped: Int, in_minute: fn(Int) -> Bool) -> PlainRate {
+  var skips_in = [false; 60]
+  for minute in 0..60 { skips_in[minute] = in_minute(minute) }
+  PlainRate { per_second, skip_choice: u16(skipped), skips_in }
+}
+
+pub fn PlainRate.skipped(self) -> Int { Int(@skip_choice) % @per_second }
+
+pub fn PlainRate.has(self, time: Time) -> Bool {
+  is_time_of_day = 0 <= time.hours < 24 and 0 <= time.minutes < 60 and 0 <= time.seconds < 60
+  if not is_time_of_day or not 0 <= time.frames < @per_second { return false }
+  not (@skips_in[time.minutes] and time.seconds == 0 and time.frames < @skipped())
+}
+
+pub fn PlainRate.build(self) -> Rate {
+  Rate.new(@per_second, skip: Skip.new(@skipped(), minute => @skips_in[minute]))
+}
+
+pub fn time_of(label: Label) -> Time {
+  Time {
+    hours: label.hours(),
+    minutes: label.minutes(),
+    seconds: label.seconds(),
+    frames: label.frames(),
+  }
+}

@@ -1,0 +1,66 @@
+import timecode { Rate, Skip, fps_25, fps_29_97, fps_29_97_drop, fps_30 }
+import ./plain { PlainRate, Time, time_of }
+
+test "a rate is refused if the word couldn't count it" {
+  expect Rate.new(each(Int.min_value(), 0, 1001)) fails :labels_per_second
+  expect Rate.new(30, each((0, 1), (30, 0), (-30, -1), (1 << 31, 1))) fails :speed
+  expect Rate.new(30, skip: Skip.new(each(-1, 30), _ => true)) fails :skip
+  expect Rate.new(1000, skip: Skip.new(999, _ => true)).skips_labels()
+  expect not Rate.new(30, skip: Skip.new(0, _ => true)).skips_labels()
+  expect not Rate.new(30, skip: Skip.new(2, _ => false)).skips_labels()
+}
+
+test "drop frame skips two labels a minute, but not in each tenth" {
+  expect fps_29_97_drop.label(1, each(1, 9, 11, 59), 0, each(0, 1)) fails :skipped
+  expect "{fps_29_97_drop.label(1, 1, 0, 2)}" == "01:01:00;02"
+  expect "{fps_29_97_drop.label(1, 1, 1, 0)}" == "01:01:01;00"
+  expect "{fps_29_97_drop.label(1, 10, 0, 0)}" == "01:10:00;00"
+}
+
+test "a rate has just the labels that the plain clock has" (plain: PlainRate) {
+  rate = plain.build()
+  for minutes in -1..=60 {
+    for (hours, seconds) in [(-1, 0), (0, -1), (0, 0), (9, 1), (23, 59), (23, 60), (24, 0)] {
+      for frames in [plain.skipped() - 1, plain.skipped(), plain.per_second - 1, plain.per_second] {
+        time = Time { hours, minutes, seconds, frames }
+        if plain.has(time) {
+          label = rate.label(hours, minutes, seconds, frames)
+          expect time_of(label) == time and rate.has(label)
+          expect rate.from_word(label.word) == label and rate.parse("{label}") == label
+        } else {
+          expect rate.label(hours, minutes, seconds, frames) fails _
+        }
+      }
+    }
+  }
+}
+
+test "a word is checked, and keeps its flags" {
+  expect fps_25.from_word(0x3e_23_59_59_0024).word == 0x3e_23_59_59_0024
+  for word in [0x25, 0x0a, 0x1000, 0x60_0000, 0xff_00_0000, 0x24_00_00_0000, 1 << 46] {
+    expect fps_25.from_word(u64(word)) fails :out_of_range
+  }
+
+  expect fps_29_97_drop.from_word(0x00_01_00_0001) fails :skipped
+  expect not fps_29_97_drop.has(fps_30.label(0, 1, 0, 1))
+  expect not fps_25.has(fps_30.label(0, 0, 0, 25))
+}
+
+test "a drop frame label isn't taken for a plain one" {
+  expect fps_29_97.parse("01:00:00;00") fails :not_drop_frame
+  expect fps_29_97.from_word(fps_29_97_drop.label(1, 0, 0, 0).word) fails :not_drop_frame
+}
+
+test "text is read as people write it" {
+  text = each("01:02:03;04", "01:02:03:04", "01;02;03;04", "1:2:3:004")
+  expect fps_29_97_drop.parse(text) == fps_29_97_drop.label(1, 2, 3, 4)
+}
+
+test "other text is refused" {
+  for text in ["", "1:2:3", "1:2:3:", "1::2:3:4", "1:2:3:4:5", "-1:2:3:4", "1:2:3:é", "1:2:3.4"] {
+    expect fps_25.parse(text) fails :malformed
+  }
+
+  expect fps_25.parse("0:0:0:99999999999999999999") fails :malformed
+  expect fps_25.parse("00:00:00:25") fails :out_of_range
+}
