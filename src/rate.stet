@@ -1,5 +1,7 @@
 // Frame rates: which labels exist, and how fast they go by.
 
+part counting
+
 import ./digits { Digits, Radix }
 import ./label { Label }
 
@@ -9,6 +11,7 @@ internal const max_term = 0x7fff_ffff
 internal type Term = Int where 1 <= it <= max_term
 
 type LabelsPerSecond = Int where 1 <= it <= digits.max_radix
+type LabelsPerHour = Int where 1 <= it <= 3600 * digits.max_radix
 type SkippedLabels = Int where 0 <= it < digits.max_radix
 
 // A rule for skipped labels. Bit m of `minutes` is set if minute m of each hour skips them.
@@ -33,6 +36,7 @@ pub type Rate {
   skipped_labels: SkippedLabels,
   gap: Digits,  // This is skipped_labels as packed digits.
   skipping_minutes: u64,
+  labels_per_hour: LabelsPerHour,
 }
 
 pub type InvalidRate = labels_per_second | speed | skip
@@ -77,6 +81,7 @@ pub fn Rate.new(labels_per_second: Int, speed: (Int, Int)? = none, skip: Skip? =
     skipped_labels: rule.labels,
     gap: digits.pack(0, 0, 0, rule.labels),
     skipping_minutes: rule.minutes,
+    labels_per_hour: 3600 * labels_per_second - rule.labels * rule.minutes.count_ones(),
   }
 }
 

@@ -24,6 +24,46 @@ pub fn PlainRate.has(self, time: Time) -> Bool {
   not (@skips_in[time.minutes] and time.seconds == 0 and time.frames < @skipped())
 }
 
+fn PlainRate.skipped_in(self, minute: Int) -> Int {
+  if @skips_in[minute] { @skipped() } else { 0 }
+}
+
+fn PlainRate.labels_in(self, minute: Int) -> Int { 60 * @per_second - @skipped_in(minute) }
+
+// How many labels there are in the first so many minutes of an hour.
+pub fn PlainRate.labels_before(self, minutes: Int) -> Int {
+  var total = 0
+  for minute in 0..minutes { total += @labels_in(minute) }
+  total
+}
+
+// The time that is so many frames from midnight, found by counting off a minute at a time.
+pub fn PlainRate.time_at(self, number: Int) -> Time {
+  per_hour = @labels_before(60)
+  var left = number.floor_mod(per_hour), minutes = 0
+  while left >= @labels_in(minutes) {
+    left -= @labels_in(minutes)
+    minutes += 1
+  }
+
+  left += @skipped_in(minutes)
+  hours = number.floor_div(per_hour).floor_mod(24)
+  Time { hours, minutes, seconds: left / @per_second, frames: left % @per_second }
+}
+
+// A frame for a test to start from. Most mistakes are near the edge of a minute.
+pub type Spot = anywhere(i32) | near_minute(u16, i8)
+
+pub fn PlainRate.number_of(self, spot: Spot) -> Int {
+  number = match spot {
+    :anywhere(frames) => Int(frames)
+    :near_minute(minute, frames) =>
+      Int(minute) / 60 * @labels_before(60) + @labels_before(minute % 60) + frames
+  }
+
+  number.floor_mod(24 * @labels_before(60))
+}
+
 pub fn PlainRate.build(self) -> Rate {
   Rate.new(@per_second, skip: Skip.new(@skipped(), minute => @skips_in[minute]))
 }
