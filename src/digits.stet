@@ -59,6 +59,15 @@ internal inline fn Radix.subtract(self, a: Digits, b: Digits) -> Digits {
   subtract_digits(subtract_digits(a, b), frames_excess | hours_excess)
 }
 
+// Adds one frame, which usually changes only the last digit.
+internal inline fn Radix.increment(self, time: Digits) -> Digits {
+  if time & 0xf < 9 and (time & frames_mask) + 1 < @limit { time + 1 } else { @add(time, 1) }
+}
+
+internal inline fn Radix.decrement(self, time: Digits) -> Digits {
+  if time & 0xf > 0 { time - 1 } else { @subtract(time, 1) }
+}
+
 // Adds all ten digits at once. A digit that carried has used up its bias, and the rest give it
 // back.
 inline fn add_digits(a: Digits, b: Digits) -> Digits {
@@ -93,6 +102,9 @@ internal inline fn seconds_of(time: Digits) -> Int { from_pair(u8.wrap(time >> 1
 internal inline fn frames_of(time: Digits) -> Int {
   100 * from_pair(u8.wrap(time >> 8)) + from_pair(u8.wrap(time))
 }
+
+// Leaves out the hours.
+internal inline fn within_hour(time: Digits) -> Digits { time & 0xff_ff_ffff }
 
 // Keeps just the seconds and frames.
 internal inline fn within_minute(time: Digits) -> Digits { time & 0xff_ffff }

@@ -1,6 +1,6 @@
 // Frame rates: which labels exist, and how fast they go by.
 
-part counting
+part arithmetic, counting
 
 import ./digits { Digits, Radix }
 import ./label { Label }
@@ -37,6 +37,7 @@ pub type Rate {
   gap: Digits,  // This is skipped_labels as packed digits.
   skipping_minutes: u64,
   labels_per_hour: LabelsPerHour,
+  corrections: Corrections,
 }
 
 pub type InvalidRate = labels_per_second | speed | skip
@@ -73,15 +74,18 @@ pub fn Rate.new(labels_per_second: Int, speed: (Int, Int)? = none, skip: Skip? =
   if not 1 <= labels_per_second <= digits.max_radix { fail :labels_per_second }
   if not 0 <= rule.labels < labels_per_second { fail :skip }
 
+  radix = Radix.new(labels_per_second)
+  gap = digits.pack(0, 0, 0, rule.labels)
   Rate {
     labels_per_second,
     frames: Term.of(frames) else fail :speed,
     seconds: Term.of(seconds) else fail :speed,
-    radix: Radix.new(labels_per_second),
+    radix,
     skipped_labels: rule.labels,
-    gap: digits.pack(0, 0, 0, rule.labels),
+    gap,
     skipping_minutes: rule.minutes,
     labels_per_hour: 3600 * labels_per_second - rule.labels * rule.minutes.count_ones(),
+    corrections: corrections_for(radix, gap),
   }
 }
 

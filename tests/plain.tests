@@ -24,6 +24,18 @@ pub fn PlainRate.has(self, time: Time) -> Bool {
   not (@skips_in[time.minutes] and time.seconds == 0 and time.frames < @skipped())
 }
 
+// Turns the clock on like an odometer, until it shows a label that exists.
+pub fn PlainRate.tick(self, from: Time) -> Time {
+  var time = from
+  loop {
+    time.frames += 1
+    if time.frames == @per_second { (time.frames, time.seconds) = (0, time.seconds + 1) }
+    if time.seconds == 60 { (time.seconds, time.minutes) = (0, time.minutes + 1) }
+    if time.minutes == 60 { (time.minutes, time.hours) = (0, (time.hours + 1) % 24) }
+    if @has(time) { return time }
+  }
+}
+
 fn PlainRate.skipped_in(self, minute: Int) -> Int {
   if @skips_in[minute] { @skipped() } else { 0 }
 }
