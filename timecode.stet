@@ -5,6 +5,7 @@ pub module
 
 import ./src/label
 import ./src/rate
+import ./src/timebase
 
 pub type Label = label.Label
 pub type Flag = label.Flag
@@ -13,6 +14,9 @@ pub type Rate = rate.Rate
 pub type Skip = rate.Skip
 pub type InvalidRate = rate.InvalidRate
 pub type InvalidLabel = rate.InvalidLabel
+
+pub type Timebase = timebase.Timebase
+pub type InvalidTimebase = timebase.InvalidTimebase
 
 pub const fps_23_976: Rate = standard(24, (24_000, 1001))
 pub const fps_24: Rate = standard(24, (24, 1))

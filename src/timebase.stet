@@ -1,0 +1,68 @@
+// Converts between frames and audio samples, for a tape that runs at exactly its nominal speed.
+//
+// Each position is worked out from frame 0 as an exact fraction and rounded once, so errors can't
+// add up.
+
+import ./label { Label }
+import ./rate { Rate, Term, max_term }
+
+// With fewer samples than this, rounding alone could move a frame by half its length, which a tape
+// would take for a break.
+const min_frame_samples = 2
+
+// This keeps a day's samples well inside an Int.
+const max_frame_samples = 1 << 32
+
+type Product = Int where 1 <= it <= max_term * max_term
+
+// Exactly `samples` samples go by in `rate.frames` frames.
+pub type Timebase { pub readonly rate: Rate, pub readonly sample_rate: Term, samples: Product }
+  where min_frame_samples * rate.frames <= samples <= max_frame_samples * rate.frames
+
+pub type InvalidTimebase = sample_rate | frame_length
+
+pub InvalidTimebase is Shown {
+  fn text(self) -> Text {
+    match self {
+      :sample_rate => "a sample rate must be 1 to {max_term}"
+      :frame_length => "a frame must last {min_frame_samples} to {max_frame_samples} samples"
+    }
+  }
+}
+
+pub fn Timebase.new(rate: Rate, sample_rate: Int) -> Timebase fails InvalidTimebase {
+  if not 1 <= sample_rate <= max_term { fail :sample_rate }
+  samples = sample_rate * rate.seconds
+  if not min_frame_samples * rate.frames <= samples <= max_frame_samples * rate.frames {
+    fail :frame_length
+  }
+
+  Timebase { rate, sample_rate, samples }
+}
+
+// The sample at which a frame starts, if frame 0 starts at sample 0. It's the nearest one, and a
+// tie goes to the later. Returns none if that doesn't fit in an Int.
+pub fn Timebase.start_of_frame(self, frame: Int) -> Int? {
+  frames = i128(@rate.frames)
+  Int.of((2 * i128(frame) * @samples + frames).floor_div(2 * frames))
+}
+
+// The frame that a sample belongs to, which is the last one that starts at or before it.
+pub fn Timebase.frame_at(self, sample: Int) -> Int {
+  Int(((2 * i128(sample) + 1) * @rate.frames - 1).floor_div(2 * i128(@samples)))
+}
+
+// The sample at which a label first starts, in a recording that has `origin` at sample 0. A label
+// that's earlier in the day than the origin is reached by way of midnight.
+pub fn Timebase.sample_of(self, label: Label, origin: Label) -> Int {
+  require @rate.has(label), @rate.has(origin)
+
+  @start_of_frame(@rate.frames_between(origin, label)) else panic("a day's samples fit in an Int")
+}
+
+// The label of any sample, in a recording that has `origin` at sample 0. It has the origin's flags.
+pub fn Timebase.label_at(self, sample: Int, origin: Label) -> Label {
+  require @rate.has(origin)
+
+  @rate.step(origin, @frame_at(sample))
+}
