@@ -5,6 +5,7 @@ pub module
 
 import ./src/label
 import ./src/rate
+import ./src/tape
 import ./src/timebase
 
 pub type Label = label.Label
@@ -17,6 +18,12 @@ pub type InvalidLabel = rate.InvalidLabel
 
 pub type Timebase = timebase.Timebase
 pub type InvalidTimebase = timebase.InvalidTimebase
+
+pub type Tape = tape.Tape
+pub type Reading = tape.Reading
+pub type Run = tape.Run
+pub type Place = tape.Place
+pub type InvalidCapture = tape.InvalidCapture
 
 pub const fps_23_976: Rate = standard(24, (24_000, 1001))
 pub const fps_24: Rate = standard(24, (24, 1))

@@ -66,3 +66,13 @@ pub fn Timebase.label_at(self, sample: Int, origin: Label) -> Label {
 
   @rate.step(origin, @frame_at(sample))
 }
+
+// One frame's samples, rounded.
+internal fn Timebase.frame_length(self) -> Int {
+  @start_of_frame(1) else panic("a frame's samples fit in an Int")
+}
+
+// Whether a count of samples is less than half a frame from the exact length of some frames.
+internal inline fn Timebase.is_about(self, samples: Int, frames: Size) -> Bool {
+  (i128(samples) * @rate.frames - i128(frames) * @samples).abs() * 2 < @samples
+}

@@ -1,0 +1,66 @@
+import timecode { Label, Reading, Tape, Timebase, fps_25, fps_29_97_drop }
+
+// At 25 frames a second and this sample rate, a frame is 100 samples.
+fn round_numbers() -> Timebase { Timebase.new(fps_25, 2500) }
+
+fn numbered(number: Int) -> Label { fps_25.from_frame_number(number) }
+
+// Each pair is a frame number and a sample.
+fn capture_of(pairs: [(Int, Int)]) -> List<Reading> {
+  pairs.map(((number, sample)) => Reading { word: numbered(number).word, sample })
+}
+
+fn tape_of(pairs: [(Int, Int)]) -> Tape { Tape.new(round_numbers(), capture_of(pairs)) }
+
+fn spans(tape: Tape) -> List<(Int, Int)> { tape.runs.map(run => (run.start, run.end)) }
+
+test "an empty capture has no runs" {
+  tape = tape_of([])
+  expect tape.runs.is_empty() and tape.place_at(0) is none
+}
+
+test "a jump, a repeat or a step back in the labels begins a run" {
+  number = each(6, 7, 9)
+  expect spans(tape_of([(6, 0), (7, 100), (number, 200), (number + 1, 300)]))
+    == [(0, 200), (200, 400)]
+}
+
+test "so does the right label, if it's half a frame early or late" {
+  expect spans(tape_of([(0, 0), (1, 50)])) == [(0, 50), (50, 150)]
+  expect spans(tape_of([(0, 0), (1, 51)])) == [(0, 151)]
+  expect spans(tape_of([(0, 0), (1, 149)])) == [(0, 249)]
+  expect spans(tape_of([(0, 0), (1, 150)])) == [(0, 100), (150, 250)]
+}
+
+test "skipped labels, midnight and changing flags don't" {
+  rate = fps_29_97_drop
+  first = rate.parse(each("00:00:59;20", "23:59:59;20"))
+  labels = List.filled_by(20, i => rate.step(first, i).with_flag(:field_mark, i % 3 == 1))
+  capture = List.filled_by(20, i => Reading { word: labels[i].word, sample: 1600 * i })
+  tape = Tape.new(Timebase.new(rate, 48_000), capture)
+  expect tape.runs.map(run => (run.first, run.last, run.frames)) == [(first, labels[19], 20)]
+  for i, label in labels { expect tape.place_at(1600 * i)?.label == label }
+}
+
+test "a tape that runs slow is one run, and doesn't drift" {
+  tape = tape_of(List.filled_by(5000, i => (i, 103 * i)))
+  expect tape.runs.size == 1 and tape.place_at(103 * 4999)?.label == numbered(4999)
+}
+
+test "a sample between runs has no label" {
+  tape = tape_of([(0, -100), (9, 500)])
+  expect tape.place_at(each(Int.min_value(), -101, 0, 499, 600, Int.max_value())) is none
+}
+
+test "a damaged word or a skipped label is set aside" {
+  words: [u64] = [0x00_00_59_0029, 0x00_01_00_0000, 0x00_01_00_000f, u64.max_value()]
+  capture = List.filled_by(4, i => Reading { word: words[i], sample: 1602 * i })
+  tape = Tape.new(Timebase.new(fps_29_97_drop, 48_000), capture)
+  expect tape.rejected == [1, 2, 3] and spans(tape) == [(0, 1602)]
+}
+
+test "samples have to increase, and be in range" {
+  expect tape_of([(0, 0), (1, 100), (2, each(99, 100))]) fails :out_of_order(2)
+  expect tape_of([(0, each(Int.min_value(), (1 << 61) + 1))]) fails :out_of_range(0)
+  expect tape_of([(0, -(1 << 61)), (1, 1 << 61)]).runs.size == 2
+}
