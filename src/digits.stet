@@ -103,6 +103,9 @@ internal inline fn frames_of(time: Digits) -> Int {
   100 * from_pair(u8.wrap(time >> 8)) + from_pair(u8.wrap(time))
 }
 
+// Leaves out the frames.
+internal inline fn whole_seconds(time: Digits) -> Digits { time & ~frames_mask }
+
 // Leaves out the hours.
 internal inline fn within_hour(time: Digits) -> Digits { time & 0xff_ff_ffff }
 

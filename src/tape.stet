@@ -2,6 +2,7 @@
 //
 // A tape is never quite at its nominal speed, so each frame keeps the sample at which it was read.
 
+import ./digits { Digits }
 import ./label { Label }
 import ./timebase { Timebase }
 
@@ -21,6 +22,9 @@ pub data Place { label: Label, run: Size, start: Int, end: Int }
 
 type Frame { label: Label, start: Sample }
 
+// The part of a run whose labels are all in one second. It's the tape's frames `from..to`.
+type Piece { run: Size, from: Size, to: Size }
+
 pub type Tape {
   // These are in the order that they were played.
   pub readonly runs: List<Run> = [],
@@ -31,6 +35,9 @@ pub type Tape {
   // The frames of all the runs, end to end, and where each run begins among them.
   frames: List<Frame> = [],
   first_frames: List<Size> = [],
+
+  // Each second's pieces, in the order that they were played, so a search needn't visit every run.
+  pieces: Map<Digits, List<Piece>> = Map(),
 }
 
 // Each case has the position of the reading in the capture.
@@ -62,7 +69,17 @@ pub fn Tape.new(timebase: Timebase, capture: [Reading]) -> Tape fails InvalidCap
   }
 
   tape.runs = List.filled_by(tape.first_frames.size, run => tape.describe_run(timebase, run))
+  for run in 0..tape.runs.size { tape.index_run(timebase.rate.labels_per_second, run) }
   tape
+}
+
+// Every place where a label occurs, whatever its flags, in the order that they were played.
+pub fn Tape.places_of(self, label: Label) -> List<Place> {
+  pieces = @pieces.get(digits.whole_seconds(label.time())) else return []
+  pieces.filter_map(piece => {
+    frame = piece.from + label.frames() - @frames[piece.from].label.frames()
+    if piece.from <= frame < piece.to { @place(piece.run, frame) } else { none }
+  })
 }
 
 // The frame that a sample belongs to, or none if it's outside every run.
@@ -92,6 +109,18 @@ fn Tape.describe_run(self, timebase: Timebase, run: Size) -> Run {
   nominal_end = last.start + timebase.frame_length()
   end = if @frames.get(to) is some(next) { min(nominal_end, next.start) } else { nominal_end }
   Run { first: first.label, last: last.label, frames: to - from, start: first.start, end }
+}
+
+// Labels are only skipped at the start of a second, so a piece's frames count up by one.
+fn Tape.index_run(edit self, labels_per_second: Size, run: Size) {
+  var from = @first_frames[run]
+  end = from + @runs[run].frames
+  while from < end {
+    label = @frames[from].label
+    to = min(from + labels_per_second - label.frames(), end)
+    @pieces.get_or_insert(digits.whole_seconds(label.time()), []).push(Piece { run, from, to })
+    from = to
+  }
 }
 
 inline fn Tape.place(self, run: Size, frame: Size) -> Place {

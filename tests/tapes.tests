@@ -1,4 +1,4 @@
-import timecode { Label, Reading, Tape, Timebase, fps_25, fps_29_97_drop }
+import timecode { Label, Place, Rate, Reading, Tape, Timebase, fps_25, fps_29_97_drop }
 
 // At 25 frames a second and this sample rate, a frame is 100 samples.
 fn round_numbers() -> Timebase { Timebase.new(fps_25, 2500) }
@@ -17,6 +17,7 @@ fn spans(tape: Tape) -> List<(Int, Int)> { tape.runs.map(run => (run.start, run.
 test "an empty capture has no runs" {
   tape = tape_of([])
   expect tape.runs.is_empty() and tape.place_at(0) is none
+  expect tape.places_of(numbered(0)).is_empty()
 }
 
 test "a jump, a repeat or a step back in the labels begins a run" {
@@ -63,4 +64,28 @@ test "samples have to increase, and be in range" {
   expect tape_of([(0, 0), (1, 100), (2, each(99, 100))]) fails :out_of_order(2)
   expect tape_of([(0, each(Int.min_value(), (1 << 61) + 1))]) fails :out_of_range(0)
   expect tape_of([(0, -(1 << 61)), (1, 1 << 61)]).runs.size == 2
+}
+
+test "a label that occurs twice returns both places" {
+  tape = tape_of([(24, 0), (25, 100), (26, 200), (25, 1000), (26, 1101)])
+  expect tape.places_of(numbered(25).with_flag(:color_frame)) == [
+    Place { label: numbered(25), run: 0, start: 100, end: 200 },
+    Place { label: numbered(25), run: 1, start: 1000, end: 1101 },
+  ]
+
+  expect tape.places_of(numbered(24)).size == 1
+  expect tape.places_of(numbered(each(23, 27))).is_empty()
+}
+
+test "even in one run that's longer than a day" {
+  rate = Rate.new(1)
+  capture =
+    List.filled_by(86_401, i => Reading { word: rate.from_frame_number(i).word, sample: 2 * i })
+  places = Tape.new(Timebase.new(rate, 2), capture).places_of(rate.midnight())
+  expect places.map(place => (place.run, place.start)) == [(0, 0), (0, 172_800)]
+}
+
+test "a label that the tape's rate doesn't have is nowhere" {
+  tape = tape_of(List.filled_by(50, i => (i, 100 * i)))
+  expect tape.places_of(fps_29_97_drop.label(0, 0, 0, 27)).is_empty()
 }
