@@ -4,6 +4,7 @@
 
 import ./digits { Digits }
 import ./label { Label }
+import ./rate { Rate }
 import ./timebase { Timebase }
 
 // Samples within this of zero can be subtracted, and have a frame added, with no overflow.
@@ -18,9 +19,10 @@ pub data Reading { word: u64, sample: Int }
 pub data Run { first: Label, last: Label, frames: Size, start: Int, end: Int }
 
 // One frame of a tape. Its samples are `start..end`, and `run` is an index into the tape's runs.
-pub data Place { label: Label, run: Size, start: Int, end: Int }
+// It's estimated if it lies in a dropout, and so was never read.
+pub data Place { label: Label, run: Size, start: Int, end: Int, is_estimated: Bool = false }
 
-type Frame { label: Label, start: Sample }
+type Frame { label: Label, start: Sample, is_estimated: Bool = false }
 
 // The part of a run whose labels are all in one second. It's the tape's frames `from..to`.
 type Piece { run: Size, from: Size, to: Size }
@@ -54,7 +56,11 @@ pub InvalidCapture is Shown {
 
 // Maps a capture, whose samples have to increase. A reading continues a run if it has the next
 // label, and comes one frame later, to within half a frame. Flags make no difference.
-pub fn Tape.new(timebase: Timebase, capture: [Reading]) -> Tape fails InvalidCapture {
+//
+// A run also carries on over a dropout of up to `max_dropout` unread frames, if the labels and the
+// samples agree on how long it was. Those frames are spread evenly across it.
+pub fn Tape.new(timebase: Timebase, capture: [Reading], max_dropout: Size = 0) -> Tape
+    fails InvalidCapture {
   var tape = Tape {}
   tape.frames.reserve(capture.size)
   for at, reading in capture {
@@ -65,7 +71,7 @@ pub fn Tape.new(timebase: Timebase, capture: [Reading]) -> Tape fails InvalidCap
       continue
     }
 
-    tape.append(timebase, Frame { label, start })
+    tape.append(timebase, Frame { label, start }, max_dropout)
   }
 
   tape.runs = List.filled_by(tape.first_frames.size, run => tape.describe_run(timebase, run))
@@ -91,15 +97,34 @@ pub fn Tape.place_at(self, sample: Int) -> Place? {
   @place(run, first + begun - 1)
 }
 
-inline fn Tape.append(edit self, timebase: Timebase, frame: Frame) {
-  is_continuous = @frames.last() is some(last) and follows(timebase, last, frame)
-  if not is_continuous { @first_frames.push(@frames.size) }
+inline fn Tape.append(edit self, timebase: Timebase, frame: Frame, max_dropout: Size) {
+  if @frames.last() is some(last)
+      and distance(timebase, last, frame) is some(steps)
+      and steps - 1 <= max_dropout {
+    for step in 1..steps {
+      @frames.push(estimate(timebase.rate, last, frame, step, steps))
+    }
+  } else {
+    @first_frames.push(@frames.size)
+  }
+
   @frames.push(frame)
 }
 
-inline fn follows(timebase: Timebase, last: Frame, frame: Frame) -> Bool {
-  timebase.rate.next(last.label).is_same_time(frame.label)
-    and timebase.is_about(frame.start - last.start, frames: 1)
+// How many frames apart two frames are, if their labels and their samples agree on it.
+inline fn distance(timebase: Timebase, from: Frame, to: Frame) -> Int? {
+  is_next = timebase.rate.next(from.label).is_same_time(to.label)
+  steps = if is_next { 1 } else { timebase.rate.frames_between(from.label, to.label) }
+  if steps > 0 and timebase.is_about(to.start - from.start, steps) { steps } else { none }
+}
+
+// The frame that is `step` out of `steps` of the way across a dropout.
+fn estimate(rate: Rate, from: Frame, to: Frame, step: Int, steps: Int) -> Frame {
+  require 0 < step < steps
+
+  offset =
+    (to.start - from.start).mul_div(step, steps, :half_up) else panic("a part fits in an Int")
+  Frame { label: rate.step(from.label, step), start: from.start + offset, is_estimated: true }
 }
 
 // Nothing marks the end of a run's last frame, so it lasts a nominal frame, or until the next run.
@@ -126,5 +151,6 @@ fn Tape.index_run(edit self, labels_per_second: Size, run: Size) {
 inline fn Tape.place(self, run: Size, frame: Size) -> Place {
   is_last = frame + 1 == @first_frames[run] + @runs[run].frames
   end = if is_last { @runs[run].end } else { @frames[frame + 1].start }
-  Place { label: @frames[frame].label, run, start: @frames[frame].start, end }
+  Frame { label, start, is_estimated } = @frames[frame]
+  Place { label, run, start, end, is_estimated }
 }

@@ -10,7 +10,9 @@ fn capture_of(pairs: [(Int, Int)]) -> List<Reading> {
   pairs.map(((number, sample)) => Reading { word: numbered(number).word, sample })
 }
 
-fn tape_of(pairs: [(Int, Int)]) -> Tape { Tape.new(round_numbers(), capture_of(pairs)) }
+fn tape_of(pairs: [(Int, Int)], max_dropout: Size = 0) -> Tape {
+  Tape.new(round_numbers(), capture_of(pairs), max_dropout)
+}
 
 fn spans(tape: Tape) -> List<(Int, Int)> { tape.runs.map(run => (run.start, run.end)) }
 
@@ -88,4 +90,19 @@ test "even in one run that's longer than a day" {
 test "a label that the tape's rate doesn't have is nowhere" {
   tape = tape_of(List.filled_by(50, i => (i, 100 * i)))
   expect tape.places_of(fps_29_97_drop.label(0, 0, 0, 27)).is_empty()
+}
+
+test "a dropout's frames are spread evenly, and marked as estimated" {
+  tape = tape_of([(0, 0), (4, 410)], max_dropout: 3)
+  places = [0, 1, 2, 3, 4].flat_map(number => tape.places_of(numbered(number)))
+  expect places.map(place => place.start) == [0, 103, 205, 308, 410]
+  expect places.map(place => place.is_estimated) == [false, true, true, true, false]
+  expect spans(tape) == [(0, 510)]
+}
+
+test "a dropout is a break if it's too long, or its labels and samples disagree" {
+  expect tape_of([(0, 0), (2, 200)]).runs.size == 2
+  expect tape_of([(0, 0), (4, 400)], max_dropout: 2).runs.size == 2
+  expect tape_of([(0, 0), (4, each(100, 350, 450))], max_dropout: 3).runs.size == 2
+  expect tape_of([(0, 0), (0, 10)], max_dropout: 3).runs.size == 2
 }
