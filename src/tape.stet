@@ -24,8 +24,9 @@ pub data Place { label: Label, run: Size, start: Int, end: Int, is_estimated: Bo
 
 type Frame { label: Label, start: Sample, is_estimated: Bool = false }
 
-// The part of a run whose labels are all in one second. It's the tape's frames `from..to`.
-type Piece { run: Size, from: Size, to: Size }
+// The part of a run whose labels are all in one second. It's the tape's frames `from..to`,
+// and its label with n frames is at `base + n`. Keeping that here saves a search a cache miss.
+type Piece { run: Size, from: Size, to: Size, base: Int }
 
 pub type Tape {
   // These are in the order that they were played.
@@ -83,7 +84,7 @@ pub fn Tape.new(timebase: Timebase, capture: [Reading], max_dropout: Size = 0) -
 pub fn Tape.places_of(self, label: Label) -> List<Place> {
   pieces = @pieces.get(digits.whole_seconds(label.time())) else return []
   pieces.filter_map(piece => {
-    frame = piece.from + label.frames() - @frames[piece.from].label.frames()
+    frame = piece.base + label.frames()
     if piece.from <= frame < piece.to { @place(piece.run, frame) } else { none }
   })
 }
@@ -142,8 +143,10 @@ fn Tape.index_run(edit self, labels_per_second: Size, run: Size) {
   end = from + @runs[run].frames
   while from < end {
     label = @frames[from].label
-    to = min(from + labels_per_second - label.frames(), end)
-    @pieces.get_or_insert(digits.whole_seconds(label.time()), []).push(Piece { run, from, to })
+    base = from - label.frames()
+    to = min(base + labels_per_second, end)
+    second = digits.whole_seconds(label.time())
+    @pieces.get_or_insert(second, []).push(Piece { run, from, to, base })
     from = to
   }
 }
