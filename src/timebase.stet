@@ -18,6 +18,7 @@ type Product = Int where 1 <= it <= max_term * max_term
 // Exactly `samples` samples go by in `rate.frames` frames.
 pub type Timebase { pub readonly rate: Rate, pub readonly sample_rate: Term, samples: Product }
   where min_frame_samples * rate.frames <= samples <= max_frame_samples * rate.frames
+  claim @samples == @sample_rate * @rate.seconds
 
 pub type InvalidTimebase = sample_rate | frame_length
 
@@ -31,6 +32,10 @@ pub InvalidTimebase is Shown {
 }
 
 pub fn Timebase.new(rate: Rate, sample_rate: Int) -> Timebase fails InvalidTimebase {
+  claim if succeeds {
+    identical(result.rate, rate) and result.sample_rate == sample_rate
+  }
+
   if not 1 <= sample_rate <= max_term { fail :sample_rate }
   samples = sample_rate * rate.seconds
   if not min_frame_samples * rate.frames <= samples <= max_frame_samples * rate.frames {
@@ -43,12 +48,25 @@ pub fn Timebase.new(rate: Rate, sample_rate: Int) -> Timebase fails InvalidTimeb
 // The sample at which a frame starts, if frame 0 starts at sample 0. It's the nearest one, and a
 // tie goes to the later. Returns none if that doesn't fit in an Int.
 pub fn Timebase.start_of_frame(self, frame: Int) -> Int? {
+  claim if result is some(sample) { @is_start_of(frame, sample) }
+  claim if -2_000_000_000 <= frame <= 2_000_000_000 { result is not none }
+
   frames = i128(@rate.frames)
   Int.of((2 * i128(frame) * @samples + frames).floor_div(2 * frames))
 }
 
 // The frame that a sample belongs to, which is the last one that starts at or before it.
 pub fn Timebase.frame_at(self, sample: Int) -> Int {
+  claim every frame: Int {
+    if @is_start_of(frame, sample) { result == frame }
+  }
+
+  claim every frame: Int {
+    every start: Int {
+      if @is_start_of(frame, start) { (frame <= result) == (start <= sample) }
+    }
+  }
+
   Int(((2 * i128(sample) + 1) * @rate.frames - 1).floor_div(2 * i128(@samples)))
 }
 
@@ -56,6 +74,7 @@ pub fn Timebase.frame_at(self, sample: Int) -> Int {
 // that's earlier in the day than the origin is reached by way of midnight.
 pub fn Timebase.sample_of(self, label: Label, origin: Label) -> Int {
   require @rate.has(label), @rate.has(origin)
+  claim @is_start_of(@rate.frames_between(origin, label), result)
 
   @start_of_frame(@rate.frames_between(origin, label)) else panic("a day's samples fit in an Int")
 }
@@ -75,4 +94,11 @@ internal fn Timebase.frame_length(self) -> Int {
 // Whether a count of samples is less than half a frame from the exact length of some frames.
 internal inline fn Timebase.is_about(self, samples: Int, frames: Size) -> Bool {
   (i128(samples) * @rate.frames - i128(frames) * @samples).abs() * 2 < @samples
+}
+
+// Whether a sample is within half a sample of a frame's exact start, and isn't the earlier of a
+// tie. The error is scaled by `rate.frames`, to keep it whole.
+pub spec fn Timebase.is_start_of(self, frame: Int, sample: Int) -> Bool {
+  error = sample * @rate.frames - frame * @sample_rate * @rate.seconds
+  -@rate.frames < 2 * error <= @rate.frames
 }
