@@ -69,6 +69,10 @@ pub InvalidLabel is Shown {
 // second of labels takes exactly a second.
 pub fn Rate.new(labels_per_second: Int, speed: (Int, Int)? = none, skip: Skip? = none) -> Rate
     fails InvalidRate {
+  claim if succeeds {
+    (result.frames, result.seconds) == (speed else (labels_per_second, 1))
+  }
+
   (frames, seconds) = speed else (labels_per_second, 1)
   rule = skip else Skip { labels: 0, minutes: 0 }
   if not 1 <= labels_per_second <= digits.max_radix { fail :labels_per_second }
