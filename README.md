@@ -1,3 +1,86 @@
 # timecode
 
-A Stet package for tape timecode, held as packed decimal digits in one word.
+A Stet package for digitizing tapes that carry timecode. It holds each label as decimal digits and flags in one word, adds and subtracts labels without unpacking them, converts them to and from audio samples, and divides a captured tape into continuous runs.
+
+Add it to your project with `stet add PATH/TO/timecode studio/timecode`. Then:
+
+```stet
+import studio/timecode { Rate, Reading, Skip, Tape, Timebase }
+
+fn main() {
+  // Arithmetic passes over skipped labels.
+  rate = timecode.fps_29_97_drop
+  cue = rate.parse("01:00:59;29")
+  Console.print("{rate.next(cue)}")  // 01:01:00;02
+  Console.print("{rate.add(cue, rate.parse("00:03:20;06"))}")  // 01:04:20;07
+
+  // Where is the cue in a 48 kHz file that starts at 01:00:00;00?
+  timebase = Timebase.new(rate, 48_000)
+  Console.print("{timebase.sample_of(cue, origin: rate.label(1, 0, 0, 0))}")  // 2881278
+
+  // On this tape, the cue was recorded twice.
+  tape = Tape.new(timebase, [
+    Reading { word: 0x01_00_59_0029, sample: 0 },
+    Reading { word: 0x01_01_00_0002, sample: 1602 },
+    Reading { word: 0x01_00_59_0029, sample: 96_000 },
+  ])
+
+  Console.print("{tape.places_of(cue).map(place => place.start)}")  // [0, 96000]
+
+  // A rate of your own. PAL-M skips four labels in each even minute but 0, 20 and 40.
+  skip = Skip.new(4, minute => minute % 2 == 0 and minute % 20 != 0)
+  pal_m = Rate.new(30, speed: (30_000, 1001), skip: skip)
+  Console.print("{pal_m.next(pal_m.label(0, 1, 59, 29))}")  // 00:02:00;04
+}
+```
+
+demo/main.stet maps a damaged reel with two takes on it. Build it with `stet build demo/main.stet -o tmp/demo`, and run tmp/demo.
+
+## The word
+In hexadecimal, a label's `word` reads `GG_HH_MM_SS_0FFF`. GG holds six flags, from bit 40 up: `drop_frame`, `color_frame`, `field_mark`, and `group_0` to `group_2`. Three frame digits allow up to 1000 labels a second.
+
+To add two words, each digit is first raised by 16 less its radix, so that one binary addition carries just where the clock does. A second pass carries the frames at the rate's limit and the hours at 24. src/digits.stet has the details, and src/arithmetic.stet corrects for skipped labels.
+
+## The calls
+| Call | What it does |
+|-|-|
+| `fps_23_976`, `fps_24`, `fps_25`, `fps_29_97`, `fps_29_97_drop`, `fps_30`, `fps_30_drop` | The standard rates. |
+| `Rate.new(labels_per_second, speed, skip)` | Any other rate. The last two are optional. |
+| `rate.label(h, m, s, f)`, `parse(text)`, `from_word(word)` | Make a label, or fail if the rate doesn't have it. |
+| `label.hours()` … `frames()`, `has_flag(flag)`, `with_flag(flag)` | Read a label, or set a flag. |
+| `label.is_same_time(other)` | Compares just the digits. `==` compares the flags too. |
+| `rate.next(label)`, `previous(label)`, `step(label, frames)` | Move by frames. |
+| `rate.add(label, length)`, `subtract(label, length)` | Move by a length, which is a label that stands for the frames from midnight up to it. In drop frame, 1800 frames is 00:01:00;02. |
+| `rate.frame_number(label)`, `from_frame_number(n)`, `frames_between(from, to)` | Convert to and from counts of frames. |
+| `timebase.sample_of(label, origin)`, `label_at(sample, origin)` | Convert at the nominal speed, with `origin` at sample 0. For samples since midnight, pass `rate.midnight()`. A label before the origin counts as the next day's. |
+| `timebase.start_of_frame(n)`, `frame_at(sample)` | The same for counts of frames, which may be negative. |
+| `Tape.new(timebase, capture, max_dropout)` | Divides a capture into `tape.runs`. It fails unless the samples increase. |
+| `tape.places_of(label)`, `place_at(sample)` | Every place where a label occurs, and the frame at a sample. |
+
+Arithmetic wraps at midnight and keeps the label's flags. If a label came from another rate, ask `rate.has(label)` first.
+
+A reading continues a run if it has the next label and comes one frame later, to within half a frame. Each frame keeps the sample at which it was read, so a tape that plays a little fast or slow doesn't drift. A word that isn't a label at the tape's rate counts as unread, and is listed in `tape.rejected`. Any unread frame ends a run, unless you pass `max_dropout`. Then up to that many in a row are filled in where the labels and the samples agree on the gap, and their places say `is_estimated`.
+
+## Speed
+bench/main.stet runs each job on a whole day at 29.97 frames a second, which is 2,589,408 labels. On one core of a Xeon server:
+
+| Job, for every label of the day | Time |
+|-|-:|
+| `next` or `previous` | 13 ms |
+| `add` or `subtract` | 37 ms |
+| `sample_of`, and `label_at` | 28 ms, and 65 ms |
+| `Tape.new`, with one run, and with a break at every frame | 90 ms, and 360 ms |
+| `places_of`, in scattered order | 400 ms |
+
+## How it's checked
+**Proved,** for every speed and sample rate, of the calls that return:
+- `start_of_frame` gives the sample nearest to a frame's exact start, with a tie going to the later one. It has an answer for every frame within two billion of zero.
+- `frame_at` gives the last frame that starts at or before a sample, so a frame's start leads back to that frame.
+- `sample_of` rounds in the same way, once, for the count of frames from the origin to the label. That count is only tested.
+
+**Only tested:**
+- Label arithmetic, including that a step can be taken back and that no skipped label is produced. It's compared with a plain clock on generated rates and skip rules, and with a list of every label of a day at four rates.
+- Tapes, including that a repeated label returns every place. They're compared with a plain list on generated, damaged captures, and run on a capture two days long.
+- Reading and printing labels.
+
+**Checked at run time:** arithmetic and conversions panic if they're given a label that their rate doesn't have. Some internal indexes and sums keep their guards.
