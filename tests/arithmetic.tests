@@ -1,3 +1,5 @@
+import sim
+import tasks
 import timecode { Rate, fps_25, fps_29_97_drop }
 import ./plain { PlainRate, Spot, time_of }
 
@@ -54,4 +56,14 @@ test "the most lopsided rules get the largest corrections right" {
   for a in half_hour - 720..half_hour + 720 {
     for b in [half_hour - 1, half_hour] { check_pair(plain, rate, a, b) }
   }
+}
+
+test "a label from another rate is never quietly counted" {
+  sim.allow_panics(5)
+  (rate, foreign) = (fps_29_97_drop, fps_25.label(0, 1, 0, 0))
+  expect tasks.isolated(() => rate.next(foreign)) fails _
+  expect tasks.isolated(() => rate.previous(foreign)) fails _
+  expect tasks.isolated(() => rate.step(foreign, 0)) fails _
+  expect tasks.isolated(() => rate.add(rate.midnight(), foreign)) fails _
+  expect tasks.isolated(() => rate.subtract(foreign, rate.midnight())) fails _
 }

@@ -106,3 +106,10 @@ test "a dropout is a break if it's too long, or its labels and samples disagree"
   expect tape_of([(0, 0), (4, each(100, 350, 450))], max_dropout: 3).runs.size == 2
   expect tape_of([(0, 0), (0, 10)], max_dropout: 3).runs.size == 2
 }
+
+test "an estimated frame has the flags of the reading before it" {
+  var capture = capture_of([(0, 0), (2, 200)])
+  capture[0].word = numbered(0).with_flag(:color_frame).word
+  tape = Tape.new(round_numbers(), capture, max_dropout: 1)
+  expect tape.place_at(100)?.label == numbered(1).with_flag(:color_frame)
+}
