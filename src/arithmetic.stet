@@ -10,7 +10,8 @@ part of rate
 pub inline fn Rate.next(self, label: Label) -> Label {
   require @has(label)
 
-  time = @radix.increment(label.time())
+  if not @radix.is_last_of_second(label.time()) { return label.next_in_second() }
+  time = @radix.add(label.time(), 1)
   label.with_time(if @is_skipped(time) { time | @gap } else { time })
 }
 
@@ -18,7 +19,8 @@ pub inline fn Rate.next(self, label: Label) -> Label {
 pub inline fn Rate.previous(self, label: Label) -> Label {
   require @has(label)
 
-  time = @radix.decrement(label.time())
+  if digits.frame_digits(label.time()) > @gap { return label.previous_in_second() }
+  time = @radix.subtract(label.time(), 1)
   label.with_time(if @is_skipped(time) { @radix.subtract(time, @gap) } else { time })
 }
 

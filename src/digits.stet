@@ -27,19 +27,31 @@ internal type Digits = u64 where it <= mask
 // Three digits can number this many frames.
 internal const max_radix = 1000
 
-// How many frames make a second, as packed digits, and the decimal bias that makes them carry
-// there.
-internal type Radix { limit: u16, bias: u16 }
+// How many frames make a second, as packed digits, the decimal bias that makes them carry there,
+// and the last frame of a second.
+internal type Radix { limit: u16, bias: u16, last: u16 }
 
 internal fn Radix.new(frames: Int) -> Radix {
   require 1 <= frames <= max_radix
 
-  Radix { limit: to_decimal(frames), bias: to_decimal(10_000 - frames) }
+  Radix {
+    limit: to_decimal(frames),
+    bias: to_decimal(10_000 - frames),
+    last: to_decimal(frames - 1),
+  }
 }
 
-// Whether the digits are decimal, and spell a time of day with fewer frames than make a second.
-internal inline fn Radix.has(self, time: Digits) -> Bool {
-  (carries(time, bias) == 0) & (time & frames_mask < @limit) & (time < one_day)
+// Whether the digits are decimal, and spell a time of day if its frames are left aside.
+internal inline fn is_time_of_day(time: Digits) -> Bool {
+  // Each digit's bias is even, so a carry into a digit is all that can change its lowest bit.
+  ((time + bias) ^ time) & (low_bits << 4) == 0 and time < one_day
+}
+
+// Whether a time of day has fewer frames than make a second.
+internal inline fn Radix.has(self, time: Digits) -> Bool { frame_digits(time) < @limit }
+
+internal inline fn Radix.is_last_of_second(self, time: Digits) -> Bool {
+  frame_digits(time) >= @last
 }
 
 // Adds two times, and wraps at midnight. The first pass carries between digits, and the second
@@ -59,13 +71,16 @@ internal inline fn Radix.subtract(self, a: Digits, b: Digits) -> Digits {
   subtract_digits(subtract_digits(a, b), frames_excess | hours_excess)
 }
 
-// Adds one frame, which usually changes only the last digit.
-internal inline fn Radix.increment(self, time: Digits) -> Digits {
-  if time & 0xf < 9 and (time & frames_mask) + 1 < @limit { time + 1 } else { @add(time, 1) }
-}
+// The difference between a word and the next one in its second. A table spares a branch on whether
+// the last digit carries.
+internal inline fn rise_after(word: u64) -> u64 { rises[u8.wrap(word)] }
+internal inline fn rise_before(word: u64) -> u64 { falls[u8.wrap(word)] }
 
-internal inline fn Radix.decrement(self, time: Digits) -> Digits {
-  if time & 0xf > 0 { time - 1 } else { @subtract(time, 1) }
+const rises: List<u8> = List.filled_by(256, pair => rise_to(from_pair(u8(pair)) + 1))
+const falls: List<u8> = List.filled_by(256, pair => rise_to(from_pair(u8(pair))))
+
+fn rise_to(frames: Int) -> u8 {
+  if frames % 100 == 0 { 0x67 } else if frames % 10 == 0 { 7 } else { 1 }
 }
 
 // Adds all ten digits at once. A digit that carried has used up its bias, and the rest give it
@@ -102,6 +117,9 @@ internal inline fn seconds_of(time: Digits) -> Int { from_pair(u8.wrap(time >> 1
 internal inline fn frames_of(time: Digits) -> Int {
   100 * from_pair(u8.wrap(time >> 8)) + from_pair(u8.wrap(time))
 }
+
+// Keeps just the frames.
+internal inline fn frame_digits(time: Digits) -> Digits { time & frames_mask }
 
 // Leaves out the frames.
 internal inline fn whole_seconds(time: Digits) -> Digits { time & ~frames_mask }

@@ -34,7 +34,8 @@ test "each field is checked against its own limit" {
   for (shift, limit) in [(0, 25), (8, 1), (16, 60), (24, 60), (32, 24)] {
     for byte in 0..256 {
       is_valid = byte.hex(2).to_int() is some(number) and number < limit
-      expect radix.has(u64(byte) << shift) == is_valid
+      time = u64(byte) << shift
+      expect (is_time_of_day(time) and radix.has(time)) == is_valid
     }
   }
 }

@@ -7,13 +7,17 @@ pub type Flag = drop_frame | color_frame | field_mark | group_0 | group_1 | grou
 
 const flag_count = 6
 
-// Read in hexadecimal, the word is `GG_HH_MM_SS_0FFF`, where GG is the flags. Labels come from a
-// Rate, which checks them. `==` compares the flags too, and `is_same_time` doesn't.
+// Read in hexadecimal, the word is `GG_HH_MM_SS_0FFF`, where GG is the flags. `==` compares the
+// flags too, and `is_same_time` doesn't.
+//
+// Labels only come from a Rate, so each is a time of day. Another rate only has to check its
+// frames.
 pub type Label { pub readonly word: u64 }
 
-// Returns none if the word has bits above the flags. The digits are left for a Rate to check.
+// Returns none unless the word is a time of day and flags. Its frames are left for a Rate to check.
 internal inline fn Label.of_word(word: u64) -> Label? {
-  if word >> (digits.width + flag_count) == 0 { Label { word } } else { none }
+  is_label = word >> (digits.width + flag_count) == 0 and digits.is_time_of_day(word & digits.mask)
+  if is_label { Label { word } } else { none }
 }
 
 internal inline fn Label.of_time(time: Digits) -> Label { Label { word: time } }
@@ -22,6 +26,15 @@ internal inline fn Label.time(self) -> Digits { @word & digits.mask }
 
 internal inline fn Label.with_time(self, time: Digits) -> Label {
   Label { word: (@word & ~digits.mask) | time }
+}
+
+// The neighbors of a label, which have to be in its second.
+internal inline fn Label.next_in_second(self) -> Label {
+  Label { word: @word + digits.rise_after(@word) }
+}
+
+internal inline fn Label.previous_in_second(self) -> Label {
+  Label { word: @word - digits.rise_before(@word) }
 }
 
 pub fn Label.hours(self) -> Int { digits.hours_of(@time()) }

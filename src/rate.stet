@@ -112,6 +112,8 @@ pub fn Rate.label(self, hours: Int, minutes: Int, seconds: Int, frames: Int) -> 
 
 // Checks a word, such as one that was captured or saved, and returns it as a label, flags and all.
 pub inline fn Rate.from_word(self, word: u64) -> Label fails InvalidLabel {
+  claim if succeeds { @has(result) }
+
   label = Label.of_word(word) else fail :out_of_range
   if not @radix.has(label.time()) { fail :out_of_range }
   if @is_skipped(label.time()) { fail :skipped }

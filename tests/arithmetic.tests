@@ -30,6 +30,14 @@ test "next ticks like the plain clock, and previous undoes it" (plain: PlainRate
   }
 }
 
+test "ticking carries through each digit of the frames" {
+  rate = Rate.new(1000)
+  for frames in 0..999 {
+    (label, next) = (rate.label(1, 2, 3, frames), rate.label(1, 2, 3, frames + 1))
+    expect rate.next(label) == next and rate.previous(next) == label
+  }
+}
+
 // Adds and subtracts the labels with two frame numbers, and compares them with the plain clock.
 fn check_pair(plain: PlainRate, rate: Rate, a: Int, b: Int) {
   label = rate.from_frame_number(a).with_flag(:group_0)

@@ -80,7 +80,9 @@ pub fn PlainRate.build(self) -> Rate {
   Rate.new(@per_second, skip: Skip.new(@skipped(), minute => @skips_in[minute]))
 }
 
+// The fields alone wouldn't show a digit above 9, so this checks that there's none.
 pub fn time_of(label: Label) -> Time {
+  expect 10.all_below(digit => (label.word >> (4 * digit)) & 0xf <= 9)
   Time {
     hours: label.hours(),
     minutes: label.minutes(),
