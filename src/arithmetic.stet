@@ -6,13 +6,15 @@
 
 part of rate
 
+import hint
+
 // The label one frame later.
 pub inline fn Rate.next(self, label: Label) -> Label {
   require @has(label)
 
   if not @radix.is_last_of_second(label.time()) { return label.next_in_second() }
-  time = @radix.add(label.time(), 1)
-  label.with_time(if @is_skipped(time) { time | @gap } else { time })
+  next = label.plus(@one_frame)
+  if @is_skipped(next.time()) { next.with_time(next.time() | @gap) } else { next }
 }
 
 // The label one frame earlier.
@@ -20,30 +22,28 @@ pub inline fn Rate.previous(self, label: Label) -> Label {
   require @has(label)
 
   if digits.frame_digits(label.time()) > @gap { return label.previous_in_second() }
-  time = @radix.subtract(label.time(), 1)
-  label.with_time(if @is_skipped(time) { @radix.subtract(time, @gap) } else { time })
+  previous = label.minus(@one_frame)
+  if @is_skipped(previous.time()) { @jump_gap(previous, -1) } else { previous }
 }
 
 // Moves a label later by `length`, which stands for the frames from midnight up to it. The result
 // wraps at midnight, and has the flags of `label`.
-pub fn Rate.add(self, label: Label, length: Label) -> Label {
+pub inline fn Rate.add(self, label: Label, length: Label) -> Label {
   require @has(label), @has(length)
 
-  (a, b) = (label.time(), length.time())
-  sum = @radix.add(a, b)
-  if not @skips_labels() { return label.with_time(sum) }
-  label.with_time(@move_by_gaps(sum, @uncounted_gaps(a, b, sum)))
+  sum = label.plus(@radix.length(length.time()))
+  if not @skips_labels() { return sum }
+  @move_by_gaps(sum, @uncounted_gaps(label, length, sum))
 }
 
 // Moves a label earlier by `length`, and so undoes `add`. Given the two ends of a take, as in
 // `subtract(end, start)`, it returns the take's length.
-pub fn Rate.subtract(self, label: Label, length: Label) -> Label {
+pub inline fn Rate.subtract(self, label: Label, length: Label) -> Label {
   require @has(label), @has(length)
 
-  (a, b) = (label.time(), length.time())
-  difference = @radix.subtract(a, b)
-  if not @skips_labels() { return label.with_time(difference) }
-  label.with_time(@move_by_gaps(difference, -@uncounted_gaps(difference, b, a)))
+  difference = label.minus(@radix.length(length.time()))
+  if not @skips_labels() { return difference }
+  @move_by_gaps(difference, -@uncounted_gaps(difference, length, label))
 }
 
 // A sum is off by the difference between the gaps in two equal stretches of the hour, and those can
@@ -52,37 +52,60 @@ const max_correction = 30
 
 // Entry `max_correction + n` is the length of n gaps. A negative one is counted back from midnight,
 // so that adding it subtracts.
-type Corrections = [Digits; 2 * max_correction + 1]
+type Corrections = [Length; 2 * max_correction + 1]
 
 fn corrections_for(radix: Radix, gap: Digits) -> Corrections {
-  var corrections: Corrections = [0; 2 * max_correction + 1], length: Digits = 0
+  var corrections: Corrections = [radix.length(0); 2 * max_correction + 1]
+  var later: Digits = 0, earlier: Digits = 0
+  one_gap = radix.length(gap)
   for gaps in 1..=max_correction {
-    length = radix.add(length, gap)
-    corrections[max_correction + gaps] = length
-    corrections[max_correction - gaps] = radix.subtract(0, length)
+    (later, earlier) = (digits.add(later, one_gap), digits.subtract(earlier, one_gap))
+    corrections[max_correction + gaps] = radix.length(later)
+    corrections[max_correction - gaps] = radix.length(earlier)
   }
 
   corrections
 }
 
-// How many more gaps come before `sum` than before its two terms together. Whole hours cancel out,
-// apart from one that the minutes carried into.
-inline fn Rate.uncounted_gaps(self, a: Digits, b: Digits, sum: Digits) -> Int {
-  has_carried = digits.within_hour(sum) < digits.within_hour(a)
-  before_sum = @gaps_through(digits.minutes_of(sum)) + Int(has_carried) * @gaps_through(59)
-  before_sum - @gaps_through(digits.minutes_of(a)) - @gaps_through(digits.minutes_of(b))
+// How many minutes of the hour skip labels, up to and including each one, by its packed digits.
+type GapCounts = [u8; 256]
+
+fn gap_counts_for(skipping_minutes: u64) -> GapCounts {
+  var counts: GapCounts = [0; 256]
+  for minute in 0..60 {
+    counts[digits.to_pair(minute)] = u8((skipping_minutes <<% (63 - minute)).count_ones())
+  }
+
+  counts
 }
 
-// Moves a time by the length of some gaps. That's under half a minute, so it reaches at most one
-// real gap, which it then has to jump.
-inline fn Rate.move_by_gaps(self, time: Digits, gaps: Int) -> Digits {
-  moved = @radix.add(time, @corrections[max_correction + gaps])
-  is_same_minute = digits.minutes_of(moved) == digits.minutes_of(time)
-  if is_same_minute and not @is_skipped(moved) { return moved }
+inline fn Rate.gaps_before(self, label: Label) -> Int {
+  @gap_counts[digits.minute_digits(label.word)]
+}
 
-  if gaps > 0 {
-    if @skips_in_minute_of(moved) { @radix.add(moved, @gap) } else { moved }
-  } else {
-    if @skips_in_minute_of(time) { @radix.subtract(moved, @gap) } else { moved }
-  }
+// How many more gaps come before `sum` than before its two terms together. Whole hours cancel out,
+// apart from one that the minutes carried into.
+inline fn Rate.uncounted_gaps(self, a: Label, b: Label, sum: Label) -> Int {
+  has_carried = digits.within_hour(sum.word) < digits.within_hour(a.word)
+  (plain, carried) = (-@gaps_before(b), @gap_counts[0x59] - @gaps_before(b))
+  @gaps_before(sum) - @gaps_before(a) + (if has_carried { carried } else { plain })
+}
+
+// Moves a label by the length of some gaps. That's under half a minute, so it reaches at most one
+// real gap, which it then has to jump.
+inline fn Rate.move_by_gaps(self, label: Label, gaps: Int) -> Label {
+  if gaps == 0 and digits.within_minute(label.word) >= @gap { return label }
+  moved = label.plus(@corrections[max_correction + gaps])
+  is_same_minute = digits.minute_digits(moved.word ^ label.word) == 0
+  if is_same_minute and not @is_skipped(moved.time()) { return moved }
+
+  hint.cold_path()
+  if not @skips_in_minute_of((if gaps > 0 { moved } else { label }).time()) { return moved }
+  @jump_gap(moved, if gaps > 0 { 1 } else { -1 })
+}
+
+// Moves a label one gap later or earlier. That's rare, so it's kept out of a caller's loop.
+fn Rate.jump_gap(self, label: Label, direction: Int) -> Label {
+  hint.no_inline()
+  label.plus(@corrections[max_correction + direction])
 }

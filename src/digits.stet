@@ -3,7 +3,7 @@
 //   0xHH_MM_SS_0FFF
 //
 // The zero above the frames is room for a sum's carry. Packed times compare as plain integers do.
-// Nothing here knows about flags or skipped labels.
+// Nothing here knows about skipped labels. A *word* is a time that may have flags above it.
 
 internal const width = 40
 internal const mask: u64 = 0xff_ff_ff_ffff
@@ -19,7 +19,6 @@ const bias: u64 = 0x66_a6_a6_6666
 // The hours carry at 24, which takes two digits to see, so their bias is the decimal 100 - 24.
 const hours_bias: u64 = 0x76_00_00_0000
 
-const last_second: u64 = 0x23_59_59_0000
 const one_day: u64 = 0x24_00_00_0000
 
 internal type Digits = u64 where it <= mask
@@ -54,21 +53,50 @@ internal inline fn Radix.is_last_of_second(self, time: Digits) -> Bool {
   frame_digits(time) >= @last
 }
 
-// Adds two times, and wraps at midnight. The first pass carries between digits, and the second
-// carries the frames and the hours if they've reached their limits.
-internal inline fn Radix.add(self, a: Digits, b: Digits) -> Digits {
-  sum = add_digits(a, b)
-  frames_carry = if sum & frames_mask >= @limit { u64(@bias) } else { 0 }
-  hours_carry = if sum >= last_second | u64(@limit) { hours_bias } else { 0 }
-  add_digits(sum, frames_carry | hours_carry)
+// A time that's ready to be added or subtracted in one pass. Making it takes a pass of its own,
+// which a loop that moves many labels by one length only does once.
+internal type Length {
+  time: Digits,
+
+  // What to add to `time` so that its frames and its hours have their biases.
+  frames_raise: u16,
+  hours_raise: u64,
+
+  // The latest time that this can be added to without wrapping. In the same way, its frames are the
+  // most that won't carry.
+  room: Digits,
 }
 
-// Subtracts b from a, and wraps at midnight. A field that borrows gets 10,000 frames or 100 hours,
-// which is too much by just its bias.
-internal inline fn Radix.subtract(self, a: Digits, b: Digits) -> Digits {
-  frames_excess = if a & frames_mask < b & frames_mask { u64(@bias) } else { 0 }
-  hours_excess = if a < b { hours_bias } else { 0 }
-  subtract_digits(subtract_digits(a, b), frames_excess | hours_excess)
+internal inline fn Radix.length(self, time: Digits) -> Length {
+  raised = add_biased(time, bias + (hours_bias | u64(@bias)))
+  raise = raised -% time
+  Length {
+    time,
+    frames_raise: u16.wrap(raise),
+
+    // Raised hours carry out of the digits, or borrow from above them. This takes that back.
+    hours_raise: (raise & ~frames_mask) -% (1 << width),
+    room: ~(raised +% bias) & mask,
+  }
+}
+
+// Adds a length to the time in a word, and wraps at midnight. The bits above the digits are kept.
+// The frames and the hours get their biases only if they're going to reach their limits.
+internal inline fn add(word: u64, length: Length) -> u64 {
+  frames_carry = frame_digits(word) > frame_digits(length.room)
+  add_biased(word, length.raised(bias, frames_carry, word & mask > length.room))
+}
+
+// Subtracts in the same way. A field that borrows gets 10,000 frames or 100 hours, which is too
+// much by just its bias.
+internal inline fn subtract(word: u64, length: Length) -> u64 {
+  frames_borrow = frame_digits(word) < frame_digits(length.time)
+  subtract_digits(word, length.raised(0, frames_borrow, word & mask < length.time))
+}
+
+inline fn Length.raised(self, by: Digits, in_frames: Bool, in_hours: Bool) -> u64 {
+  (plain, raised) = (@time + by, @time + by + @frames_raise)
+  (if in_frames { raised } else { plain }) +% (if in_hours { @hours_raise } else { 0 })
 }
 
 // The difference between a word and the next one in its second. A table spares a branch on whether
@@ -83,23 +111,21 @@ fn rise_to(frames: Int) -> u8 {
   if frames % 100 == 0 { 0x67 } else if frames % 10 == 0 { 7 } else { 1 }
 }
 
-// Adds all ten digits at once. A digit that carried has used up its bias, and the rest give it
-// back.
-inline fn add_digits(a: Digits, b: Digits) -> Digits {
-  biased = a + bias
-  unused_bias = bias & ~(carries(biased, b) * 0xf)
-  ((biased + b) -% unused_bias) & mask
+// Adds all ten digits at once, given b with the bias in it. A digit that carried has used up its
+// bias, and the rest give it back.
+inline fn add_biased(a: u64, biased: u64) -> u64 {
+  sum = a +% biased
+  sum -% bias_where(~(a ^ biased ^ sum))
 }
 
 // Subtracts all ten digits at once. A digit that borrowed got 16, and gives back its bias.
-inline fn subtract_digits(a: Digits, b: Digits) -> Digits {
+inline fn subtract_digits(a: u64, b: u64) -> u64 {
   difference = a -% b
-  borrows = ((a ^ b ^ difference) >> 4) & low_bits
-  (difference -% (bias & (borrows * 0xf))) & mask
+  difference -% bias_where(a ^ b ^ difference)
 }
 
-// Returns a 1 in each digit that overflows its four bits in the binary sum a + b.
-inline fn carries(a: u64, b: u64) -> u64 { ((a ^ b ^ (a +% b)) >> 4) & low_bits }
+// The bias of each digit that has a 1 just above it, where its carry or borrow would show.
+inline fn bias_where(carries: u64) -> u64 { bias & (((carries >> 4) & low_bits) * 0xf) }
 
 internal inline fn pack(hours: Int, minutes: Int, seconds: Int, frames: Int) -> Digits {
   require 0 <= hours < 100, 0 <= minutes < 100, 0 <= seconds < 100, 0 <= frames < max_radix
@@ -118,17 +144,20 @@ internal inline fn frames_of(time: Digits) -> Int {
   100 * from_pair(u8.wrap(time >> 8)) + from_pair(u8.wrap(time))
 }
 
+// The two digits of the minutes, still packed, as an index for a table.
+internal inline fn minute_digits(word: u64) -> u8 { u8.wrap(word >> 24) }
+
 // Keeps just the frames.
-internal inline fn frame_digits(time: Digits) -> Digits { time & frames_mask }
+internal inline fn frame_digits(word: u64) -> Digits { word & frames_mask }
 
 // Leaves out the frames.
 internal inline fn whole_seconds(time: Digits) -> Digits { time & ~frames_mask }
 
 // Leaves out the hours.
-internal inline fn within_hour(time: Digits) -> Digits { time & 0xff_ff_ffff }
+internal inline fn within_hour(word: u64) -> Digits { word & 0xff_ff_ffff }
 
 // Keeps just the seconds and frames.
-internal inline fn within_minute(time: Digits) -> Digits { time & 0xff_ffff }
+internal inline fn within_minute(word: u64) -> Digits { word & 0xff_ffff }
 
 inline fn to_decimal(number: Int) -> u16 {
   require 0 <= number < 10_000
@@ -137,7 +166,7 @@ inline fn to_decimal(number: Int) -> u16 {
 }
 
 // A packed ten is worth 16, so each one adds 6.
-inline fn to_pair(number: Int) -> u8 {
+internal inline fn to_pair(number: Int) -> u8 {
   require 0 <= number < 100
 
   u8(number + 6 * (number / 10))

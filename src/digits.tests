@@ -8,6 +8,9 @@ fn spelled(count: Int, radix: Int) -> Digits {
   u64("{clock}{(in_day % radix).zero_pad(4)}".parse_digits(16) else panic("these are digits"))
 }
 
+fn Radix.sum(self, a: u64, b: Digits) -> u64 { add(a, @length(b)) }
+fn Radix.difference(self, a: u64, b: Digits) -> u64 { subtract(a, @length(b)) }
+
 test "a packed time reads as itself in hexadecimal" {
   time = pack(23, 45, 16, 119)
   expect time == 0x23_45_16_0119
@@ -17,16 +20,22 @@ test "a packed time reads as itself in hexadecimal" {
 test "one frame carries and borrows through every digit, at every radix" {
   for frames in 1..=1000 {
     radix = Radix.new(frames)
-    expect radix.add(spelled(-1, frames), spelled(1, frames)) == 0
-    expect radix.subtract(0, spelled(1, frames)) == spelled(-1, frames)
-    expect radix.add(spelled(-1, frames), spelled(-1, frames)) == spelled(-2, frames)
+    expect radix.sum(spelled(-1, frames), spelled(1, frames)) == 0
+    expect radix.difference(0, spelled(1, frames)) == spelled(-1, frames)
+    expect radix.sum(spelled(-1, frames), spelled(-1, frames)) == spelled(-2, frames)
   }
 }
 
 test "packed sums and differences match binary ones" (frames: FramesPerSecond, a: i32, b: i32) {
   radix = Radix.new(frames)
-  expect radix.add(spelled(a, frames), spelled(b, frames)) == spelled(Int(a) + b, frames)
-  expect radix.subtract(spelled(a, frames), spelled(b, frames)) == spelled(Int(a) - b, frames)
+  expect radix.sum(spelled(a, frames), spelled(b, frames)) == spelled(Int(a) + b, frames)
+  expect radix.difference(spelled(a, frames), spelled(b, frames)) == spelled(Int(a) - b, frames)
+}
+
+test "the bits above the digits are kept, even across midnight" {
+  (radix, flags) = (Radix.new(25), u64(each(0, 1, 0x3f)) << width)
+  expect radix.sum(flags | 0x23_59_59_0024, 1) == flags
+  expect radix.difference(flags, 1) == flags | 0x23_59_59_0024
 }
 
 test "each field is checked against its own limit" {

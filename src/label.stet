@@ -1,6 +1,6 @@
 // A timecode label, as decimal digits and flags in one word.
 
-import ./digits { Digits }
+import ./digits { Digits, Length }
 
 // The flags of SMPTE timecode, in the order of their bits. Arithmetic passes them through.
 pub type Flag = drop_frame | color_frame | field_mark | group_0 | group_1 | group_2
@@ -26,6 +26,15 @@ internal inline fn Label.time(self) -> Digits { @word & digits.mask }
 
 internal inline fn Label.with_time(self, time: Digits) -> Label {
   Label { word: (@word & ~digits.mask) | time }
+}
+
+// These move a label as if none were skipped.
+internal inline fn Label.plus(self, length: Length) -> Label {
+  Label { word: digits.add(@word, length) }
+}
+
+internal inline fn Label.minus(self, length: Length) -> Label {
+  Label { word: digits.subtract(@word, length) }
 }
 
 // The neighbors of a label, which have to be in its second.

@@ -2,7 +2,7 @@
 
 part arithmetic, counting
 
-import ./digits { Digits, Radix }
+import ./digits { Digits, Length, Radix }
 import ./label { Label }
 
 // The largest term of a speed or a sample rate. It lets any sample position be exact in an i128.
@@ -37,6 +37,8 @@ pub type Rate {
   gap: Digits,  // This is skipped_labels as packed digits.
   skipping_minutes: u64,
   labels_per_hour: LabelsPerHour,
+  one_frame: Length,
+  gap_counts: GapCounts,
   corrections: Corrections,
 }
 
@@ -89,6 +91,8 @@ pub fn Rate.new(labels_per_second: Int, speed: (Int, Int)? = none, skip: Skip? =
     gap,
     skipping_minutes: rule.minutes,
     labels_per_hour: 3600 * labels_per_second - rule.labels * rule.minutes.count_ones(),
+    one_frame: radix.length(if labels_per_second == 1 { digits.pack(0, 0, 1, 0) } else { 1 }),
+    gap_counts: gap_counts_for(rule.minutes),
     corrections: corrections_for(radix, gap),
   }
 }
