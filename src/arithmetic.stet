@@ -68,12 +68,12 @@ fn corrections_for(radix: Radix, gap: Digits) -> Corrections {
 }
 
 // How many minutes of the hour skip labels, up to and including each one, by its packed digits.
-type GapCounts = [u8; 256]
+type GapCounts = [u8; 0x80]
 
-fn gap_counts_for(skipping_minutes: u64) -> GapCounts {
-  var counts: GapCounts = [0; 256]
+fn gap_counts_for(skip: Skip) -> GapCounts {
+  var counts: GapCounts = [0; 0x80]
   for minute in 0..60 {
-    counts[digits.to_pair(minute)] = u8((skipping_minutes <<% (63 - minute)).count_ones())
+    counts[digits.to_pair(minute)] = u8(skip.gaps_through(minute))
   }
 
   counts

@@ -140,12 +140,15 @@ internal inline fn hours_of(time: Digits) -> Int { from_pair(u8.wrap(time >> 32)
 internal inline fn minutes_of(time: Digits) -> Int { from_pair(u8.wrap(time >> 24)) }
 internal inline fn seconds_of(time: Digits) -> Int { from_pair(u8.wrap(time >> 16)) }
 
-internal inline fn frames_of(time: Digits) -> Int {
-  100 * from_pair(u8.wrap(time >> 8)) + from_pair(u8.wrap(time))
-}
+internal inline fn frames_of(word: u64) -> Int { unpacked_frames[word & 0xfff] }
 
-// The two digits of the minutes, still packed, as an index for a table.
-internal inline fn minute_digits(word: u64) -> u8 { u8.wrap(word >> 24) }
+const unpacked_frames: List<u16> =
+  List.filled_by(0x1000, frames => u16(100 * (frames >> 8) + from_pair(u8.wrap(frames))))
+
+// A field's digits, still packed, as an index for a table. Each has the bits that a time can use.
+internal inline fn hour_digits(word: u64) -> Int { Int((word >> 32) & 0x3f) }
+internal inline fn minute_digits(word: u64) -> Int { Int((word >> 24) & 0x7f) }
+internal inline fn second_digits(word: u64) -> Int { Int((word >> 16) & 0x7f) }
 
 // Keeps just the frames.
 internal inline fn frame_digits(word: u64) -> Digits { word & frames_mask }

@@ -2,6 +2,7 @@
 
 part arithmetic, counting
 
+import ./dial { Dial }
 import ./digits { Digits, Length, Radix }
 import ./label { Label }
 
@@ -11,8 +12,7 @@ internal const max_term = 0x7fff_ffff
 internal type Term = Int where 1 <= it <= max_term
 
 type LabelsPerSecond = Int where 1 <= it <= digits.max_radix
-type LabelsPerHour = Int where 1 <= it <= 3600 * digits.max_radix
-type SkippedLabels = Int where 0 <= it < digits.max_radix
+type LabelsPerDay = Int where 1 <= it <= 86_400 * digits.max_radix
 
 // A rule for skipped labels. Bit m of `minutes` is set if minute m of each hour skips them.
 pub type Skip { labels: Int, minutes: u64 }
@@ -27,19 +27,28 @@ pub fn Skip.new(labels: Int, in_minute: fn(Int) -> Bool) -> Skip {
   Skip { labels, minutes }
 }
 
+// How many minutes of the hour skip labels, up to and including this one.
+inline fn Skip.gaps_through(self, minute: Int) -> Int {
+  require 0 <= minute < 60
+
+  (@minutes <<% (63 - minute)).count_ones()
+}
+
 // Labels count to `labels_per_second`, while `frames` frames really go by in `seconds` seconds.
 pub type Rate {
   pub readonly labels_per_second: LabelsPerSecond,
   pub readonly frames: Term,
   pub readonly seconds: Term,
   radix: Radix,
-  skipped_labels: SkippedLabels,
-  gap: Digits,  // This is skipped_labels as packed digits.
+  gap: Digits,  // This is how many labels a minute skips, as packed digits.
   skipping_minutes: u64,
-  labels_per_hour: LabelsPerHour,
+  day: LabelsPerDay,
   one_frame: Length,
   gap_counts: GapCounts,
   corrections: Corrections,
+  starts: Starts,
+  skip_finder: SkipFinder,
+  dial: Dial,
 }
 
 pub type InvalidRate = labels_per_second | speed | skip
@@ -87,13 +96,15 @@ pub fn Rate.new(labels_per_second: Int, speed: (Int, Int)? = none, skip: Skip? =
     frames: Term.of(frames) else fail :speed,
     seconds: Term.of(seconds) else fail :speed,
     radix,
-    skipped_labels: rule.labels,
     gap,
     skipping_minutes: rule.minutes,
-    labels_per_hour: 3600 * labels_per_second - rule.labels * rule.minutes.count_ones(),
+    day: 24 * (3600 * labels_per_second - rule.labels * rule.gaps_through(59)),
     one_frame: radix.length(if labels_per_second == 1 { digits.pack(0, 0, 1, 0) } else { 1 }),
-    gap_counts: gap_counts_for(rule.minutes),
+    gap_counts: gap_counts_for(rule),
     corrections: corrections_for(radix, gap),
+    starts: starts_for(labels_per_second, rule),
+    skip_finder: SkipFinder.new(labels_per_second, rule),
+    dial: Dial.new(labels_per_second),
   }
 }
 

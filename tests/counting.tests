@@ -41,6 +41,17 @@ test "frame numbers match the plain clock's" (plain: PlainRate, spots: List<Spot
   }
 }
 
+test "the largest counts are exact on both sides of each minute" {
+  plain = PlainRate.of(each(997, 1000), each(1, 996), minute => minute % 7 != 0)
+  rate = plain.build()
+  for minute in 0..=60 {
+    for frames in [-1, 0] {
+      number = 23 * plain.labels_before(60) + plain.labels_before(minute) + frames
+      expect time_of(rate.from_frame_number(number)) == plain.time_at(number)
+    }
+  }
+}
+
 test "a step of any size can be taken back" (plain: PlainRate, spot: Spot, frames: Int) {
   rate = plain.build()
   number = plain.number_of(spot)
