@@ -1,8 +1,10 @@
 // Converts between frames and audio samples, for a tape that runs at exactly its nominal speed.
 //
 // Each position is worked out from frame 0 as an exact fraction and rounded once, so errors can't
-// add up.
+// add up. Near frame 0, the division is done by a binary fraction that's precise enough to give the
+// same answer.
 
+import hint
 import ./label { Label }
 import ./rate { Rate, Term, max_term }
 
@@ -15,9 +17,27 @@ const max_frame_samples = 1 << 32
 
 type Product = Int where 1 <= it <= max_term * max_term
 
+// Up to here, a frame's half samples fit in an Int, and 64 bits of their fraction are enough.
+const near_frames = 1 << 29
+
+type HalfSamples = Int where 0 <= it <= 2 * max_frame_samples
+type NearSamples = Int where 0 <= it <= 1 << 62
+
 // Exactly `samples` samples go by in `rate.frames` frames.
-pub type Timebase { pub readonly rate: Rate, pub readonly sample_rate: Term, samples: Product }
-  where min_frame_samples * rate.frames <= samples <= max_frame_samples * rate.frames
+pub type Timebase {
+  pub readonly rate: Rate,
+  pub readonly sample_rate: Term,
+  samples: Product,
+
+  // The half samples in a frame, with 64 bits of fraction, rounded up.
+  half_samples: HalfSamples,
+  half_samples_fraction: u64,
+
+  // The frames in half a sample, as the nearest 64-bit fraction below that. It's precise enough for
+  // the first `near_samples` samples.
+  frames_fraction: u64,
+  near_samples: NearSamples,
+} where min_frame_samples * rate.frames <= samples <= max_frame_samples * rate.frames
   claim @samples == @sample_rate * @rate.seconds
 
 pub type InvalidTimebase = sample_rate | frame_length
@@ -42,21 +62,45 @@ pub fn Timebase.new(rate: Rate, sample_rate: Int) -> Timebase fails InvalidTimeb
     fail :frame_length
   }
 
-  Timebase { rate, sample_rate, samples }
+  (frames, halves) = (u64(rate.frames), 2 * u64(samples))
+  Timebase {
+    rate,
+    sample_rate,
+    samples,
+    half_samples: Int(halves / frames),
+    half_samples_fraction: (halves % frames).div_wide(frames - 1, frames).0,
+    frames_fraction: (frames - 1).div_wide(u64.max_value(), halves).0,
+    near_samples: (1 << 62) / samples,
+  }
 }
 
 // The sample at which a frame starts, if frame 0 starts at sample 0. It's the nearest one, and a
 // tie goes to the later. Returns none if that doesn't fit in an Int.
-pub fn Timebase.start_of_frame(self, frame: Int) -> Int? {
+pub inline fn Timebase.start_of_frame(self, frame: Int) -> Int? {
   claim if result is some(sample) { @is_start_of(frame, sample) }
   claim if -2_000_000_000 <= frame <= 2_000_000_000 { result is not none }
 
+  if 0 <= frame < near_frames { @start_of_near_frame(frame) } else { @start_of_any_frame(frame) }
+}
+
+inline fn Timebase.start_of_near_frame(self, frame: Int) -> Int {
+  require 0 <= frame < near_frames
+  claim @is_start_of(frame, result)
+
+  (frame * @half_samples + Int(u64(frame).mul_high(@half_samples_fraction)) + 1) >> 1
+}
+
+fn Timebase.start_of_any_frame(self, frame: Int) -> Int? {
+  claim if result is some(sample) { @is_start_of(frame, sample) }
+  claim if -2_000_000_000 <= frame <= 2_000_000_000 { result is not none }
+
+  hint.no_inline()
   frames = i128(@rate.frames)
   Int.of((2 * i128(frame) * @samples + frames).floor_div(2 * frames))
 }
 
 // The frame that a sample belongs to, which is the last one that starts at or before it.
-pub fn Timebase.frame_at(self, sample: Int) -> Int {
+pub inline fn Timebase.frame_at(self, sample: Int) -> Int {
   claim every frame: Int {
     if @is_start_of(frame, sample) { result == frame }
   }
@@ -67,29 +111,34 @@ pub fn Timebase.frame_at(self, sample: Int) -> Int {
     }
   }
 
+  if 0 <= sample < @near_samples { return Int(u64(2 * sample + 1).mul_high(@frames_fraction)) }
+  hint.cold_path()
+  @frame_at_any_sample(sample)
+}
+
+fn Timebase.frame_at_any_sample(self, sample: Int) -> Int {
+  hint.no_inline()
   Int(((2 * i128(sample) + 1) * @rate.frames - 1).floor_div(2 * i128(@samples)))
 }
 
 // The sample at which a label first starts, in a recording that has `origin` at sample 0. A label
 // that's earlier in the day than the origin is reached by way of midnight.
-pub fn Timebase.sample_of(self, label: Label, origin: Label) -> Int {
+pub inline fn Timebase.sample_of(self, label: Label, origin: Label) -> Int {
   require @rate.has(label), @rate.has(origin)
   claim @is_start_of(@rate.frames_between(origin, label), result)
 
-  @start_of_frame(@rate.frames_between(origin, label)) else panic("a day's samples fit in an Int")
+  @start_of_near_frame(@rate.frames_between(origin, label))
 }
 
 // The label of any sample, in a recording that has `origin` at sample 0. It has the origin's flags.
-pub fn Timebase.label_at(self, sample: Int, origin: Label) -> Label {
+pub inline fn Timebase.label_at(self, sample: Int, origin: Label) -> Label {
   require @rate.has(origin)
 
   @rate.step(origin, @frame_at(sample))
 }
 
 // One frame's samples, rounded.
-internal fn Timebase.frame_length(self) -> Int {
-  @start_of_frame(1) else panic("a frame's samples fit in an Int")
-}
+internal fn Timebase.frame_length(self) -> Int { @start_of_near_frame(1) }
 
 // Whether a count of samples is less than half a frame from the exact length of some frames.
 internal inline fn Timebase.is_about(self, samples: Int, frames: Size) -> Bool {

@@ -1,3 +1,4 @@
+import arrays
 import timecode { Rate, Timebase, fps_24, fps_25, fps_29_97, fps_29_97_drop }
 
 test "NTSC at 48 kHz has 8008 samples in every five frames, for ever" {
@@ -68,4 +69,22 @@ test "any speed places a frame as std does" (speed: (Term, Term), sample_rate: T
     frame.mul_div(sample_rate * seconds, frames, if frame < 0 { :half_down } else { :half_up })
   expect timebase.start_of_frame(frame) == start
   if start is some(sample) { expect timebase.frame_at(sample) == frame }
+}
+
+type Shift = Int where 0 <= it < 62
+
+// Frames and samples near zero take a shortcut, so this tries each size on both sides of its end.
+test "frames of every size are exact" (terms: [(Term, Shift); 3], number: Int) {
+  [frames, seconds, sample_rate] = arrays.map(terms, ((term, shift)) => max(term >> (shift / 2), 1))
+  timebase = Timebase.new(Rate.new(30, (frames, seconds)), sample_rate) catch :frame_length {
+    return
+  }
+
+  for shift in 1..64 {
+    frame = (number & Int.max_value()) >> shift
+    start = frame.mul_div(sample_rate * seconds, frames, :half_up)
+    expect timebase.start_of_frame(frame) == start
+    sample = start else continue
+    expect timebase.frame_at(sample) == frame and timebase.frame_at(sample - 1) == frame - 1
+  }
 }
