@@ -12,18 +12,31 @@ import hint
 pub inline fn Rate.next(self, label: Label) -> Label {
   require @has(label)
 
-  if not @radix.is_last_of_second(label.time()) { return label.next_in_second() }
+  if not @radix.is_last_of_second(label.word) { return label.next_in_second() }
+  hint.cold_path()
+  @next_second(label)
+}
+
+// The rare cases have functions of their own, which keep them out of a caller's loop.
+fn Rate.next_second(self, label: Label) -> Label {
+  hint.no_inline()
   next = label.plus(@one_frame)
-  if @is_skipped(next.time()) { next.with_time(next.time() | @gap) } else { next }
+  if @is_skipped(next.word) { next.with_time(next.time() | @gap) } else { next }
 }
 
 // The label one frame earlier.
 pub inline fn Rate.previous(self, label: Label) -> Label {
   require @has(label)
 
-  if digits.frame_digits(label.time()) > @gap { return label.previous_in_second() }
+  if digits.frame_digits(label.word) > @gap { return label.previous_in_second() }
+  hint.cold_path()
+  @previous_near_edge(label)
+}
+
+fn Rate.previous_near_edge(self, label: Label) -> Label {
+  hint.no_inline()
   previous = label.minus(@one_frame)
-  if @is_skipped(previous.time()) { @jump_gap(previous, -1) } else { previous }
+  if @is_skipped(previous.word) { @plus_gaps(previous, -1) } else { previous }
 }
 
 // Moves a label later by `length`, which stands for the frames from midnight up to it. The result
@@ -52,60 +65,60 @@ const max_correction = 30
 
 // Entry `max_correction + n` is the length of n gaps. A negative one is counted back from midnight,
 // so that adding it subtracts.
-type Corrections = [Length; 2 * max_correction + 1]
+type Corrections = [Digits; 2 * max_correction + 1]
 
 fn corrections_for(radix: Radix, gap: Digits) -> Corrections {
-  var corrections: Corrections = [radix.length(0); 2 * max_correction + 1]
-  var later: Digits = 0, earlier: Digits = 0
+  var corrections: Corrections = [0; 2 * max_correction + 1], later: Digits = 0, earlier: Digits = 0
   one_gap = radix.length(gap)
   for gaps in 1..=max_correction {
     (later, earlier) = (digits.add(later, one_gap), digits.subtract(earlier, one_gap))
-    corrections[max_correction + gaps] = radix.length(later)
-    corrections[max_correction - gaps] = radix.length(earlier)
+    corrections[max_correction + gaps] = later
+    corrections[max_correction - gaps] = earlier
   }
 
   corrections
 }
 
-// How many minutes of the hour skip labels, up to and including each one, by its packed digits.
-type GapCounts = [u8; 0x80]
-
-fn gap_counts_for(skip: Skip) -> GapCounts {
-  var counts: GapCounts = [0; 0x80]
-  for minute in 0..60 {
-    counts[digits.to_pair(minute)] = u8(skip.gaps_through(minute))
-  }
-
-  counts
-}
-
 inline fn Rate.gaps_before(self, label: Label) -> Int {
-  @gap_counts[digits.minute_digits(label.word)]
+  @minutes[digits.minute_digits(label.word)].gaps_through
 }
 
 // How many more gaps come before `sum` than before its two terms together. Whole hours cancel out,
 // apart from one that the minutes carried into.
 inline fn Rate.uncounted_gaps(self, a: Label, b: Label, sum: Label) -> Int {
   has_carried = digits.within_hour(sum.word) < digits.within_hour(a.word)
-  (plain, carried) = (-@gaps_before(b), @gap_counts[0x59] - @gaps_before(b))
+  (plain, carried) = (-@gaps_before(b), @minutes[0x59].gaps_through - @gaps_before(b))
   @gaps_before(sum) - @gaps_before(a) + (if has_carried { carried } else { plain })
 }
 
-// Moves a label by the length of some gaps. That's under half a minute, so it reaches at most one
-// real gap, which it then has to jump.
+// Moves a label by the length of some gaps. In drop frame that's never more than one. Branching on
+// the count is faster than looking it up, since it seldom changes from one label to the next.
 inline fn Rate.move_by_gaps(self, label: Label, gaps: Int) -> Label {
-  if gaps == 0 and digits.within_minute(label.word) >= @gap { return label }
-  moved = label.plus(@corrections[max_correction + gaps])
-  is_same_minute = digits.minute_digits(moved.word ^ label.word) == 0
-  if is_same_minute and not @is_skipped(moved.time()) { return moved }
+  nudged: Label? = match gaps {
+    0 => label
+    1 => label.nudged(@gap_later)
+    -1 => label.nudged(@gap_earlier)
+    else => none
+  }
 
+  if nudged is some(moved) and digits.within_minute(moved.word) >= @gap { return moved }
   hint.cold_path()
-  if not @skips_in_minute_of((if gaps > 0 { moved } else { label }).time()) { return moved }
-  @jump_gap(moved, if gaps > 0 { 1 } else { -1 })
+  @move_by_any_gaps(label, gaps)
 }
 
-// Moves a label one gap later or earlier. That's rare, so it's kept out of a caller's loop.
-fn Rate.jump_gap(self, label: Label, direction: Int) -> Label {
+// The move is under half a minute, so it reaches at most one real gap, which it then has to jump.
+fn Rate.move_by_any_gaps(self, label: Label, gaps: Int) -> Label {
   hint.no_inline()
-  label.plus(@corrections[max_correction + direction])
+  moved = @plus_gaps(label, gaps)
+  if digits.is_same_minute(moved.word, label.word) and not @is_skipped(moved.word) { return moved }
+
+  if gaps > 0 {
+    if @gap_in_minute_of(moved.word) > 0 { @plus_gaps(moved, 1) } else { moved }
+  } else {
+    if @gap_in_minute_of(label.word) > 0 { @plus_gaps(moved, -1) } else { moved }
+  }
+}
+
+fn Rate.plus_gaps(self, label: Label, gaps: Int) -> Label {
+  label.plus(@radix.length(@corrections[max_correction + gaps]))
 }

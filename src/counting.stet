@@ -9,59 +9,48 @@ type Starts { hours: [u32; 0x40], minutes: [i32; 0x80], seconds: [u16; 0x80] }
 fn starts_for(labels_per_second: Int, skip: Skip) -> Starts {
   var starts = Starts { hours: [0; 0x40], minutes: [0; 0x80], seconds: [0; 0x80] }
   for n in 0..60 {
-    skipped = skip.labels * skip.gaps_through(n)
-    starts.minutes[digits.to_pair(n)] = i32(60 * n * labels_per_second - skipped)
+    starts.minutes[digits.to_pair(n)] = i32(60 * n * labels_per_second - skip.labels_through(n))
     starts.seconds[digits.to_pair(n)] = u16(n * labels_per_second)
   }
 
-  per_hour = 3600 * labels_per_second - skip.labels * skip.gaps_through(59)
+  per_hour = 3600 * labels_per_second - skip.labels_through(59)
   for n in 0..24 { starts.hours[digits.to_pair(n)] = u32(n * per_hour) }
   starts
 }
 
-// Finds how many labels were skipped before a frame.
-type SkipFinder {
-  per_hour: u32,
-  skipped_per_hour: u16,
+// Finds how many labels were skipped before a frame, from which 64th of its hour it's in.
+type SkipFinder { per_hour: u32, skipped_per_hour: u16, in_slots: Reciprocal, slots: [Slot; 64] }
 
-  // Reciprocals of an hour's labels, and of a whole minute's.
-  in_hours: Int,
-  in_minutes: Int,
-
-  // Entry m has the labels that an hour skips through minute m, and the frames that it has so far.
-  skipped: [u16; 60],
-  ends: [u32; 60],
-}
+// A slot is shorter than any minute, so at most one minute ends in it. `end` is where its first
+// minute ends, in frames of the hour, and `skipped` counts the hour's labels before and after that.
+type Slot { end: u32 = 0, skipped: (u16, u16) = (0, 0) }
 
 // A day has fewer than 2^27 frames, and an hour has fewer than 2^22. With this many bits, a
 // reciprocal that's rounded up gives the exact quotient.
 const fraction_bits = 49
 
+type Reciprocal = Int where 1 <= it <= 1 << fraction_bits
+
 fn SkipFinder.new(labels_per_second: Int, skip: Skip) -> SkipFinder {
-  var skipped = [u16(0); 60], ends = [u32(0); 60]
-  for minute in 0..60 {
-    skipped[minute] = u16(skip.labels * skip.gaps_through(minute))
-    ends[minute] = u32(60 * (minute + 1) * labels_per_second - skipped[minute])
+  skipped_per_hour = skip.labels_through(59)
+  per_hour = 3600 * labels_per_second - skipped_per_hour
+  var slots = [Slot {}; 64], minute = 0
+  for index, edit slot in slots {
+    end = 60 * (minute + 1) * labels_per_second - skip.labels_through(minute)
+    skipped = (u16(skip.labels_through(minute)), u16(skip.labels_through(min(minute + 1, 59))))
+    slot = Slot { end: u32(end), skipped }
+    if end <= ((index + 1) * per_hour).ceil_div(64) { minute += 1 }
   }
 
-  one = 1 << fraction_bits
-  SkipFinder {
-    per_hour: ends[59],
-    skipped_per_hour: skipped[59],
-    in_hours: one.ceil_div(ends[59]),
-    in_minutes: one.ceil_div(60 * labels_per_second),
-    skipped,
-    ends,
-  }
+  in_slots = (64 << fraction_bits).ceil_div(per_hour)
+  SkipFinder { per_hour: u32(per_hour), skipped_per_hour: u16(skipped_per_hour), in_slots, slots }
 }
 
 inline fn SkipFinder.skipped_before(self, number: Int) -> Int {
-  hours = (number * @in_hours) >> fraction_bits
-  in_hour = number - hours * @per_hour
-
-  // An hour skips less than a minute's labels, so this is the right minute or the one before it.
-  guess = (in_hour * @in_minutes) >> fraction_bits
-  hours * @skipped_per_hour + @skipped[guess + Int(in_hour >= @ends[guess])]
+  in_day = (number * @in_slots) >> fraction_bits
+  hours = in_day >> 6
+  Slot { end, skipped: (before, after) } = @slots[in_day & 63]
+  hours * @skipped_per_hour + (if number - hours * @per_hour < end { before } else { after })
 }
 
 pub fn Rate.labels_per_day(self) -> Int { @day }
@@ -100,9 +89,19 @@ pub inline fn Rate.frames_between(self, from: Label, to: Label) -> Int {
 
 // The test saves a 64-bit division in the usual case.
 inline fn Rate.in_day(self, number: Int) -> Int {
-  if 0 <= number < @day { number } else { number.floor_mod(@day) }
+  if u64.wrap(number) < u64(@day) { return number }
+  hint.cold_path()
+  @wrap_into_day(number)
+}
+
+fn Rate.wrap_into_day(self, number: Int) -> Int {
+  claim 0 <= result < @day
+
+  hint.no_inline()
+  number.floor_mod(@day)
 }
 
 inline fn Rate.time_at(self, number: Int) -> Digits {
-  @dial.time_at(if @skips_labels() { number + @skip_finder.skipped_before(number) } else { number })
+  skipped = if @skips_labels() { @skip_finder.skipped_before(number) } else { 0 }
+  @dial.time_at(u64(number + skipped))
 }

@@ -5,28 +5,36 @@ import ./digits { Digits }
 
 internal type PerSecond = Int where 1 <= it <= digits.max_radix
 
-// A day has fewer than 2^27 frames, and ten seconds have fewer than 2^14. With this many bits, a
-// reciprocal that's rounded up gives the exact quotient.
-const fraction_bits = 41
+// A reciprocal that's rounded up gives the exact quotient if it has as many bits as the dividend
+// times the divisor. That's at most a day's frames times those of one second, or of ten.
+const second_bits = 37
+const tens_bits = 40
 
-type Reciprocal = Int where 1 <= it <= 1 << fraction_bits
+type Reciprocal = u64 where 1 <= it <= 1 << second_bits
 
 internal type Dial { per_second: PerSecond, in_seconds: Reciprocal, in_tens: Reciprocal }
 
 internal fn Dial.new(per_second: PerSecond) -> Dial {
-  one = 1 << fraction_bits
-  Dial { per_second, in_seconds: one.ceil_div(per_second), in_tens: one.ceil_div(10 * per_second) }
+  Dial {
+    per_second,
+    in_seconds: u64((1 << second_bits).ceil_div(per_second)),
+    in_tens: u64((1 << tens_bits).ceil_div(10 * per_second)),
+  }
 }
 
 // The count has to be less than a day's.
-internal inline fn Dial.time_at(self, count: Int) -> Digits {
-  seconds = (count * @in_seconds) >> fraction_bits
-  tens = (count * @in_tens) >> fraction_bits
-  u64(((seconds + carried[tens]) << 16) + packed_frames[count - seconds * @per_second])
+internal inline fn Dial.time_at(self, count: u64) -> Digits {
+  require count < 86_400 * digits.max_radix
+
+  seconds = (count * @in_seconds) >> second_bits
+  tens = (count * @in_tens) >> tens_bits
+  ((seconds + carried[tens]) << 16) + packed_frames[count - seconds * u64(@per_second)]
 }
 
+type Carried = u32 where it <= 0x23_59_59
+
 // What packing adds to a count of seconds, which only changes when its last digit carries.
-const carried: List<u32> = List.filled_by(8640, tens => {
+const carried: List<Carried> = List.filled_by(8640, tens => {
   u32(Int(digits.pack(tens / 360, tens / 6 % 60, tens % 6 * 10, 0) >> 16) - 10 * tens)
 })
 

@@ -5,7 +5,7 @@ test "the ends of the day are exact at every rate" {
     for second in [0, 1, 9, 10, 86_389, 86_390, 86_398, 86_399] {
       for frames in [0, per_second - 1] {
         expected = digits.pack(second / 3600, second / 60 % 60, second % 60, frames)
-        expect dial.time_at(second * per_second + frames) == expected
+        expect dial.time_at(u64(second * per_second + frames)) == expected
       }
     }
   }

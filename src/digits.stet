@@ -47,11 +47,9 @@ internal inline fn is_time_of_day(time: Digits) -> Bool {
 }
 
 // Whether a time of day has fewer frames than make a second.
-internal inline fn Radix.has(self, time: Digits) -> Bool { frame_digits(time) < @limit }
+internal inline fn Radix.has(self, word: u64) -> Bool { frame_digits(word) < @limit }
 
-internal inline fn Radix.is_last_of_second(self, time: Digits) -> Bool {
-  frame_digits(time) >= @last
-}
+internal inline fn Radix.is_last_of_second(self, word: u64) -> Bool { frame_digits(word) >= @last }
 
 // A time that's ready to be added or subtracted in one pass. Making it takes a pass of its own,
 // which a loop that moves many labels by one length only does once.
@@ -92,6 +90,25 @@ internal inline fn add(word: u64, length: Length) -> u64 {
 internal inline fn subtract(word: u64, length: Length) -> u64 {
   frames_borrow = frame_digits(word) < frame_digits(length.time)
   subtract_digits(word, length.raised(0, frames_borrow, word & mask < length.time))
+}
+
+// A length that's cheaper to add, since it's known whether the hours will carry. That's so for a
+// move of a few frames that stays in its minute: never going forward, and always going back.
+internal type Nudge { plain: u64, carrying: u64, room: u16 }
+
+internal fn Radix.nudge(self, time: Digits, is_backward: Bool) -> Nudge {
+  length = @length(if is_backward { subtract(0, @length(time)) } else { time })
+  Nudge {
+    plain: length.raised(bias, false, is_backward),
+    carrying: length.raised(bias, true, is_backward),
+    room: u16.wrap(length.room),
+  }
+}
+
+// If the result isn't in the word's minute, its hours and flags may be wrong.
+internal inline fn Nudge.apply(self, word: u64) -> u64 {
+  (plain, carrying) = (@plain, @carrying)
+  add_biased(word, if frame_digits(word) > @room { carrying } else { plain })
 }
 
 inline fn Length.raised(self, by: Digits, in_frames: Bool, in_hours: Bool) -> u64 {
@@ -149,6 +166,8 @@ const unpacked_frames: List<u16> =
 internal inline fn hour_digits(word: u64) -> Int { Int((word >> 32) & 0x3f) }
 internal inline fn minute_digits(word: u64) -> Int { Int((word >> 24) & 0x7f) }
 internal inline fn second_digits(word: u64) -> Int { Int((word >> 16) & 0x7f) }
+
+internal inline fn is_same_minute(a: u64, b: u64) -> Bool { a ^ b <= 0xff_ffff }
 
 // Keeps just the frames.
 internal inline fn frame_digits(word: u64) -> Digits { word & frames_mask }

@@ -1,6 +1,6 @@
 // A timecode label, as decimal digits and flags in one word.
 
-import ./digits { Digits, Length }
+import ./digits { Digits, Length, Nudge }
 
 // The flags of SMPTE timecode, in the order of their bits. Arithmetic passes them through.
 pub type Flag = drop_frame | color_frame | field_mark | group_0 | group_1 | group_2
@@ -35,6 +35,12 @@ internal inline fn Label.plus(self, length: Length) -> Label {
 
 internal inline fn Label.minus(self, length: Length) -> Label {
   Label { word: digits.subtract(@word, length) }
+}
+
+// Returns none if the label would leave its minute.
+internal inline fn Label.nudged(self, nudge: Nudge) -> Label? {
+  word = nudge.apply(@word)
+  if digits.is_same_minute(word, @word) { Label { word } } else { none }
 }
 
 // The neighbors of a label, which have to be in its second.

@@ -3,8 +3,8 @@
 part arithmetic, counting
 
 import ./dial { Dial }
-import ./digits { Digits, Length, Radix }
-import ./label { Label }
+import ./digits { Digits, Length, Nudge, Radix }
+import ./label { Flag, Label }
 
 // The largest term of a speed or a sample rate. It lets any sample position be exact in an i128.
 internal const max_term = 0x7fff_ffff
@@ -34,6 +34,26 @@ inline fn Skip.gaps_through(self, minute: Int) -> Int {
   (@minutes <<% (63 - minute)).count_ones()
 }
 
+inline fn Skip.labels_through(self, minute: Int) -> Int { @labels * @gaps_through(minute) }
+
+// What a minute skips, as packed digits, and how many minutes of the hour have skipped so far.
+type Minute { gap: u16 = 0, gaps_through: u16 = 0 }
+
+// The index is a minute's packed digits.
+type Minutes = [Minute; 0x80]
+
+fn minutes_for(skip: Skip, gap: Digits) -> Minutes {
+  var minutes: Minutes = [Minute {}; 0x80]
+  for minute in 0..60 {
+    minutes[digits.to_pair(minute)] = Minute {
+      gap: if (skip.minutes >> minute) & 1 == 1 { u16(gap) } else { 0 },
+      gaps_through: u16(skip.gaps_through(minute)),
+    }
+  }
+
+  minutes
+}
+
 // Labels count to `labels_per_second`, while `frames` frames really go by in `seconds` seconds.
 pub type Rate {
   pub readonly labels_per_second: LabelsPerSecond,
@@ -43,8 +63,14 @@ pub type Rate {
   gap: Digits,  // This is how many labels a minute skips, as packed digits.
   skipping_minutes: u64,
   day: LabelsPerDay,
+
+  // No word at this rate has these. Counting drop frame labels as if none were skipped would
+  // misplace them by seconds in each hour.
+  foreign_bits: u64,
   one_frame: Length,
-  gap_counts: GapCounts,
+  gap_later: Nudge,
+  gap_earlier: Nudge,
+  minutes: Minutes,
   corrections: Corrections,
   starts: Starts,
   skip_finder: SkipFinder,
@@ -98,9 +124,12 @@ pub fn Rate.new(labels_per_second: Int, speed: (Int, Int)? = none, skip: Skip? =
     radix,
     gap,
     skipping_minutes: rule.minutes,
-    day: 24 * (3600 * labels_per_second - rule.labels * rule.gaps_through(59)),
+    day: 24 * (3600 * labels_per_second - rule.labels_through(59)),
+    foreign_bits: if rule.minutes == 0 { Flag.drop_frame.bit() } else { 0 },
     one_frame: radix.length(if labels_per_second == 1 { digits.pack(0, 0, 1, 0) } else { 1 }),
-    gap_counts: gap_counts_for(rule),
+    gap_later: radix.nudge(gap, is_backward: false),
+    gap_earlier: radix.nudge(gap, is_backward: true),
+    minutes: minutes_for(rule, gap),
     corrections: corrections_for(radix, gap),
     starts: starts_for(labels_per_second, rule),
     skip_finder: SkipFinder.new(labels_per_second, rule),
@@ -112,7 +141,7 @@ pub fn Rate.skips_labels(self) -> Bool { @skipping_minutes != 0 }
 
 // Whether a label exists at this rate. One that was made by another rate may not.
 pub inline fn Rate.has(self, label: Label) -> Bool {
-  @radix.has(label.time()) and not @is_skipped(label.time())
+  @radix.has(label.word) and not @is_skipped(label.word)
 }
 
 // Makes a label from its fields. It's flagged as drop frame if this rate skips labels.
@@ -129,13 +158,14 @@ pub fn Rate.label(self, hours: Int, minutes: Int, seconds: Int, frames: Int) -> 
 pub inline fn Rate.from_word(self, word: u64) -> Label fails InvalidLabel {
   claim if succeeds { @has(result) }
 
-  label = Label.of_word(word) else fail :out_of_range
-  if not @radix.has(label.time()) { fail :out_of_range }
-  if @is_skipped(label.time()) { fail :skipped }
+  if word & @foreign_bits == 0 and Label.of_word(word) is some(label) and @has(label) {
+    return label
+  }
 
-  // Counting drop frame labels as if none were skipped would misplace them by seconds in each hour.
-  if label.has_flag(:drop_frame) and not @skips_labels() { fail :not_drop_frame }
-  label
+  hint.cold_path()
+  label = Label.of_word(word) else fail :out_of_range
+  if not @radix.has(label.word) { fail :out_of_range }
+  fail if @is_skipped(label.word) { InvalidLabel.skipped } else { InvalidLabel.not_drop_frame }
 }
 
 // Reads a label such as 01:02:03:04. A `;` in place of any `:` says that it's drop frame.
@@ -158,10 +188,10 @@ inline fn Rate.flagged(self, time: Digits) -> Label {
   Label.of_time(time).with_flag(:drop_frame, @skips_labels())
 }
 
-inline fn Rate.is_skipped(self, time: Digits) -> Bool {
-  digits.within_minute(time) < @gap and @skips_in_minute_of(time)
+inline fn Rate.is_skipped(self, word: u64) -> Bool {
+  digits.within_minute(word) < @gap_in_minute_of(word)
 }
 
-inline fn Rate.skips_in_minute_of(self, time: Digits) -> Bool {
-  (@skipping_minutes >> digits.minutes_of(time)) & 1 == 1
+inline fn Rate.gap_in_minute_of(self, word: u64) -> Digits {
+  @minutes[digits.minute_digits(word)].gap
 }

@@ -111,7 +111,10 @@ pub inline fn Timebase.frame_at(self, sample: Int) -> Int {
     }
   }
 
-  if 0 <= sample < @near_samples { return Int(u64(2 * sample + 1).mul_high(@frames_fraction)) }
+  if u64.wrap(sample) < u64(@near_samples) {
+    return Int(u64(2 * sample + 1).mul_high(@frames_fraction))
+  }
+
   hint.cold_path()
   @frame_at_any_sample(sample)
 }
