@@ -12,7 +12,11 @@ const tens_bits = 40
 
 type Reciprocal = u64 where 1 <= it <= 1 << second_bits
 
-internal type Dial { per_second: PerSecond, in_seconds: Reciprocal, in_tens: Reciprocal }
+internal type Dial {
+  internal readonly per_second: PerSecond,
+  in_seconds: Reciprocal,
+  in_tens: Reciprocal,
+}
 
 internal fn Dial.new(per_second: PerSecond) -> Dial {
   Dial {
@@ -29,6 +33,11 @@ internal inline fn Dial.time_at(self, count: u64) -> Digits {
   seconds = (count * @in_seconds) >> second_bits
   tens = (count * @in_tens) >> tens_bits
   ((seconds + carried[tens]) << 16) + packed_frames[count - seconds * u64(@per_second)]
+}
+
+// How many frames a time is into its ten seconds.
+internal inline fn Dial.count_in_tens(self, word: u64) -> Int {
+  digits.second_digits(word) % 16 * @per_second + digits.frames_of(word)
 }
 
 type Carried = u32 where it <= 0x23_59_59

@@ -167,13 +167,14 @@ internal inline fn hour_digits(word: u64) -> Int { Int((word >> 32) & 0x3f) }
 internal inline fn minute_digits(word: u64) -> Int { Int((word >> 24) & 0x7f) }
 internal inline fn second_digits(word: u64) -> Int { Int((word >> 16) & 0x7f) }
 
+// The hours, the minutes and the tens of seconds, which take 18 bits.
+internal inline fn tens_digits(word: u64) -> u32 { u32((word >> 20) & 0x3_ffff) }
+internal inline fn from_tens_digits(tens: u32) -> Digits { u64(tens) << 20 }
+
 internal inline fn is_same_minute(a: u64, b: u64) -> Bool { a ^ b <= 0xff_ffff }
 
 // Keeps just the frames.
 internal inline fn frame_digits(word: u64) -> Digits { word & frames_mask }
-
-// Leaves out the frames.
-internal inline fn whole_seconds(time: Digits) -> Digits { time & ~frames_mask }
 
 // Leaves out the hours.
 internal inline fn within_hour(word: u64) -> Digits { word & 0xff_ff_ffff }

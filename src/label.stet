@@ -22,6 +22,11 @@ internal inline fn Label.of_word(word: u64) -> Label? {
 
 internal inline fn Label.of_time(time: Digits) -> Label { Label { word: time } }
 
+internal inline fn Label.of_parts(time: Digits, flags: u8) -> Label {
+  Label { word: (u64(flags) << digits.width) | time }
+}
+
+internal inline fn Label.flags(self) -> u8 { u8(@word >> digits.width) }
 internal inline fn Label.time(self) -> Digits { @word & digits.mask }
 
 internal inline fn Label.with_time(self, time: Digits) -> Label {

@@ -74,7 +74,7 @@ pub type Rate {
   corrections: Corrections,
   starts: Starts,
   skip_finder: SkipFinder,
-  dial: Dial,
+  internal readonly dial: Dial,
 }
 
 pub type InvalidRate = labels_per_second | speed | skip

@@ -1,10 +1,15 @@
 // Divides a captured stream of labels into continuous runs, and maps them onto samples.
 //
 // A tape is never quite at its nominal speed, so each frame keeps the sample at which it was read.
+// That usually takes one byte, since a frame is about as long as its neighbors.
 
+part dividing
+
+import ./dial { Dial }
 import ./digits { Digits }
 import ./label { Label }
 import ./rate { Rate }
+import ./steps { Steps }
 import ./timebase { Timebase }
 
 // Samples within this of zero can be subtracted, and have a frame added, with no overflow.
@@ -22,25 +27,46 @@ pub data Run { first: Label, last: Label, frames: Size, start: Int, end: Int }
 // It's estimated if it lies in a dropout, and so was never read.
 pub data Place { label: Label, run: Size, start: Int, end: Int, is_estimated: Bool = false }
 
-type Frame { label: Label, start: Sample, is_estimated: Bool = false }
+// A label's digits down to the tens of seconds, and then its frame within those ten seconds. Labels
+// are only skipped as a minute starts, so within ten seconds, a run's keys count up by one.
+type Key = u32
 
-// The part of a run whose labels are all in one second. It's the tape's frames `from..to`,
-// and its label with n frames is at `base + n`. Keeping that here saves a search a cache miss.
-type Piece { run: Size, from: Size, to: Size, base: Int }
+// Ten seconds have fewer than 2^14 frames, so the keys of the next ten never follow on.
+const position_bits = 14
+
+// A part of a run whose keys count up from `key`. A frame's length is `base` plus its step, and all
+// have the same flags. Frames that vary too much for that are kept in a *loose* piece.
+type Piece {
+  run: Size,
+  end: Int,
+  from: Size,  // This is where its frames begin, among the tape's steps or its loose frames.
+  key: Key,
+  base: i32,
+  frames: u16,
+  total_before: u16 = 0,  // This is the tape's total of steps at `from`.
+  flags: u8,
+  is_loose: Bool,
+}
+
+type LooseFrame { end: Int, flags: u8, is_estimated: Bool }
 
 pub type Tape {
   // These are in the order that they were played.
-  pub readonly runs: List<Run> = [],
+  pub readonly runs: List<Run>,
 
   // The positions in the capture of the readings that weren't labels at this rate.
-  pub readonly rejected: List<Size> = [],
+  pub readonly rejected: List<Size>,
 
-  // The frames of all the runs, end to end, and where each run begins among them.
-  frames: List<Frame> = [],
-  first_frames: List<Size> = [],
+  dial: Dial,
 
-  // Each second's pieces, in the order that they were played, so a search needn't visit every run.
-  pieces: Map<Digits, List<Piece>> = Map(),
+  // The pieces in the order that they were played, and the sample at which each starts.
+  pieces: List<Piece>,
+  starts: List<Int>,
+  steps: Steps,
+  loose_frames: List<LooseFrame>,
+
+  // The pieces in each ten seconds, so a search needn't visit every run.
+  by_tens: Map<Key, List<Size>>,
 }
 
 // Each case has the position of the reading in the capture.
@@ -62,98 +88,114 @@ pub InvalidCapture is Shown {
 // samples agree on how long it was. Those frames are spread evenly across it.
 pub fn Tape.new(timebase: Timebase, capture: [Reading], max_dropout: Size = 0) -> Tape
     fails InvalidCapture {
-  var tape = Tape {}
-  tape.frames.reserve(capture.size)
-  for at, reading in capture {
-    start = Sample.of(reading.sample) else fail :out_of_range(at)
-    if at > 0 and start <= capture[at - 1].sample { fail :out_of_order(at) }
-    label = timebase.rate.from_word(reading.word) catch _ {
-      tape.rejected.push(at)
-      continue
-    }
+  var divider = Divider { max_dropout }
+  divider.divide(timebase, capture)
 
-    tape.append(timebase, Frame { label, start }, max_dropout)
+  var tape = Tape {
+    runs: fitted(take divider.runs),
+    rejected: fitted(take divider.rejected),
+    dial: timebase.rate.dial,
+    pieces: fitted(take divider.pieces),
+    starts: fitted(take divider.starts),
+    steps: Steps.new(take divider.steps),
+    loose_frames: fitted(take divider.loose_frames),
+    by_tens: Map(),
   }
 
-  tape.runs = List.filled_by(tape.first_frames.size, run => tape.describe_run(timebase, run))
-  for run in 0..tape.runs.size { tape.index_run(timebase.rate.labels_per_second, run) }
+  for index, edit piece in tape.pieces {
+    if not piece.is_loose { piece.total_before = tape.steps.total_before(piece.from) }
+    tape.by_tens.get_or_insert(piece.key >> position_bits, []).push(index)
+  }
+
   tape
+}
+
+// A tape may be kept for a long time, so it gives back its lists' spare room.
+fn fitted<T>(take list: List<T>) -> List<T> {
+  var kept = list
+  kept.shrink_to_fit()
+  kept
 }
 
 // Every place where a label occurs, whatever its flags, in the order that they were played.
 pub fn Tape.places_of(self, label: Label) -> List<Place> {
-  pieces = @pieces.get(digits.whole_seconds(label.time())) else return []
-  pieces.filter_map(piece => {
-    frame = piece.base + label.frames()
-    if piece.from <= frame < piece.to { @place(piece.run, frame) } else { none }
+  if label.frames() >= @dial.per_second { return [] }
+  key = key_of(@dial, label)
+  indexes = @by_tens.get(key >> position_bits) else return []
+  indexes.filter_map(index => {
+    frame = Int(key) - @pieces[index].key
+    if 0 <= frame < @pieces[index].frames { @place(index, frame, label.time()) } else { none }
   })
 }
 
 // The frame that a sample belongs to, or none if it's outside every run.
 pub fn Tape.place_at(self, sample: Int) -> Place? {
-  run = @runs.partition_point(each => each.end <= sample)
-  if run == @runs.size or sample < @runs[run].start { return none }
-  first = @first_frames[run]
-  begun = @frames[first..first + @runs[run].frames].partition_point(frame => frame.start <= sample)
-  @place(run, first + begun - 1)
-}
-
-inline fn Tape.append(edit self, timebase: Timebase, frame: Frame, max_dropout: Size) {
-  if @frames.last() is some(last)
-      and distance(timebase, last, frame) is some(steps)
-      and steps - 1 <= max_dropout {
-    for step in 1..steps {
-      @frames.push(estimate(timebase.rate, last, frame, step, steps))
-    }
-  } else {
-    @first_frames.push(@frames.size)
+  index = @starts.partition_point(start => start <= sample) - 1
+  if index < 0 or sample >= @pieces[index].end { return none }
+  (piece, start) = (@pieces[index], @starts[index])
+  if piece.is_loose {
+    frames = @loose_frames[piece.from..piece.from + piece.frames]
+    frame = frames.partition_point(each => each.end <= sample)
+    return @place(index, frame, time_of(@dial, piece.key, frame))
   }
 
-  @frames.push(frame)
-}
+  // Guess as if the piece's frames were all one length, and then walk to the right one.
+  var frame = (sample - start) * piece.frames / (piece.end - start)
+  var begins = start + @offset_of(piece, frame), ends = begins + @length_of(piece, frame)
+  while sample < begins {
+    frame -= 1
+    (begins, ends) = (begins - @length_of(piece, frame), begins)
+  }
 
-// How many frames apart two frames are, if their labels and their samples agree on it.
-inline fn distance(timebase: Timebase, from: Frame, to: Frame) -> Int? {
-  is_next = timebase.rate.next(from.label).is_same_time(to.label)
-  steps = if is_next { 1 } else { timebase.rate.frames_between(from.label, to.label) }
-  if steps > 0 and timebase.is_about(to.start - from.start, steps) { steps } else { none }
-}
+  while sample >= ends {
+    frame += 1
+    (begins, ends) = (ends, ends + @length_of(piece, frame))
+  }
 
-// The frame that is `step` out of `steps` of the way across a dropout.
-fn estimate(rate: Rate, from: Frame, to: Frame, step: Int, steps: Int) -> Frame {
-  require 0 < step < steps
-
-  offset =
-    (to.start - from.start).mul_div(step, steps, :half_up) else panic("a part fits in an Int")
-  Frame { label: rate.step(from.label, step), start: from.start + offset, is_estimated: true }
-}
-
-// Nothing marks the end of a run's last frame, so it lasts a nominal frame, or until the next run.
-fn Tape.describe_run(self, timebase: Timebase, run: Size) -> Run {
-  (from, to) = (@first_frames[run], @first_frames.get(run + 1) else @frames.size)
-  (first, last) = (@frames[from], @frames[to - 1])
-  nominal_end = last.start + timebase.frame_length()
-  end = if @frames.get(to) is some(next) { min(nominal_end, next.start) } else { nominal_end }
-  Run { first: first.label, last: last.label, frames: to - from, start: first.start, end }
-}
-
-// Labels are only skipped at the start of a second, so a piece's frames count up by one.
-fn Tape.index_run(edit self, labels_per_second: Size, run: Size) {
-  var from = @first_frames[run]
-  end = from + @runs[run].frames
-  while from < end {
-    label = @frames[from].label
-    base = from - label.frames()
-    to = min(base + labels_per_second, end)
-    second = digits.whole_seconds(label.time())
-    @pieces.get_or_insert(second, []).push(Piece { run, from, to, base })
-    from = to
+  Place {
+    label: Label.of_parts(time_of(@dial, piece.key, frame), piece.flags),
+    run: piece.run,
+    start: begins,
+    end: ends,
+    is_estimated: @steps.is_estimated(piece.from + frame),
   }
 }
 
-inline fn Tape.place(self, run: Size, frame: Size) -> Place {
-  is_last = frame + 1 == @first_frames[run] + @runs[run].frames
-  end = if is_last { @runs[run].end } else { @frames[frame + 1].start }
-  Frame { label, start, is_estimated } = @frames[frame]
-  Place { label, run, start, end, is_estimated }
+// The place of a piece's frame, given the time on its label.
+inline fn Tape.place(self, index: Size, frame: Int, time: Digits) -> Place {
+  piece = @pieces[index]
+  if piece.is_loose {
+    LooseFrame { end, flags, is_estimated } = @loose_frames[piece.from + frame]
+    start = if frame == 0 { @starts[index] } else { @loose_frames[piece.from + frame - 1].end }
+    return Place { label: Label.of_parts(time, flags), run: piece.run, start, end, is_estimated }
+  }
+
+  start = @starts[index] + @offset_of(piece, frame)
+  Place {
+    label: Label.of_parts(time, piece.flags),
+    run: piece.run,
+    start,
+    end: start + @length_of(piece, frame),
+    is_estimated: @steps.is_estimated(piece.from + frame),
+  }
+}
+
+// How many samples come before a frame, in a piece that isn't loose.
+inline fn Tape.offset_of(self, piece: Piece, frame: Int) -> Int {
+  frame * piece.base + (@steps.total_before(piece.from + frame) -% piece.total_before)
+}
+
+inline fn Tape.length_of(self, piece: Piece, frame: Int) -> Int {
+  piece.base + @steps.step(piece.from + frame)
+}
+
+// The label's frames have to be fewer than a second's.
+inline fn key_of(dial: Dial, label: Label) -> Key {
+  (digits.tens_digits(label.word) << position_bits) | u32(dial.count_in_tens(label.word))
+}
+
+// The time of the label that is some frames after a key, in the same ten seconds.
+inline fn time_of(dial: Dial, key: Key, frames: Int) -> Digits {
+  position = Int(key % (1 << position_bits)) + frames
+  digits.from_tens_digits(key >> position_bits) | dial.time_at(u64(position))
 }
