@@ -11,6 +11,7 @@ const max_misfits = 4
 
 type Divider {
   max_dropout: Size,
+  steady: Steady,
   runs: List<Run> = [],
   rejected: List<Size> = [],
   pieces: List<Piece> = [],
@@ -23,21 +24,38 @@ type Divider {
 fn Divider.divide(edit self, timebase: Timebase, capture: [Reading]) fails InvalidCapture {
   // This leaves room for a few estimated frames, and for the padding.
   @steps.reserve_exact(capture.size + capture.size / 32 + 32)
-  var latest: Frame? = none
-  for at, reading in capture {
-    start = Sample.of(reading.sample) else fail :out_of_range(at)
+  var latest: Frame? = none, at = 0
+  while at < capture.size {
+    start = Sample.of(capture[at].sample) else fail :out_of_range(at)
     if at > 0 and start <= capture[at - 1].sample { fail :out_of_order(at) }
-    label = timebase.rate.from_word(reading.word) catch _ {
+    label = timebase.rate.from_word(capture[at].word) catch _ {
       @rejected.push(at)
+      at += 1
       continue
     }
 
     frame = Frame { label, start }
     if latest is some(last) { @follow(timebase, last, frame) } else { @begin_run(frame) }
-    latest = frame
+    at += @add_steady(timebase.rate, label, capture[at..])
+    latest = Frame { label: Label.of_checked(capture[at].word), start: capture[at].sample }
+    at += 1
   }
 
   if latest is some(last) { @end_run(timebase, last, Int.max_value()) }
+}
+
+// Adds the steady frames at the start of `readings` to the latest piece, and returns how many. The
+// first reading is `first`, which hasn't been added yet.
+inline fn Divider.add_steady(edit self, rate: Rate, first: Label, readings: [Reading]) -> Size {
+  edit piece = @pieces.last() else return 0
+  if piece.is_loose or piece.flags != first.flags() { return 0 }
+  if not piece.is_followed_by(@runs.size - 1, key_of(rate.dial, first)) { return 0 }
+
+  count = @steady.push_steps(piece, readings, edit @steps)
+  piece.frames += u16(count)
+  piece.end = readings[count].sample
+  @runs[piece.run].frames += count
+  count
 }
 
 // Adds the last frame that was read, now that the next reading shows where it ends.
@@ -109,8 +127,9 @@ fn Divider.add(edit self, rate: Rate, frame: Frame, end: Int) {
 }
 
 // The first frame's step is put in the middle of its range, so the others can differ either way.
+// But the range starts no lower than a run allows, which saves a test on each steady frame.
 fn Divider.begin_piece(edit self, first: Frame, key: Key, length: Int) {
-  base = i32.of(length - steps.max_step / 2)
+  base = i32.of(max(length - steps.max_step / 2, min(length, @steady.shortest)))
   is_loose = @misfits >= max_misfits or base is none
   @starts.push(first.start)
   @pieces.push(Piece {

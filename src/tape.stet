@@ -3,7 +3,7 @@
 // A tape is never quite at its nominal speed, so each frame keeps the sample at which it was read.
 // That usually takes one byte, since a frame is about as long as its neighbors.
 
-part dividing
+part dividing, steady
 
 import ./dial { Dial }
 import ./digits { Digits }
@@ -88,7 +88,7 @@ pub InvalidCapture is Shown {
 // samples agree on how long it was. Those frames are spread evenly across it.
 pub fn Tape.new(timebase: Timebase, capture: [Reading], max_dropout: Size = 0) -> Tape
     fails InvalidCapture {
-  var divider = Divider { max_dropout }
+  var divider = Divider { max_dropout, steady: Steady.new(timebase, capture.size) }
   divider.divide(timebase, capture)
 
   var tape = Tape {
@@ -196,6 +196,7 @@ inline fn key_of(dial: Dial, label: Label) -> Key {
 
 // The time of the label that is some frames after a key, in the same ten seconds.
 inline fn time_of(dial: Dial, key: Key, frames: Int) -> Digits {
-  position = Int(key % (1 << position_bits)) + frames
-  digits.from_tens_digits(key >> position_bits) | dial.time_at(u64(position))
+  digits.from_tens_digits(key >> position_bits) | dial.time_at(u64(position_of(key) + frames))
 }
+
+inline fn position_of(key: Key) -> Int { key % (1 << position_bits) }

@@ -148,6 +148,12 @@ internal inline fn Timebase.is_about(self, samples: Int, frames: Size) -> Bool {
   (i128(samples) * @rate.frames - i128(frames) * @samples).abs() * 2 < @samples
 }
 
+// The fewest and the most samples that are about one frame.
+internal fn Timebase.lengths_about_one_frame(self) -> (Int, Int) {
+  (samples, halves) = (u64(@samples), 2 * u64(@rate.frames))
+  (Int(samples / halves) + 1, Int((3 * samples - 1) / halves))
+}
+
 // Whether a sample is within half a sample of a frame's exact start, and isn't the earlier of a
 // tie. The error is scaled by `rate.frames`, to keep it whole.
 pub spec fn Timebase.is_start_of(self, frame: Int, sample: Int) -> Bool {
