@@ -9,6 +9,7 @@ import ./dial { Dial }
 import ./digits { Digits }
 import ./label { Label }
 import ./rate { Rate }
+import ./span_index { Span, SpanIndex, position_bits }
 import ./steps { Steps }
 import ./timebase { Timebase }
 
@@ -31,8 +32,8 @@ pub data Place { label: Label, run: Size, start: Int, end: Int, is_estimated: Bo
 // are only skipped as a minute starts, so within ten seconds, a run's keys count up by one.
 type Key = u32
 
-// Ten seconds have fewer than 2^14 frames, so the keys of the next ten never follow on.
-const position_bits = 14
+// Ten seconds' keys are one group of the index, and those of the next ten never follow on.
+claim 10 * digits.max_radix < 1 << position_bits
 
 // A part of a run whose keys count up from `key`. A frame's length is `base` plus its step, and all
 // have the same flags. Frames that vary too much for that are kept in a *loose* piece.
@@ -65,8 +66,8 @@ pub type Tape {
   steps: Steps,
   loose_frames: List<LooseFrame>,
 
-  // The pieces in each ten seconds, so a search needn't visit every run.
-  by_tens: Map<Key, List<Size>>,
+  // This finds the pieces that have a label, so a search needn't visit every run.
+  by_key: SpanIndex,
 }
 
 // Each case has the position of the reading in the capture.
@@ -91,23 +92,25 @@ pub fn Tape.new(timebase: Timebase, capture: [Reading], max_dropout: Size = 0) -
   var divider = Divider { max_dropout, steady: Steady.new(timebase, capture.size) }
   divider.divide(timebase, capture)
 
-  var tape = Tape {
+  all_steps = Steps.new(take divider.steps)
+  var pieces = fitted(take divider.pieces)
+  for edit piece in pieces {
+    if not piece.is_loose { piece.total_before = all_steps.total_before(piece.from) }
+  }
+
+  Tape {
     runs: fitted(take divider.runs),
     rejected: fitted(take divider.rejected),
     dial: timebase.rate.dial,
-    pieces: fitted(take divider.pieces),
+    by_key: SpanIndex.new(pieces.size, at => Span {
+      first: pieces[at].key,
+      size: pieces[at].frames,
+    }),
+    pieces,
     starts: fitted(take divider.starts),
-    steps: Steps.new(take divider.steps),
+    steps: all_steps,
     loose_frames: fitted(take divider.loose_frames),
-    by_tens: Map(),
   }
-
-  for index, edit piece in tape.pieces {
-    if not piece.is_loose { piece.total_before = tape.steps.total_before(piece.from) }
-    tape.by_tens.get_or_insert(piece.key >> position_bits, []).push(index)
-  }
-
-  tape
 }
 
 // A tape may be kept for a long time, so it gives back its lists' spare room.
@@ -120,12 +123,15 @@ fn fitted<T>(take list: List<T>) -> List<T> {
 // Every place where a label occurs, whatever its flags, in the order that they were played.
 pub fn Tape.places_of(self, label: Label) -> List<Place> {
   if label.frames() >= @dial.per_second { return [] }
-  key = key_of(@dial, label)
-  indexes = @by_tens.get(key >> position_bits) else return []
-  indexes.filter_map(index => {
-    frame = Int(key) - @pieces[index].key
-    if 0 <= frame < @pieces[index].frames { @place(index, frame, label.time()) } else { none }
-  })
+
+  // Making room first is faster than letting the first push do it.
+  var places = List<Place>()
+  places.reserve_exact(4)
+  @by_key.find(
+    key_of(@dial, label),
+    (index, frame) => places.push(@place(index, frame, label.time())),
+  )
+  places
 }
 
 // The frame that a sample belongs to, or none if it's outside every run.
