@@ -15,7 +15,7 @@ type Divider {
   runs: List<Run> = [],
   rejected: List<Size> = [],
   pieces: List<Piece> = [],
-  starts: List<Int> = [],
+  ends: List<Int> = [],
   steps: List<u8> = [],
   loose_frames: List<LooseFrame> = [],
   misfits: Size = 0,
@@ -53,7 +53,7 @@ inline fn Divider.add_steady(edit self, rate: Rate, first: Label, readings: [Rea
 
   count = @steady.push_steps(piece, readings, edit @steps)
   piece.frames += u16(count)
-  piece.end = readings[count].sample
+  @ends[@ends.size - 1] = readings[count].sample
   @runs[piece.run].frames += count
   count
 }
@@ -122,7 +122,7 @@ fn Divider.add(edit self, rate: Rate, frame: Frame, end: Int) {
   }
 
   piece.frames += 1
-  piece.end = end
+  @ends[@ends.size - 1] = end
   @runs[piece.run].frames += 1
 }
 
@@ -131,12 +131,12 @@ fn Divider.add(edit self, rate: Rate, frame: Frame, end: Int) {
 fn Divider.begin_piece(edit self, first: Frame, key: Key, length: Int) {
   base = i32.of(max(length - steps.max_step / 2, min(length, @steady.shortest)))
   is_loose = @misfits >= max_misfits or base is none
-  @starts.push(first.start)
+  @ends.push(first.start)
   @pieces.push(Piece {
     key,
     frames: 0,
     run: @runs.size - 1,
-    end: first.start,
+    start: first.start,
     from: if is_loose { @loose_frames.size } else { @steps.size },
     is_loose,
     flags: first.label.flags(),

@@ -7,6 +7,7 @@ part dividing, steady
 
 import ./dial { Dial }
 import ./digits { Digits }
+import ./end_index { EndIndex }
 import ./label { Label }
 import ./rate { Rate }
 import ./span_index { Span, SpanIndex, position_bits }
@@ -39,7 +40,7 @@ claim 10 * digits.max_radix < 1 << position_bits
 // have the same flags. Frames that vary too much for that are kept in a *loose* piece.
 type Piece {
   run: Size,
-  end: Int,
+  start: Int,
   from: Size,  // This is where its frames begin, among the tape's steps or its loose frames.
   key: Key,
   base: i32,
@@ -60,14 +61,14 @@ pub type Tape {
 
   dial: Dial,
 
-  // The pieces in the order that they were played, and the sample at which each starts.
+  // These are in the order that they were played.
   pieces: List<Piece>,
-  starts: List<Int>,
   steps: Steps,
   loose_frames: List<LooseFrame>,
 
-  // This finds the pieces that have a label, so a search needn't visit every run.
+  // These find the pieces that have a label or a sample, so a search needn't visit every run.
   by_key: SpanIndex,
+  by_end: EndIndex,
 }
 
 // Each case has the position of the reading in the capture.
@@ -106,8 +107,8 @@ pub fn Tape.new(timebase: Timebase, capture: [Reading], max_dropout: Size = 0) -
       first: pieces[at].key,
       size: pieces[at].frames,
     }),
+    by_end: EndIndex.new(pieces.first()?.start else 0, take divider.ends),
     pieces,
-    starts: fitted(take divider.starts),
     steps: all_steps,
     loose_frames: fitted(take divider.loose_frames),
   }
@@ -136,9 +137,10 @@ pub fn Tape.places_of(self, label: Label) -> List<Place> {
 
 // The frame that a sample belongs to, or none if it's outside every run.
 pub fn Tape.place_at(self, sample: Int) -> Place? {
-  index = @starts.partition_point(start => start <= sample) - 1
-  if index < 0 or sample >= @pieces[index].end { return none }
-  (piece, start) = (@pieces[index], @starts[index])
+  (index, end) = try @by_end.find(sample)
+  piece = @pieces[index]
+  start = piece.start
+  if sample < start { return none }
   if piece.is_loose {
     frames = @loose_frames[piece.from..piece.from + piece.frames]
     frame = frames.partition_point(each => each.end <= sample)
@@ -146,7 +148,7 @@ pub fn Tape.place_at(self, sample: Int) -> Place? {
   }
 
   // Guess as if the piece's frames were all one length, and then walk to the right one.
-  var frame = (sample - start) * piece.frames / (piece.end - start)
+  var frame = (sample - start) * piece.frames / (end - start)
   var begins = start + @offset_of(piece, frame), ends = begins + @length_of(piece, frame)
   while sample < begins {
     frame -= 1
@@ -172,11 +174,11 @@ inline fn Tape.place(self, index: Size, frame: Int, time: Digits) -> Place {
   piece = @pieces[index]
   if piece.is_loose {
     LooseFrame { end, flags, is_estimated } = @loose_frames[piece.from + frame]
-    start = if frame == 0 { @starts[index] } else { @loose_frames[piece.from + frame - 1].end }
+    start = if frame == 0 { piece.start } else { @loose_frames[piece.from + frame - 1].end }
     return Place { label: Label.of_parts(time, flags), run: piece.run, start, end, is_estimated }
   }
 
-  start = @starts[index] + @offset_of(piece, frame)
+  start = piece.start + @offset_of(piece, frame)
   Place {
     label: Label.of_parts(time, piece.flags),
     run: piece.run,
