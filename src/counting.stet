@@ -2,20 +2,42 @@
 
 part of rate
 
+// The start for digits that a field can't have. It takes any sum past the end of the day.
+const no_start = 86_401 * digits.max_radix
+
+type Start = i32 where -digits.max_radix < it <= no_start
+
 // Where each hour, minute and second starts, in frames, by its packed digits. A minute starts where
 // its first label would be if none of its own were skipped, so the frames can just be added.
-type Starts { hours: [u32; 0x40], minutes: [i32; 0x80], seconds: [u16; 0x80] }
+type Starts { hours: [Start; 0x40], minutes: [Start; 0x80], seconds: [Start; 0x80] }
+
+const frame_starts: List<Start> = List.filled_by(0x1000, frames => {
+  if digits.is_time_of_day(u64(frames)) { i32(digits.frames_of(u64(frames))) } else { no_start }
+})
 
 fn starts_for(labels_per_second: Int, skip: Skip) -> Starts {
-  var starts = Starts { hours: [0; 0x40], minutes: [0; 0x80], seconds: [0; 0x80] }
+  var starts = Starts {
+    hours: [no_start; 0x40],
+    minutes: [no_start; 0x80],
+    seconds: [no_start; 0x80],
+  }
+
   for n in 0..60 {
     starts.minutes[digits.to_pair(n)] = i32(60 * n * labels_per_second - skip.labels_through(n))
-    starts.seconds[digits.to_pair(n)] = u16(n * labels_per_second)
+    starts.seconds[digits.to_pair(n)] = i32(n * labels_per_second)
   }
 
   per_hour = 3600 * labels_per_second - skip.labels_through(59)
-  for n in 0..24 { starts.hours[digits.to_pair(n)] = u32(n * per_hour) }
+  for n in 0..24 { starts.hours[digits.to_pair(n)] = i32(n * per_hour) }
   starts
+}
+
+// A label's frame number. If a field of the word isn't a time's, it's more than a day.
+inline fn Starts.sum(self, word: u64) -> i32 {
+  @hours[digits.hour_digits(word)]
+    + @minutes[digits.minute_digits(word)]
+    + @seconds[digits.second_digits(word)]
+    + frame_starts[word & 0xfff]
 }
 
 // Finds how many labels were skipped before a frame, from which 64th of its hour it's in.
@@ -62,10 +84,7 @@ pub fn Rate.midnight(self) -> Label { @from_frame_number(0) }
 pub inline fn Rate.frame_number(self, label: Label) -> Int {
   require @has(label)
 
-  word = label.word
-  hour = @starts.hours[digits.hour_digits(word)]
-  minute = @starts.minutes[digits.minute_digits(word)]
-  Int(hour) + minute + @starts.seconds[digits.second_digits(word)] + digits.frames_of(word)
+  @starts.sum(label.word)
 }
 
 // The label that is so many frames from midnight. Any number will do, since the clock wraps.
@@ -89,7 +108,8 @@ pub inline fn Rate.frames_between(self, from: Label, to: Label) -> Int {
 
 // The test saves a 64-bit division in the usual case.
 inline fn Rate.in_day(self, number: Int) -> Int {
-  if u64.wrap(number) < u64(@day) { return number }
+  unsigned = u64.wrap(number)
+  if unsigned < u64(@day) { return Int(unsigned) }
   hint.cold_path()
   @wrap_into_day(number)
 }
@@ -103,5 +123,7 @@ fn Rate.wrap_into_day(self, number: Int) -> Int {
 
 inline fn Rate.time_at(self, number: Int) -> Digits {
   skipped = if @skips_labels() { @skip_finder.skipped_before(number) } else { 0 }
-  @dial.time_at(u64(number + skipped))
+
+  // Read as unsigned, a count's range takes one test.
+  @dial.time_at(u64.wrap(number + skipped))
 }

@@ -10,6 +10,8 @@ internal type PerSecond = Int where 1 <= it <= digits.max_radix
 const second_bits = 37
 const tens_bits = 40
 
+internal type Count = u64 where it < 86_400 * digits.max_radix
+
 type Reciprocal = u64 where 1 <= it <= 1 << second_bits
 
 internal type Dial {
@@ -27,9 +29,7 @@ internal fn Dial.new(per_second: PerSecond) -> Dial {
 }
 
 // The count has to be less than a day's.
-internal inline fn Dial.time_at(self, count: u64) -> Digits {
-  require count < 86_400 * digits.max_radix
-
+internal inline fn Dial.time_at(self, count: Count) -> Digits {
   seconds = (count * @in_seconds) >> second_bits
   tens = (count * @in_tens) >> tens_bits
   ((seconds + carried[tens]) << 16) + packed_frames[count - seconds * u64(@per_second)]

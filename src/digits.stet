@@ -7,6 +7,10 @@
 
 internal const width = 40
 internal const mask: u64 = 0xff_ff_ff_ffff
+
+// The bits that a time of day can have.
+internal const field_bits: u64 = 0x3f_7f_7f_0fff
+
 const frames_mask: u64 = 0xffff
 
 // The lowest bit of each digit.

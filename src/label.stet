@@ -7,6 +7,9 @@ pub type Flag = drop_frame | color_frame | field_mark | group_0 | group_1 | grou
 
 const flag_count = 6
 
+// The bits that a label's word can have.
+internal const word_bits: u64 = (((1 << flag_count) - 1) << digits.width) | digits.field_bits
+
 // Read in hexadecimal, the word is `GG_HH_MM_SS_0FFF`, where GG is the flags. `==` compares the
 // flags too, and `is_same_time` doesn't.
 //

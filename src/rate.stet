@@ -64,8 +64,8 @@ pub type Rate {
   skipping_minutes: u64,
   day: LabelsPerDay,
 
-  // No word at this rate has these. Counting drop frame labels as if none were skipped would
-  // misplace them by seconds in each hour.
+  // No word at this rate has these bits. They include the drop frame flag if nothing is skipped,
+  // since counting such labels as plain ones would misplace them by seconds in each hour.
   foreign_bits: u64,
   one_frame: Length,
   gap_later: Nudge,
@@ -125,7 +125,7 @@ pub fn Rate.new(labels_per_second: Int, speed: (Int, Int)? = none, skip: Skip? =
     gap,
     skipping_minutes: rule.minutes,
     day: 24 * (3600 * labels_per_second - rule.labels_through(59)),
-    foreign_bits: if rule.minutes == 0 { Flag.drop_frame.bit() } else { 0 },
+    foreign_bits: ~label.word_bits | (if rule.minutes == 0 { Flag.drop_frame.bit() } else { 0 }),
     one_frame: radix.length(if labels_per_second == 1 { digits.pack(0, 0, 1, 0) } else { 1 }),
     gap_later: radix.nudge(gap, is_backward: false),
     gap_earlier: radix.nudge(gap, is_backward: true),
@@ -140,9 +140,9 @@ pub fn Rate.new(labels_per_second: Int, speed: (Int, Int)? = none, skip: Skip? =
 pub fn Rate.skips_labels(self) -> Bool { @skipping_minutes != 0 }
 
 // Whether a label exists at this rate. One that was made by another rate may not.
-pub inline fn Rate.has(self, label: Label) -> Bool {
-  @radix.has(label.word) and not @is_skipped(label.word)
-}
+pub inline fn Rate.has(self, label: Label) -> Bool { @has_frames(label.word) }
+
+inline fn Rate.has_frames(self, word: u64) -> Bool { @radix.has(word) and not @is_skipped(word) }
 
 // Makes a label from its fields. It's flagged as drop frame if this rate skips labels.
 pub fn Rate.label(self, hours: Int, minutes: Int, seconds: Int, frames: Int) -> Label
@@ -158,9 +158,9 @@ pub fn Rate.label(self, hours: Int, minutes: Int, seconds: Int, frames: Int) -> 
 pub inline fn Rate.from_word(self, word: u64) -> Label fails InvalidLabel {
   claim if succeeds { @has(result) }
 
-  if word & @foreign_bits == 0 and Label.of_word(word) is some(label) and @has(label) {
-    return label
-  }
+  // The tables that count a label's frames also check its digits, so a caller may only pay once.
+  is_time_of_day = word & @foreign_bits == 0 and @starts.sum(word) < @day
+  if is_time_of_day and @has_frames(word) { return Label.of_checked(word) }
 
   hint.cold_path()
   label = Label.of_word(word) else fail :out_of_range

@@ -21,6 +21,7 @@ type Product = Int where 1 <= it <= max_term * max_term
 const near_frames = 1 << 29
 
 type HalfSamples = Int where 0 <= it <= 2 * max_frame_samples
+type FramesFraction = u64 where it < 1 << 62
 type NearSamples = Int where 0 <= it <= 1 << 62
 
 // Exactly `samples` samples go by in `rate.frames` frames.
@@ -35,7 +36,7 @@ pub type Timebase {
 
   // The frames in half a sample, as the nearest 64-bit fraction below that. It's precise enough for
   // the first `near_samples` samples.
-  frames_fraction: u64,
+  frames_fraction: FramesFraction,
   near_samples: NearSamples,
 } where min_frame_samples * rate.frames <= samples <= max_frame_samples * rate.frames
   claim @samples == @sample_rate * @rate.seconds
@@ -111,9 +112,8 @@ pub inline fn Timebase.frame_at(self, sample: Int) -> Int {
     }
   }
 
-  if u64.wrap(sample) < u64(@near_samples) {
-    return Int(u64(2 * sample + 1).mul_high(@frames_fraction))
-  }
+  unsigned = u64.wrap(sample)
+  if unsigned < u64(@near_samples) { return Int((2 * unsigned + 1).mul_high(@frames_fraction)) }
 
   hint.cold_path()
   @frame_at_any_sample(sample)

@@ -1,5 +1,5 @@
 import timecode { Rate, Skip, fps_25, fps_29_97, fps_29_97_drop, fps_30 }
-import ./plain { PlainRate, Time, time_of }
+import ./plain { PlainRate, Spot, Time, time_of }
 
 test "a rate is refused if the word couldn't count it" {
   expect Rate.new(each(Int.min_value(), 0, 1001)) fails :labels_per_second
@@ -44,6 +44,27 @@ test "a word is checked, and keeps its flags" {
   expect fps_29_97_drop.from_word(0x00_01_00_0001) fails :skipped
   expect not fps_29_97_drop.has(fps_30.label(0, 1, 0, 1))
   expect not fps_25.has(fps_30.label(0, 0, 0, 25))
+}
+
+test "a word is a label just if its digits spell one" (plain: PlainRate, spot: Spot, noise: u8) {
+  rate = plain.build()
+  good = rate.from_frame_number(plain.number_of(spot)).word
+  for shift in 0..64 {
+    word = good ^ (u64(noise) <<% shift)
+    spelled = (word & 0xff_ff_ff_ffff).hex(10).to_int().map(n => Time {
+      hours: n / 100_000_000,
+      minutes: n / 1_000_000 % 100,
+      seconds: n / 10_000 % 100,
+      frames: n % 10_000,
+    })
+
+    has_known_flags = word >> 46 == 0 and (rate.skips_labels() or (word >> 40) & 1 == 0)
+    if has_known_flags and spelled is some(time) and plain.has(time) {
+      expect rate.from_word(word).word == word
+    } else {
+      expect rate.from_word(word) fails _
+    }
+  }
 }
 
 test "a drop frame label isn't taken for a plain one" {
