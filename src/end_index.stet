@@ -1,5 +1,7 @@
 // Finds the first of some rising sample positions that's beyond a sample.
 
+import ./lists { fitted }
+
 // A search counts this many ends with no branch. It only needs more where they're crowded.
 const window = 4
 
@@ -20,8 +22,7 @@ internal fn EndIndex.new(origin: Int, take rising: List<Int>) -> EndIndex {
   })
 
   ends.grow_by(window, Int.max_value())
-  ends.shrink_to_fit()
-  EndIndex { origin, span: u64(span), shift, passed, ends }
+  EndIndex { origin, span: u64(span), shift, passed, ends: fitted(ends) }
 }
 
 // Returns that end's position and the end, or none if the sample is before the origin or no end is

@@ -9,6 +9,7 @@ import ./dial { Dial }
 import ./digits { Digits }
 import ./end_index { EndIndex }
 import ./label { Label }
+import ./lists { fitted }
 import ./rate { Rate }
 import ./span_index { Span, SpanIndex, position_bits }
 import ./steps { Steps }
@@ -112,13 +113,6 @@ pub fn Tape.new(timebase: Timebase, capture: [Reading], max_dropout: Size = 0) -
     steps: all_steps,
     loose_frames: fitted(take divider.loose_frames),
   }
-}
-
-// A tape may be kept for a long time, so it gives back its lists' spare room.
-fn fitted<T>(take list: List<T>) -> List<T> {
-  var kept = list
-  kept.shrink_to_fit()
-  kept
 }
 
 // Every place where a label occurs, whatever its flags, in the order that they were played.
