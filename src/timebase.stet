@@ -40,6 +40,13 @@ pub type Timebase {
   near_samples: NearSamples,
 } where min_frame_samples * rate.frames <= samples <= max_frame_samples * rate.frames
   claim @samples == @sample_rate * @rate.seconds
+  claim 0 <= @scaled_half_samples() * @rate.frames - 2 * @samples * (1 << 64) < @rate.frames
+  claim 0 < @rate.frames * (1 << 64) - @frames_fraction * 2 * @samples <= 2 * @samples
+  claim @near_samples * @samples <= 1 << 62
+
+spec fn Timebase.scaled_half_samples(self) -> Int {
+  @half_samples * (1 << 64) + @half_samples_fraction
+}
 
 pub type InvalidTimebase = sample_rate | frame_length
 
@@ -88,7 +95,10 @@ inline fn Timebase.start_of_near_frame(self, frame: Int) -> Int {
   require 0 <= frame < near_frames
   claim @is_start_of(frame, result)
 
-  (frame * @half_samples + Int(u64(frame).mul_high(@half_samples_fraction)) + 1) >> 1
+  halves = frame * @half_samples + Int(u64(frame).mul_high(@half_samples_fraction))
+  prove halves * (1 << 64) <= frame * @scaled_half_samples() < (halves + 1) * (1 << 64)
+  prove halves * @rate.frames <= 2 * frame * @samples < (halves + 1) * @rate.frames
+  (halves + 1) >> 1
 }
 
 fn Timebase.start_of_any_frame(self, frame: Int) -> Int? {
@@ -113,13 +123,43 @@ pub inline fn Timebase.frame_at(self, sample: Int) -> Int {
   }
 
   unsigned = u64.wrap(sample)
-  if unsigned < u64(@near_samples) { return Int((2 * unsigned + 1).mul_high(@frames_fraction)) }
-
+  if unsigned < u64(@near_samples) { return @frame_at_near_sample(Int(unsigned)) }
   hint.cold_path()
   @frame_at_any_sample(sample)
 }
 
+inline fn Timebase.frame_at_near_sample(self, sample: Int) -> Int {
+  require 0 <= sample < @near_samples
+  claim 2 * result * @samples < (2 * sample + 1) * @rate.frames <= 2 * (result + 1) * @samples
+
+  frame = Int(u64(2 * sample + 1).mul_high(@frames_fraction))
+  proof low_fraction_is_exact(2 * sample + 1, @frames_fraction, @rate.frames, @samples, frame)
+  frame
+}
+
+// A fraction that's just below frames / (2 * samples) gives the last whole number below the exact
+// product, since its error is less than the gap between two such products.
+proof fn low_fraction_is_exact(
+  count: Int,
+  fraction: u64,
+  frames: Term,
+  samples: Product,
+  whole: Int,
+) {
+  require count > 0, count * samples <= 1 << 63
+  require 0 < frames * (1 << 64) - fraction * 2 * samples <= 2 * samples
+  require whole * (1 << 64) <= count * fraction < (whole + 1) * (1 << 64)
+  claim 2 * whole * samples < count * frames <= 2 * (whole + 1) * samples
+
+  prove 0 < count * (frames * (1 << 64) - fraction * 2 * samples) <= 1 << 64
+  prove whole * (1 << 64) * samples
+    <= count * fraction * samples
+    < (whole + 1) * (1 << 64) * samples
+}
+
 fn Timebase.frame_at_any_sample(self, sample: Int) -> Int {
+  claim 2 * result * @samples < (2 * sample + 1) * @rate.frames <= 2 * (result + 1) * @samples
+
   hint.no_inline()
   Int(((2 * i128(sample) + 1) * @rate.frames - 1).floor_div(2 * i128(@samples)))
 }
