@@ -96,9 +96,31 @@ inline fn Timebase.start_of_near_frame(self, frame: Int) -> Int {
   claim @is_start_of(frame, result)
 
   halves = frame * @half_samples + Int(u64(frame).mul_high(@half_samples_fraction))
-  prove halves * (1 << 64) <= frame * @scaled_half_samples() < (halves + 1) * (1 << 64)
-  prove halves * @rate.frames <= 2 * frame * @samples < (halves + 1) * @rate.frames
+  proof high_fraction_is_exact(
+    frame, @half_samples, @half_samples_fraction, @rate.frames, @samples, halves,
+  )
   (halves + 1) >> 1
+}
+
+// A number that's at or just above 2 * samples / frames gives the whole part of the exact product,
+// since its error is less than the gap between two such products.
+proof fn high_fraction_is_exact(
+  count: Int,
+  units: HalfSamples,
+  fraction: u64,
+  frames: Term,
+  samples: Product,
+  whole: Int,
+) {
+  require 0 <= count < near_frames
+  require 0 <= (units * (1 << 64) + fraction) * frames - 2 * samples * (1 << 64) < frames
+  require whole * (1 << 64) <= count * (units * (1 << 64) + fraction) < (whole + 1) * (1 << 64)
+  claim whole * frames <= 2 * count * samples < (whole + 1) * frames
+
+  prove 0 <= count * ((units * (1 << 64) + fraction) * frames - 2 * samples * (1 << 64)) < 1 << 64
+  prove whole * (1 << 64) * frames
+    <= count * (units * (1 << 64) + fraction) * frames
+    < (whole + 1) * (1 << 64) * frames
 }
 
 fn Timebase.start_of_any_frame(self, frame: Int) -> Int? {
@@ -151,7 +173,6 @@ proof fn low_fraction_is_exact(
   require whole * (1 << 64) <= count * fraction < (whole + 1) * (1 << 64)
   claim 2 * whole * samples < count * frames <= 2 * (whole + 1) * samples
 
-  prove 0 < count * (frames * (1 << 64) - fraction * 2 * samples) <= 1 << 64
   prove whole * (1 << 64) * samples
     <= count * fraction * samples
     < (whole + 1) * (1 << 64) * samples
