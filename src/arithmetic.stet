@@ -6,20 +6,16 @@
 
 part of rate
 
-import hint
-
 // The label one frame later.
 pub inline fn Rate.next(self, label: Label) -> Label {
   require @has(label)
 
   if not @radix.is_last_of_second(label.word) { return label.next_in_second() }
-  hint.cold_path()
   @next_second(label)
 }
 
-// The rare cases have functions of their own, which keep them out of a caller's loop.
+// The rare cases have functions of their own, which needn't be inlined into a caller's loop.
 fn Rate.next_second(self, label: Label) -> Label {
-  hint.no_inline()
   next = label.plus(@one_frame)
   if @is_skipped(next.word) { next.with_time(next.time() | @gap) } else { next }
 }
@@ -29,12 +25,10 @@ pub inline fn Rate.previous(self, label: Label) -> Label {
   require @has(label)
 
   if digits.frame_digits(label.word) > @gap { return label.previous_in_second() }
-  hint.cold_path()
   @previous_near_edge(label)
 }
 
 fn Rate.previous_near_edge(self, label: Label) -> Label {
-  hint.no_inline()
   previous = label.minus(@one_frame)
   if @is_skipped(previous.word) { @plus_gaps(previous, -1) } else { previous }
 }
@@ -102,13 +96,11 @@ inline fn Rate.move_by_gaps(self, label: Label, gaps: Int) -> Label {
   }
 
   if nudged is some(moved) and digits.within_minute(moved.word) >= @gap { return moved }
-  hint.cold_path()
   @move_by_any_gaps(label, gaps)
 }
 
 // The move is under half a minute, so it reaches at most one real gap, which it then has to jump.
 fn Rate.move_by_any_gaps(self, label: Label, gaps: Int) -> Label {
-  hint.no_inline()
   moved = @plus_gaps(label, gaps)
   if digits.is_same_minute(moved.word, label.word) and not @is_skipped(moved.word) { return moved }
 

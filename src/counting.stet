@@ -110,14 +110,12 @@ pub inline fn Rate.frames_between(self, from: Label, to: Label) -> Int {
 inline fn Rate.in_day(self, number: Int) -> Int {
   unsigned = u64.wrap(number)
   if unsigned < u64(@day) { return Int(unsigned) }
-  hint.cold_path()
   @wrap_into_day(number)
 }
 
 fn Rate.wrap_into_day(self, number: Int) -> Int {
   claim 0 <= result < @day
 
-  hint.no_inline()
   number.floor_mod(@day)
 }
 

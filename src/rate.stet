@@ -162,7 +162,6 @@ pub inline fn Rate.from_word(self, word: u64) -> Label fails InvalidLabel {
   is_time_of_day = word & @foreign_bits == 0 and @starts.sum(word) < @day
   if is_time_of_day and @has_frames(word) { return Label.of_checked(word) }
 
-  hint.cold_path()
   label = Label.of_word(word) else fail :out_of_range
   if not @radix.has(label.word) { fail :out_of_range }
   fail if @is_skipped(label.word) { InvalidLabel.skipped } else { InvalidLabel.not_drop_frame }

@@ -4,7 +4,6 @@
 // add up. Near frame 0, the division is done by a binary fraction that's precise enough to give the
 // same answer.
 
-import hint
 import ./label { Label }
 import ./rate { Rate, Term, max_term }
 
@@ -127,7 +126,6 @@ fn Timebase.start_of_any_frame(self, frame: Int) -> Int? {
   claim if result is some(sample) { @is_start_of(frame, sample) }
   claim if -2_000_000_000 <= frame <= 2_000_000_000 { result is not none }
 
-  hint.no_inline()
   frames = i128(@rate.frames)
   Int.of((2 * i128(frame) * @samples + frames).floor_div(2 * frames))
 }
@@ -146,7 +144,6 @@ pub inline fn Timebase.frame_at(self, sample: Int) -> Int {
 
   unsigned = u64.wrap(sample)
   if unsigned < u64(@near_samples) { return @frame_at_near_sample(Int(unsigned)) }
-  hint.cold_path()
   @frame_at_any_sample(sample)
 }
 
@@ -181,7 +178,6 @@ proof fn low_fraction_is_exact(
 fn Timebase.frame_at_any_sample(self, sample: Int) -> Int {
   claim 2 * result * @samples < (2 * sample + 1) * @rate.frames <= 2 * (result + 1) * @samples
 
-  hint.no_inline()
   Int(((2 * i128(sample) + 1) * @rate.frames - 1).floor_div(2 * i128(@samples)))
 }
 

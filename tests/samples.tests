@@ -1,4 +1,3 @@
-import arrays
 import timecode { Rate, Timebase, fps_24, fps_25, fps_29_97, fps_29_97_drop }
 
 test "NTSC at 48 kHz has 8008 samples in every five frames, for ever" {
@@ -75,7 +74,8 @@ type Shift = Int where 0 <= it < 62
 
 // Frames and samples near zero take a shortcut, so this tries each size on both sides of its end.
 test "frames of every size are exact" (terms: [(Term, Shift); 3], number: Int) {
-  [frames, seconds, sample_rate] = arrays.map(terms, ((term, shift)) => max(term >> (shift / 2), 1))
+  sized = terms.map(((term, shift)) => max(term >> (shift / 2), 1))
+  (frames, seconds, sample_rate) = (sized[0], sized[1], sized[2])
   timebase = Timebase.new(Rate.new(30, (frames, seconds)), sample_rate) catch :frame_length {
     return
   }
