@@ -26,8 +26,6 @@ internal inline fn Label.of_word(word: u64) -> Label? {
 // The word has to be known to be a label's.
 internal inline fn Label.of_checked(word: u64) -> Label { Label { word } }
 
-internal inline fn Label.of_time(time: Digits) -> Label { Label { word: time } }
-
 internal inline fn Label.of_parts(time: Digits, flags: u8) -> Label {
   Label { word: (u64(flags) << digits.width) | time }
 }

@@ -184,7 +184,7 @@ pub fn Rate.parse(self, text: Str) -> Label fails InvalidLabel {
 const separators = ascii_set(":;")
 
 inline fn Rate.flagged(self, time: Digits) -> Label {
-  Label.of_time(time).with_flag(:drop_frame, @skips_labels())
+  Label.of_parts(time, flags: 0).with_flag(:drop_frame, @skips_labels())
 }
 
 inline fn Rate.is_skipped(self, word: u64) -> Bool {

@@ -1,6 +1,8 @@
 // A byte for each frame of a tape, whose sum over a range takes no loop. Seven bits are the frame's
 // *step*, which is how much longer it is than some base, and the eighth says if it was estimated.
 
+import ./lists { fitted }
+
 internal const max_step = 127
 const estimated_bit: u8 = 0x80
 
@@ -21,14 +23,13 @@ internal inline fn encode(step: Int, is_estimated: Bool) -> u8 {
 internal fn Steps.new(take encoded: List<u8>) -> Steps {
   var bytes = encoded, total = u16(0)
   bytes.grow_to((bytes.size + 1).round_up(block), 0)
-  bytes.shrink_to_fit()
   totals = List.filled_by(bytes.size / block, index => {
     before = total
     total +%= sum_of_first(bytes[block * index..block * (index + 1)], block)
     before
   })
 
-  Steps { bytes, totals }
+  Steps { bytes: fitted(bytes), totals }
 }
 
 internal inline fn Steps.step(self, frame: Int) -> Int { @bytes[frame] & ~estimated_bit }
