@@ -8,7 +8,7 @@
 
 ## Rules that must always hold
 1. Stepping forward and back, by any amount, returns the same label with the same flags.
-2. A skipped label is never produced, and nor is any other that the rate doesn't have.
+2. A skipped label is never produced, and nor is any other that the rate doesn't have. So every label is a time of day, and a call that's given one checks only its frames against the rate.
 3. Adding or subtracting lands on the label that counting frames one at a time would reach.
 4. Sample positions never drift: a computed one is within half a sample of exact, however far along it is.
 5. A label's sample leads back to that label.

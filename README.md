@@ -39,7 +39,7 @@ demo/main.stet maps a damaged reel with two takes on it. Build it with `stet bui
 ## The word
 In hexadecimal, a label's `word` reads `GG_HH_MM_SS_0FFF`. GG holds six flags, from bit 40 up: `drop_frame`, `color_frame`, `field_mark`, and `group_0` to `group_2`. Three frame digits allow up to 1000 labels a second.
 
-To add two words, each digit is first raised by 16 less its radix, so that one binary addition carries just where the clock does. A second pass carries the frames at the rate's limit and the hours at 24. src/digits.stet has the details, and src/arithmetic.stet corrects for skipped labels.
+To add two words, each digit is first raised by 16 less its radix, so that one binary addition carries just where the clock does. The frames and the hours are raised further if they're about to reach the rate's limit or 24, so that they carry in the same addition. src/digits.stet has the details, and src/arithmetic.stet corrects for skipped labels.
 
 ## The calls
 | Call | What it does |
@@ -62,15 +62,28 @@ Arithmetic wraps at midnight and keeps the label's flags. If a label came from a
 A reading continues a run if it has the next label and comes one frame later, to within half a frame. Each frame keeps the sample at which it was read, so a tape that plays a little fast or slow doesn't drift. A word that isn't a label at the tape's rate counts as unread, and is listed in `tape.rejected`. Any unread frame ends a run, unless you pass `max_dropout`. Then up to that many in a row are filled in where the labels and the samples agree on the gap, and their places say `is_estimated`.
 
 ## Speed
-bench/main.stet runs each job on a whole day at 29.97 frames a second, which is 2,589,408 labels. On one core of a Xeon server:
+These times are from one core of a Xeon server. bench/batch.stet processes 1,000 damaged half-hour reels, which have 47 million readings, and keeps all their tapes:
+
+| Job, for the whole batch | Time |
+|-|-:|
+| `Tape.new` | 60 ms |
+| 5 million `places_of` | 115 ms |
+| 5 million `place_at` | 70 ms |
+| For each reading: `from_word`, `add`, `subtract`, `next`, `previous`, `sample_of` and `label_at` | 550 ms |
+
+Its peak memory is 84 MB. A tape takes under 2 bytes a frame, since it keeps only how each frame's length differs from its neighbors'. Where the flags keep changing, or the lengths vary by more than about 60 samples either way, it takes up to 25. Each run adds about 120 bytes.
+
+bench/main.stet runs each job on a whole day at 29.97 frames a second, which is 2,589,408 labels:
 
 | Job, for every label of the day | Time |
 |-|-:|
-| `next` or `previous` | 13 ms |
-| `add` or `subtract` | 37 ms |
-| `sample_of`, and `label_at` | 28 ms, and 65 ms |
-| `Tape.new`, with one run, and with a break at every frame | 90 ms, and 360 ms |
-| `places_of`, in scattered order | 400 ms |
+| `next` or `previous` | 8 ms |
+| `add` or `subtract` | 14 ms |
+| `sample_of`, and `label_at` | 11 ms, and 15 ms |
+| `Tape.new`, with one run, and with a break at every frame | 7 ms, and 190 ms |
+| `places_of` in scattered order, on the same two tapes | 110 ms, and 950 ms |
+
+bench/unusual.stet times tiny inputs, and those that miss the shortcuts. A Rate or a Timebase holds about 3 KB of tables, so make one once and pass it around.
 
 ## How it's checked
 **Proved,** for every speed and sample rate, of the calls that return:
@@ -80,7 +93,7 @@ bench/main.stet runs each job on a whole day at 29.97 frames a second, which is 
 
 **Only tested:**
 - Label arithmetic, including that a step can be taken back and that no skipped label is produced. It's compared with a plain clock on generated rates and skip rules, and with a list of every label of a day at four rates.
-- Tapes, including that a repeated label returns every place. They're compared with a plain list on generated, damaged captures, and run on a capture two days long.
-- Reading and printing labels.
+- Tapes, including that a repeated label returns every place. They're compared with two plain lists on generated, damaged captures, and run on a capture two days long.
+- Reading and printing labels, and checking a word's digits.
 
 **Checked at run time:** arithmetic and conversions panic if they're given a label that their rate doesn't have. Some internal indexes and sums keep their guards.
