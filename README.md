@@ -71,7 +71,7 @@ These times are from one core of a Xeon server. bench/batch.stet processes 1,000
 | 5 million `place_at` | 70 ms |
 | For each reading: `from_word`, `add`, `subtract`, `next`, `previous`, `sample_of` and `label_at` | 550 ms |
 
-Its peak memory is 84 MB. A tape takes under 2 bytes a frame, since it keeps only how each frame's length differs from its neighbors'. Where the flags keep changing, or the lengths vary by more than about 60 samples either way, it takes up to 25. Each run adds about 120 bytes.
+Its peak memory is 84 MB. Such a tape takes under 2 bytes a frame, since it keeps only how each frame's length differs from its neighbors'. Where the flags keep changing, or the lengths vary by more than about 60 samples either way, it takes about ten times that. Each run adds about 120 bytes.
 
 bench/main.stet runs each job on a whole day at 29.97 frames a second, which is 2,589,408 labels:
 

@@ -117,9 +117,6 @@ proof fn high_fraction_is_exact(
   claim whole * frames <= 2 * count * samples < (whole + 1) * frames
 
   prove 0 <= count * ((units * (1 << 64) + fraction) * frames - 2 * samples * (1 << 64)) < 1 << 64
-  prove whole * (1 << 64) * frames
-    <= count * (units * (1 << 64) + fraction) * frames
-    < (whole + 1) * (1 << 64) * frames
 }
 
 fn Timebase.start_of_any_frame(self, frame: Int) -> Int? {
