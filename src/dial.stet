@@ -19,8 +19,12 @@ internal type Dial {
   in_seconds: Reciprocal,
   in_tens: Reciprocal,
 }
+  claim 0 <= @in_seconds * @per_second - (1 << second_bits) < @per_second
+  claim 0 <= @in_tens * 10 * @per_second - (1 << tens_bits) < 10 * @per_second
 
 internal fn Dial.new(per_second: PerSecond) -> Dial {
+  claim result.per_second == per_second
+
   Dial {
     per_second,
     in_seconds: u64((1 << second_bits).ceil_div(per_second)),
@@ -28,15 +32,50 @@ internal fn Dial.new(per_second: PerSecond) -> Dial {
   }
 }
 
-// The count has to be less than a day's.
 internal inline fn Dial.time_at(self, count: Count) -> Digits {
+  proved require count < 86_400 * @per_second
+  claim digits.is_time(result, @per_second), digits.into_day(result, @per_second) == count
+
   seconds = (count * @in_seconds) >> second_bits
   tens = (count * @in_tens) >> tens_bits
+  proof {
+    reciprocal_is_exact(count, @per_second, @in_seconds, 1 << second_bits, seconds)
+    reciprocal_is_exact(count, 10 * @per_second, @in_tens, 1 << tens_bits, tens)
+    prove seconds < 86_400, 10 * tens <= seconds < 10 * tens + 10
+    tables_pack(seconds, count - seconds * @per_second, @per_second)
+  }
+
   ((seconds + carried[tens]) << 16) + packed_frames[count - seconds * u64(@per_second)]
+}
+
+// A reciprocal that's rounded up is too large by less than one part in `scale`, so its error can't
+// reach the next quotient.
+internal proof fn reciprocal_is_exact(
+  number: Int,
+  divisor: Int,
+  reciprocal: Int,
+  scale: Int,
+  quotient: Int,
+) {
+  require number >= 0, scale > 0, number * divisor <= scale
+  require 0 <= reciprocal * divisor - scale < divisor
+  require quotient * scale <= number * reciprocal < (quotient + 1) * scale
+  claim quotient * divisor <= number < (quotient + 1) * divisor
+
+  prove 0 <= number * (reciprocal * divisor - scale) < scale
+  prove quotient * scale * divisor
+    <= number * reciprocal * divisor
+    < (quotient + 1) * scale * divisor
+  prove (quotient * divisor - number - 1) * scale < 0,
+    (number - (quotient + 1) * divisor) * scale < 0
 }
 
 // How many frames a time is into its ten seconds.
 internal inline fn Dial.count_in_tens(self, word: u64) -> Int {
+  claim if digits.is_time(word, @per_second) {
+    result == digits.seconds(word) % 10 * @per_second + digits.frames(word)
+  }
+
   digits.second_digits(word) % 16 * @per_second + digits.frames_of(word)
 }
 
@@ -49,3 +88,19 @@ const carried: List<Carried> = List.filled_by(8640, tens => {
 
 const packed_frames: List<u16> =
   List.filled_by(digits.max_radix, frames => u16(digits.pack(0, 0, 0, frames)))
+
+proof fn tables_pack(second: Int, frame: Int, per_second: Int) {
+  require 0 <= second < 86_400, 0 <= frame < per_second <= digits.max_radix
+
+  spec time = (second + carried[second / 10]) * 0x1_0000 + packed_frames[frame]
+  claim time <= digits.mask, digits.is_time(u64(time), per_second)
+  claim digits.into_day(u64(time), per_second) == second * per_second + frame
+
+  tens = second / 10
+  (h, m, s) = (tens / 360, tens / 6 % 60, tens % 6 * 10 + second % 10)
+  prove carried[tens] + 10 * tens
+    == 0x1_0000 * digits.pair(h) + 0x100 * digits.pair(m) + 16 * (tens % 6)
+  prove packed_frames[frame] == 0x100 * (frame / 100) + digits.pair(frame % 100)
+  prove time == digits.pack(h, m, s, frame)
+  prove second == 3600 * h + 60 * m + s
+}

@@ -31,6 +31,9 @@ internal spec fn frames(word: u64) -> Int {
   1000 * digit(word, 3) + 100 * digit(word, 2) + 10 * digit(word, 1) + digit(word, 0)
 }
 
+// A number below 100 as two packed digits.
+internal spec fn pair(number: Int) -> Int { 16 * (number / 10) + number % 10 }
+
 // The bits above the digits.
 internal spec fn flags(word: u64) -> Int {
   opaque
@@ -58,6 +61,25 @@ internal spec fn is_time(word: u64, per_second: Int) -> Bool {
     and 0 <= minutes(word) < 60
     and 0 <= seconds(word) < 60
     and 0 <= frames(word) < per_second
+}
+
+internal spec fn minute_of_day(word: u64) -> Int { 60 * hours(word) + minutes(word) }
+
+// How many frames a time is into its minute, and into its day, if no label is skipped.
+internal spec fn into_minute(word: u64, per_second: Int) -> Int {
+  opaque
+
+  claim if is_time(word, per_second) { 0 <= result < 60 * per_second }
+  claim if is_time(word, per_second) {
+    if seconds(word) == 0 { result == frames(word) } else { result >= per_second }
+  }
+
+  seconds(word) * per_second + frames(word)
+}
+
+internal spec fn into_day(word: u64, per_second: Int) -> Int {
+  opaque
+  60 * per_second * minute_of_day(word) + into_minute(word, per_second)
 }
 
 internal spec fn spells(word: u64, h: Int, m: Int, s: Int, f: Int) -> Bool {

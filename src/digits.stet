@@ -236,6 +236,12 @@ inline fn bias_where(carries: u64) -> u64 { bias & (((carries >> 4) & low_bits) 
 internal inline fn pack(hours: Int, minutes: Int, seconds: Int, frames: Int) -> Digits {
   require 0 <= hours < 100, 0 <= minutes < 100, 0 <= seconds < 100, 0 <= frames < max_radix
   claim if minutes < 60 and seconds < 60 { spells(result, hours, minutes, seconds, frames) }
+  claim result
+    == (pair(hours) << 32)
+      + (pair(minutes) << 24)
+      + (pair(seconds) << 16)
+      + 0x100 * (frames / 100)
+      + pair(frames % 100)
 
   (u64(to_pair(hours)) << 32)
     | (u64(to_pair(minutes)) << 24)
