@@ -90,6 +90,11 @@ internal spec fn spells(word: u64, h: Int, m: Int, s: Int, f: Int) -> Bool {
     and frames(word) == f
 }
 
+// Whether a word has another's digits, whatever their flags.
+internal spec fn reads_as(word: u64, other: u64) -> Bool {
+  spells(word, hours(other), minutes(other), seconds(other), frames(other))
+}
+
 // Whether `sum` is what adding two times by hand gives, a field at a time.
 internal spec fn is_sum(a: u64, b: u64, sum: u64, per_second: Int, per_day: Int) -> Bool {
   f = frames(a) + frames(b)

@@ -174,7 +174,7 @@ internal inline fn Nudge.apply(self, word: u64) -> u64 {
   claim if is_same_minute(result, word) {
     is_sum(word, @length.digits(), result, @length.per_second(), 24)
       and flags(result) == flags(word)
-      and minutes(result) == minutes(word)
+      and minute_of_day(result) == minute_of_day(word)
   }
 
   (plain, carrying) = (@plain, @carrying)

@@ -7,72 +7,165 @@ pub type Flag = drop_frame | color_frame | field_mark | group_0 | group_1 | grou
 
 const flag_count = 6
 
+internal type Flags = u8 where it < 1 << flag_count
+
 // The bits that a label's word can have.
 internal const word_bits: u64 = (((1 << flag_count) - 1) << digits.width) | digits.field_bits
 
 // Read in hexadecimal, the word is `GG_HH_MM_SS_0FFF`, where GG is the flags. `==` compares the
 // flags too, and `is_same_time` doesn't.
-//
-// Labels only come from a Rate, so each is a time of day. Another rate only has to check its
-// frames.
 pub type Label { pub readonly word: u64 }
+  // Every label is a time of day, so a Rate only has to check its frames.
+  claim is_label(@word)
+
+internal spec fn is_label(word: u64) -> Bool {
+  digits.is_time(word, digits.max_radix) and 0 <= digits.flags(word) < 1 << flag_count
+}
 
 // Returns none unless the word is a time of day and flags. Its frames are left for a Rate to check.
 internal inline fn Label.of_word(word: u64) -> Label? {
-  is_label = word >> (digits.width + flag_count) == 0 and digits.is_time_of_day(word & digits.mask)
-  if is_label { Label { word } } else { none }
+  claim if result is some(label) { label.word == word } else { not is_label(word) }
+
+  proof word_bits_suffice(word)
+  if word & ~word_bits == 0 and digits.is_time_of_day(word & digits.mask) {
+    Label { word }
+  } else {
+    none
+  }
 }
 
-// The word has to be known to be a label's.
-internal inline fn Label.of_checked(word: u64) -> Label { Label { word } }
-
-internal inline fn Label.of_parts(time: Digits, flags: u8) -> Label {
-  Label { word: (u64(flags) << digits.width) | time }
+internal proof fn word_bits_suffice(word: u64) {
+  claim is_label(word)
+    == (word & ~word_bits == 0 and digits.is_time_of_day(word & digits.mask)) by bits
 }
 
-internal inline fn Label.flags(self) -> u8 { u8(@word >> digits.width) }
-internal inline fn Label.time(self) -> Digits { @word & digits.mask }
+internal inline fn Label.of_checked(word: u64) -> Label {
+  proved require is_label(word)
+
+  Label { word }
+}
+
+internal inline fn Label.of_parts(time: Digits, flags: Flags) -> Label {
+  proved require digits.is_time(time, digits.max_radix)
+  claim digits.reads_as(result.word, time), digits.flags(result.word) == flags
+
+  word = (u64(flags) << digits.width) | time
+  proof digits.flags_are_ignored(word, time)
+  Label { word }
+}
+
+internal inline fn Label.flags(self) -> Flags {
+  claim result == digits.flags(@word)
+
+  u8(@word >> digits.width)
+}
+
+internal inline fn Label.time(self) -> Digits {
+  claim digits.reads_as(result, @word)
+
+  proof digits.flags_are_ignored(@word & digits.mask, @word)
+
+  @word & digits.mask
+}
 
 internal inline fn Label.with_time(self, time: Digits) -> Label {
-  Label { word: (@word & ~digits.mask) | time }
+  proved require digits.is_time(time, digits.max_radix)
+  claim digits.reads_as(result.word, time), result.has_flags_of(self)
+
+  word = (@word & ~digits.mask) | time
+  proof digits.flags_are_ignored(word, time)
+  Label { word }
 }
 
 // These move a label as if none were skipped.
 internal inline fn Label.plus(self, length: Length) -> Label {
+  proved require digits.frames(@word) < length.per_second()
+  claim digits.is_sum(@word, length.digits(), result.word, length.per_second(), 24)
+  claim result.has_flags_of(self), digits.frames(result.word) < length.per_second()
+
   Label { word: digits.add(@word, length) }
 }
 
 internal inline fn Label.minus(self, length: Length) -> Label {
+  proved require digits.frames(@word) < length.per_second()
+  claim digits.is_sum(result.word, length.digits(), @word, length.per_second(), 24)
+  claim result.has_flags_of(self), digits.frames(result.word) < length.per_second()
+
   Label { word: digits.subtract(@word, length) }
 }
 
 // Returns none if the label would leave its minute.
 internal inline fn Label.nudged(self, nudge: Nudge) -> Label? {
+  proved require digits.frames(@word) < nudge.length.per_second()
+  claim if result is some(moved) {
+    digits.is_sum(@word, nudge.length.digits(), moved.word, nudge.length.per_second(), 24)
+      and moved.has_flags_of(self)
+      and digits.minute_of_day(moved.word) == digits.minute_of_day(@word)
+  }
+
   word = nudge.apply(@word)
   if digits.is_same_minute(word, @word) { Label { word } } else { none }
 }
 
 // The neighbors of a label, which have to be in its second.
 internal inline fn Label.next_in_second(self) -> Label {
+  proved require digits.frames(@word) < digits.max_radix - 1
+
   Label { word: @word + digits.rise_after(@word) }
 }
 
 internal inline fn Label.previous_in_second(self) -> Label {
+  proved require digits.frames(@word) > 0
+
   Label { word: @word - digits.rise_before(@word) }
 }
 
-pub fn Label.hours(self) -> Int { digits.hours_of(@time()) }
-pub fn Label.minutes(self) -> Int { digits.minutes_of(@time()) }
-pub fn Label.seconds(self) -> Int { digits.seconds_of(@time()) }
-pub fn Label.frames(self) -> Int { digits.frames_of(@time()) }
+pub fn Label.hours(self) -> Int {
+  claim result == digits.hours(@word), 0 <= result < 24
+
+  digits.hours_of(@time())
+}
+
+pub fn Label.minutes(self) -> Int {
+  claim result == digits.minutes(@word), 0 <= result < 60
+
+  digits.minutes_of(@time())
+}
+
+pub fn Label.seconds(self) -> Int {
+  claim result == digits.seconds(@word), 0 <= result < 60
+
+  digits.seconds_of(@time())
+}
+
+pub fn Label.frames(self) -> Int {
+  claim result == digits.frames(@word), 0 <= result < 1000
+
+  digits.frames_of(@time())
+}
 
 // Whether two labels have the same digits, whatever their flags.
-pub fn Label.is_same_time(self, other: Label) -> Bool { @time() == other.time() }
+pub fn Label.is_same_time(self, other: Label) -> Bool {
+  claim result == digits.reads_as(@word, other.word)
+
+  proof digits.fields_decide(@word, other.word)
+
+  @time() == other.time()
+}
 
 pub fn Label.has_flag(self, flag: Flag) -> Bool { @word & flag.bit() != 0 }
 
+pub spec fn Label.has_flags_of(self, other: Label) -> Bool {
+  digits.flags(@word) == digits.flags(other.word)
+}
+
 pub fn Label.with_flag(self, flag: Flag, is_set: Bool = true) -> Label {
-  Label { word: if is_set { @word | flag.bit() } else { @word & ~flag.bit() } }
+  claim digits.reads_as(result.word, @word), result.has_flag(flag) == is_set
+  claim result.word & ~flag.bit() == @word & ~flag.bit()
+
+  word = if is_set { @word | flag.bit() } else { @word & ~flag.bit() }
+  proof digits.flags_are_ignored(word, @word)
+  Label { word }
 }
 
 // The flag's bit in a label's word.

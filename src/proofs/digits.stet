@@ -146,9 +146,8 @@ internal proof fn spelling_is_unique(a: u64, b: u64) {
 internal proof fn fields_decide(a: u64, b: u64) {
   require is_decimal(a), is_decimal(b)
 
-  spec is_alike = spells(a, hours(b), minutes(b), seconds(b), frames(b))
-  claim (a & mask == b & mask) == is_alike
-  claim (a == b) == (is_alike and flags(a) == flags(b))
+  claim (a & mask == b & mask) == reads_as(a, b)
+  claim (a == b) == (reads_as(a, b) and flags(a) == flags(b))
   claim is_same_minute(a, b)
     == (flags(a) == flags(b) and hours(a) == hours(b) and minutes(a) == minutes(b)) by bits
 
@@ -247,3 +246,12 @@ proof fn raise_splits_in_bits(
 }
 
 internal proof fn zero_is_midnight() { claim spells(0, 0, 0, 0, 0), flags(0) == 0 }
+
+internal proof fn flags_are_ignored(word: u64, other: u64) {
+  require is_decimal(other), word & mask == other & mask
+  claim reads_as(word, other)
+
+  prove is_mix(word, other, other, other) by bits
+
+  fields_mix(word, other, other, other)
+}
