@@ -34,6 +34,13 @@ internal spec fn frames(word: u64) -> Int {
 // A number below 100 as two packed digits.
 internal spec fn pair(number: Int) -> Int { 16 * (number / 10) + number % 10 }
 
+internal spec fn unpaired(packed: Int) -> Int { 10 * (packed / 16) + packed % 16 }
+
+// Whether two packed digits spell a number below a limit.
+internal spec fn is_pair(packed: Int, limit: Int) -> Bool {
+  packed % 16 < 10 and unpaired(packed) < limit
+}
+
 // The bits above the digits.
 internal spec fn flags(word: u64) -> Int {
   opaque

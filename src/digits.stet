@@ -59,9 +59,21 @@ internal inline fn is_time_of_day(time: Digits) -> Bool {
 }
 
 // Whether a time of day has fewer frames than make a second.
-internal inline fn Radix.has(self, word: u64) -> Bool { frame_digits(word) < @limit }
+internal inline fn Radix.has(self, word: u64) -> Bool {
+  claim if is_decimal(word) { result == (frames(word) < @per_second()) }
 
-internal inline fn Radix.is_last_of_second(self, word: u64) -> Bool { frame_digits(word) >= @last }
+  proof if is_decimal(word) { order_is_kept(word, @limit) }
+
+  frame_digits(word) < @limit
+}
+
+internal inline fn Radix.is_last_of_second(self, word: u64) -> Bool {
+  claim if is_decimal(word) { result == (frames(word) >= @per_second() - 1) }
+
+  proof if is_decimal(word) { order_is_kept(word, @last) }
+
+  frame_digits(word) >= @last
+}
 
 // A time that's ready to be added or subtracted in one pass. Making it takes a pass of its own,
 // which a loop that moves many labels by one length only does once.

@@ -75,7 +75,8 @@ internal spec fn Numbering.in_day(self, number: Int) -> Int {
   opaque
 
   claim 0 <= result < @per_day()
-  claim if 0 <= number < @per_day() { result == number }
+  claim if 0 <= number < 2 * @per_day() { result == digits.wrapped(number, @per_day()) }
+  claim if -@per_day() <= number < 0 { result == number + @per_day() }
 
   number.floor_mod(@per_day())
 }

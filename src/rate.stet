@@ -1,10 +1,11 @@
 // Frame rates: which labels exist, and how fast they go by.
 
-part arithmetic, counting
+part arithmetic, counting, proofs/counting
 
 import ./dial { Dial }
-import ./digits { Digits, Length, Nudge, Radix }
-import ./label { Flag, Label }
+import ./digits { Digits, Length, Nudge, Radix, is_pair, unpaired }
+import ./label { Flag, Label, is_label }
+import ./numbering { Numbering, has_minute, minutes_among }
 
 // The largest term of a speed or a sample rate. It lets any sample position be exact in an i128.
 internal const max_term = 0x7fff_ffff
@@ -14,13 +15,32 @@ internal type Term = Int where 1 <= it <= max_term
 type LabelsPerSecond = Int where 1 <= it <= digits.max_radix
 type LabelsPerDay = Int where 1 <= it <= 86_400 * digits.max_radix
 
+// How many labels a minute skips, as packed digits.
+type Gap = u64 where it <= 0x999
+
 // A rule for skipped labels. Bit m of `minutes` is set if minute m of each hour skips them.
 pub type Skip { labels: Int, minutes: u64 }
+  claim @minutes < 1 << 60, @labels > 0 or @minutes == 0
+
+// How many labels a rule skips at the start of a minute.
+pub spec fn Skip.labels_in(self, minute: Int) -> Int {
+  if has_minute(@minutes, minute) { @labels } else { 0 }
+}
 
 // Skips the first `labels` labels of each minute of the hour, 0 to 59, that `in_minute` picks.
 pub fn Skip.new(labels: Int, in_minute: fn(Int) -> Bool) -> Skip {
+  claim every minute in 0..60 {
+    result.labels_in(minute) == if labels > 0 and in_minute(minute) { labels } else { 0 }
+  }
+
   var minutes = u64(0)
   for minute in 0..60 {
+    invariant minutes < 1 << 60, labels > 0 or minutes == 0
+    invariant every m in 0..60 {
+      has_minute(minutes, m) == (m < minute and labels > 0 and in_minute(m))
+    }
+
+    proof minute_is_added(minutes, minute)
     if labels > 0 and in_minute(minute) { minutes |= u64(1) << minute }
   }
 
@@ -28,13 +48,26 @@ pub fn Skip.new(labels: Int, in_minute: fn(Int) -> Bool) -> Skip {
 }
 
 // How many minutes of the hour skip labels, up to and including this one.
-inline fn Skip.gaps_through(self, minute: Int) -> Int {
+inline fn gaps_through(rule: Numbering, minute: Int) -> Int {
   require 0 <= minute < 60
+  claim result == minutes_among(rule.minutes, minute + 1)
 
-  (@minutes <<% (63 - minute)).count_ones()
+  proof bits_count_minutes(rule.minutes, minute)
+  (rule.minutes <<% (63 - minute)).count_ones()
 }
 
-inline fn Skip.labels_through(self, minute: Int) -> Int { @labels * @gaps_through(minute) }
+inline fn skipped_through(rule: Numbering, minute: Int) -> Int {
+  require 0 <= minute < 60
+  claim result == rule.skipped_before(minute + 1)
+
+  rule.skipped * gaps_through(rule, minute)
+}
+
+inline fn labels_per_hour(rule: Numbering) -> Int {
+  claim result == rule.per_hour()
+
+  3600 * rule.per_second - skipped_through(rule, 59)
+}
 
 // What a minute skips, as packed digits, and how many minutes of the hour have skipped so far.
 type Minute { gap: u16 = 0, gaps_through: u16 = 0 }
@@ -42,12 +75,16 @@ type Minute { gap: u16 = 0, gaps_through: u16 = 0 }
 // The index is a minute's packed digits.
 type Minutes = [Minute; 0x80]
 
-fn minutes_for(skip: Skip, gap: Digits) -> Minutes {
+fn minutes_for(rule: Numbering, gap: Gap) -> Minutes {
+  claim lists_minutes(result, rule, gap, 60)
+
   var minutes: Minutes = [Minute {}; 0x80]
   for minute in 0..60 {
+    invariant lists_minutes(minutes, rule, gap, minute)
+
     minutes[digits.to_pair(minute)] = Minute {
-      gap: if (skip.minutes >> minute) & 1 == 1 { u16(gap) } else { 0 },
-      gaps_through: u16(skip.gaps_through(minute)),
+      gap: if (rule.minutes >> minute) & 1 == 1 { u16(gap) } else { 0 },
+      gaps_through: u16(gaps_through(rule, minute)),
     }
   }
 
@@ -60,7 +97,7 @@ pub type Rate {
   pub readonly frames: Term,
   pub readonly seconds: Term,
   radix: Radix,
-  gap: Digits,  // This is how many labels a minute skips, as packed digits.
+  gap: Gap,
   skipping_minutes: u64,
   day: LabelsPerDay,
 
@@ -75,6 +112,18 @@ pub type Rate {
   starts: Starts,
   skip_finder: SkipFinder,
   internal readonly dial: Dial,
+  internal readonly rule: ProofOnly<Numbering>,
+}
+  // Every field and table agrees with the plain rule.
+  claim @labels_per_second == @rule.per_second, @day == @rule.per_day()
+  claim @radix.per_second() == @rule.per_second, @dial.per_second == @rule.per_second
+  claim digits.spells(@gap, 0, 0, 0, @rule.skipped), @skipping_minutes == @rule.minutes
+  claim @foreign_bits == foreign_bits_for(@rule)
+  claim lists_minutes(@minutes, @rule, @gap, 60)
+  claim @starts.rule == @rule, @skip_finder.rule == @rule
+
+fn foreign_bits_for(rule: Numbering) -> u64 {
+  ~label.word_bits | (if rule.minutes == 0 { Flag.drop_frame.bit() } else { 0 })
 }
 
 pub type InvalidRate = labels_per_second | speed | skip
@@ -108,15 +157,20 @@ pub fn Rate.new(labels_per_second: Int, speed: (Int, Int)? = none, skip: Skip? =
     fails InvalidRate {
   claim if succeeds {
     (result.frames, result.seconds) == (speed else (labels_per_second, 1))
+      and result.labels_per_second == labels_per_second
+      and every minute in 0..60 {
+        result.skipped_in(minute) == if skip is some(given) { given.labels_in(minute) } else { 0 }
+      }
   }
 
   (frames, seconds) = speed else (labels_per_second, 1)
-  rule = skip else Skip { labels: 0, minutes: 0 }
+  (skipped, minutes) = (skip?.labels else 0, skip?.minutes else 0)
   if not 1 <= labels_per_second <= digits.max_radix { fail :labels_per_second }
-  if not 0 <= rule.labels < labels_per_second { fail :skip }
+  if not 0 <= skipped < labels_per_second { fail :skip }
 
+  rule = Numbering { per_second: labels_per_second, skipped, minutes }
   radix = Radix.new(labels_per_second)
-  gap = digits.pack(0, 0, 0, rule.labels)
+  gap = digits.pack(0, 0, 0, skipped)
   Rate {
     labels_per_second,
     frames: Term.of(frames) else fail :speed,
@@ -124,29 +178,56 @@ pub fn Rate.new(labels_per_second: Int, speed: (Int, Int)? = none, skip: Skip? =
     radix,
     gap,
     skipping_minutes: rule.minutes,
-    day: 24 * (3600 * labels_per_second - rule.labels_through(59)),
-    foreign_bits: ~label.word_bits | (if rule.minutes == 0 { Flag.drop_frame.bit() } else { 0 }),
+    day: 24 * labels_per_hour(rule),
+    foreign_bits: foreign_bits_for(rule),
     one_frame: radix.length(if labels_per_second == 1 { digits.pack(0, 0, 1, 0) } else { 1 }),
     gap_later: radix.nudge(gap, is_backward: false),
     gap_earlier: radix.nudge(gap, is_backward: true),
     minutes: minutes_for(rule, gap),
     corrections: corrections_for(radix, gap),
-    starts: starts_for(labels_per_second, rule),
-    skip_finder: SkipFinder.new(labels_per_second, rule),
+    starts: starts_for(rule),
+    skip_finder: SkipFinder.new(rule),
     dial: Dial.new(labels_per_second),
+    rule: proof_only(rule),
   }
 }
 
 pub fn Rate.skips_labels(self) -> Bool { @skipping_minutes != 0 }
 
+// How many labels this rate skips at the start of a minute.
+pub spec fn Rate.skipped_in(self, minute: Int) -> Int { @rule.skipped_in(minute) }
+
+// Whether some fields are a time of day that this rate counts, and doesn't skip.
+pub spec fn Rate.has_fields(self, hours: Int, minutes: Int, seconds: Int, frames: Int) -> Bool {
+  0 <= hours < 24
+    and 0 <= minutes < 60
+    and 0 <= seconds < 60
+    and 0 <= frames < @labels_per_second
+    and (seconds > 0 or frames >= @skipped_in(minutes))
+}
+
+// Whether a word is one of this rate's labels, with flags that it allows.
+pub spec fn Rate.accepts(self, word: u64) -> Bool {
+  @rule.has(word) and is_label(word) and (@rule.minutes != 0 or digits.flags(word) % 2 == 0)
+}
+
 // Whether a label exists at this rate. One that was made by another rate may not.
-pub inline fn Rate.has(self, label: Label) -> Bool { @has_frames(label.word) }
+pub inline fn Rate.has(self, label: Label) -> Bool {
+  claim result == @rule.has(label.word)
+
+  @has_frames(label.word)
+}
 
 inline fn Rate.has_frames(self, word: u64) -> Bool { @radix.has(word) and not @is_skipped(word) }
 
 // Makes a label from its fields. It's flagged as drop frame if this rate skips labels.
 pub fn Rate.label(self, hours: Int, minutes: Int, seconds: Int, frames: Int) -> Label
     fails InvalidLabel {
+  claim succeeds == @has_fields(hours, minutes, seconds, frames)
+  claim if succeeds {
+    @has(result) and digits.spells(result.word, hours, minutes, seconds, frames)
+  }
+
   is_time_of_day = 0 <= hours < 24 and 0 <= minutes < 60 and 0 <= seconds < 60
   if not (is_time_of_day and 0 <= frames < @labels_per_second) { fail :out_of_range }
   time = digits.pack(hours, minutes, seconds, frames)
@@ -156,7 +237,10 @@ pub fn Rate.label(self, hours: Int, minutes: Int, seconds: Int, frames: Int) -> 
 
 // Checks a word, such as one that was captured or saved, and returns it as a label, flags and all.
 pub inline fn Rate.from_word(self, word: u64) -> Label fails InvalidLabel {
-  claim if succeeds { @has(result) }
+  claim succeeds == @accepts(word)
+  claim if succeeds { result.word == word and @has(result) }
+
+  proof tables_check_word(self, word)
 
   // The tables that count a label's frames also check its digits, so a caller may only pay once.
   is_time_of_day = word & @foreign_bits == 0 and @starts.sum(word) < @day
@@ -184,13 +268,29 @@ pub fn Rate.parse(self, text: Str) -> Label fails InvalidLabel {
 const separators = ascii_set(":;")
 
 inline fn Rate.flagged(self, time: Digits) -> Label {
+  proved require digits.is_time(time, digits.max_radix)
+  claim digits.reads_as(result.word, time)
+
   Label.of_parts(time, flags: 0).with_flag(:drop_frame, @skips_labels())
 }
 
 inline fn Rate.is_skipped(self, word: u64) -> Bool {
+  claim if digits.is_time(word, digits.max_radix) {
+    result
+      == (digits.seconds(word) == 0 and digits.frames(word) < @skipped_in(digits.minutes(word)))
+  }
+
+  proof if digits.is_decimal(word) { digits.order_is_kept(word, @gap) }
+
   digits.within_minute(word) < @gap_in_minute_of(word)
 }
 
 inline fn Rate.gap_in_minute_of(self, word: u64) -> Digits {
+  claim if digits.is_time(word, digits.max_radix) {
+    result == if has_minute(@rule.minutes, digits.minutes(word)) { @gap } else { 0 }
+  }
+
+  proof if digits.is_time(word, digits.max_radix) { digits.fields_are_pairs(word) }
+
   @minutes[digits.minute_digits(word)].gap
 }

@@ -255,3 +255,21 @@ internal proof fn flags_are_ignored(word: u64, other: u64) {
 
   fields_mix(word, other, other, other)
 }
+
+// A time's fields are the numbers that their packed digits spell.
+internal proof fn fields_are_pairs(word: u64) {
+  require is_time(word, max_radix)
+  claim is_pair(hour_digits(word), 24), unpaired(hour_digits(word)) == hours(word) by bits
+  claim is_pair(minute_digits(word), 60), unpaired(minute_digits(word)) == minutes(word) by bits
+  claim is_pair(second_digits(word), 60), unpaired(second_digits(word)) == seconds(word) by bits
+}
+
+internal proof fn count_splits(word: u64, per_second: Int, minute: Int, offset: Int) {
+  require is_time(word, per_second), minute >= 0, 0 <= offset < 60 * per_second
+  require into_day(word, per_second) == minute * 60 * per_second + offset
+  claim minute_of_day(word) == minute, into_minute(word, per_second) == offset
+
+  (count, per_minute) = (into_day(word, per_second), 60 * per_second)
+  division_is_unique(count, per_minute, minute, offset)
+  division_is_unique(count, per_minute, minute_of_day(word), into_minute(word, per_second))
+}
