@@ -97,9 +97,14 @@ internal spec fn spells(word: u64, h: Int, m: Int, s: Int, f: Int) -> Bool {
     and frames(word) == f
 }
 
+// Whether a word is a certain frame of another's second.
+internal spec fn is_in_second_of(word: u64, other: u64, frame: Int) -> Bool {
+  spells(word, hours(other), minutes(other), seconds(other), frame)
+}
+
 // Whether a word has another's digits, whatever their flags.
 internal spec fn reads_as(word: u64, other: u64) -> Bool {
-  spells(word, hours(other), minutes(other), seconds(other), frames(other))
+  is_in_second_of(word, other, frames(other))
 }
 
 // Whether `sum` is what adding two times by hand gives, a field at a time.

@@ -208,7 +208,7 @@ inline fn Length.raised(self, by: Digits, in_frames: Bool, in_hours: Bool) -> u6
 // the last digit carries.
 internal inline fn rise_after(word: u64) -> u64 {
   proved require is_time(word, max_radix - 1)
-  claim spells(word +% result, hours(word), minutes(word), seconds(word), frames(word) + 1)
+  claim is_in_second_of(word +% result, word, frames(word) + 1)
   claim flags(word +% result) == flags(word), word +% result == word + result
 
   rises[u8.wrap(word)]
@@ -216,7 +216,7 @@ internal inline fn rise_after(word: u64) -> u64 {
 
 internal inline fn rise_before(word: u64) -> u64 {
   proved require is_time(word, max_radix), frames(word) > 0
-  claim spells(word -% result, hours(word), minutes(word), seconds(word), frames(word) - 1)
+  claim is_in_second_of(word -% result, word, frames(word) - 1)
   claim flags(word -% result) == flags(word), word -% result == word - result
 
   falls[u8.wrap(word)]

@@ -110,12 +110,16 @@ internal inline fn Label.nudged(self, nudge: Nudge) -> Label? {
 // The neighbors of a label, which have to be in its second.
 internal inline fn Label.next_in_second(self) -> Label {
   proved require digits.frames(@word) < digits.max_radix - 1
+  claim digits.is_in_second_of(result.word, @word, digits.frames(@word) + 1),
+    result.has_flags_of(self)
 
   Label { word: @word + digits.rise_after(@word) }
 }
 
 internal inline fn Label.previous_in_second(self) -> Label {
   proved require digits.frames(@word) > 0
+  claim digits.is_in_second_of(result.word, @word, digits.frames(@word) - 1),
+    result.has_flags_of(self)
 
   Label { word: @word - digits.rise_before(@word) }
 }

@@ -1,9 +1,9 @@
 // Frame rates: which labels exist, and how fast they go by.
 
-part arithmetic, counting, proofs/counting
+part arithmetic, counting, proofs/arithmetic, proofs/counting
 
 import ./dial { Dial }
-import ./digits { Digits, Length, Nudge, Radix, is_pair, unpaired }
+import ./digits { Digits, Length, Nudge, Radix, into_minute, is_pair, minute_of_day, unpaired }
 import ./label { Flag, Label, is_label }
 import ./numbering { Numbering, has_minute, minutes_among }
 
@@ -121,6 +121,10 @@ pub type Rate {
   claim @foreign_bits == foreign_bits_for(@rule)
   claim lists_minutes(@minutes, @rule, @gap, 60)
   claim @starts.rule == @rule, @skip_finder.rule == @rule
+  claim is_length_of(@one_frame, 1, @rule.per_second)
+  claim is_length_of(@gap_later.length, @rule.skipped, @rule.per_second)
+  claim is_length_of(@gap_earlier.length, -@rule.skipped, @rule.per_second)
+  claim lists_corrections(@corrections, @rule.skipped, @rule.per_second, max_correction)
 
 fn foreign_bits_for(rule: Numbering) -> u64 {
   ~label.word_bits | (if rule.minutes == 0 { Flag.drop_frame.bit() } else { 0 })
@@ -171,6 +175,9 @@ pub fn Rate.new(labels_per_second: Int, speed: (Int, Int)? = none, skip: Skip? =
   rule = Numbering { per_second: labels_per_second, skipped, minutes }
   radix = Radix.new(labels_per_second)
   gap = digits.pack(0, 0, 0, skipped)
+  gap_earlier = radix.nudge(gap, is_backward: true)
+  proof digits.zero_is_midnight()
+  proof sum_in_minutes(gap_earlier.length.digits(), gap, 0, labels_per_second)
   Rate {
     labels_per_second,
     frames: Term.of(frames) else fail :speed,
@@ -180,9 +187,11 @@ pub fn Rate.new(labels_per_second: Int, speed: (Int, Int)? = none, skip: Skip? =
     skipping_minutes: rule.minutes,
     day: 24 * labels_per_hour(rule),
     foreign_bits: foreign_bits_for(rule),
-    one_frame: radix.length(if labels_per_second == 1 { digits.pack(0, 0, 1, 0) } else { 1 }),
+    one_frame: radix.length(
+      if labels_per_second == 1 { digits.pack(0, 0, 1, 0) } else { digits.pack(0, 0, 0, 1) }
+    ),
     gap_later: radix.nudge(gap, is_backward: false),
-    gap_earlier: radix.nudge(gap, is_backward: true),
+    gap_earlier,
     minutes: minutes_for(rule, gap),
     corrections: corrections_for(radix, gap),
     starts: starts_for(rule),
