@@ -131,7 +131,11 @@ inline fn SkipFinder.skipped_before(self, number: Int) -> Int {
 pub fn Rate.labels_per_day(self) -> Int { @day }
 
 // The day's first label, which is 00:00:00:00 unless that's skipped.
-pub fn Rate.midnight(self) -> Label { @from_frame_number(0) }
+pub fn Rate.midnight(self) -> Label {
+  claim @has(result), @frame_number(result) == 0
+
+  @from_frame_number(0)
+}
 
 // How many labels of the day come before this one.
 pub inline fn Rate.frame_number(self, label: Label) -> Int {
@@ -145,7 +149,7 @@ pub inline fn Rate.frame_number(self, label: Label) -> Int {
 
 // The label that is so many frames from midnight. Any number will do, since the clock wraps.
 pub fn Rate.from_frame_number(self, number: Int) -> Label {
-  claim @has(result), @frame_number(result) == @rule.in_day(number)
+  claim @has(result), @has_own_flags(result), @frame_number(result) == @rule.in_day(number)
 
   time = @time_at(@in_day(number))
   proof numbering.number_ignores_flags(@rule, @flagged(time).word, time)

@@ -159,6 +159,10 @@ pub InvalidLabel is Shown {
 // second of labels takes exactly a second.
 pub fn Rate.new(labels_per_second: Int, speed: (Int, Int)? = none, skip: Skip? = none) -> Rate
     fails InvalidRate {
+  claim succeeds
+    == (1 <= labels_per_second <= 1000
+      and 0 <= (skip?.labels else 0) < labels_per_second
+      and if speed is some(given) { 1 <= given.0 <= max_term and 1 <= given.1 <= max_term })
   claim if succeeds {
     (result.frames, result.seconds) == (speed else (labels_per_second, 1))
       and result.labels_per_second == labels_per_second
@@ -220,6 +224,11 @@ pub spec fn Rate.accepts(self, word: u64) -> Bool {
   @rule.has(word) and is_label(word) and (@rule.minutes != 0 or digits.flags(word) % 2 == 0)
 }
 
+// Whether a label's only flag is drop frame, or it has none if this rate skips nothing.
+pub spec fn Rate.has_own_flags(self, label: Label) -> Bool {
+  digits.flags(label.word) == Int(@rule.minutes != 0)
+}
+
 // Whether a label exists at this rate. One that was made by another rate may not.
 pub inline fn Rate.has(self, label: Label) -> Bool {
   claim result == @rule.has(label.word)
@@ -234,7 +243,9 @@ pub fn Rate.label(self, hours: Int, minutes: Int, seconds: Int, frames: Int) -> 
     fails InvalidLabel {
   claim succeeds == @has_fields(hours, minutes, seconds, frames)
   claim if succeeds {
-    @has(result) and digits.spells(result.word, hours, minutes, seconds, frames)
+    @has(result)
+      and @has_own_flags(result)
+      and digits.spells(result.word, hours, minutes, seconds, frames)
   }
 
   is_time_of_day = 0 <= hours < 24 and 0 <= minutes < 60 and 0 <= seconds < 60
@@ -262,6 +273,8 @@ pub inline fn Rate.from_word(self, word: u64) -> Label fails InvalidLabel {
 
 // Reads a label such as 01:02:03:04. A `;` in place of any `:` says that it's drop frame.
 pub fn Rate.parse(self, text: Str) -> Label fails InvalidLabel {
+  claim if succeeds { @has(result) }
+
   var fields = [0; 4], count = 0
   for field in text.split_in(separators) {
     if count == 4 { fail :malformed }
@@ -278,7 +291,7 @@ const separators = ascii_set(":;")
 
 inline fn Rate.flagged(self, time: Digits) -> Label {
   proved require digits.is_time(time, digits.max_radix)
-  claim digits.reads_as(result.word, time)
+  claim digits.reads_as(result.word, time), @has_own_flags(result)
 
   Label.of_parts(time, flags: 0).with_flag(:drop_frame, @skips_labels())
 }

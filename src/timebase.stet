@@ -59,6 +59,11 @@ pub InvalidTimebase is Shown {
 }
 
 pub fn Timebase.new(rate: Rate, sample_rate: Int) -> Timebase fails InvalidTimebase {
+  claim succeeds
+    == (1 <= sample_rate <= max_term
+      and min_frame_samples * rate.frames
+        <= sample_rate * rate.seconds
+        <= max_frame_samples * rate.frames)
   claim if succeeds {
     identical(result.rate, rate) and result.sample_rate == sample_rate
   }
@@ -134,6 +139,10 @@ pub inline fn Timebase.frame_at(self, sample: Int) -> Int {
   }
 
   claim every frame: Int {
+    if @is_start_of(frame, sample + 1) { result == frame - 1 }
+  }
+
+  claim every frame: Int {
     every start: Int {
       if @is_start_of(frame, start) { (frame <= result) == (start <= sample) }
     }
@@ -182,7 +191,7 @@ fn Timebase.frame_at_any_sample(self, sample: Int) -> Int {
 // that's earlier in the day than the origin is reached by way of midnight.
 pub inline fn Timebase.sample_of(self, label: Label, origin: Label) -> Int {
   require @rate.has(label), @rate.has(origin)
-  claim @is_start_of(@rate.frames_between(origin, label), result)
+  claim @is_start_of(@rate.frames_between(origin, label), result), result >= 0
 
   @start_of_near_frame(@rate.frames_between(origin, label))
 }
@@ -190,6 +199,7 @@ pub inline fn Timebase.sample_of(self, label: Label, origin: Label) -> Int {
 // The label of any sample, in a recording that has `origin` at sample 0. It has the origin's flags.
 pub inline fn Timebase.label_at(self, sample: Int, origin: Label) -> Label {
   require @rate.has(origin)
+  claim @rate.leads_to(origin, @frame_at(sample), result)
 
   @rate.step(origin, @frame_at(sample))
 }
