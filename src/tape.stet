@@ -104,10 +104,7 @@ pub fn Tape.new(timebase: Timebase, capture: [Reading], max_dropout: Size = 0) -
     runs: fitted(take divider.runs),
     rejected: fitted(take divider.rejected),
     dial: timebase.rate.dial,
-    by_key: SpanIndex.new(pieces.size, at => Span {
-      first: pieces[at].key,
-      size: pieces[at].frames,
-    }),
+    by_key: SpanIndex.new(pieces.map(piece => Span { first: piece.key, size: piece.frames })),
     by_end: EndIndex.new(pieces.first()?.start else 0, take divider.ends),
     pieces,
     steps: all_steps,
@@ -122,10 +119,11 @@ pub fn Tape.places_of(self, label: Label) -> List<Place> {
   // Making room first is faster than letting the first push do it.
   var places = List<Place>()
   places.reserve_exact(4)
-  @by_key.find(
-    key_of(@dial, label),
-    (index, frame) => places.push(@place(index, frame, label.time())),
-  )
+  var search = @by_key.search(key_of(@dial, label))
+  while @by_key.next(edit search) is some((index, frame)) {
+    places.push(@place(index, frame, label.time()))
+  }
+
   places
 }
 
