@@ -3,7 +3,7 @@
 // A tape is never quite at its nominal speed, so each frame keeps the sample at which it was read.
 // That usually takes one byte, since a frame is about as long as its neighbors.
 
-part dividing, steady
+part dividing, packing, steady
 
 import ./dial { Dial }
 import ./digits { Digits }
@@ -91,11 +91,11 @@ pub InvalidCapture is Shown {
 // samples agree on how long it was. Those frames are spread evenly across it.
 pub fn Tape.new(timebase: Timebase, capture: [Reading], max_dropout: Size = 0) -> Tape
     fails InvalidCapture {
-  var divider = Divider { max_dropout, steady: Steady.new(timebase, capture.size) }
+  var divider = Divider { max_dropout, packer: Packer.new(timebase, capture.size) }
   divider.divide(timebase, capture)
 
-  all_steps = Steps.new(take divider.steps)
-  var pieces = fitted(take divider.pieces)
+  all_steps = Steps.new(take divider.packer.steps)
+  var pieces = fitted(take divider.packer.pieces)
   for edit piece in pieces {
     if not piece.is_loose { piece.total_before = all_steps.total_before(piece.from) }
   }
@@ -105,10 +105,10 @@ pub fn Tape.new(timebase: Timebase, capture: [Reading], max_dropout: Size = 0) -
     rejected: fitted(take divider.rejected),
     dial: timebase.rate.dial,
     by_key: SpanIndex.new(pieces.map(piece => Span { first: piece.key, size: piece.frames })),
-    by_end: EndIndex.new(pieces.first()?.start else 0, take divider.ends),
+    by_end: EndIndex.new(pieces.first()?.start else 0, take divider.packer.ends),
     pieces,
     steps: all_steps,
-    loose_frames: fitted(take divider.loose_frames),
+    loose_frames: fitted(take divider.packer.loose_frames),
   }
 }
 
