@@ -68,6 +68,10 @@ internal inline fn Label.time(self) -> Digits {
   @word & digits.mask
 }
 
+internal proof fn parts_make_label(label: Label) {
+  claim Label.of_parts(label.time(), label.flags()) == label
+}
+
 internal inline fn Label.with_time(self, time: Digits) -> Label {
   proved require digits.is_time(time, digits.max_radix)
   claim digits.reads_as(result.word, time), result.has_flags_of(self)

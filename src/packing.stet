@@ -13,6 +13,7 @@ type Packer {
   steps: List<u8> = [],
   loose_frames: List<LooseFrame> = [],
   misfits: Size = 0,
+  places: ProofOnly<List<Place>> = proof_only([]),
 }
 
 fn Packer.new(timebase: Timebase, readings: Size) -> Packer {
@@ -52,6 +53,7 @@ fn Packer.begin_piece(edit self, first: Place, key: Key) {
     is_loose,
     flags: first.label.flags(),
     base: base else 0,
+    first: proof_only(@places.size),
   })
 }
 

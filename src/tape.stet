@@ -3,15 +3,17 @@
 // A tape is never quite at its nominal speed, so each frame keeps the sample at which it was read.
 // That usually takes one byte, since a frame is about as long as its neighbors.
 
-part dividing, packing, steady
+part dividing, packing, steady, proofs/searching
 
 import ./dial { Dial }
 import ./digits { Digits }
 import ./end_index { EndIndex }
-import ./label { Label }
+import ./label_keys { Key, key_for, key_of, position_of, time_of }
+import ./label { Flags, Label }
+import ./numbering { Numbering }
 import ./lists { fitted }
 import ./rate { Rate }
-import ./span_index { Span, SpanIndex, position_bits }
+import ./span_index { Span, SpanIndex }
 import ./steps { Steps }
 import ./timebase { Timebase }
 
@@ -30,13 +32,6 @@ pub data Run { first: Label, last: Label, frames: Size, start: Int, end: Int }
 // It's estimated if it lies in a dropout, and so was never read.
 pub data Place { label: Label, run: Size, start: Int, end: Int, is_estimated: Bool = false }
 
-// A label's digits down to the tens of seconds, and then its frame within those ten seconds. Labels
-// are only skipped as a minute starts, so within ten seconds, a run's keys count up by one.
-type Key = u32
-
-// Ten seconds' keys are one group of the index, and those of the next ten never follow on.
-claim 10 * digits.max_radix < 1 << position_bits
-
 // A part of a run whose keys count up from `key`. A frame's length is `base` plus its step, and all
 // have the same flags. Frames that vary too much for that are kept in a *loose* piece.
 type Piece {
@@ -47,11 +42,12 @@ type Piece {
   base: i32,
   frames: u16,
   total_before: u16 = 0,  // This is the tape's total of steps at `from`.
-  flags: u8,
+  flags: Flags,
   is_loose: Bool,
+  first: ProofOnly<Int>,  // This is where its frames begin, among the tape's places.
 }
 
-type LooseFrame { end: Int, flags: u8, is_estimated: Bool }
+type LooseFrame { end: Int, flags: Flags, is_estimated: Bool }
 
 pub type Tape {
   // These are in the order that they were played.
@@ -70,6 +66,33 @@ pub type Tape {
   // These find the pieces that have a label or a sample, so a search needn't visit every run.
   by_key: SpanIndex,
   by_end: EndIndex,
+
+  // The place of every frame, in the order that they were played. It's what the pieces stand for.
+  pub readonly places: ProofOnly<List<Place>>,
+  internal readonly rule: ProofOnly<Numbering>,
+}
+  claim are_in_order(@rule, @places), @dial.per_second == @rule.per_second
+  claim @layout().is_cut_into(@pieces), has_totals(@pieces, @steps.bytes, @pieces.size)
+  claim lists_spans(@by_key.spans, @pieces), lists_ends(@by_end.rising, @pieces, @places)
+  claim @by_end.origin == (@places.first()?.start else 0)
+
+// Whether each place has a label of the rate and some samples, and follows the one before it.
+internal spec fn are_in_order(rule: Numbering, places: [Place]) -> Bool {
+  opaque
+  every at, place in places { can_follow(rule, places.get(at - 1), place) }
+}
+
+// Within a run, a place has the next label, and starts just where the one before it ends.
+internal spec fn can_follow(rule: Numbering, before: Place?, place: Place) -> Bool {
+  opaque
+  rule.has(place.label.word)
+    and -max_sample <= place.start < place.end <= 2 * max_sample
+    and match before {
+      none => place.run == 0
+      some(last) if place.run == last.run => place.start == last.end
+        and rule.number(place.label.word) == rule.in_day(rule.number(last.label.word) + 1)
+      some(last) => place.run == last.run + 1 and place.start >= last.end
+    }
 }
 
 // Each case has the position of the reading in the capture.
@@ -109,94 +132,172 @@ pub fn Tape.new(timebase: Timebase, capture: [Reading], max_dropout: Size = 0) -
     pieces,
     steps: all_steps,
     loose_frames: fitted(take divider.packer.loose_frames),
+    places: divider.packer.places,
+    rule: timebase.rate.rule,
   }
 }
 
 // Every place where a label occurs, whatever its flags, in the order that they were played.
 pub fn Tape.places_of(self, label: Label) -> List<Place> {
-  if label.frames() >= @dial.per_second { return [] }
+  claim result == @places.filter(place => place.label.is_same_time(label))
+  claim terminates
+
+  proof all_places_are_searched(@places, label)
+  if label.frames() >= @dial.per_second {
+    proof foreign_label_is_nowhere(@rule, @places, label)
+    return []
+  }
 
   // Making room first is faster than letting the first push do it.
   var places = List<Place>()
   places.reserve_exact(4)
   var search = @by_key.search(key_of(@dial, label))
-  while @by_key.next(edit search) is some((index, frame)) {
+  loop {
+    spec passed = search.passed
+
+    invariant @by_key.is_searching(search), search.key == key_for(label.word, @rule.per_second)
+    invariant places == matches_before(@places, label, places_before(@pieces, search.passed))
+    decreases @pieces.size - passed
+
+    (index, frame) = @by_key.next(edit search) else {
+      proof pieces_are_passed(self, label, passed, @pieces.size)
+      return places
+    }
+
+    proof pieces_are_passed(self, label, passed, index)
+    proof piece_is_searched(self, label, index)
     places.push(@place(index, frame, label.time()))
   }
-
-  places
 }
 
 // The frame that a sample belongs to, or none if it's outside every run.
 pub fn Tape.place_at(self, sample: Int) -> Place? {
-  (index, end) = try @by_end.find(sample)
-  piece = @pieces[index]
-  start = piece.start
-  if sample < start { return none }
-  if piece.is_loose {
-    frames = @loose_frames[piece.from..piece.from + piece.frames]
-    frame = frames.partition_point(each => each.end <= sample)
-    return @place(index, frame, time_of(@dial, piece.key, frame))
+  claim if result is some(place) {
+    @places.has(place) and place.start <= sample < place.end
+  } else {
+    every place in @places { not place.start <= sample < place.end }
   }
 
-  // Guess as if the piece's frames were all one length, and then walk to the right one.
+  claim terminates
+
+  proof tape_is_bounded(self, sample)
+  (index, end) = try @by_end.find(sample)
+  proof gap_is_empty(self, index, sample)
+  piece = @pieces[index]
+  if sample < piece.start { return none }
+  if piece.is_loose { @loose_place_at(index, sample) } else { @packed_place_at(index, end, sample) }
+}
+
+inline fn Tape.loose_place_at(self, index: Size, sample: Int) -> Place {
+  proved require @is_in_piece(sample, index), @pieces[index].is_loose
+  claim @places.has(result), result.start <= sample < result.end
+
+  piece = @pieces[index]
+  proof frame_is_kept(self, index, piece.frames - 1)
+  frames = @loose_frames[piece.from..piece.from + piece.frames]
+  frame = frames.partition_point(each => each.end <= sample)
+  prove frame == 0 or frames[frame - 1].end <= sample
+  prove frame < piece.frames, sample < frames[frame].end
+  proof frame_is_kept(self, index, frame)
+  proof frame_is_kept(self, index, frame - 1)
+  @place(index, frame, @time_in(index, frame))
+}
+
+// Guesses as if the piece's frames were all one length, and then walks to the right one.
+inline fn Tape.packed_place_at(self, index: Size, end: Int, sample: Int) -> Place {
+  proved require @is_in_piece(sample, index),
+    not @pieces[index].is_loose,
+    end == @by_end.rising[index]
+  claim @places.has(result), result.start <= sample < result.end
+
+  piece = @pieces[index]
+  start = piece.start
+  proof frame_is_kept(self, index, piece.frames - 1)
+  proof steps_add_up(self, index, piece.frames - 1)
+  proof guess_is_in_piece(sample - start, piece.frames, end - start)
   var frame = (sample - start) * piece.frames / (end - start)
-  var begins = start + @offset_of(piece, frame), ends = begins + @length_of(piece, frame)
+  var begins = start + @offset_of(index, frame), ends = begins + @length_of(index, frame)
   while sample < begins {
+    invariant @is_frame(index, frame, begins, ends)
+    decreases frame
+
+    proof frame_is_kept(self, index, frame)
     frame -= 1
-    (begins, ends) = (begins - @length_of(piece, frame), begins)
+    (begins, ends) = (begins - @length_of(index, frame), begins)
   }
 
   while sample >= ends {
+    invariant @is_frame(index, frame, begins, ends), begins <= sample
+    decreases piece.frames - frame
+
+    proof frame_is_kept(self, index, frame + 1)
     frame += 1
-    (begins, ends) = (ends, ends + @length_of(piece, frame))
+    (begins, ends) = (ends, ends + @length_of(index, frame))
   }
 
-  Place {
-    label: Label.of_parts(time_of(@dial, piece.key, frame), piece.flags),
+  proof frame_is_kept(self, index, frame)
+  proof label.parts_make_label(@place_in(index, frame).label)
+  place = Place {
+    label: Label.of_parts(@time_in(index, frame), piece.flags),
     run: piece.run,
     start: begins,
     end: ends,
     is_estimated: @steps.is_estimated(piece.from + frame),
   }
+
+  prove place == @place_in(index, frame)
+  place
 }
 
 // The place of a piece's frame, given the time on its label.
 inline fn Tape.place(self, index: Size, frame: Int, time: Digits) -> Place {
+  proved require @has_frame(index, frame), time == @place_in(index, frame).label.time()
+  claim result == @place_in(index, frame)
+
+  proof frame_is_kept(self, index, frame)
+  proof label.parts_make_label(@place_in(index, frame).label)
   piece = @pieces[index]
   if piece.is_loose {
+    proof frame_is_kept(self, index, frame - 1)
     LooseFrame { end, flags, is_estimated } = @loose_frames[piece.from + frame]
     start = if frame == 0 { piece.start } else { @loose_frames[piece.from + frame - 1].end }
     return Place { label: Label.of_parts(time, flags), run: piece.run, start, end, is_estimated }
   }
 
-  start = piece.start + @offset_of(piece, frame)
+  start = piece.start + @offset_of(index, frame)
   Place {
     label: Label.of_parts(time, piece.flags),
     run: piece.run,
     start,
-    end: start + @length_of(piece, frame),
+    end: start + @length_of(index, frame),
     is_estimated: @steps.is_estimated(piece.from + frame),
   }
 }
 
 // How many samples come before a frame, in a piece that isn't loose.
-inline fn Tape.offset_of(self, piece: Piece, frame: Int) -> Int {
+inline fn Tape.offset_of(self, index: Size, frame: Int) -> Int {
+  proved require @has_frame(index, frame), not @pieces[index].is_loose
+  claim result == @place_in(index, frame).start - @pieces[index].start
+
+  proof frame_is_kept(self, index, frame)
+  proof steps_add_up(self, index, frame)
+  piece = @pieces[index]
   frame * piece.base + (@steps.total_before(piece.from + frame) -% piece.total_before)
 }
 
-inline fn Tape.length_of(self, piece: Piece, frame: Int) -> Int {
+inline fn Tape.length_of(self, index: Size, frame: Int) -> Int {
+  proved require @has_frame(index, frame), not @pieces[index].is_loose
+  claim result == @place_in(index, frame).end - @place_in(index, frame).start
+
+  proof frame_is_kept(self, index, frame)
+  piece = @pieces[index]
   piece.base + @steps.step(piece.from + frame)
 }
 
-// The label's frames have to be fewer than a second's.
-inline fn key_of(dial: Dial, label: Label) -> Key {
-  (digits.tens_digits(label.word) << position_bits) | u32(dial.count_in_tens(label.word))
-}
+inline fn Tape.time_in(self, index: Size, frame: Int) -> Digits {
+  proved require @has_frame(index, frame)
+  claim result == @place_in(index, frame).label.time()
 
-// The time of the label that is some frames after a key, in the same ten seconds.
-inline fn time_of(dial: Dial, key: Key, frames: Int) -> Digits {
-  digits.from_tens_digits(key >> position_bits) | dial.time_at(u64(position_of(key) + frames))
+  proof frame_is_kept(self, index, frame)
+  time_of(@dial, u32(@pieces[index].key + frame), proof_only(@place_in(index, frame).label))
 }
-
-inline fn position_of(key: Key) -> Int { key % (1 << position_bits) }

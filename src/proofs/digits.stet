@@ -273,3 +273,12 @@ internal proof fn count_splits(word: u64, per_second: Int, minute: Int, offset: 
   division_is_unique(count, per_minute, minute, offset)
   division_is_unique(count, per_minute, minute_of_day(word), into_minute(word, per_second))
 }
+
+internal proof fn low_digits_are_a_time(word: u64) {
+  require is_decimal(word)
+  claim spells(word & 0xf_ffff, 0, 0, seconds(word) % 10, frames(word))
+
+  prove every at in 0..10 {
+    digit(word & 0xf_ffff, at) == if at < 5 { digit(word, at) } else { 0 }
+  } by bits
+}

@@ -1,0 +1,47 @@
+// Why a key stands for one label, and why keys count as labels do within ten seconds.
+
+part of label_keys
+
+proof fn halves_join(word: u64) {
+  require is_time(word, digits.max_radix)
+  claim digits.from_tens_digits(digits.tens_digits(word)) | (word & low_mask) == word & digits.mask
+}
+
+proof fn key_splits(word: u64, per_second: Int) {
+  require is_time(word, per_second), per_second <= digits.max_radix
+
+  spec key = key_for(word, per_second)
+  claim key >= 0, key / (1 << position_bits) == digits.tens_digits(word)
+  claim key % (1 << position_bits) == into_tens(word, per_second)
+  claim is_time(word & low_mask, per_second),
+    into_day(word & low_mask, per_second) == into_tens(word, per_second)
+
+  digits.low_digits_are_a_time(word)
+}
+
+proof fn count_decides(a: Digits, b: Digits, per_second: Int) {
+  require is_time(a, per_second),
+    is_time(b, per_second),
+    into_day(a, per_second) == into_day(b, per_second)
+  claim a == b
+
+  offset = digits.into_minute(b, per_second)
+  digits.count_splits(a, per_second, digits.minute_of_day(b), offset)
+  division_is_unique(offset, per_second, digits.seconds(a), digits.frames(a))
+  division_is_unique(offset, per_second, digits.seconds(b), digits.frames(b))
+  digits.fields_decide(a, b)
+}
+
+internal proof fn keys_are_unique(a: u64, b: u64, per_second: Int) {
+  require is_time(a, per_second), is_time(b, per_second), per_second <= digits.max_radix
+  claim (key_for(a, per_second) == key_for(b, per_second)) == digits.reads_as(a, b)
+
+  digits.fields_decide(a, b)
+  prove (a & digits.mask == b & digits.mask)
+    == (digits.tens_digits(a) == digits.tens_digits(b) and a & low_mask == b & low_mask) by bits
+  if key_for(a, per_second) == key_for(b, per_second) {
+    key_splits(a, per_second)
+    key_splits(b, per_second)
+    count_decides(a & low_mask, b & low_mask, per_second)
+  }
+}
