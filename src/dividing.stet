@@ -28,7 +28,7 @@ fn Divider.divide(edit self, timebase: Timebase, capture: [Reading]) fails Inval
       OpenRun { first: frame, last: frame }
     }
 
-    count = @packer.add_steady(timebase.rate.dial, @runs.size, label, capture[at..])
+    count = @packer.add_steady(@runs.size, label, capture[at..])
     at += count
     last = Frame { label: Label.of_checked(capture[at].word), start: capture[at].sample }
     latest = OpenRun { first: run.first, last, frames: run.frames + count }
@@ -45,11 +45,11 @@ fn Divider.follow(edit self, timebase: Timebase, open: OpenRun, next: Frame) -> 
     var frame = open.last
     for step in 1..frames {
       estimated = estimate(timebase.rate, open.last, next, step, frames)
-      @add(timebase, frame, estimated.start)
+      @add(frame, estimated.start)
       frame = estimated
     }
 
-    @add(timebase, frame, next.start)
+    @add(frame, next.start)
     return OpenRun { first: open.first, last: next, frames: open.frames + frames }
   }
 
@@ -76,7 +76,7 @@ fn estimate(rate: Rate, from: Frame, to: Frame, step: Int, steps: Int) -> Frame 
 fn Divider.end_run(edit self, timebase: Timebase, open: OpenRun, next_start: Int) {
   OpenRun { first, last, frames } = open
   end = min(last.start + timebase.frame_length(), next_start)
-  @add(timebase, last, end)
+  @add(last, end)
   @runs.push(Run {
     first: first.label,
     last: last.label,
@@ -87,7 +87,7 @@ fn Divider.end_run(edit self, timebase: Timebase, open: OpenRun, next_start: Int
 }
 
 // Adds a frame to the open run.
-inline fn Divider.add(edit self, timebase: Timebase, frame: Frame, end: Int) {
+inline fn Divider.add(edit self, frame: Frame, end: Int) {
   Frame { label, start, is_estimated } = frame
-  @packer.add(timebase.rate.dial, Place { label, run: @runs.size, start, end, is_estimated })
+  @packer.add(Place { label, run: @runs.size, start, end, is_estimated })
 }

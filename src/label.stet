@@ -45,6 +45,17 @@ internal inline fn Label.of_checked(word: u64) -> Label {
   Label { word }
 }
 
+// The label that a word spells, for claims to use.
+internal spec fn label_of(word: u64) -> Label {
+  opaque
+
+  claim if is_label(word) { result.word == word }
+
+  proof digits.zero_is_midnight()
+
+  Label { word: if is_label(word) { word } else { 0 } }
+}
+
 internal inline fn Label.of_parts(time: Digits, flags: Flags) -> Label {
   proved require digits.is_time(time, digits.max_radix)
   claim digits.reads_as(result.word, time), digits.flags(result.word) == flags

@@ -53,3 +53,13 @@ internal inline fn position_of(key: Key) -> Int { key % (1 << position_bits) }
 
 // The digits that count within ten seconds.
 internal const low_mask: u64 = 0xf_ffff
+
+// Whether a word is the label that's some frames after another, with the same flags, and its key is
+// later by as much.
+internal spec fn is_later_in_tens(rule: Numbering, from: u64, frames: Int, word: u64) -> Bool {
+  opaque
+  rule.has(word)
+    and digits.flags(word) == digits.flags(from)
+    and rule.number(word) == rule.number(from) + frames
+    and key_for(word, rule.per_second) == key_for(from, rule.per_second) + frames
+}

@@ -7,6 +7,7 @@ part of tape
 const max_misfits = 4
 
 type Packer {
+  dial: Dial,
   steady: Steady,
   pieces: List<Piece> = [],
   ends: List<Int> = [],
@@ -15,36 +16,59 @@ type Packer {
   misfits: Size = 0,
   places: ProofOnly<List<Place>> = proof_only([]),
 }
+  claim are_in_order(@steady.rule, @places), @dial.per_second == @steady.rule.per_second
+  claim @layout().is_cut_into(@pieces), lists_ends(@ends, @pieces, @places)
+  claim if @pieces.last() is some(open) { @layout().ends_with(open) }
+  claim @places.size == @steps.size + @loose_frames.size
 
 fn Packer.new(timebase: Timebase, readings: Size) -> Packer {
-  var packer = Packer { steady: Steady.new(timebase, readings) }
+  claim result.places.is_empty(), result.steady.suits(timebase)
+
+  var packer = Packer { dial: timebase.rate.dial, steady: Steady.new(timebase, readings) }
 
   // This leaves room for a few estimated frames, and for the padding.
   packer.steps.reserve_exact(readings + readings / 32 + 32)
   packer
 }
 
-fn Packer.add(edit self, dial: Dial, place: Place) {
-  (key, flags, length) = (key_of(dial, place.label), place.label.flags(), place.end - place.start)
-  if not (@pieces.last() is some(open) and open.is_followed_by(place.run, key)) {
-    @misfits = 0
-    @begin_piece(place, key)
-  } else if not @pieces[@pieces.size - 1].can_hold(flags, length) {
-    @misfits += 1
-    @begin_piece(place, key)
+fn Packer.add(edit self, place: Place) {
+  proved require can_follow(@steady.rule, @places.last(), place)
+  claim @places == old @places + [place], identical(@steady, old @steady)
+
+  proof order_is_extended(@steady.rule, @places, place)
+  (key, flags, length) = (key_of(@dial, place.label), place.label.flags(), place.end - place.start)
+  is_next = @pieces.last() is some(open) and open.is_followed_by(place.run, key)
+  if not (is_next and @pieces[@pieces.size - 1].can_hold(flags, length)) {
+    @misfits = if is_next { @misfits + 1 } else { 0 }
+    @pieces.push(@piece_for(place, key))
+    @ends.push(place.start)
   }
 
-  @grow_piece(place)
+  edit piece = @pieces[@pieces.size - 1]
+  if piece.is_loose {
+    @loose_frames.push(LooseFrame { end: place.end, flags, is_estimated: place.is_estimated })
+  } else {
+    @steps.push(steps.encode(length - piece.base, place.is_estimated))
+  }
+
+  piece.frames += 1
+  @ends[@ends.size - 1] = place.end
+  @places = proof_only(@places + [place])
+  proof piece_grows(old self, @layout(), @pieces, @ends)
 }
 
 // The first frame's step is put in the middle of its range, so the others can differ either way.
 // But the range starts no lower than a run allows, which saves a test on each steady frame.
-fn Packer.begin_piece(edit self, first: Place, key: Key) {
+fn Packer.piece_for(self, first: Place, key: Key) -> Piece {
+  proved require 0 < first.end - first.start <= 3 * max_sample
+  claim result.frames == 0, result.key == key, result.run == first.run, result.start == first.start
+  claim result.first == @places.size, @layout().ends_with(result)
+  claim result.can_hold(first.label.flags(), first.end - first.start)
+
   length = first.end - first.start
   base = i32.of(max(length - steps.max_step / 2, min(length, @steady.shortest)))
   is_loose = @misfits >= max_misfits or base is none
-  @ends.push(first.start)
-  @pieces.push(Piece {
+  Piece {
     key,
     frames: 0,
     run: first.run,
@@ -54,39 +78,29 @@ fn Packer.begin_piece(edit self, first: Place, key: Key) {
     flags: first.label.flags(),
     base: base else 0,
     first: proof_only(@places.size),
-  })
-}
-
-// Adds a place to the latest piece.
-inline fn Packer.grow_piece(edit self, place: Place) {
-  Place { label, start, end, is_estimated, .. } = place
-  edit piece = @pieces[@pieces.size - 1]
-  if piece.is_loose {
-    @loose_frames.push(LooseFrame { end, flags: label.flags(), is_estimated })
-  } else {
-    @steps.push(steps.encode(end - start - piece.base, is_estimated))
   }
-
-  piece.frames += 1
-  @ends[@ends.size - 1] = end
 }
 
 // Adds the steady frames at the start of `readings` to the latest piece, and returns how many. The
 // first reading is `first`, which hasn't been added yet.
-inline fn Packer.add_steady(
-  edit self,
-  dial: Dial,
-  run: Size,
-  first: Label,
-  readings: [Reading],
-) -> Size {
+inline fn Packer.add_steady(edit self, run: Size, first: Label, readings: [Reading]) -> Size {
+  proved require readings.size > 0, readings[0].word == first.word, @steady.rule.has(first.word)
+  proved require is_next_start(@steady.rule, @places.last(), run, first.word, readings[0].sample)
+  claim result < readings.size, identical(@steady, old @steady)
+  claim @places == old @places + places_as_read(readings, run, result)
+  claim every at in 0..result { @steady.is_steady(readings, at) }
+
   edit piece = @pieces.last() else return 0
   if piece.is_loose or piece.flags != first.flags() { return 0 }
-  if not piece.is_followed_by(run, key_of(dial, first)) { return 0 }
+  if not piece.is_followed_by(run, key_of(@dial, first)) { return 0 }
 
+  proof latest_piece_is_held(old self)
   count = @steady.push_steps(piece, readings, edit @steps)
   piece.frames += u16(count)
   @ends[@ends.size - 1] = readings[count].sample
+  @places = proof_only(@places + places_as_read(readings, run, count))
+  proof stretch_is_stored(old self, @layout(), readings, run, count)
+  proof piece_grows(old self, @layout(), @pieces, @ends)
   count
 }
 

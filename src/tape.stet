@@ -3,12 +3,12 @@
 // A tape is never quite at its nominal speed, so each frame keeps the sample at which it was read.
 // That usually takes one byte, since a frame is about as long as its neighbors.
 
-part dividing, packing, steady, proofs/searching
+part dividing, packing, steady, proofs/packing, proofs/searching
 
 import ./dial { Dial }
 import ./digits { Digits }
 import ./end_index { EndIndex }
-import ./label_keys { Key, key_for, key_of, position_of, time_of }
+import ./label_keys { Key, is_later_in_tens, key_for, key_of, low_mask, position_of, time_of }
 import ./label { Flags, Label }
 import ./numbering { Numbering }
 import ./lists { fitted }
@@ -85,14 +85,23 @@ internal spec fn are_in_order(rule: Numbering, places: [Place]) -> Bool {
 // Within a run, a place has the next label, and starts just where the one before it ends.
 internal spec fn can_follow(rule: Numbering, before: Place?, place: Place) -> Bool {
   opaque
+
+  claim if result {
+    rule.has(place.label.word) and -max_sample <= place.start < place.end <= 2 * max_sample
+  }
+
   rule.has(place.label.word)
-    and -max_sample <= place.start < place.end <= 2 * max_sample
-    and match before {
-      none => place.run == 0
-      some(last) if place.run == last.run => place.start == last.end
-        and rule.number(place.label.word) == rule.in_day(rule.number(last.label.word) + 1)
-      some(last) => place.run == last.run + 1 and place.start >= last.end
-    }
+    and place.start < place.end <= 2 * max_sample
+    and is_next_start(rule, before, place.run, place.label.word, place.start)
+}
+
+spec fn is_next_start(rule: Numbering, before: Place?, run: Int, word: u64, start: Int) -> Bool {
+  start >= -max_sample and match before {
+    none => run == 0
+    some(last) if run == last.run =>
+      start == last.end and rule.number(word) == rule.in_day(rule.number(last.label.word) + 1)
+    some(last) => run == last.run + 1 and start >= last.end
+  }
 }
 
 // Each case has the position of the reading in the capture.

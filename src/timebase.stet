@@ -205,15 +205,22 @@ pub inline fn Timebase.label_at(self, sample: Int, origin: Label) -> Label {
 }
 
 // One frame's samples, rounded.
-internal fn Timebase.frame_length(self) -> Int { @start_of_near_frame(1) }
+internal fn Timebase.frame_length(self) -> Int {
+  claim @is_start_of(1, result), min_frame_samples <= result <= max_frame_samples
 
-// Whether a count of samples is less than half a frame from the exact length of some frames.
+  @start_of_near_frame(1)
+}
+
 internal inline fn Timebase.is_about(self, samples: Int, frames: Size) -> Bool {
+  claim result == @lasts_about(samples, frames)
+
   (i128(samples) * @rate.frames - i128(frames) * @samples).abs() * 2 < @samples
 }
 
 // The fewest and the most samples that are about one frame.
 internal fn Timebase.lengths_about_one_frame(self) -> (Int, Int) {
+  claim @lasts_about(result.0, 1), @lasts_about(result.1, 1), 0 < result.0
+
   (samples, halves) = (u64(@samples), 2 * u64(@rate.frames))
   (Int(samples / halves) + 1, Int((3 * samples - 1) / halves))
 }
@@ -223,4 +230,26 @@ internal fn Timebase.lengths_about_one_frame(self) -> (Int, Int) {
 pub spec fn Timebase.is_start_of(self, frame: Int, sample: Int) -> Bool {
   error = sample * @rate.frames - frame * @sample_rate * @rate.seconds
   -@rate.frames < 2 * error <= @rate.frames
+}
+
+// Whether a count of samples is less than half a frame from the exact length of some frames.
+internal spec fn Timebase.lasts_about(self, samples: Int, frames: Int) -> Bool {
+  opaque
+  length = @sample_rate * @rate.seconds
+  -length < 2 * (samples * @rate.frames - frames * length) < length
+}
+
+internal proof fn lengths_between_are_about(
+  timebase: Timebase,
+  shortest: Int,
+  length: Int,
+  longest: Int,
+) {
+  require timebase.lasts_about(shortest, 1),
+    timebase.lasts_about(longest, 1),
+    shortest <= length <= longest
+  claim timebase.lasts_about(length, 1)
+
+  mul_monotonic(shortest, length, timebase.rate.frames)
+  mul_monotonic(length, longest, timebase.rate.frames)
 }

@@ -282,3 +282,23 @@ internal proof fn low_digits_are_a_time(word: u64) {
     digit(word & 0xf_ffff, at) == if at < 5 { digit(word, at) } else { 0 }
   } by bits
 }
+
+internal proof fn low_digits_are_replaced(from: u64, low: u32) {
+  require is_decimal(from), is_decimal(low), minutes(low) == 0, seconds(low) < 10
+
+  spec word = (from & ~u64(0xf_ffff)) | low
+  claim spells(
+    word,
+    hours(from),
+    minutes(from),
+    seconds(from) / 10 * 10 + seconds(low),
+    frames(low),
+  )
+  claim flags(word) == flags(from), tens_digits(word) == tens_digits(from)
+
+  prove low <= 0xf_ffff by bits
+  prove flags(word) == flags(from), tens_digits(word) == tens_digits(from) by bits
+  prove every at in 0..10 {
+    digit(word, at) == digit(if at < 5 { u64(low) } else { from }, at)
+  } by bits
+}

@@ -45,3 +45,34 @@ internal proof fn keys_are_unique(a: u64, b: u64, per_second: Int) {
     count_decides(a & low_mask, b & low_mask, per_second)
   }
 }
+
+// Changing just the last five digits of a label moves it within its ten seconds, where nothing that
+// comes later is skipped.
+internal proof fn low_digits_count_on(rule: Numbering, from: u64, frames: Int, low: u32) {
+  spec per_second = rule.per_second
+  spec position = key_for(from, per_second) % (1 << position_bits) + frames
+
+  require rule.has(from), frames >= 0, position < 10 * per_second
+  require is_time(low, per_second), into_day(low, per_second) == position
+
+  claim is_later_in_tens(rule, from, frames, (from & ~low_mask) | low)
+
+  word = (from & ~low_mask) | low
+  key_splits(from, per_second)
+  digits.count_splits(low, per_second, 0, position)
+  prove digits.seconds(low) < 10, into_tens(low, per_second) == position
+  digits.low_digits_are_replaced(from, low)
+  prove into_tens(word, per_second) == position by {
+    multiply_both_sides(digits.seconds(word) % 10, digits.seconds(low) % 10, per_second)
+  }
+
+  prove digits.into_minute(word, per_second) == digits.into_minute(from, per_second) + frames by {
+    multiply_both_sides(
+      digits.seconds(word) - digits.seconds(word) % 10,
+      digits.seconds(from) - digits.seconds(from) % 10,
+      per_second,
+    )
+  }
+
+  prove rule.has(word), rule.number(word) == rule.number(from) + frames
+}

@@ -278,7 +278,7 @@ proof fn slots_are_passed(index: SpanIndex, search: Search, to: Int) {
   }
 }
 
-proof fn lowest_bit_is_cleared(bits: u32) {
+internal proof fn lowest_bit_is_cleared(bits: u32) {
   require bits != 0
 
   spec lowest = bits.trailing_zeros()
