@@ -5,34 +5,49 @@ part of tape
 // A frame whose end isn't known yet.
 type Frame { label: Label, start: Sample, is_estimated: Bool = false }
 
-// A run that hasn't ended. It has `frames` frames before `last`, which hasn't been added yet.
-type OpenRun { first: Frame, last: Frame, frames: Size = 0 }
+// A run that hasn't ended. It has `frames` frames before `last`, which hasn't been added yet, and
+// was read at position `at` of the capture.
+type OpenRun { first: Frame, last: Frame, frames: Size = 0, at: ProofOnly<Int> }
 
-type Divider { max_dropout: Size, packer: Packer, runs: List<Run> = [], rejected: List<Size> = [] }
+type Divider {
+  max_dropout: Size,
+  packer: Packer,
+  runs: List<Run> = [],
+  rejected: List<Size> = [],
+  transfer: ProofOnly<Transfer>,
+}
+  claim @max_dropout == @transfer.max_dropout, @packer.steady.suits(@transfer.timebase)
+  claim @transfer.explains(@packer.places), lists_runs(@runs, @packer.places)
 
 fn Divider.divide(edit self, timebase: Timebase, capture: [Reading]) fails InvalidCapture {
+  proved require identical(@transfer.timebase, timebase), @transfer.capture == capture
+  proved require @packer.places.is_empty(), @runs.is_empty(), @rejected.is_empty()
+  claim identical(@transfer, old @transfer), succeeds == samples_increase(capture, capture.size)
+  claim if succeeds {
+    @has_ended(capture.size) and @rejected == @transfer.unread_before(capture.size)
+  }
+
   var latest: OpenRun? = none, at = 0
   while at < capture.size {
+    invariant identical(@transfer, old @transfer), 0 <= at <= capture.size
+    invariant @has_reached(latest, at), @rejected == @transfer.unread_before(at)
+    invariant samples_increase(capture, at)
+    decreases capture.size - at
+
+    proof unfold sample_increases(capture, at)
     start = Sample.of(capture[at].sample) else fail :out_of_range(at)
     if at > 0 and start <= capture[at - 1].sample { fail :out_of_order(at) }
+    proof reading_is_counted(@transfer, at)
     label = timebase.rate.from_word(capture[at].word) catch _ {
       @rejected.push(at)
       at += 1
       continue
     }
 
-    frame = Frame { label, start }
-    run = if latest is some(open) {
-      @follow(timebase, open, frame)
-    } else {
-      OpenRun { first: frame, last: frame }
-    }
-
-    count = @packer.add_steady(@runs.size, label, capture[at..])
-    at += count
-    last = Frame { label: Label.of_checked(capture[at].word), start: capture[at].sample }
-    latest = OpenRun { first: run.first, last, frames: run.frames + count }
-    at += 1
+    open = @follow(timebase, latest, Frame { label, start }, proof_only(at))
+    longer = @add_steady(open, capture, at)
+    at += longer.frames - open.frames + 1
+    latest = longer
   }
 
   if latest is some(open) { @end_run(timebase, open, Int.max_value()) }
@@ -40,54 +55,148 @@ fn Divider.divide(edit self, timebase: Timebase, capture: [Reading]) fails Inval
 
 // Adds the last frame that was read, now that the next reading shows where it ends. Returns the run
 // that the next one is in.
-fn Divider.follow(edit self, timebase: Timebase, open: OpenRun, next: Frame) -> OpenRun {
-  if distance(timebase, open.last, next) is some(frames) and frames - 1 <= @max_dropout {
-    var frame = open.last
-    for step in 1..frames {
-      estimated = estimate(timebase.rate, open.last, next, step, frames)
-      @add(frame, estimated.start)
-      frame = estimated
+fn Divider.follow(
+  edit self,
+  timebase: Timebase,
+  latest: OpenRun?,
+  next: Frame,
+  at: ProofOnly<Int>,
+) -> OpenRun {
+  proved require identical(@transfer.timebase, timebase), @has_reached(latest, at)
+  proved require @transfer.reads(at, next), at == 0 or @transfer.sample(at - 1) < next.start
+  claim @keeps(old self), @is_open(result), result.at == at
+
+  if latest is some(open) {
+    proof unfold @transfer.continues(open.at)
+    if distance(timebase, open.last, next) is some(frames) and frames - 1 <= @max_dropout {
+      @bridge(timebase, open, next, frames)
+      return OpenRun { first: open.first, last: next, frames: open.frames + frames, at }
     }
 
-    @add(frame, next.start)
-    return OpenRun { first: open.first, last: next, frames: open.frames + frames }
+    @end_run(timebase, open, next.start)
   }
 
-  @end_run(timebase, open, next.start)
-  OpenRun { first: next, last: next }
+  OpenRun { first: next, last: next, at }
 }
 
 // How many frames apart two frames are, if their labels and their samples agree on it.
 inline fn distance(timebase: Timebase, from: Frame, to: Frame) -> Int? {
+  spec rule = timebase.rate.rule
+  spec frames = rule.in_day(rule.number(to.label.word) - rule.number(from.label.word))
+  proved require rule.has(from.label.word), rule.has(to.label.word)
+  claim (result is not none) == (frames > 0 and timebase.lasts_about(to.start - from.start, frames))
+  claim if result is some(found) { found == frames }
+
   steps = timebase.rate.frames_between(from.label, to.label)
   if steps > 0 and timebase.is_about(to.start - from.start, steps) { steps } else { none }
+}
+
+// Adds a run's last reading, and the frames that were missed before the next.
+inline fn Divider.bridge(edit self, timebase: Timebase, open: OpenRun, next: Frame, frames: Int) {
+  proved require identical(@transfer.timebase, timebase), @is_open(open)
+  proved require @transfer.joins(open.at, open.last, frames, next)
+  claim @keeps(old self),
+    @is_before(open.at + 1, 0),
+    @awaits(open.first, open.frames + frames, next)
+
+  proof bridge_has_ends(@transfer, open.at, open.last, frames, next)
+  var frame = open.last
+  for step in 1..frames + 1 {
+    invariant @keeps(old self), @is_before(open.at, step - 1)
+    invariant @awaits(open.first, open.frames + step - 1, frame)
+    invariant if step <= frames {
+      @transfer.is_frame(open.at, step - 1, frame)
+    } else {
+      frame == next
+    }
+
+    following = if step < frames {
+      estimate(timebase.rate, open.last, next, step, frames)
+    } else {
+      next
+    }
+
+    proof frame_is_bridged(
+      @transfer,
+      open,
+      frames,
+      next,
+      step - 1,
+      frame.until(following.start, @runs.size),
+      following,
+    )
+    @add(frame, following.start)
+    frame = following
+  }
 }
 
 // The frame that is `step` out of `steps` of the way across a dropout.
 fn estimate(rate: Rate, from: Frame, to: Frame, step: Int, steps: Int) -> Frame {
   require 0 < step < steps
+  proved require rate.has(from.label), to.start - from.start >= steps
+  claim rate.leads_to(from.label, step, result.label), result.is_estimated
+  claim result.start == from.start + share(to.start - from.start, step, steps)
 
   offset =
     (to.start - from.start).mul_div(step, steps, :half_up) else panic("a part fits in an Int")
+  proof shares_rise(to.start - from.start, step, steps)
+  prove offset == share(to.start - from.start, step, steps)
   Frame { label: rate.step(from.label, step), start: from.start + offset, is_estimated: true }
 }
 
 // Nothing marks the end of a run's last frame, so it lasts a nominal frame, or until the next run.
 fn Divider.end_run(edit self, timebase: Timebase, open: OpenRun, next_start: Int) {
-  OpenRun { first, last, frames } = open
+  proved require identical(@transfer.timebase, timebase), @is_open(open)
+  proved require not @transfer.continues(open.at)
+  proved require open.last.start < next_start,
+    next_start == @transfer.sample(@transfer.next_read(open.at + 1))
+  claim @keeps(old self), @has_ended(open.at + 1)
+  claim @packer.places.last() is some(place)
+    and place.run == @runs.size - 1
+    and place.end <= next_start
+
+  OpenRun { first, last, frames, .. } = open
   end = min(last.start + timebase.frame_length(), next_start)
+  proof run_is_ended(@transfer, open.at, last, last.until(end, @runs.size))
   @add(last, end)
-  @runs.push(Run {
-    first: first.label,
-    last: last.label,
-    frames: frames + 1,
-    start: first.start,
-    end,
-  })
+  run = Run { first: first.label, last: last.label, frames: frames + 1, start: first.start, end }
+  proof run_is_listed(@runs, @packer.places, run)
+  @runs.push(run)
+}
+
+// Adds the steady frames from a run's last reading on, and returns the longer run.
+inline fn Divider.add_steady(edit self, open: OpenRun, capture: [Reading], at: Size) -> OpenRun {
+  proved require @is_open(open), at == open.at, @transfer.capture == capture
+  claim @keeps(old self),
+    @is_open(result),
+    at <= result.at,
+    result.at == at + result.frames - open.frames
+  claim @transfer.unread_before(result.at + 1) == @transfer.unread_before(at)
+  claim every later in at + 1..=result.at { sample_increases(capture, later) }
+
+  count = @packer.add_steady(@runs.size, open.last.label, capture[at..])
+  proof {
+    stretch_is_counted(@transfer, @packer.steady, capture, at, count)
+    stretch_is_explained(old self, open, capture, count)
+    runs_are_kept(@runs, old @packer.places, @packer.places)
+  }
+
+  Reading { word, sample } = capture[at + count]
+  last = Frame { label: Label.of_checked(word), start: sample }
+  OpenRun { first: open.first, last, frames: open.frames + count, at: proof_only(at + count) }
 }
 
 // Adds a frame to the open run.
 inline fn Divider.add(edit self, frame: Frame, end: Int) {
-  Frame { label, start, is_estimated } = frame
-  @packer.add(Place { label, run: @runs.size, start, end, is_estimated })
+  spec place = frame.until(end, old @runs.size)
+  proved require @transfer.has_place(@packer.places.size, place), @is_next(frame)
+  proved require @transfer.rule().has(frame.label.word), frame.start < end <= 2 * max_sample
+  claim @keeps(old self), @runs == old @runs, @packer.places == old @packer.places + [place]
+
+  proof runs_are_kept(@runs, @packer.places, @packer.places + [place])
+  @packer.add(frame.until(end, @runs.size))
+}
+
+inline fn Frame.until(self, end: Int, run: Size) -> Place {
+  Place { label: @label, run, start: @start, end, is_estimated: @is_estimated }
 }

@@ -3,7 +3,7 @@
 // A tape is never quite at its nominal speed, so each frame keeps the sample at which it was read.
 // That usually takes one byte, since a frame is about as long as its neighbors.
 
-part dividing, packing, steady, proofs/packing, proofs/searching
+part dividing, packing, steady, transfer, proofs/dividing, proofs/packing, proofs/searching
 
 import ./dial { Dial }
 import ./digits { Digits }
@@ -72,6 +72,7 @@ pub type Tape {
   internal readonly rule: ProofOnly<Numbering>,
 }
   claim are_in_order(@rule, @places), @dial.per_second == @rule.per_second
+  claim lists_runs(@runs, @places), frames_before(@runs, @runs.size) == @places.size
   claim @layout().is_cut_into(@pieces), has_totals(@pieces, @steps.bytes, @pieces.size)
   claim lists_spans(@by_key.spans, @pieces), lists_ends(@by_end.rising, @pieces, @places)
   claim @by_end.origin == (@places.first()?.start else 0)
@@ -104,6 +105,31 @@ spec fn is_next_start(rule: Numbering, before: Place?, run: Int, word: u64, star
   }
 }
 
+// Whether each run sums up its own places, which come after those of the runs before it.
+internal spec fn lists_runs(runs: [Run], places: [Place]) -> Bool {
+  opaque
+  every index, run in runs { run.sums_up(index, places, frames_before(runs, index)) }
+}
+
+internal spec fn Run.sums_up(self, index: Int, places: [Place], from: Int) -> Bool {
+  if not 0 <= from < from + @frames <= places.size { return false }
+  (first, last) = (places[from], places[from + @frames - 1])
+  first.run == index
+    and first.label == @first
+    and first.start == @start
+    and last.run == index
+    and last.label == @last
+    and last.end == @end
+}
+
+internal spec fn frames_before(runs: [Run], index: Int) -> Int {
+  opaque
+
+  claim result >= 0, index > 0 or result == 0
+
+  if 0 < index <= runs.size { runs[..index].sum(run => run.frames) } else { 0 }
+}
+
 // Each case has the position of the reading in the capture.
 pub type InvalidCapture = out_of_order(Size) | out_of_range(Size)
 
@@ -123,27 +149,68 @@ pub InvalidCapture is Shown {
 // samples agree on how long it was. Those frames are spread evenly across it.
 pub fn Tape.new(timebase: Timebase, capture: [Reading], max_dropout: Size = 0) -> Tape
     fails InvalidCapture {
-  var divider = Divider { max_dropout, packer: Packer.new(timebase, capture.size) }
-  divider.divide(timebase, capture)
+  claim succeeds == samples_increase(capture, capture.size)
+  claim if succeeds { Transfer { timebase, capture, max_dropout }.gives(result) }
+  claim terminates
 
-  all_steps = Steps.new(take divider.packer.steps)
-  var pieces = fitted(take divider.packer.pieces)
-  for edit piece in pieces {
+  var divider = Divider {
+    max_dropout,
+    packer: Packer.new(timebase, capture.size),
+    transfer: proof_only(Transfer { timebase, capture, max_dropout }),
+  }
+
+  divider.divide(timebase, capture)
+  Divider { packer, runs, rejected, .. } = take divider
+  Tape.of_parts(packer, runs, rejected)
+}
+
+inline fn Tape.of_parts(
+  take packer: Packer,
+  take runs: List<Run>,
+  take rejected: List<Size>,
+) -> Tape {
+  proved require lists_runs(runs, packer.places),
+    frames_before(runs, runs.size) == packer.places.size
+  claim result.places == packer.places,
+    result.rule == packer.steady.rule,
+    result.rejected == rejected
+
+  spec packed = packer
+  proof pieces_can_be_indexed(packer)
+  Packer { dial, steady, pieces, ends, steps: encoded, loose_frames, places, .. } = take packer
+  by_key = SpanIndex.new(pieces.map(piece => Span { first: piece.key, size: piece.frames }))
+  by_end = EndIndex.new(pieces.first()?.start else 0, ends)
+  all_steps = Steps.new(encoded)
+  totaled = with_totals(pieces, all_steps)
+  proof totals_keep_pieces(packed, totaled, all_steps.bytes)
+  Tape {
+    runs: fitted(runs),
+    rejected: fitted(rejected),
+    dial,
+    pieces: totaled,
+    steps: all_steps,
+    loose_frames: fitted(loose_frames),
+    by_key,
+    by_end,
+    places,
+    rule: steady.rule,
+  }
+}
+
+inline fn with_totals(take pieces: List<Piece>, all_steps: Steps) -> List<Piece> {
+  proved require every piece in pieces { piece.is_loose or piece.from < all_steps.bytes.size }
+  claim differ_in_totals(result, pieces), has_totals(result, all_steps.bytes, result.size)
+
+  spec given = pieces
+  var totaled = fitted(pieces)
+  for index in 0..totaled.size {
+    invariant differ_in_totals(totaled, given), has_totals(totaled, all_steps.bytes, index)
+
+    edit piece = totaled[index]
     if not piece.is_loose { piece.total_before = all_steps.total_before(piece.from) }
   }
 
-  Tape {
-    runs: fitted(take divider.runs),
-    rejected: fitted(take divider.rejected),
-    dial: timebase.rate.dial,
-    by_key: SpanIndex.new(pieces.map(piece => Span { first: piece.key, size: piece.frames })),
-    by_end: EndIndex.new(pieces.first()?.start else 0, take divider.packer.ends),
-    pieces,
-    steps: all_steps,
-    loose_frames: fitted(take divider.packer.loose_frames),
-    places: divider.packer.places,
-    rule: timebase.rate.rule,
-  }
+  totaled
 }
 
 // Every place where a label occurs, whatever its flags, in the order that they were played.

@@ -253,3 +253,11 @@ internal proof fn lengths_between_are_about(
   mul_monotonic(shortest, length, timebase.rate.frames)
   mul_monotonic(length, longest, timebase.rate.frames)
 }
+
+internal proof fn frames_have_samples(timebase: Timebase, samples: Int, frames: Int) {
+  require frames > 0, timebase.lasts_about(samples, frames)
+  claim samples >= frames
+
+  mul_monotonic(2 * timebase.rate.frames, timebase.samples, 2 * frames - 1)
+  prove samples * timebase.rate.frames > (2 * frames - 1) * timebase.rate.frames
+}

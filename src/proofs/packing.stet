@@ -310,3 +310,64 @@ proof fn stretch_is_stored(
     }
   }
 }
+
+spec fn differ_in_totals(pieces: [Piece], others: [Piece]) -> Bool {
+  pieces.size == others.size and every index, piece in pieces {
+    piece.begins_as(others[index]) and piece.frames == others[index].frames
+  }
+}
+
+proof fn totals_keep_pieces(packer: Packer, pieces: [Piece], padded: [u8]) {
+  require differ_in_totals(pieces, packer.pieces), packer.steps.is_prefix_of(padded)
+
+  spec layout = Layout { ..packer.layout(), steps: padded }
+  claim layout.is_cut_into(pieces), lists_ends(packer.ends, pieces, packer.places)
+
+  unfold packer.layout().is_cut_into(packer.pieces)
+  prove every index in 0..pieces.size {
+    layout.holds(pieces[index]) and pieces[index].first == places_before(pieces, index)
+  } by {
+    prove packer.layout().holds(packer.pieces[index])
+    piece_is_still_held(packer.layout(), packer.pieces[index], layout, pieces[index])
+  }
+}
+
+proof fn pieces_are_sorted(layout: Layout, pieces: [Piece], a: Int, b: Int) {
+  require layout.is_cut_into(pieces), 0 <= a <= b <= pieces.size
+  decreases b - a
+  claim places_before(pieces, a) <= places_before(pieces, b)
+
+  if a < b { pieces_are_sorted(layout, pieces, a, b - 1) }
+}
+
+proof fn ends_rise(packer: Packer, a: Int, b: Int) {
+  require 0 <= a <= b < packer.pieces.size
+  claim -max_sample <= packer.pieces[0].start <= packer.ends[a] <= packer.ends[b] <= 2 * max_sample
+
+  (rule, places, pieces) = (packer.steady.rule, packer.places, packer.pieces)
+  (last_a, last_b) = (places_before(pieces, a + 1) - 1, places_before(pieces, b + 1) - 1)
+  prove packer.layout().holds(pieces[0]), pieces[0].first == 0
+  unfold lists_ends(packer.ends, pieces, places)
+  pieces_are_sorted(packer.layout(), pieces, a + 1, b + 1)
+  place_follows(rule, places, 0)
+  place_follows(rule, places, last_b)
+  places_are_sorted(rule, places, 0, last_a)
+  places_are_sorted(rule, places, last_a, last_b)
+}
+
+proof fn pieces_can_be_indexed(packer: Packer) {
+  spec origin = packer.pieces.first()?.start else 0
+  claim origin == (packer.places.first()?.start else 0), end_index.rises_from(origin, packer.ends)
+  claim every piece in packer.pieces { packer.layout().has_room_for(piece) }
+
+  unfold packer.layout().is_cut_into(packer.pieces)
+  prove every b in 0..packer.ends.size { 0 <= packer.ends[b] - origin <= Int.max_value() } by {
+    ends_rise(packer, b, b)
+  }
+
+  prove every b in 0..packer.ends.size {
+    every a in 0..b { packer.ends[a] <= packer.ends[b] }
+  } by {
+    ends_rise(packer, a, b)
+  }
+}

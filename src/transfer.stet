@@ -1,0 +1,143 @@
+// What a capture's tape has to be, a reading at a time. `Tape.new` is proved to give just this.
+
+part of tape
+
+// The arguments of `Tape.new`. Each `at` below is a position in the capture.
+pub spec data Transfer { timebase: Timebase, capture: List<Reading>, max_dropout: Size }
+
+// Whether a tape has every place that the readings give, and no other.
+pub spec fn Transfer.gives(self, tape: Tape) -> Bool {
+  tape.places.size == @places_before(@capture.size)
+    and @explains(tape.places)
+    and tape.rejected == @unread_before(@capture.size)
+    and tape.rule == @rule()
+}
+
+internal spec fn Transfer.explains(self, places: [Place]) -> Bool {
+  every index, place in places { @has_place(index, place) }
+}
+
+internal spec fn Transfer.has_place(self, index: Int, place: Place) -> Bool {
+  opaque
+  any at in 0..@capture.size { @is_place(at, index - @places_before(at), place) }
+}
+
+// Whether this is the place of a reading, or of the estimated frame that's some steps after it.
+internal spec fn Transfer.is_place(self, at: Int, step: Int, place: Place) -> Bool {
+  opaque
+  0 <= step < @frames_of(at)
+    and @timebase.rate.leads_to(label.label_of(@word(at)), step, place.label)
+    and place.run == @breaks_before(at)
+    and place.start == @start_of(at, step)
+    and place.end == (if @continues(at) { @start_of(at, step + 1) } else { @end_of_run(at) })
+    and place.is_estimated == (step > 0)
+}
+
+// Whether a reading's run goes on to the next label that was read. It does if that's no more than a
+// dropout later, and the samples agree on how many frames that is.
+internal spec fn Transfer.continues(self, at: Int) -> Bool {
+  opaque
+
+  claim if result { @frames_after(at) > 0 }
+
+  @next_read(at + 1) < @capture.size
+    and 1 <= @frames_after(at) <= @max_dropout + 1
+    and @timebase.lasts_about(@samples_after(at), @frames_after(at))
+}
+
+// How far it is to the next label that was read, by the labels and by the samples.
+internal spec fn Transfer.frames_after(self, at: Int) -> Int {
+  @rule().in_day(@rule().number(@word(@next_read(at + 1))) - @rule().number(@word(at)))
+}
+
+internal spec fn Transfer.samples_after(self, at: Int) -> Int {
+  @sample(@next_read(at + 1)) - @sample(at)
+}
+
+// A dropout's frames are spread evenly.
+internal spec fn Transfer.start_of(self, at: Int, step: Int) -> Int {
+  @sample(at) + share(@samples_after(at), step, @frames_after(at))
+}
+
+// This is `total * part / parts`, to the nearest whole number.
+spec fn share(total: Int, part: Int, parts: Int) -> Int {
+  opaque
+
+  claim part != 0 or result == 0
+
+  if part > 0 and parts > 0 { (2 * total * part + parts) / (2 * parts) } else { 0 }
+}
+
+spec fn Transfer.end_of_run(self, at: Int) -> Int {
+  min(@sample(at) + @timebase.frame_length(), @sample(@next_read(at + 1)))
+}
+
+// A reading's own frame, and those of any dropout after it.
+internal spec fn Transfer.frames_of(self, at: Int) -> Int {
+  if not @is_read(at) { 0 } else if @continues(at) { @frames_after(at) } else { 1 }
+}
+
+internal spec fn Transfer.places_before(self, at: Int) -> Int {
+  opaque
+
+  claim result >= 0, at > 0 or result == 0
+
+  if at <= 0 { 0 } else { @places_before(at - 1) + @frames_of(at - 1) }
+}
+
+internal spec fn Transfer.breaks_before(self, at: Int) -> Int {
+  opaque
+
+  claim at > 0 or result == 0
+
+  if at <= 0 {
+    0
+  } else {
+    @breaks_before(at - 1) + Int(@is_read(at - 1) and not @continues(at - 1))
+  }
+}
+
+spec fn Transfer.unread_before(self, at: Int) -> [Int] {
+  opaque
+
+  claim at > 0 or result.size == 0
+
+  if at <= 0 { return [] }
+  if @is_read(at - 1) { @unread_before(at - 1) } else { @unread_before(at - 1) + [at - 1] }
+}
+
+// The first reading from here on that's a label, or else the end of the capture.
+internal spec fn Transfer.next_read(self, at: Int) -> Int {
+  opaque
+
+  decreases max(@capture.size - at, 0)
+  claim if at >= @capture.size or @is_read(at) { result == at }
+
+  if at >= @capture.size or @is_read(at) { at } else { @next_read(at + 1) }
+}
+
+internal spec fn Transfer.is_read(self, at: Int) -> Bool {
+  0 <= at < @capture.size and @timebase.rate.accepts(@capture[at].word)
+}
+
+internal spec fn Transfer.word(self, at: Int) -> u64 {
+  if 0 <= at < @capture.size { @capture[at].word } else { 0 }
+}
+
+internal spec fn Transfer.sample(self, at: Int) -> Int {
+  if 0 <= at < @capture.size { @capture[at].sample } else { Int.max_value() }
+}
+
+internal spec fn Transfer.rule(self) -> Numbering { @timebase.rate.rule }
+
+// Whether the first so many samples of a capture are in range, and increase.
+pub spec fn samples_increase(capture: [Reading], count: Int) -> Bool {
+  every at in 0..min(count, capture.size) { sample_increases(capture, at) }
+}
+
+spec fn sample_increases(capture: [Reading], at: Int) -> Bool {
+  opaque
+  0 <= at < capture.size
+    and -max_sample <= capture[at].sample <= max_sample
+    and (at == 0 or capture[at - 1].sample < capture[at].sample)
+}
