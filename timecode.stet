@@ -3,6 +3,9 @@
 
 pub module
 
+// Every index, sum and conversion is proved safe, so only a caller's broken `require` can panic.
+must not panic
+
 import ./src/label
 import ./src/rate
 import ./src/tape
@@ -35,7 +38,9 @@ pub const fps_30_drop: Rate = standard(30, (30, 1), dropped: 2)
 
 // Drop frame skips labels in every minute but each tenth.
 fn standard(labels_per_second: Int, speed: (Int, Int), dropped: Int = 0) -> Rate {
+  require 0 <= dropped < labels_per_second <= 30, 1 <= speed.1 <= speed.0 <= 30_000
+
   Rate.new(labels_per_second, speed, Skip.new(dropped, minute => minute % 10 != 0)) catch _ {
-    panic("the standard rates are valid")
+    never
   }
 }

@@ -295,7 +295,12 @@ internal inline fn second_digits(word: u64) -> Int { Int((word >> 16) & 0x7f) }
 
 // The hours, the minutes and the tens of seconds, which take 18 bits.
 internal inline fn tens_digits(word: u64) -> u32 { u32((word >> 20) & 0x3_ffff) }
-internal inline fn from_tens_digits(tens: u32) -> Digits { u64(tens) << 20 }
+
+internal inline fn from_tens_digits(tens: u32) -> Digits {
+  require tens < 1 << 18
+
+  u64(tens) << 20
+}
 
 internal inline fn is_same_minute(a: u64, b: u64) -> Bool { a ^ b <= 0xff_ffff }
 

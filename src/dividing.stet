@@ -137,8 +137,7 @@ fn estimate(rate: Rate, from: Frame, to: Frame, step: Int, steps: Int) -> Frame 
   claim rate.leads_to(from.label, step, result.label), result.is_estimated
   claim result.start == from.start + share(to.start - from.start, step, steps)
 
-  offset =
-    (to.start - from.start).mul_div(step, steps, :half_up) else panic("a part fits in an Int")
+  offset = (to.start - from.start).mul_div(step, steps, :half_up) else never
   proof shares_rise(to.start - from.start, step, steps)
   prove offset == share(to.start - from.start, step, steps)
   Frame { label: rate.step(from.label, step), start: from.start + offset, is_estimated: true }

@@ -54,6 +54,17 @@ internal inline fn position_of(key: Key) -> Int { key % (1 << position_bits) }
 // The digits that count within ten seconds.
 internal const low_mask: u64 = 0xf_ffff
 
+// Those digits, for the label that's so many frames into its ten seconds.
+internal inline fn low_digits_at(dial: Dial, position: Int) -> u32 {
+  proved require 0 <= position < 10 * dial.per_second
+  claim is_time(result, dial.per_second), into_day(result, dial.per_second) == position
+
+  time = dial.time_at(u64(position))
+  proof digits.count_splits(time, dial.per_second, 0, position)
+  prove digits.hours(time) == 0
+  u32(time)
+}
+
 // Whether a word is the label that's some frames after another, with the same flags, and its key is
 // later by as much.
 internal spec fn is_later_in_tens(rule: Numbering, from: u64, frames: Int, word: u64) -> Bool {

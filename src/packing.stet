@@ -19,7 +19,7 @@ type Packer {
   claim are_in_order(@steady.rule, @places), @dial.per_second == @steady.rule.per_second
   claim @layout().is_cut_into(@pieces), lists_ends(@ends, @pieces, @places)
   claim if @pieces.last() is some(open) { @layout().ends_with(open) }
-  claim @places.size == @steps.size + @loose_frames.size
+  claim @places.size == @steps.size + @loose_frames.size, @misfits <= @pieces.size
 
 fn Packer.new(timebase: Timebase, readings: Size) -> Packer {
   claim result.places.is_empty(), result.steady.suits(timebase)
@@ -39,8 +39,9 @@ fn Packer.add(edit self, place: Place) {
   (key, flags, length) = (key_of(@dial, place.label), place.label.flags(), place.end - place.start)
   is_next = @pieces.last() is some(open) and open.is_followed_by(place.run, key)
   if not (is_next and @pieces[@pieces.size - 1].can_hold(flags, length)) {
-    @misfits = if is_next { @misfits + 1 } else { 0 }
-    @pieces.push(@piece_for(place, key))
+    misfits = if is_next { @misfits + 1 } else { 0 }
+    @pieces.push(@piece_for(place, key, misfits))
+    @misfits = misfits
     @ends.push(place.start)
   }
 
@@ -59,7 +60,7 @@ fn Packer.add(edit self, place: Place) {
 
 // The first frame's step is put in the middle of its range, so the others can differ either way.
 // But the range starts no lower than a run allows, which saves a test on each steady frame.
-fn Packer.piece_for(self, first: Place, key: Key) -> Piece {
+fn Packer.piece_for(self, first: Place, key: Key, misfits: Int) -> Piece {
   proved require 0 < first.end - first.start <= 3 * max_sample
   claim result.frames == 0, result.key == key, result.run == first.run, result.start == first.start
   claim result.first == @places.size, @layout().ends_with(result)
@@ -67,7 +68,7 @@ fn Packer.piece_for(self, first: Place, key: Key) -> Piece {
 
   length = first.end - first.start
   base = i32.of(max(length - steps.max_step / 2, min(length, @steady.shortest)))
-  is_loose = @misfits >= max_misfits or base is none
+  is_loose = misfits >= max_misfits or base is none
   Piece {
     key,
     frames: 0,

@@ -53,7 +53,7 @@ fn Steady.new(timebase: Timebase, readings: Size) -> Steady {
   labels = if readings < dial.per_second { 0 } else { 10 * dial.per_second }
   (shortest, longest) = timebase.lengths_about_one_frame()
   Steady {
-    low_digits: List.filled_by(labels, n => u32(dial.time_at(u64(n)))),
+    low_digits: List.filled_by(labels, n => label_keys.low_digits_at(dial, n)),
     shortest,
     longest,
     rule: timebase.rate.rule,

@@ -60,7 +60,11 @@ internal inline fn Steps.step(self, frame: Int) -> Int {
   @bytes[frame] & ~estimated_bit
 }
 
-internal inline fn Steps.is_estimated(self, frame: Int) -> Bool { @bytes[frame] >= estimated_bit }
+internal inline fn Steps.is_estimated(self, frame: Int) -> Bool {
+  proved require 0 <= frame < @bytes.size
+
+  @bytes[frame] >= estimated_bit
+}
 
 // The sum of all the steps before a frame, modulo 2^16.
 internal inline fn Steps.total_before(self, frame: Size) -> u16 {
