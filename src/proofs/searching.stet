@@ -155,7 +155,7 @@ proof fn frame_is_stored(layout: Layout, piece: Piece, frame: Int) {
   claim layout.stores(piece, frame, layout.places[piece.first + frame])
 }
 
-proof fn place_follows(rule: Numbering, places: [Place], at: Int) {
+internal proof fn place_follows(rule: Numbering, places: [Place], at: Int) {
   require are_in_order(rule, places), 0 <= at < places.size
 
   spec place = places[at]
@@ -163,6 +163,7 @@ proof fn place_follows(rule: Numbering, places: [Place], at: Int) {
   claim if at > 0 {
     if places[at - 1].run == place.run {
       places[at - 1].end == place.start
+        and rule.number(place.label.word) == rule.in_day(rule.number(places[at - 1].label.word) + 1)
     } else {
       places[at - 1].end <= place.start and places[at - 1].run < place.run
     }

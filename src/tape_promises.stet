@@ -1,0 +1,195 @@
+// What a caller can count on from a tape, in terms of its capture and the public calls.
+
+import ./digits
+import ./label { Label, label_of }
+import ./numbering
+import ./tape {
+  Place, Reading, Tape, Transfer, place_follows, places_are_sorted, reading_is_counted,
+}
+import ./timebase { Timebase }
+
+// A label is found at every place where it was read, however often that was.
+pub proof fn no_reading_is_lost(
+  timebase: Timebase,
+  capture: [Reading],
+  max_dropout: Size,
+  at: Size,
+) {
+  require at < capture.size
+  claim if Tape.new(timebase, capture, max_dropout) returns tape
+      and timebase.rate.from_word(capture[at].word) returns label {
+    tape.place_at(capture[at].sample) is some(place)
+      and place.label == label
+      and place.start == capture[at].sample
+      and not place.is_estimated
+      and tape.places_of(label).has(place)
+  }
+
+  if Tape.new(timebase, capture, max_dropout) returns tape
+      and timebase.rate.accepts(capture[at].word) {
+    reading_has_place(Transfer { timebase, capture, max_dropout }, tape, at)
+  }
+}
+
+// A place that's found was really read, unless it's marked as estimated and dropouts were allowed.
+pub proof fn no_place_is_invented(
+  timebase: Timebase,
+  capture: [Reading],
+  max_dropout: Size,
+  label: Label,
+) {
+  claim if Tape.new(timebase, capture, max_dropout) returns tape {
+    every place in tape.places_of(label) {
+      place.label.is_same_time(label) and is_honest(place, capture, max_dropout)
+    }
+  }
+
+  if Tape.new(timebase, capture, max_dropout) returns tape {
+    prove every index, place in tape.places { is_honest(place, capture, max_dropout) } by {
+      place_has_reading(Transfer { timebase, capture, max_dropout }, index, place)
+    }
+  }
+}
+
+spec fn is_honest(place: Place, capture: [Reading], max_dropout: Int) -> Bool {
+  if place.is_estimated {
+    max_dropout > 0
+  } else {
+    capture.has(Reading { word: place.label.word, sample: place.start })
+  }
+}
+
+// A reading that has the next label, and comes a frame later to within half a frame, stays in its
+// run. Unless dropouts are allowed, no other reading does.
+pub proof fn runs_end_just_at_breaks(
+  timebase: Timebase,
+  capture: [Reading],
+  max_dropout: Size,
+  at: Size,
+  a: Label,
+  b: Label,
+) {
+  spec rate = timebase.rate
+
+  require at + 1 < capture.size, rate.accepts(a.word), rate.accepts(b.word)
+  require a.word == capture[at].word, b.word == capture[at + 1].word
+
+  spec frame = timebase.sample_rate * rate.seconds
+  spec gap = (capture[at + 1].sample - capture[at].sample) * rate.frames
+  spec is_continuous = rate.next(a).is_same_time(b) and frame < 2 * gap < 3 * frame
+  claim if Tape.new(timebase, capture, max_dropout) returns tape {
+    tape.place_at(capture[at].sample) is some(first)
+      and tape.place_at(capture[at + 1].sample) is some(second)
+      and if is_continuous {
+        second.run == first.run
+      } else {
+        max_dropout > 0 or second.run == first.run + 1
+      }
+  }
+
+  if Tape.new(timebase, capture, max_dropout) returns tape {
+    transfer = Transfer { timebase, capture, max_dropout }
+    reading_has_place(transfer, tape, at)
+    reading_has_place(transfer, tape, at + 1)
+    reading_is_counted(transfer, at)
+    numbering.numbers_keep_order(rate.rule, rate.next(a).word, b.word)
+    prove transfer.frames_after(at) == rate.frames_between(a, b)
+    prove (transfer.frames_after(at) == 1) == rate.next(a).is_same_time(b)
+    prove timebase.lasts_about(transfer.samples_after(at), 1) == (frame < 2 * gap < 3 * frame)
+    unfold transfer.continues(at)
+  }
+}
+
+// Within a run, each frame has the next label and starts where the last one ends, even in a
+// dropout. Frames of different runs never overlap.
+pub proof fn a_run_hides_no_break(
+  timebase: Timebase,
+  capture: [Reading],
+  max_dropout: Size,
+  at: Size,
+) {
+  claim if Tape.new(timebase, capture, max_dropout) returns tape and at + 1 < tape.places.size {
+    (a, b) = (tape.places[at], tape.places[at + 1])
+    if a.run == b.run {
+      a.end == b.start and timebase.rate.next(a.label).is_same_time(b.label)
+    } else {
+      a.end <= b.start
+    }
+  }
+
+  if Tape.new(timebase, capture, max_dropout) returns tape and at + 1 < tape.places.size {
+    place_follows(tape.rule, tape.places, at)
+    place_follows(tape.rule, tape.places, at + 1)
+    next = timebase.rate.next(tape.places[at].label)
+    numbering.numbers_keep_order(tape.rule, next.word, tape.places[at + 1].label.word)
+  }
+}
+
+proof fn places_rise(transfer: Transfer, from: Int, to: Int) {
+  require from >= 0, to <= transfer.capture.size
+  decreases max(to - from, 0)
+  claim if from < to {
+    transfer.places_before(from) + transfer.frames_of(from) <= transfer.places_before(to)
+  }
+
+  if from < to {
+    places_rise(transfer, from, to - 1)
+    reading_is_counted(transfer, to - 1)
+  }
+}
+
+proof fn place_is_as_read(transfer: Transfer, at: Int, place: Place) {
+  require transfer.is_place(at, 0, place)
+  claim place.label.word == transfer.word(at), place.start == transfer.sample(at)
+  claim place.run == transfer.breaks_before(at), not place.is_estimated
+
+  unfold transfer.is_place(at, 0, place)
+  numbering.number_is_in_day(transfer.rule(), transfer.word(at))
+  numbering.numbers_keep_order(transfer.rule(), place.label.word, transfer.word(at))
+}
+
+proof fn reading_has_place(transfer: Transfer, tape: Tape, at: Int) {
+  require transfer.gives(tape), transfer.is_read(at)
+  claim tape.place_at(transfer.capture[at].sample) is some(place)
+    and tape.places.has(place)
+    and place.label.word == transfer.word(at)
+    and place.start == transfer.sample(at)
+    and place.run == transfer.breaks_before(at)
+    and not place.is_estimated
+
+  (index, sample) = (transfer.places_before(at), transfer.sample(at))
+  places_rise(transfer, at, transfer.capture.size)
+  own = tape.places[index]
+  unfold transfer.has_place(index, own)
+  prove every other in 0..transfer.capture.size {
+    if transfer.is_place(other, index - transfer.places_before(other), own) { other == at }
+  } by {
+    places_rise(transfer, at, other)
+    places_rise(transfer, other, at)
+  }
+
+  place_is_as_read(transfer, at, own)
+  place_follows(tape.rule, tape.places, index)
+  prove every other, place in tape.places {
+    (place.start <= sample < place.end) == (other == index)
+  } by {
+    places_are_sorted(tape.rule, tape.places, other, index)
+    places_are_sorted(tape.rule, tape.places, index, other)
+  }
+}
+
+proof fn place_has_reading(transfer: Transfer, index: Int, place: Place) {
+  require transfer.has_place(index, place)
+  claim is_honest(place, transfer.capture, transfer.max_dropout)
+
+  unfold transfer.has_place(index, place)
+  prove every at in 0..transfer.capture.size {
+    if transfer.is_place(at, index - transfer.places_before(at), place) {
+      is_honest(place, transfer.capture, transfer.max_dropout)
+    }
+  } by {
+    unfold transfer.is_place(at, index - transfer.places_before(at), place)
+    unfold transfer.continues(at)
+    if not place.is_estimated { place_is_as_read(transfer, at, place) }
+  }
+}
