@@ -23,6 +23,7 @@ fn Divider.divide(edit self, timebase: Timebase, capture: [Reading]) fails Inval
   proved require identical(@transfer.timebase, timebase), @transfer.capture == capture
   proved require @packer.places.is_empty(), @runs.is_empty(), @rejected.is_empty()
   claim identical(@transfer, old @transfer), succeeds == samples_increase(capture, capture.size)
+  claim if fails problem { problem.is_first_in(capture) }
   claim if succeeds {
     @has_ended(capture.size) and @rejected == @transfer.unread_before(capture.size)
   }

@@ -258,6 +258,9 @@ pub fn Rate.label(self, hours: Int, minutes: Int, seconds: Int, frames: Int) -> 
 // Checks a word, such as one that was captured or saved, and returns it as a label, flags and all.
 pub inline fn Rate.from_word(self, word: u64) -> Label fails InvalidLabel {
   claim succeeds == @accepts(word)
+  claim (fails :out_of_range) == not (is_label(word) and digits.frames(word) < @labels_per_second)
+  claim if fails :skipped { not @rule.has(word) }
+  claim if fails :not_drop_frame { @rule.has(word) }
   claim if succeeds { result.word == word and @has(result) }
 
   proof tables_check_word(self, word)

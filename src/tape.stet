@@ -150,6 +150,7 @@ pub InvalidCapture is Shown {
 pub fn Tape.new(timebase: Timebase, capture: [Reading], max_dropout: Size = 0) -> Tape
     fails InvalidCapture {
   claim succeeds == samples_increase(capture, capture.size)
+  claim if fails problem { problem.is_first_in(capture) }
   claim if succeeds { Transfer { timebase, capture, max_dropout }.gives(result) }
   claim terminates
 

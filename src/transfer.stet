@@ -141,3 +141,15 @@ spec fn sample_increases(capture: [Reading], at: Int) -> Bool {
     and -max_sample <= capture[at].sample <= max_sample
     and (at == 0 or capture[at - 1].sample < capture[at].sample)
 }
+
+// Whether a refusal names the first bad sample, and what's wrong with it.
+pub spec fn InvalidCapture.is_first_in(self, capture: [Reading]) -> Bool {
+  at = match self {
+    :out_of_order(position) | :out_of_range(position) => position
+  }
+
+  at < capture.size
+    and samples_increase(capture, at)
+    and not sample_increases(capture, at)
+    and (self is :out_of_order(_)) == (-max_sample <= capture[at].sample <= max_sample)
+}
