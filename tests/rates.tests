@@ -85,3 +85,41 @@ test "other text is refused" {
   expect fps_25.parse("0:0:0:99999999999999999999") fails :malformed
   expect fps_25.parse("00:00:00:25") fails :out_of_range
 }
+
+type Width = Int where 1 <= it <= 5
+
+// Reading and printing have no proof, so this builds each text from the plain clock's numbers.
+test "any spelling of a label is read, and one is printed" (
+  plain: PlainRate,
+  spot: Spot,
+  widths: [Width; 4],
+  semicolons: [Bool; 3],
+) {
+  rate = plain.build()
+  time = plain.time_at(plain.number_of(spot))
+  text = written(time, widths, semicolons)
+  is_drop_frame = plain.skipped() > 0 and plain.skips_in.has(true)
+  if semicolons.has(true) and not is_drop_frame {
+    expect rate.parse(text) fails :not_drop_frame
+    return
+  }
+
+  expect time_of(rate.parse(text)) == time
+  expect "{rate.parse(text)}" == written(time, [2; 4], [false, false, is_drop_frame])
+  for damaged in [" {text}", "{text} ", "+{text}", "{text}:", "{text}:0"] {
+    expect rate.parse(damaged) fails :malformed
+  }
+}
+
+fn written(time: Time, widths: [Width; 4], semicolons: [Bool; 3]) -> Text {
+  var text = ""
+  for at, field in [time.hours, time.minutes, time.seconds, time.frames] {
+    if at > 0 {
+      text.add(if semicolons[at - 1] { ";" } else { ":" })
+    }
+
+    text.add(field.zero_pad(widths[at]))
+  }
+
+  text
+}
