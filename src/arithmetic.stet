@@ -133,8 +133,6 @@ inline fn Rate.gaps_before(self, label: Label) -> Int {
 inline fn Rate.uncounted_gaps(self, a: Label, b: Label, sum: Label) -> Int {
   claim result == missing_gaps(@rule, a.word, b.word, sum.word)
 
-  prove is_pair(0x59, 60)
-
   has_carried = digits.within_hour(sum.word) < digits.within_hour(a.word)
   (plain, carried) = (-@gaps_before(b), @minutes[0x59].gaps_through - @gaps_before(b))
   @gaps_before(sum) - @gaps_before(a) + (if has_carried { carried } else { plain })
@@ -213,9 +211,7 @@ fn Rate.plus_gaps(self, label: Label, gaps: Int) -> Label {
   claim result.has_flags_of(label)
 
   length = @corrections[max_correction + gaps]
-  prove is_shifted(0, gaps * @rule.skipped, length, @rule.per_second)
   moved = label.plus(@radix.length(length))
-  proof gaps_are_short(gaps, @rule.skipped)
   proof short_sum_is_counted(@rule, label.word, length, gaps * @rule.skipped, moved.word)
   moved
 }

@@ -28,8 +28,6 @@ fn starts_for(rule: Numbering) -> Starts {
 
   var minutes: [Start; 0x80] = [no_start; 0x80], seconds: [Start; 0x80] = [no_start; 0x80]
   for n in 0..60 {
-    invariant lists_minute_starts(minutes, rule, n), lists_multiples(seconds, rule.per_second, n)
-
     proof numbering.minute_is_counted(rule, n)
     minutes[digits.to_pair(n)] = i32(60 * n * rule.per_second - skipped_through(rule, n))
     seconds[digits.to_pair(n)] = i32(n * rule.per_second)
@@ -90,7 +88,6 @@ fn SkipFinder.new(rule: Numbering) -> SkipFinder {
   per_hour = labels_per_hour(rule)
   var slots = [Slot {}; 64], minute = 0
   for index in 0..64 {
-    invariant every done in 0..index { is_slot(slots[done], rule, done) }
     invariant index == 64 or is_in_minute(rule, slot_start(per_hour, index), minute)
 
     end = 60 * (minute + 1) * rule.per_second - skipped_through(rule, minute)
@@ -99,8 +96,6 @@ fn SkipFinder.new(rule: Numbering) -> SkipFinder {
     slots[index] = Slot { end: u32(end), skipped }
     proof slot_is_short(rule, index, minute)
     proof minute_is_found(rule, slot_start(per_hour, index), minute)
-    prove is_slot(slots[index], rule, index)
-    prove ((index + 1) * per_hour).ceil_div(64) == slot_start(per_hour, index + 1)
     if end <= ((index + 1) * per_hour).ceil_div(64) { minute += 1 }
   }
 

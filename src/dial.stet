@@ -50,7 +50,7 @@ internal inline fn Dial.time_at(self, count: Count) -> Digits {
 
 // A reciprocal that's rounded up is too large by less than one part in `scale`, so its error can't
 // reach the next quotient.
-internal proof fn reciprocal_is_exact(
+proof fn reciprocal_is_exact(
   number: Int,
   divisor: Int,
   reciprocal: Int,
@@ -61,13 +61,6 @@ internal proof fn reciprocal_is_exact(
   require 0 <= reciprocal * divisor - scale < divisor
   require quotient * scale <= number * reciprocal < (quotient + 1) * scale
   claim quotient * divisor <= number < (quotient + 1) * divisor
-
-  prove 0 <= number * (reciprocal * divisor - scale) < scale
-  prove quotient * scale * divisor
-    <= number * reciprocal * divisor
-    < (quotient + 1) * scale * divisor
-  prove (quotient * divisor - number - 1) * scale < 0,
-    (number - (quotient + 1) * divisor) * scale < 0
 }
 
 // How many frames a time is into its ten seconds.

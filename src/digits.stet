@@ -169,7 +169,6 @@ internal fn Radix.nudge(self, time: Digits, is_backward: Bool) -> Nudge {
     result.length.digits() == time
   }
 
-  proof zero_is_midnight()
   length = @length(if is_backward { subtract(0, @length(time)) } else { time })
   Nudge {
     plain: length.raised(bias, false, is_backward),

@@ -32,7 +32,6 @@ fn Divider.divide(edit self, timebase: Timebase, capture: [Reading]) fails Inval
   while at < capture.size {
     invariant identical(@transfer, old @transfer), 0 <= at <= capture.size
     invariant @has_reached(latest, at), @rejected == @transfer.unread_before(at)
-    invariant samples_increase(capture, at)
     decreases capture.size - at
 
     proof unfold sample_increases(capture, at)
@@ -68,7 +67,6 @@ fn Divider.follow(
   claim @keeps(old self), @is_open(result), result.at == at
 
   if latest is some(open) {
-    proof unfold @transfer.continues(open.at)
     if distance(timebase, open.last, next) is some(frames) and frames - 1 <= @max_dropout {
       @bridge(timebase, open, next, frames)
       return OpenRun { first: open.first, last: next, frames: open.frames + frames, at }
@@ -139,8 +137,6 @@ fn estimate(rate: Rate, from: Frame, to: Frame, step: Int, steps: Int) -> Frame 
   claim result.start == from.start + share(to.start - from.start, step, steps)
 
   offset = (to.start - from.start).mul_div(step, steps, :half_up) else never
-  proof shares_rise(to.start - from.start, step, steps)
-  prove offset == share(to.start - from.start, step, steps)
   Frame { label: rate.step(from.label, step), start: from.start + offset, is_estimated: true }
 }
 
@@ -178,7 +174,6 @@ inline fn Divider.add_steady(edit self, open: OpenRun, capture: [Reading], at: S
   proof {
     stretch_is_counted(@transfer, @packer.steady, capture, at, count)
     stretch_is_explained(old self, open, capture, count)
-    runs_are_kept(@runs, old @packer.places, @packer.places)
   }
 
   Reading { word, sample } = capture[at + count]
@@ -193,7 +188,6 @@ inline fn Divider.add(edit self, frame: Frame, end: Int) {
   proved require @transfer.rule().has(frame.label.word), frame.start < end <= 2 * max_sample
   claim @keeps(old self), @runs == old @runs, @packer.places == old @packer.places + [place]
 
-  proof runs_are_kept(@runs, @packer.places, @packer.places + [place])
   @packer.add(frame.until(end, @runs.size))
 }
 

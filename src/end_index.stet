@@ -47,9 +47,6 @@ internal fn EndIndex.new(origin: Int, take rising: List<Int>) -> EndIndex {
   shift = (span / max(ends.size, 2)).bit_width()
   var passed = List<Size>.filled((span >> shift) + 1, 0)
   for bucket in 0..passed.size {
-    invariant has_passed(ends, count, origin + (bucket << shift))
-    invariant every done in 0..bucket { has_passed(ends, passed[done], origin + (done << shift)) }
-
     while count < ends.size and ends[count] <= origin + (bucket << shift) {
       invariant has_passed(ends, count, origin + (bucket << shift))
 
@@ -75,8 +72,6 @@ internal inline fn EndIndex.find(self, sample: Int) -> (Size, Int)? {
   offset = u64.wrap(sample -% @origin)  // One that's before the origin wraps to beyond the span.
   if offset >= @span { return none }
   var at = @passed[offset >> @shift]
-  prove (Int(offset >> @shift) << @shift) <= offset
-  prove has_passed(@rising, at, sample)
   near = @ends[at..at + window]
   if near[window - 1] <= sample {
     at += @ends[at..].partition_point(end => end <= sample)

@@ -61,7 +61,6 @@ internal inline fn Label.of_parts(time: Digits, flags: Flags) -> Label {
   claim digits.reads_as(result.word, time), digits.flags(result.word) == flags
 
   word = (u64(flags) << digits.width) | time
-  proof digits.flags_are_ignored(word, time)
   Label { word }
 }
 
@@ -73,8 +72,6 @@ internal inline fn Label.flags(self) -> Flags {
 
 internal inline fn Label.time(self) -> Digits {
   claim digits.reads_as(result, @word)
-
-  proof digits.flags_are_ignored(@word & digits.mask, @word)
 
   @word & digits.mask
 }
@@ -88,7 +85,6 @@ internal inline fn Label.with_time(self, time: Digits) -> Label {
   claim digits.reads_as(result.word, time), result.has_flags_of(self)
 
   word = (@word & ~digits.mask) | time
-  proof digits.flags_are_ignored(word, time)
   Label { word }
 }
 
@@ -166,8 +162,6 @@ pub fn Label.frames(self) -> Int {
 // Whether two labels have the same digits, whatever their flags.
 pub fn Label.is_same_time(self, other: Label) -> Bool {
   claim result == digits.reads_as(@word, other.word)
-
-  proof digits.fields_decide(@word, other.word)
 
   @time() == other.time()
 }

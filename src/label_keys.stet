@@ -60,8 +60,6 @@ internal inline fn low_digits_at(dial: Dial, position: Int) -> u32 {
   claim is_time(result, dial.per_second), into_day(result, dial.per_second) == position
 
   time = dial.time_at(u64(position))
-  proof digits.count_splits(time, dial.per_second, 0, position)
-  prove digits.hours(time) == 0
   u32(time)
 }
 

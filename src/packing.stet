@@ -95,7 +95,6 @@ inline fn Packer.add_steady(edit self, run: Size, first: Label, readings: [Readi
   if piece.is_loose or piece.flags != first.flags() { return 0 }
   if not piece.is_followed_by(run, key_of(@dial, first)) { return 0 }
 
-  proof latest_piece_is_held(old self)
   count = @steady.push_steps(piece, readings, edit @steps)
   piece.frames += u16(count)
   @ends[@ends.size - 1] = readings[count].sample

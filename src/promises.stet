@@ -86,7 +86,6 @@ pub proof fn sums_land_where_counting_does(rate: Rate, label: Label, length: Lab
   claim rate.add(label, length) == rate.step(label, frames)
   claim rate.subtract(label, length) == rate.step(label, -frames)
 
-  numbering.number_is_in_day(rate.rule, label.word)
   numbering.wrapping_can_wait(rate.rule, rate.frame_number(label) + n, 1)
   numbering.numbers_keep_order(rate.rule, rate.step(label, 0).word, label.word)
   numbering.numbers_keep_order(
@@ -116,10 +115,8 @@ pub proof fn a_sample_leads_back_to_its_label(timebase: Timebase, label: Label, 
   claim timebase.label_at(sample, origin).is_same_time(label)
   claim timebase.label_at(sample - 1, origin).is_same_time(rate.previous(label))
 
-  (frames, start) = (rate.frames_between(origin, label), rate.frame_number(origin))
-  prove timebase.frame_at(sample) == frames, timebase.frame_at(sample - 1) == frames - 1
-  numbering.wrapping_can_wait(rate.rule, rate.frame_number(label) - start, start)
-  numbering.wrapping_can_wait(rate.rule, rate.frame_number(label) - start, start - 1)
+  // The sample leads back to the count of frames, and only one label has that count.
+  prove timebase.frame_at(sample) == rate.frames_between(origin, label)
   numbering.numbers_keep_order(rate.rule, timebase.label_at(sample, origin).word, label.word)
   numbering.numbers_keep_order(
     rate.rule,

@@ -35,7 +35,6 @@ pub fn Skip.new(labels: Int, in_minute: fn(Int) -> Bool) -> Skip {
 
   var minutes = u64(0)
   for minute in 0..60 {
-    invariant minutes < 1 << 60, labels > 0 or minutes == 0
     invariant every m in 0..60 {
       has_minute(minutes, m) == (m < minute and labels > 0 and in_minute(m))
     }
@@ -80,8 +79,6 @@ fn minutes_for(rule: Numbering, gap: Gap) -> Minutes {
 
   var minutes: Minutes = [Minute {}; 0x80]
   for minute in 0..60 {
-    invariant lists_minutes(minutes, rule, gap, minute)
-
     minutes[digits.to_pair(minute)] = Minute {
       gap: if (rule.minutes >> minute) & 1 == 1 { u16(gap) } else { 0 },
       gaps_through: u16(gaps_through(rule, minute)),

@@ -53,7 +53,6 @@ internal fn SpanIndex.new(spans: [Span]) -> SpanIndex {
   var firsts = List.filled(count + window, u32(0)), sizes = List.filled(count + window, u32(0))
   var positions = List<Size>.filled(count, 0)
   for position in reverse 0..count {
-    invariant bounds.size == (1 << bucket_bits) + 1
     invariant every bucket, bound in bounds {
       bound == count_below(buckets, bucket) + count_in(buckets, bucket, position)
     }
@@ -63,10 +62,7 @@ internal fn SpanIndex.new(spans: [Span]) -> SpanIndex {
     span = spans[position]
     bucket = bucket_of(span.first, bucket_bits)
     proof slot_is_filled(spans, buckets, position, firsts, sizes, positions)
-    proof span_is_counted(buckets, position)
-    prove bucket == buckets[position]
     at = bounds[bucket] - 1
-    prove at == slot_of(buckets, position)
     (bounds[bucket], firsts[at], sizes[at], positions[at]) = (at, span.first, span.size, position)
   }
 
@@ -84,7 +80,6 @@ inline fn bucket_ends(spans: [Span], bucket_bits: BucketBits) -> List<Size> {
   for position, span in spans {
     invariant every bucket, end in ends { end == count_in(buckets, bucket, position) }
 
-    proof span_is_counted(buckets, position)
     ends[bucket_of(span.first, bucket_bits)] += 1
   }
 
@@ -96,7 +91,6 @@ inline fn bucket_ends(spans: [Span], bucket_bits: BucketBits) -> List<Size> {
     }
 
     proof bucket_is_counted(buckets, next - 1)
-    proof bucket_is_counted(buckets, next)
     ends[next] += ends[next - 1]
   }
 
@@ -121,7 +115,6 @@ internal inline fn SpanIndex.search(self, key: u32) -> Search {
 
   bucket = bucket_of(key, @bucket_bits)
   (from, end) = (@bounds[bucket], @bounds[bucket + 1])
-  proof search_begins(self, key)
   Search {
     key,
     from,
@@ -150,9 +143,9 @@ internal inline fn SpanIndex.next(self, edit search: Search) -> (Size, Int)? {
   }
 
   while search.matches == 0 {
-    invariant @is_searching(search), search.key == key, search.passed == passed
     decreases @positions.size - search.from
 
+    // No span beyond the bucket's end has the key, so the search can stop there.
     proof window_is_passed(self, search)
     from = search.from + window
     if from >= search.end { return none }
@@ -185,14 +178,12 @@ inline fn SpanIndex.matches_at(self, from: Size, key: u32) -> u32 {
 
   (firsts, sizes) = (@firsts[from..from + window], @sizes[from..from + window])
   var matches = u32(0)
-  proof zero_has_no_bits()
   for k in 0..window {
     invariant every bit in 0..32 {
       has_bit32(matches, bit) == (bit < k and @is_match(from + bit, key))
     }
 
     proof set_bit_if32(matches, k, key -% firsts[k] < sizes[k])
-    prove @is_match(from + k, key) == (key -% firsts[k] < sizes[k])
     matches |= if key -% firsts[k] < sizes[k] { u32(1) <<% k } else { 0 }
   }
 

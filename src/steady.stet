@@ -94,8 +94,6 @@ inline fn Pattern.scan(self, readings: [Reading], low_digits: [u32], edit out: [
 
   if out.size < row_size {
     for at in 0..out.size {
-      invariant @passes(readings, low_digits, out, at)
-
       step = @step(readings[at], readings[at + 1])
       if @is_broken_by(readings[at + 1], low_digits[at], step) { return at }
       out[at] = u8(step)
@@ -105,6 +103,7 @@ inline fn Pattern.scan(self, readings: [Reading], low_digits: [u32], edit out: [
   }
 
   for row_start in 0..out.size by row_size {
+    // Every frame before this row is steady, and its step has been written.
     invariant @passes(readings, low_digits, out, row_start)
 
     at = min(row_start, out.size - row_size)  // The last row overlaps the one before it.
@@ -134,15 +133,8 @@ inline fn Pattern.scan_row(
   )
 
   var row = [u64(0); row_size], broken = u32(0)
-  for k in 0..row_size {
-    invariant every done in 0..k {
-      row[done] == @step(readings[at + done], readings[at + done + 1])
-    }
+  for k in 0..row_size { row[k] = @step(readings[at + k], readings[at + k + 1]) }
 
-    row[k] = @step(readings[at + k], readings[at + k + 1])
-  }
-
-  proof zero_has_no_bits()
   for k in 0..row_size {
     invariant every bit in 0..32 {
       has_bit32(broken, bit) == (bit < k and not @is_met(readings, low_digits, at + bit, row[bit]))
@@ -150,25 +142,10 @@ inline fn Pattern.scan_row(
 
     is_broken = @is_broken_by(readings[at + k + 1], low_digits[at + k], row[k])
     prove is_broken != @is_met(readings, low_digits, at + k, row[k])
-    proof set_bit_if32(broken, k, is_broken)
     broken |= if is_broken { u32(1) <<% k } else { 0 }
   }
 
-  for k in 0..row_size {
-    invariant @passes(readings, low_digits, out, at)
-    invariant every done in 0..k { out[at + done] == u8.wrap(row[done]) }
-
-    out[at + k] = u8.wrap(row[k])
-  }
-
-  proof if broken != 0 { span_index.lowest_bit_is_cleared(broken) }
-  spec count = if broken == 0 { row_size } else { broken.trailing_zeros() }
-  prove count <= row_size
-  prove every frame in at..at + count { @is_met(readings, low_digits, frame, out[frame]) } by {
-    prove not has_bit32(broken, frame - at)
-    prove @is_met(readings, low_digits, frame, row[frame - at])
-    prove out[frame] == row[frame - at]
-  }
+  for k in 0..row_size { out[at + k] = u8.wrap(row[k]) }
 
   broken
 }

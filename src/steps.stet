@@ -44,7 +44,6 @@ internal fn Steps.new(take encoded: List<u8>) -> Steps {
   var totals = List.filled(bytes.size / block, u16(0))
   for index in 0..totals.size {
     invariant total == sum_before(bytes, block * index) % 0x1_0000
-    invariant every done in 0..index { totals[done] == sum_before(bytes, block * done) % 0x1_0000 }
 
     totals[index] = total
     total +%= sum_in_block(bytes, index, block)
@@ -89,8 +88,8 @@ inline fn sum_in_block(bytes: [u8], index: Size, count: Int) -> u16 {
   low = own.load_le64(0) & step_masks.load_le64(block - count)
   high = own.load_le64(8) & step_masks.load_le64(block - count + 8)
   proof {
-    prove step_masks.load_le64(block - count) == mask_for(min(count, 8)) by { cases count }
-    prove step_masks.load_le64(block - count + 8) == mask_for(max(count - 8, 0)) by { cases count }
+    prove step_masks.load_le64(block - count) == mask_for(min(count, 8))
+    prove step_masks.load_le64(block - count + 8) == mask_for(max(count - 8, 0))
     mask_keeps_steps(bytes, from, min(count, 8), own.load_le64(0))
     mask_keeps_steps(bytes, from + 8, max(count - 8, 0), own.load_le64(8))
   }

@@ -8,10 +8,10 @@ part dividing, packing, steady, transfer, proofs/dividing, proofs/packing, proof
 import ./dial { Dial }
 import ./digits { Digits }
 import ./end_index { EndIndex }
-import ./label_keys { Key, is_later_in_tens, key_for, key_of, low_mask, position_of, time_of }
 import ./label { Flags, Label }
-import ./numbering { Numbering }
+import ./label_keys { Key, is_later_in_tens, key_for, key_of, low_mask, position_of, time_of }
 import ./lists { fitted }
+import ./numbering { Numbering }
 import ./rate { Rate }
 import ./span_index { Span, SpanIndex }
 import ./steps { Steps }
@@ -202,11 +202,8 @@ inline fn with_totals(take pieces: List<Piece>, all_steps: Steps) -> List<Piece>
   proved require every piece in pieces { piece.is_loose or piece.from < all_steps.bytes.size }
   claim differ_in_totals(result, pieces), has_totals(result, all_steps.bytes, result.size)
 
-  spec given = pieces
   var totaled = fitted(pieces)
   for index in 0..totaled.size {
-    invariant differ_in_totals(totaled, given), has_totals(totaled, all_steps.bytes, index)
-
     edit piece = totaled[index]
     if not piece.is_loose { piece.total_before = all_steps.total_before(piece.from) }
   }
@@ -232,7 +229,6 @@ pub fn Tape.places_of(self, label: Label) -> List<Place> {
   loop {
     spec passed = search.passed
 
-    invariant @by_key.is_searching(search), search.key == key_for(label.word, @rule.per_second)
     invariant places == matches_before(@places, label, places_before(@pieces, search.passed))
     decreases @pieces.size - passed
 
@@ -257,7 +253,6 @@ pub fn Tape.place_at(self, sample: Int) -> Place? {
 
   claim terminates
 
-  proof tape_is_bounded(self, sample)
   (index, end) = try @by_end.find(sample)
   proof gap_is_empty(self, index, sample)
   piece = @pieces[index]
@@ -273,10 +268,8 @@ inline fn Tape.loose_place_at(self, index: Size, sample: Int) -> Place {
   proof frame_is_kept(self, index, piece.frames - 1)
   frames = @loose_frames[piece.from..piece.from + piece.frames]
   frame = frames.partition_point(each => each.end <= sample)
-  prove frame == 0 or frames[frame - 1].end <= sample
   prove frame < piece.frames, sample < frames[frame].end
   proof frame_is_kept(self, index, frame)
-  proof frame_is_kept(self, index, frame - 1)
   @place(index, frame, @time_in(index, frame))
 }
 

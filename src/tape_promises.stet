@@ -118,7 +118,6 @@ pub proof fn a_run_hides_no_break(
   }
 
   if Tape.new(timebase, capture, max_dropout) returns tape and at + 1 < tape.places.size {
-    place_follows(tape.rule, tape.places, at)
     place_follows(tape.rule, tape.places, at + 1)
     next = timebase.rate.next(tape.places[at].label)
     numbering.numbers_keep_order(tape.rule, next.word, tape.places[at + 1].label.word)
@@ -132,10 +131,7 @@ proof fn places_rise(transfer: Transfer, from: Int, to: Int) {
     transfer.places_before(from) + transfer.frames_of(from) <= transfer.places_before(to)
   }
 
-  if from < to {
-    places_rise(transfer, from, to - 1)
-    reading_is_counted(transfer, to - 1)
-  }
+  if from < to { places_rise(transfer, from, to - 1) }
 }
 
 proof fn place_is_as_read(transfer: Transfer, at: Int, place: Place) {
@@ -160,7 +156,6 @@ proof fn reading_has_place(transfer: Transfer, tape: Tape, at: Int) {
   (index, sample) = (transfer.places_before(at), transfer.sample(at))
   places_rise(transfer, at, transfer.capture.size)
   own = tape.places[index]
-  unfold transfer.has_place(index, own)
   prove every other in 0..transfer.capture.size {
     if transfer.is_place(other, index - transfer.places_before(other), own) { other == at }
   } by {
@@ -169,12 +164,10 @@ proof fn reading_has_place(transfer: Transfer, tape: Tape, at: Int) {
   }
 
   place_is_as_read(transfer, at, own)
-  place_follows(tape.rule, tape.places, index)
   prove every other, place in tape.places {
     (place.start <= sample < place.end) == (other == index)
   } by {
     places_are_sorted(tape.rule, tape.places, other, index)
-    places_are_sorted(tape.rule, tape.places, index, other)
   }
 }
 
@@ -182,14 +175,11 @@ proof fn place_has_reading(transfer: Transfer, index: Int, place: Place) {
   require transfer.has_place(index, place)
   claim is_honest(place, transfer.capture, transfer.max_dropout)
 
-  unfold transfer.has_place(index, place)
   prove every at in 0..transfer.capture.size {
     if transfer.is_place(at, index - transfer.places_before(at), place) {
       is_honest(place, transfer.capture, transfer.max_dropout)
     }
   } by {
-    unfold transfer.is_place(at, index - transfer.places_before(at), place)
-    unfold transfer.continues(at)
     if not place.is_estimated { place_is_as_read(transfer, at, place) }
   }
 }

@@ -249,9 +249,6 @@ internal proof fn lengths_between_are_about(
     timebase.lasts_about(longest, 1),
     shortest <= length <= longest
   claim timebase.lasts_about(length, 1)
-
-  mul_monotonic(shortest, length, timebase.rate.frames)
-  mul_monotonic(length, longest, timebase.rate.frames)
 }
 
 internal proof fn frames_have_samples(timebase: Timebase, samples: Int, frames: Int) {
@@ -259,5 +256,4 @@ internal proof fn frames_have_samples(timebase: Timebase, samples: Int, frames: 
   claim samples >= frames
 
   mul_monotonic(2 * timebase.rate.frames, timebase.samples, 2 * frames - 1)
-  prove samples * timebase.rate.frames > (2 * frames - 1) * timebase.rate.frames
 }

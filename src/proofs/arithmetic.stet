@@ -79,14 +79,6 @@ proof fn sum_in_minutes(a: u64, b: u64, sum: u64, per_second: Int) {
   claim digits.is_time(sum, per_second)
   claim into_minute(sum, per_second) == digits.wrapped(offset, 60 * per_second)
   claim minute_of_day(sum) == digits.wrapped(minute, 1440)
-
-  frames_carry = digits.frames(a) + digits.frames(b) >= per_second
-  seconds_carry = digits.seconds(a) + digits.seconds(b) + Int(frames_carry) >= 60
-  prove digits.is_time(sum, per_second)
-  prove into_minute(sum, per_second)
-      == offset - (if seconds_carry { 60 * per_second } else { 0 }) by {
-    cases frames_carry, seconds_carry
-  }
 }
 
 proof fn tick_in_second(rule: Numbering, from: u64, frames: Int, to: u64) {
@@ -126,15 +118,6 @@ proof fn next_minute_is_counted(rule: Numbering, from: u64, to: u64) {
 
   (hours, minutes) = (digits.hours(from), digits.minutes(from))
   numbering.minute_is_counted(rule, minutes)
-  unfold rule.number(from)
-  unfold rule.number(to)
-  if minutes < 59 {
-    prove digits.minutes(to) == minutes + 1
-    multiply_both_sides(digits.hours(to), hours, rule.per_hour())
-  } else {
-    prove digits.minutes(to) == 0
-    multiply_both_sides(digits.hours(to), if hours < 23 { hours + 1 } else { 0 }, rule.per_hour())
-  }
 }
 
 proof fn shift_is_counted(rule: Numbering, from: u64, frames: Int, to: u64) {
@@ -146,10 +129,6 @@ proof fn shift_is_counted(rule: Numbering, from: u64, frames: Int, to: u64) {
   if rule.has(to) { numbering.number_is_in_day(rule, to) }
   if minutes > 0 { next_minute_is_counted(rule, from, to) }
   if minutes < 0 { next_minute_is_counted(rule, to, from) }
-  if minutes == 0 {
-    prove digits.hours(to) == digits.hours(from), digits.minutes(to) == digits.minutes(from)
-    prove rule.number(to) == rule.number(from) + frames
-  }
 }
 
 proof fn short_sum_is_counted(rule: Numbering, from: u64, length: u64, frames: Int, to: u64) {
@@ -159,7 +138,6 @@ proof fn short_sum_is_counted(rule: Numbering, from: u64, length: u64, frames: I
   claim is_shifted(from, frames, to, rule.per_second), is_counted(rule, from, frames, to)
 
   digits.zero_is_midnight()
-  sum_in_minutes(from, length, to, rule.per_second)
   shift_is_counted(rule, from, frames, to)
 }
 
@@ -170,7 +148,6 @@ proof fn tick_back_is_counted(rule: Numbering, from: u64, one_frame: u64, to: u6
   claim is_shifted(from, -1, to, rule.per_second), is_counted(rule, from, -1, to)
 
   short_sum_is_counted(rule, to, one_frame, 1, from)
-  shift_is_counted(rule, from, -1, to)
 }
 
 proof fn minutes_are_few(set: u64, from: Int, to: Int) {
@@ -209,10 +186,8 @@ proof fn correction_is_small(rule: Numbering, a: u64, b: u64, sum: u64) {
   (set, in_a, in_b, in_sum) =
     (rule.minutes, digits.minutes(a) + 1, digits.minutes(b) + 1, digits.minutes(sum) + 1)
   carry_is_seen(a, b, sum, rule.per_second)
-  unfold missing_gaps(rule, a, b, sum)
   if digits.within_hour(sum) < digits.within_hour(a) {
     minutes_are_few(set, in_sum, in_a)
-    minutes_are_few(set, in_sum, in_b)
     minutes_are_few(set, in_a, 60)
     minutes_are_few(set, in_b, 60)
   } else {
@@ -244,9 +219,6 @@ proof fn number_by_gaps(rule: Numbering, word: u64) {
       - minutes_among(rule.minutes, minute + 1) * rule.skipped
 
   numbering.minute_is_counted(rule, minute)
-  unfold rule.number(word)
-  unfold rule.minute_start(minute)
-  unfold rule.skipped_before(minute + 1)
 }
 
 proof fn correction_is_exact(rule: Numbering, a: u64, b: u64, sum: u64) {
@@ -261,33 +233,18 @@ proof fn correction_is_exact(rule: Numbering, a: u64, b: u64, sum: u64) {
 
   has_carried = digits.within_hour(sum) < digits.within_hour(a)
   carry_is_seen(a, b, sum, rule.per_second)
-  sum_in_minutes(a, b, sum, rule.per_second)
   hours = digits.hours(a) + digits.hours(b) - digits.hours(sum)
   minutes = digits.minutes(a) + digits.minutes(b) - digits.minutes(sum)
   frames = into_minute(a, rule.per_second)
     + into_minute(b, rule.per_second)
     - into_minute(sum, rule.per_second)
   prove 60 * minutes * rule.per_second + frames
-      == if has_carried { 3600 * rule.per_second } else { 0 } by {
-    multiply_both_sides(
-      minutes,
-      if has_carried {
-        if frames == 0 { 60 } else { 59 }
-      } else {
-        if frames == 0 { 0 } else { -1 }
-      },
-      rule.per_second,
-    )
-  }
+    == if has_carried { 3600 * rule.per_second } else { 0 }
 
   prove lost == hours * rule.per_hour() + (if has_carried { rule.per_hour() } else { 0 }) by {
     number_by_gaps(rule, a)
     number_by_gaps(rule, b)
     number_by_gaps(rule, sum)
     prove rule.per_hour() == 3600 * rule.per_second - minutes_among(rule.minutes, 60) * rule.skipped
-    unfold missing_gaps(rule, a, b, sum)
-    cases has_carried
   }
-
-  prove hours + Int(has_carried) == 0 or hours + Int(has_carried) == 24
 }

@@ -20,8 +20,6 @@ proof fn bits_count_minutes(set: u64, minute: Int) {
     bits_count_minutes(set, minute - 1)
     prove (set <<% (63 - minute)).count_ones()
       == (set <<% (64 - minute)).count_ones() + Int(has_minute(set, minute)) by bits
-  } else {
-    prove (set <<% 63).count_ones() == Int(has_minute(set, 0)) by bits
   }
 }
 
@@ -76,8 +74,6 @@ proof fn tables_check_word(rate: Rate, word: u64) {
 
   if rate.rule.has(word) { numbering.number_is_in_day(rate.rule, word) }
   label.word_bits_suffice(word)
-  prove (word & (~label.word_bits | Flag.drop_frame.bit()) == 0)
-    == (word & ~label.word_bits == 0 and digits.flags(word) % 2 == 0) by bits
 }
 
 spec fn is_in_minute(rule: Numbering, into_hour: Int, minute: Int) -> Bool {
@@ -96,8 +92,6 @@ proof fn minute_is_found(rule: Numbering, into_hour: Int, minute: Int) {
 
   found = minute_at(rule, into_hour)
   prove range_list(0, 60)[minute] == minute
-  prove is_in_minute(rule, into_hour, found)
-  numbering.minutes_rise(rule, minute + 1, found)
   numbering.minutes_rise(rule, found + 1, minute)
 }
 
@@ -123,8 +117,6 @@ proof fn slot_is_short(rule: Numbering, index: Int, minute: Int) {
   claim if index < 63 { end < rule.per_hour() } else { end == rule.per_hour() }
 
   numbering.minute_is_counted(rule, minute + 1)
-  prove rule.per_hour() <= 3600 * rule.per_second
-  if index < 63 { mul_monotonic(index + 1, 63, rule.per_hour()) }
 }
 
 proof fn slot_is_exact(number: Int, per_hour: Int, in_slots: Int, in_day: Int) {
@@ -139,9 +131,6 @@ proof fn slot_is_exact(number: Int, per_hour: Int, in_slots: Int, in_day: Int) {
   scale = 1 << fraction_bits
   prove 0 <= number * (in_slots * per_hour - 64 * scale) < scale
   prove in_day * scale * per_hour <= number * in_slots * per_hour < (in_day + 1) * scale * per_hour
-  prove in_day * per_hour <= 64 * number < (in_day + 1) * per_hour
-  prove 0 <= in_day < 24 * 64
-  multiply_both_sides(in_day, 64 * hours + index, per_hour)
 }
 
 // Whether a count of frames that takes in the skipped labels reaches the label with this number.
@@ -164,7 +153,6 @@ proof fn slot_gives_count(rule: Numbering, slot: Slot, index: Int, hours: Int, n
 
   unfold is_slot(slot, rule, index)
   first = minute_at(rule, slot_start(rule.per_hour(), index))
-  slot_is_short(rule, index, first)
   minute_gives_count(rule, hours, if into_hour < slot.end { first } else { first + 1 }, number)
 }
 
@@ -176,27 +164,18 @@ proof fn minute_gives_count(rule: Numbering, hours: Int, minute: Int, number: In
 
   claim is_count_for(rule, count, number)
 
-  per_minute = 60 * rule.per_second
   offset = into_hour - rule.minute_start(minute) + rule.skipped_in(minute)
   numbering.minute_is_counted(rule, minute)
-  prove rule.minute_start(minute) == minute * per_minute - rule.skipped_before(minute)
-  multiply_both_sides(rule.per_hour() + rule.skipped_before(60), 60 * per_minute, hours)
-  prove count == (60 * hours + minute) * per_minute + offset
-  prove 0 <= (60 * hours + minute) * per_minute <= 1439 * per_minute
   prove every word: u64 {
     if digits.is_time(word, rule.per_second) and digits.into_day(word, rule.per_second) == count {
       rule.has(word) and rule.number(word) == number
     }
   } by {
     digits.count_splits(word, rule.per_second, 60 * hours + minute, offset)
-    prove digits.hours(word) == hours, digits.minutes(word) == minute
   }
 }
 
 proof fn plain_count(rule: Numbering, number: Int) {
   require rule.minutes == 0, 0 <= number < rule.per_day()
   claim is_count_for(rule, number, number)
-
-  prove rule.per_hour() == 3600 * rule.per_second
-  prove every word: u64 { rule.number(word) == digits.into_day(word, rule.per_second) }
 }

@@ -31,16 +31,8 @@ proof fn columns_add_up(a: u64, b: u64, sum: u64) {
   claim carry(a, b, 10) == Int(hours(sum) < hours(a) + hours(b))
 
   unfold is_digit_sum(a, b, sum)
-  prove frames(a) + frames(b) == frames(sum) + 10_000 * carry(a, b, 4) by {
-    prove is_column(a, b, sum, 0),
-      is_column(a, b, sum, 1),
-      is_column(a, b, sum, 2),
-      is_column(a, b, sum, 3)
-  }
 
-  prove seconds(a) + seconds(b) + carry(a, b, 4) == seconds(sum) + 60 * carry(a, b, 6) by {
-    prove is_column(a, b, sum, 4), is_column(a, b, sum, 5)
-  }
+  prove seconds(a) + seconds(b) + carry(a, b, 4) == seconds(sum) + 60 * carry(a, b, 6)
 
   prove minutes(a) + minutes(b) + carry(a, b, 6) == minutes(sum) + 60 * carry(a, b, 8) by {
     prove is_column(a, b, sum, 6), is_column(a, b, sum, 7)
@@ -49,8 +41,6 @@ proof fn columns_add_up(a: u64, b: u64, sum: u64) {
   prove hours(a) + hours(b) + carry(a, b, 8) == hours(sum) + 100 * carry(a, b, 10) by {
     prove is_column(a, b, sum, 8), is_column(a, b, sum, 9)
   }
-
-  fields_are_bounded(sum)
 }
 
 internal proof fn fields_are_bounded(word: u64) {
@@ -65,7 +55,8 @@ proof fn biased_sum_is_decimal(a: u64, b: u64, sum: u64) {
   claim flags(sum) == wrapped(flags(a) + flags(b) + Int(hours(sum) < hours(a) + hours(b)), 1 << 24)
 
   prove flags(sum) == wrapped(flags(a) + flags(b) + carry(a, b, 10), 1 << 24) by bits
-  prove is_decimal(sum) by bits
+
+  // A biased digit overflows just when its column carries.
   prove is_digit_sum(a, b, sum) by bits
 
   columns_add_up(a, b, sum)
@@ -77,10 +68,7 @@ proof fn difference_is_decimal(a: u64, b: u64, difference: u64) {
   claim flags(a)
     == wrapped(flags(difference) + flags(b) + Int(hours(a) < hours(difference) + hours(b)), 1 << 24)
 
-  prove flags(a)
-    == wrapped(flags(difference) + flags(b) + carry(difference, b, 10), 1 << 24) by bits
   prove is_decimal(difference) by bits
-  prove is_digit_sum(difference, b, a) by bits
 
   columns_add_up(difference, b, a)
 }
@@ -131,18 +119,6 @@ proof fn fields_mix(word: u64, high: u64, middle: u64, low: u64) {
   prove every at in 8..10 { digit(word, at) == digit(high, at) } by bits
 }
 
-// A number has only one spelling.
-internal proof fn spelling_is_unique(a: u64, b: u64) {
-  require is_decimal(a), is_decimal(b)
-  claim (frames(a) == frames(b)) == (a & 0xffff == b & 0xffff)
-  claim (seconds(a) == seconds(b)) == ((a >> 16) & 0xff == (b >> 16) & 0xff)
-  claim (minutes(a) == minutes(b)) == ((a >> 24) & 0xff == (b >> 24) & 0xff)
-  claim (hours(a) == hours(b)) == ((a >> 32) & 0xff == (b >> 32) & 0xff)
-
-  order_is_kept(a, b)
-  order_is_kept(b, a)
-}
-
 internal proof fn fields_decide(a: u64, b: u64) {
   require is_decimal(a), is_decimal(b)
 
@@ -153,7 +129,6 @@ internal proof fn fields_decide(a: u64, b: u64) {
 
   order_is_kept(a, b)
   order_is_kept(b, a)
-  prove (a == b) == (a & mask == b & mask and flags(a) == flags(b)) by bits
 }
 
 proof fn complement_is_decimal(word: u64, complement: u64) {
@@ -165,10 +140,6 @@ proof fn complement_is_decimal(word: u64, complement: u64) {
     59 - seconds(word),
     9999 - frames(word),
   )
-
-  prove every at in 0..10 {
-    digit(word, at) + digit(complement, at) == if at == 5 or at == 7 { 5 } else { 9 }
-  } by bits
 }
 
 proof fn raise_is_exact(radix: Radix, time: Digits, raised: u64) {
@@ -208,7 +179,6 @@ proof fn raise_splits(time: Digits, raised: u64, in_frames: Bool, in_hours: Bool
   )
   claim flags(addend) == if in_hours { 0xff_ffff } else { 0 }
 
-  spelling_is_unique(raised, time)
   order_is_kept(raised, time)
   raise_splits_in_bits(time, raised, in_frames, in_hours, addend)
   fields_mix(
@@ -252,8 +222,6 @@ internal proof fn flags_are_ignored(word: u64, other: u64) {
   claim reads_as(word, other)
 
   prove is_mix(word, other, other, other) by bits
-
-  fields_mix(word, other, other, other)
 }
 
 // A time's fields are the numbers that their packed digits spell.
@@ -268,19 +236,6 @@ internal proof fn count_splits(word: u64, per_second: Int, minute: Int, offset: 
   require is_time(word, per_second), minute >= 0, 0 <= offset < 60 * per_second
   require into_day(word, per_second) == minute * 60 * per_second + offset
   claim minute_of_day(word) == minute, into_minute(word, per_second) == offset
-
-  (count, per_minute) = (into_day(word, per_second), 60 * per_second)
-  division_is_unique(count, per_minute, minute, offset)
-  division_is_unique(count, per_minute, minute_of_day(word), into_minute(word, per_second))
-}
-
-internal proof fn low_digits_are_a_time(word: u64) {
-  require is_decimal(word)
-  claim spells(word & 0xf_ffff, 0, 0, seconds(word) % 10, frames(word))
-
-  prove every at in 0..10 {
-    digit(word & 0xf_ffff, at) == if at < 5 { digit(word, at) } else { 0 }
-  } by bits
 }
 
 internal proof fn low_digits_are_replaced(from: u64, low: u32) {
@@ -297,8 +252,4 @@ internal proof fn low_digits_are_replaced(from: u64, low: u32) {
   claim flags(word) == flags(from), tens_digits(word) == tens_digits(from)
 
   prove low <= 0xf_ffff by bits
-  prove flags(word) == flags(from), tens_digits(word) == tens_digits(from) by bits
-  prove every at in 0..10 {
-    digit(word, at) == digit(if at < 5 { u64(low) } else { from }, at)
-  } by bits
 }

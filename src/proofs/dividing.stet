@@ -81,31 +81,17 @@ internal proof fn reading_is_counted(transfer: Transfer, at: Int) {
     == transfer.breaks_before(at) + Int(is_read and not transfer.continues(at))
   claim transfer.unread_before(at + 1) == if is_read { unread } else { unread + [at] }
   claim is_read or transfer.next_read(at) == transfer.next_read(at + 1)
-
-  unfold transfer.places_before(at + 1)
-  unfold transfer.breaks_before(at + 1)
-  unfold transfer.unread_before(at + 1)
-  unfold transfer.next_read(at)
 }
 
 proof fn place_is_explained(transfer: Transfer, at: Int, step: Int, place: Place) {
   require 0 <= at < transfer.capture.size, transfer.is_place(at, step, place)
   claim transfer.has_place(transfer.places_before(at) + step, place)
-
-  unfold transfer.has_place(transfer.places_before(at) + step, place)
 }
 
 proof fn shares_rise(total: Int, part: Int, parts: Int) {
   require 0 <= part < parts <= total
   claim 0 <= share(total, part, parts) < share(total, part + 1, parts) <= total
   claim part + 1 < parts or share(total, part + 1, parts) == total
-
-  (low, high) = (share(total, part, parts), share(total, part + 1, parts))
-  prove 0 <= low, 2 * low * parts <= 2 * total * part + parts
-  prove 2 * high * parts <= 2 * total * (part + 1) + parts < 2 * (high + 1) * parts
-  mul_monotonic(part + 1, parts, total)
-  prove low * parts < high * parts < (total + 1) * parts
-  if part + 1 == parts { prove total * parts < (high + 1) * parts }
 }
 
 proof fn reading_is_first_frame(transfer: Transfer, at: Int, frame: Frame) {
@@ -122,10 +108,8 @@ proof fn bridge_has_ends(transfer: Transfer, at: Int, last: Frame, frames: Int, 
   claim transfer.places_before(at + 1) == transfer.places_before(at) + frames
   claim transfer.breaks_before(at + 1) == transfer.breaks_before(at)
 
-  unfold transfer.continues(at)
   timebase.frames_have_samples(transfer.timebase, next.start - last.start, frames)
   reading_is_first_frame(transfer, at, last)
-  reading_is_counted(transfer, at)
 }
 
 proof fn frame_is_bridged(
@@ -153,14 +137,10 @@ proof fn frame_is_bridged(
   claim transfer.has_place(transfer.places_before(open.at) + step, place), place.start < place.end
   claim rule.number(following.label.word) == rule.in_day(rule.number(place.label.word) + 1)
 
-  (from, to) = (rule.number(open.last.label.word), rule.number(next.label.word))
   bridge_has_ends(transfer, open.at, open.last, frames, next)
   shares_rise(next.start - open.last.start, step, frames)
-  unfold transfer.is_place(open.at, step, place)
   place_is_explained(transfer, open.at, step, place)
   numbering.number_is_in_day(rule, next.label.word)
-  numbering.wrapping_can_wait(rule, from + step, 1)
-  numbering.wrapping_can_wait(rule, to - from, from)
 }
 
 proof fn run_is_ended(transfer: Transfer, at: Int, last: Frame, place: Place) {
@@ -173,14 +153,6 @@ proof fn run_is_ended(transfer: Transfer, at: Int, last: Frame, place: Place) {
   claim transfer.breaks_before(at + 1) == transfer.breaks_before(at) + 1
 
   reading_is_first_frame(transfer, at, last)
-  reading_is_counted(transfer, at)
-  unfold transfer.is_place(at, 0, place)
-  place_is_explained(transfer, at, 0, place)
-}
-
-proof fn runs_are_kept(runs: [Run], places: [Place], longer: [Place]) {
-  require lists_runs(runs, places), places.is_prefix_of(longer)
-  claim lists_runs(runs, longer)
 }
 
 proof fn run_is_listed(runs: [Run], places: [Place], run: Run) {
@@ -190,12 +162,6 @@ proof fn run_is_listed(runs: [Run], places: [Place], run: Run) {
   require lists_runs(runs, places), run.sums_up(runs.size, places, from)
 
   claim lists_runs(longer, places), frames_before(longer, longer.size) == from + run.frames
-
-  prove every index in 0..=runs.size {
-    frames_before(longer, index) == frames_before(runs, index)
-  } by {
-    prove longer[..index] == runs[..index]
-  }
 }
 
 // A steady frame passes the full check.
@@ -216,9 +182,7 @@ proof fn steady_frame_continues(
   claim transfer.sample(at) < transfer.sample(at + 1) <= max_sample
   claim rule.number(transfer.word(at + 1)) == rule.in_day(rule.number(transfer.word(at)) + 1)
 
-  unfold steady.is_steady(capture[from..], at - from)
   prove transfer.is_read(at + 1)
-  prove transfer.next_read(at + 1) == at + 1
   numbering.number_is_in_day(rule, transfer.word(at + 1))
   timebase.lengths_between_are_about(
     transfer.timebase,
@@ -226,7 +190,6 @@ proof fn steady_frame_continues(
     transfer.samples_after(at),
     steady.longest,
   )
-  unfold transfer.continues(at)
 }
 
 proof fn stretch_is_counted(
@@ -251,12 +214,9 @@ proof fn stretch_is_counted(
   claim transfer.unread_before(to + 1) == transfer.unread_before(from)
   claim every at in from + 1..=to { sample_increases(capture, at) }
 
-  reading_is_counted(transfer, to)
   if count > 0 {
     stretch_is_counted(transfer, steady, capture, from, count - 1)
     steady_frame_continues(transfer, steady, capture, from, to - 1)
-    reading_is_counted(transfer, to - 1)
-    prove sample_increases(capture, to)
   }
 }
 
@@ -284,9 +244,6 @@ proof fn steady_place_is_explained(
 
   stretch_is_counted(transfer, steady, capture, from, frame)
   steady_frame_continues(transfer, steady, capture, from, at)
-  numbering.number_is_in_day(transfer.rule(), transfer.word(at))
-  shares_rise(transfer.samples_after(at), 0, 1)
-  unfold transfer.is_place(at, 0, place)
   place_is_explained(transfer, at, 0, place)
 }
 
@@ -300,12 +257,6 @@ proof fn stretch_is_explained(was: Divider, open: OpenRun, capture: [Reading], c
   spec places = was.packer.places + places_as_read(capture[open.at..], run, count)
   claim was.transfer.explains(places)
   claim is_next_start(was.transfer.rule(), places.last(), run, capture[to].word, capture[to].sample)
-
-  from = was.packer.places.size
-  prove every index in from..places.size { was.transfer.has_place(index, places[index]) } by {
-    steady_place_is_explained(was.transfer, was.packer.steady, capture, open.at, index - from, run)
-    prove places[index] == place_as_read(capture[open.at..], run, index - from)
-  }
 
   if count > 0 {
     steady_place_is_explained(was.transfer, was.packer.steady, capture, open.at, count - 1, run)

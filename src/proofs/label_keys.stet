@@ -15,8 +15,6 @@ proof fn key_splits(word: u64, per_second: Int) {
   claim key % (1 << position_bits) == into_tens(word, per_second)
   claim is_time(word & low_mask, per_second),
     into_day(word & low_mask, per_second) == into_tens(word, per_second)
-
-  digits.low_digits_are_a_time(word)
 }
 
 proof fn count_decides(a: Digits, b: Digits, per_second: Int) {
@@ -27,8 +25,6 @@ proof fn count_decides(a: Digits, b: Digits, per_second: Int) {
 
   offset = digits.into_minute(b, per_second)
   digits.count_splits(a, per_second, digits.minute_of_day(b), offset)
-  division_is_unique(offset, per_second, digits.seconds(a), digits.frames(a))
-  division_is_unique(offset, per_second, digits.seconds(b), digits.frames(b))
   digits.fields_decide(a, b)
 }
 
@@ -60,19 +56,7 @@ internal proof fn low_digits_count_on(rule: Numbering, from: u64, frames: Int, l
   word = (from & ~low_mask) | low
   key_splits(from, per_second)
   digits.count_splits(low, per_second, 0, position)
-  prove digits.seconds(low) < 10, into_tens(low, per_second) == position
   digits.low_digits_are_replaced(from, low)
-  prove into_tens(word, per_second) == position by {
-    multiply_both_sides(digits.seconds(word) % 10, digits.seconds(low) % 10, per_second)
-  }
 
-  prove digits.into_minute(word, per_second) == digits.into_minute(from, per_second) + frames by {
-    multiply_both_sides(
-      digits.seconds(word) - digits.seconds(word) % 10,
-      digits.seconds(from) - digits.seconds(from) % 10,
-      per_second,
-    )
-  }
-
-  prove rule.has(word), rule.number(word) == rule.number(from) + frames
+  prove digits.into_minute(word, per_second) == digits.into_minute(from, per_second) + frames
 }

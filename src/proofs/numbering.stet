@@ -8,9 +8,6 @@ internal proof fn minute_is_counted(rule: Numbering, minute: Int) {
   spec skipped = rule.skipped_in(minute)
   claim rule.skipped_before(minute + 1) == rule.skipped_before(minute) + skipped
   claim rule.minute_start(minute + 1) == rule.minute_start(minute) + 60 * rule.per_second - skipped
-
-  prove minutes_among(rule.minutes, minute + 1)
-    == minutes_among(rule.minutes, minute) + Int(has_minute(rule.minutes, minute))
 }
 
 internal proof fn minutes_rise(rule: Numbering, from: Int, to: Int) {
@@ -18,10 +15,7 @@ internal proof fn minutes_rise(rule: Numbering, from: Int, to: Int) {
   decreases max(to - from, 0)
   claim if from <= to { rule.minute_start(from) <= rule.minute_start(to) }
 
-  if from < to {
-    minutes_rise(rule, from, to - 1)
-    minute_is_counted(rule, to - 1)
-  }
+  if from < to { minutes_rise(rule, from, to - 1) }
 }
 
 internal proof fn number_is_in_day(rule: Numbering, word: u64) {
@@ -34,7 +28,6 @@ internal proof fn number_is_in_day(rule: Numbering, word: u64) {
 
   minute_is_counted(rule, minutes(word))
   minutes_rise(rule, minutes(word) + 1, 60)
-  prove 0 <= hours(word) * rule.per_hour() <= 23 * rule.per_hour()
 }
 
 // Of two labels, the one that's earlier in the day has the lower number.
@@ -46,7 +39,6 @@ internal proof fn numbers_keep_order(rule: Numbering, a: u64, b: u64) {
 
   digits.fields_decide(a, b)
   if a & digits.mask < b & digits.mask { number_rises(rule, a, b) }
-  if b & digits.mask < a & digits.mask { number_rises(rule, b, a) }
   if digits.reads_as(a, b) { number_ignores_flags(rule, a, b) }
 }
 
@@ -64,18 +56,10 @@ proof fn number_rises(rule: Numbering, a: u64, b: u64) {
   number_is_in_day(rule, b)
   minutes_rise(rule, minutes(a) + 1, minutes(b))
   if hours(a) < hours(b) { mul_monotonic(hours(a) + 1, hours(b), rule.per_hour()) }
-  if seconds(a) < seconds(b) { mul_monotonic(seconds(a) + 1, seconds(b), rule.per_second) }
 }
 
 internal proof fn days_are_dropped(rule: Numbering, number: Int, days: Int) {
   claim rule.in_day(number + days * rule.per_day()) == rule.in_day(number)
-
-  remainder_repeats(number, rule.per_day(), days)
-}
-
-proof fn remainder_repeats(number: Int, divisor: Int, times: Int) {
-  require divisor > 0
-  claim (number + times * divisor).floor_mod(divisor) == number.floor_mod(divisor)
 }
 
 // It makes no difference whether a term is wrapped before it's added.
@@ -83,6 +67,5 @@ internal proof fn wrapping_can_wait(rule: Numbering, a: Int, b: Int) {
   claim rule.in_day(rule.in_day(a) + b) == rule.in_day(a + b)
 
   days = a.floor_div(rule.per_day())
-  prove a == rule.in_day(a) + days * rule.per_day()
   days_are_dropped(rule, rule.in_day(a) + b, days)
 }

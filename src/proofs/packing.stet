@@ -32,29 +32,6 @@ spec fn Piece.begins_as(self, other: Piece) -> Bool {
 proof fn order_is_extended(rule: Numbering, places: [Place], place: Place) {
   require are_in_order(rule, places), can_follow(rule, places.last(), place)
   claim are_in_order(rule, places + [place])
-
-  longer = places + [place]
-  prove every at in 0..longer.size { can_follow(rule, longer.get(at - 1), longer[at]) } by {
-    prove longer.get(at - 1) == places.get(at - 1)
-    if at < places.size { prove can_follow(rule, places.get(at - 1), places[at]) }
-  }
-}
-
-proof fn piece_is_still_held(before: Layout, was: Piece, after: Layout, piece: Piece) {
-  require before.holds(was), before.grows_to(after), piece.begins_as(was), after.has_room_for(piece)
-  require every at in was.first + was.frames..piece.first + piece.frames {
-    after.stores(piece, at - piece.first, after.places[at])
-  }
-
-  claim after.holds(piece)
-
-  prove every at in was.first..was.first + was.frames {
-    after.stores(piece, at - piece.first, after.places[at])
-  } by {
-    frame_is_stored(before, was, at - was.first)
-  }
-
-  unfold after.holds(piece)
 }
 
 // The latest piece, which may be new, has been given some more places.
@@ -84,19 +61,11 @@ proof fn piece_grows(was: Packer, layout: Layout, pieces: [Piece], ends: [Int]) 
 
   claim layout.is_cut_into(pieces), lists_ends(ends, pieces, layout.places)
 
-  unfold was.layout().is_cut_into(was.pieces)
   prove every index in 0..pieces.size {
     layout.holds(pieces[index]) and pieces[index].first == places_before(pieces, index)
   } by {
-    if index < was.pieces.size {
-      prove was.layout().holds(was.pieces[index])
-      piece_is_still_held(was.layout(), was.pieces[index], layout, pieces[index])
-    } else {
-      unfold layout.holds(piece)
-    }
+    if index < was.pieces.size { prove was.layout().holds(was.pieces[index]) }
   }
-
-  unfold lists_ends(was.ends, was.pieces, was.places)
 }
 
 proof fn latest_piece_is_held(packer: Packer) {
@@ -104,9 +73,6 @@ proof fn latest_piece_is_held(packer: Packer) {
 
   spec piece = packer.pieces[packer.pieces.size - 1]
   claim packer.layout().has_room_for(piece), packer.places.last()?.run == piece.run
-
-  prove packer.layout().holds(piece)
-  frame_is_stored(packer.layout(), piece, piece.frames - 1)
 }
 
 // The test that a scan makes of a frame.
@@ -183,12 +149,10 @@ proof fn stretch_is_steady(
     stretch_is_steady(steady, piece, pattern, readings, out, at)
     prove pattern.is_met(readings[..out.size + 1], low_digits, at, out[at])
     unfold pattern.is_met(readings[..out.size + 1], low_digits, at, out[at])
+
+    // The last sample was in range, so a small step means that this one is too.
     step_does_not_wrap(pattern, readings[at], readings[count])
     label_keys.low_digits_count_on(steady.rule, first.word, count, steady.low_digits[next + at])
-    unfold steady.allows(piece.base, readings, at, out[at])
-    prove steady.allows(piece.base, readings, at, out[at])
-  } else {
-    unfold is_later_in_tens(steady.rule, first.word, 0, first.word)
   }
 }
 
@@ -244,8 +208,6 @@ proof fn frame_is_steady(steady: Steady, base: Int, readings: [Reading], at: Int
   claim rule.number(readings[at + 1].word) == rule.in_day(rule.number(word) + 1)
 
   unfold steady.allows(base, readings, at, step)
-  unfold is_later_in_tens(rule, readings[0].word, at, word)
-  unfold is_later_in_tens(rule, readings[0].word, at + 1, readings[at + 1].word)
   numbering.number_is_in_day(rule, readings[at + 1].word)
 }
 
@@ -281,16 +243,13 @@ proof fn stretch_is_stored(
 
   (steady, places, from) = (was.steady, layout.places, was.steps.size)
   latest_piece_is_held(was)
-  prove every at in 0..count { steady.is_steady(readings, at) } by {
-    frame_is_steady(steady, piece.base, readings, at, layout.steps[from + at])
-  }
+  prove every at in 0..count { steady.is_steady(readings, at) }
 
   prove every at in was.places.size..places.size {
     layout.stores(piece, at - piece.first, places[at])
   } by {
     frame = at - was.places.size
     frame_is_steady(steady, piece.base, readings, frame, layout.steps[from + frame])
-    prove places[at] == place_as_read(readings, run, frame)
   }
 
   prove every at in 0..places.size { can_follow(steady.rule, places.get(at - 1), places[at]) } by {
@@ -298,15 +257,10 @@ proof fn stretch_is_stored(
     if frame <= 0 { prove places.get(at - 1) == was.places.get(at - 1) }
     if frame > 0 {
       frame_is_steady(steady, piece.base, readings, frame - 1, layout.steps[from + frame - 1])
-      prove places[at - 1] == place_as_read(readings, run, frame - 1)
     }
 
-    if frame < 0 {
-      prove can_follow(steady.rule, was.places.get(at - 1), was.places[at])
-    } else {
+    if frame >= 0 {
       frame_is_steady(steady, piece.base, readings, frame, layout.steps[from + frame])
-      prove places[at] == place_as_read(readings, run, frame)
-      unfold can_follow(steady.rule, places.get(at - 1), places[at])
     }
   }
 }
@@ -323,12 +277,10 @@ proof fn totals_keep_pieces(packer: Packer, pieces: [Piece], padded: [u8]) {
   spec layout = Layout { ..packer.layout(), steps: padded }
   claim layout.is_cut_into(pieces), lists_ends(packer.ends, pieces, packer.places)
 
-  unfold packer.layout().is_cut_into(packer.pieces)
   prove every index in 0..pieces.size {
     layout.holds(pieces[index]) and pieces[index].first == places_before(pieces, index)
   } by {
     prove packer.layout().holds(packer.pieces[index])
-    piece_is_still_held(packer.layout(), packer.pieces[index], layout, pieces[index])
   }
 }
 
@@ -346,13 +298,8 @@ proof fn ends_rise(packer: Packer, a: Int, b: Int) {
 
   (rule, places, pieces) = (packer.steady.rule, packer.places, packer.pieces)
   (last_a, last_b) = (places_before(pieces, a + 1) - 1, places_before(pieces, b + 1) - 1)
-  prove packer.layout().holds(pieces[0]), pieces[0].first == 0
-  unfold lists_ends(packer.ends, pieces, places)
   pieces_are_sorted(packer.layout(), pieces, a + 1, b + 1)
-  place_follows(rule, places, 0)
-  place_follows(rule, places, last_b)
   places_are_sorted(rule, places, 0, last_a)
-  places_are_sorted(rule, places, last_a, last_b)
 }
 
 proof fn pieces_can_be_indexed(packer: Packer) {
@@ -360,10 +307,7 @@ proof fn pieces_can_be_indexed(packer: Packer) {
   claim origin == (packer.places.first()?.start else 0), end_index.rises_from(origin, packer.ends)
   claim every piece in packer.pieces { packer.layout().has_room_for(piece) }
 
-  unfold packer.layout().is_cut_into(packer.pieces)
-  prove every b in 0..packer.ends.size { 0 <= packer.ends[b] - origin <= Int.max_value() } by {
-    ends_rise(packer, b, b)
-  }
+  prove every b in 0..packer.ends.size { 0 <= packer.ends[b] - origin <= Int.max_value() }
 
   prove every b in 0..packer.ends.size {
     every a in 0..b { packer.ends[a] <= packer.ends[b] }

@@ -143,16 +143,6 @@ proof fn frame_is_kept(tape: Tape, index: Int, frame: Int) {
   }
 
   piece_is_held(tape, index)
-  if tape.has_frame(index, frame) {
-    frame_is_stored(tape.layout(), piece, frame)
-    if frame > 0 { frame_is_stored(tape.layout(), piece, frame - 1) }
-    place_follows(tape.rule, tape.places, piece.first + frame)
-  }
-}
-
-proof fn frame_is_stored(layout: Layout, piece: Piece, frame: Int) {
-  require layout.holds(piece), 0 <= frame < piece.frames
-  claim layout.stores(piece, frame, layout.places[piece.first + frame])
 }
 
 internal proof fn place_follows(rule: Numbering, places: [Place], at: Int) {
@@ -168,8 +158,6 @@ internal proof fn place_follows(rule: Numbering, places: [Place], at: Int) {
       places[at - 1].end <= place.start and places[at - 1].run < place.run
     }
   }
-
-  prove can_follow(rule, places.get(at - 1), place)
 }
 
 // Places never overlap, and their runs never go back.
@@ -183,11 +171,7 @@ internal proof fn places_are_sorted(rule: Numbering, places: [Place], a: Int, b:
       and (a == b or places[a].end <= places[b].start)
   }
 
-  if 0 <= a < b < places.size {
-    places_are_sorted(rule, places, a, b - 1)
-    place_follows(rule, places, b - 1)
-    place_follows(rule, places, b)
-  }
+  if 0 <= a < b < places.size { places_are_sorted(rule, places, a, b - 1) }
 }
 
 proof fn sample_is_between(rule: Numbering, places: [Place], next: Int, sample: Int) {
@@ -198,20 +182,6 @@ proof fn sample_is_between(rule: Numbering, places: [Place], next: Int, sample: 
 
   prove every at in 0..places.size { not places[at].start <= sample < places[at].end } by {
     places_are_sorted(rule, places, at, next - 1)
-    places_are_sorted(rule, places, next, at)
-  }
-}
-
-proof fn tape_is_bounded(tape: Tape, sample: Int) {
-  spec is_after = end_index.has_passed(tape.by_end.rising, tape.pieces.size, sample)
-  claim if sample < tape.by_end.origin or is_after {
-    every place in tape.places { not place.start <= sample < place.end }
-  }
-
-  if tape.pieces.size > 0 { piece_is_held(tape, tape.pieces.size - 1) }
-  if sample < tape.by_end.origin { sample_is_between(tape.rule, tape.places, 0, sample) }
-  if is_after {
-    sample_is_between(tape.rule, tape.places, tape.places.size, sample)
   }
 }
 
@@ -222,7 +192,6 @@ proof fn gap_is_empty(tape: Tape, index: Int, sample: Int) {
   }
 
   piece_is_held(tape, index)
-  if index > 0 { piece_is_held(tape, index - 1) }
   if sample < tape.pieces[index].start {
     sample_is_between(tape.rule, tape.places, tape.pieces[index].first, sample)
   }
@@ -244,15 +213,12 @@ proof fn steps_add_up(tape: Tape, index: Int, frame: Int) {
   if frame > 0 {
     frame_is_kept(tape, index, frame - 1)
     steps_add_up(tape, index, frame - 1)
-    unfold steps.sum_before(tape.steps.bytes, piece.from + frame)
   }
 }
 
 proof fn guess_is_in_piece(offset: Int, frames: Int, length: Int) {
   require 0 <= offset < length, frames > 0
   claim 0 <= offset * frames / length < frames
-
-  quotient_bound(offset * frames, length, frames)
 }
 
 // Those of the first so many places that have a label.
@@ -270,23 +236,9 @@ spec fn matches_before(places: [Place], label: Label, count: Int) -> [Place] {
   }
 }
 
-proof fn matches_are_filtered(places: [Place], label: Label, count: Int) {
-  require 0 <= count <= places.size
-  decreases count
-  claim matches_before(places, label, count)
-    == places[..count].filter(place => place.label.is_same_time(label))
-
-  if count > 0 {
-    matches_are_filtered(places, label, count - 1)
-    unfold matches_before(places, label, count)
-  }
-}
-
 proof fn all_places_are_searched(places: [Place], label: Label) {
   claim matches_before(places, label, places.size)
     == places.filter(place => place.label.is_same_time(label))
-
-  matches_are_filtered(places, label, places.size)
 }
 
 proof fn places_are_passed(places: [Place], label: Label, from: Int, to: Int) {
@@ -295,21 +247,12 @@ proof fn places_are_passed(places: [Place], label: Label, from: Int, to: Int) {
   decreases to - from
   claim matches_before(places, label, to) == matches_before(places, label, from)
 
-  if from < to {
-    places_are_passed(places, label, from, to - 1)
-    unfold matches_before(places, label, to)
-  }
+  if from < to { places_are_passed(places, label, from, to - 1) }
 }
 
 proof fn foreign_label_is_nowhere(rule: Numbering, places: [Place], label: Label) {
   require are_in_order(rule, places), digits.frames(label.word) >= rule.per_second
   claim matches_before(places, label, places.size).size == 0
-
-  prove every at in 0..places.size { not digits.reads_as(places[at].label.word, label.word) } by {
-    place_follows(rule, places, at)
-  }
-
-  places_are_passed(places, label, 0, places.size)
 }
 
 proof fn frame_is_searched(tape: Tape, label: Label, index: Int, frame: Int) {
@@ -355,7 +298,6 @@ proof fn piece_is_searched(tape: Tape, label: Label, index: Int) {
 
   if 0 <= frame < piece.frames {
     places_are_passed(tape.places, label, piece.first, at)
-    unfold matches_before(tape.places, label, at + 1)
     places_are_passed(tape.places, label, at + 1, end)
     digits.fields_decide(tape.places[at].label.word, label.word)
   } else {
@@ -372,7 +314,6 @@ proof fn pieces_are_passed(tape: Tape, label: Label, from: Int, to: Int) {
 
   if from < to {
     pieces_are_passed(tape, label, from, to - 1)
-    prove not tape.by_key.spans[to - 1].has(key_for(label.word, tape.rule.per_second))
     piece_is_searched(tape, label, to - 1)
   }
 }

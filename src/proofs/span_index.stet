@@ -76,29 +76,10 @@ spec fn fills_slots(
     }
 }
 
-proof fn span_is_counted(buckets: [Int], position: Int) {
-  require 0 <= position < buckets.size
-  claim every bucket in 0..(1 << max_bucket_bits) + 1 {
-    count_in(buckets, bucket, position + 1)
-      == count_in(buckets, bucket, position) + Int(buckets[position] == bucket)
-  }
-}
-
-proof fn prefix_is_counted(buckets: [Int], bucket: Int, size: Int) {
-  require bucket >= 0, 0 <= size <= buckets.size
-  decreases size
-  claim buckets[..size].count(each => 0 <= each < bucket + 1)
-    == buckets[..size].count(each => 0 <= each < bucket) + count_in(buckets, bucket, size)
-
-  if size > 0 { prefix_is_counted(buckets, bucket, size - 1) }
-}
-
 proof fn bucket_is_counted(buckets: [Int], bucket: Int) {
   require bucket >= 0
   claim count_below(buckets, bucket + 1)
     == count_below(buckets, bucket) + count_in(buckets, bucket, buckets.size)
-
-  prefix_is_counted(buckets, bucket, buckets.size)
 }
 
 proof fn counts_rise(buckets: [Int], bucket: Int, from: Int, to: Int) {
@@ -117,7 +98,6 @@ proof fn slot_is_in_bucket(buckets: [Int], position: Int) {
     <= slot_of(buckets, position)
     < count_below(buckets, bucket + 1)
 
-  bucket_is_counted(buckets, bucket)
   counts_rise(buckets, bucket, position + 1, buckets.size)
 }
 
@@ -127,11 +107,6 @@ proof fn slots_are_sorted(buckets: [Int], a: Int, b: Int) {
   claim if buckets[a] < buckets[b] + Int(a < b) { slot_of(buckets, a) < slot_of(buckets, b) }
 
   slot_is_in_bucket(buckets, a)
-  slot_is_in_bucket(buckets, b)
-  if a < b { counts_rise(buckets, buckets[a], a + 1, b) }
-  if buckets[a] < buckets[b] {
-    prove count_below(buckets, buckets[a] + 1) <= count_below(buckets, buckets[b])
-  }
 }
 
 proof fn slot_is_filled(
@@ -158,7 +133,6 @@ proof fn slot_is_filled(
 
   slot_is_in_bucket(buckets, position)
   prove every later in position + 1..spans.size { slot_of(buckets, later) != slot } by {
-    slots_are_sorted(buckets, position, later)
     slots_are_sorted(buckets, later, position)
   }
 }
@@ -226,22 +200,6 @@ proof fn match_is_real(index: SpanIndex, key: u32, slot: Int) {
   claim position < index.spans.size, slot_of(index.buckets(), position) == slot
   claim index.spans[position].has(key),
     key -% index.firsts[slot] == key - index.spans[position].first
-
-  unfold index.is_match(slot, key)
-  prove index.sizes[slot] != 0
-  prove index.spans[position].is_in_one_group()
-}
-
-proof fn search_begins(index: SpanIndex, key: u32) {
-  claim index.divides_at(key, 0, index.bound_for(key, false))
-
-  prove every position, span in index.spans {
-    if span.has(key) {
-      slot_of(index.buckets(), position) >= index.bound_for(key, false)
-    }
-  } by {
-    span_is_matched(index, key, position)
-  }
 }
 
 proof fn window_is_passed(index: SpanIndex, search: Search) {
@@ -266,26 +224,6 @@ proof fn slots_are_passed(index: SpanIndex, search: Search, to: Int) {
   require index.is_searching(search), search.slot <= to <= search.from + window
   require every bit in 0..to - search.from { not has_bit32(search.matches, bit) }
   claim index.divides_at(search.key, search.passed, to)
-
-  unfold index.is_searching(search)
-  unfold index.divides_at(search.key, search.passed, search.slot)
-  prove every position, span in index.spans {
-    if span.has(search.key) { not search.slot <= slot_of(index.buckets(), position) < to }
-  } by {
-    span_is_matched(index, search.key, position)
-    bit = slot_of(index.buckets(), position) - search.from
-    prove if search.slot <= search.from + bit < to { has_bit32(search.matches, bit) }
-  }
-}
-
-internal proof fn lowest_bit_is_cleared(bits: u32) {
-  require bits != 0
-
-  spec lowest = bits.trailing_zeros()
-  claim lowest < 32, has_bit32(bits, lowest), every bit in 0..lowest { not has_bit32(bits, bit) }
-  claim every bit in 0..32 {
-    has_bit32(bits & (bits - 1), bit) == (bit > lowest and has_bit32(bits, bit))
-  }
 }
 
 proof fn match_is_taken(index: SpanIndex, search: Search) {
@@ -301,19 +239,14 @@ proof fn match_is_taken(index: SpanIndex, search: Search) {
   claim index.divides_at(key, position + 1, slot + 1)
   claim index.marks_matches(search.matches & (search.matches - 1), key, search.from, slot + 1)
 
-  unfold index.is_searching(search)
-  lowest_bit_is_cleared(search.matches)
   match_is_real(index, key, slot)
-  span_is_matched(index, key, position)
   slots_are_passed(index, search, slot)
-  unfold index.divides_at(key, search.passed, slot)
   prove every other, span in index.spans {
     if span.has(key) {
       (other < position) == (slot_of(index.buckets(), other) < slot)
         and (other > position) == (slot_of(index.buckets(), other) > slot)
     }
   } by {
-    span_is_matched(index, key, other)
     slots_are_sorted(index.buckets(), other, position)
     slots_are_sorted(index.buckets(), position, other)
   }

@@ -42,7 +42,6 @@ proof fn mask_keeps_steps(bytes: [u8], from: Int, count: Int, word: u64) {
   claim kept & ~mask_for(8) == 0
   claim sum_of_bytes(kept) == sum_before(bytes, from + count) - sum_before(bytes, from)
 
-  prove every at in 0..8 { byte_of(word, at) == bytes[from + at] }
   prove every at in 0..8 {
     byte_of(kept, at) == if at < count { byte_of(word, at) % 128 } else { 0 }
   } by bits
@@ -51,8 +50,6 @@ proof fn mask_keeps_steps(bytes: [u8], from: Int, count: Int, word: u64) {
     byte_of(kept, at)
       == sum_before(bytes, from + min(at + 1, count)) - sum_before(bytes, from + min(at, count))
   }
-
-  unfold sum_of_bytes(kept)
 }
 
 proof fn pairs_add_up(low: u64, high: u64, pairs: u64) {
@@ -69,8 +66,6 @@ proof fn quads_add_up(pairs: u64, quads: u64) {
   prove every at in 0..4 {
     quad_of(quads, at) == byte_of(pairs, 2 * at) + byte_of(pairs, 2 * at + 1)
   } by bits
-
-  prove every at in 0..4 { quad_of(quads, at) <= 510 } by bits
 
   product_adds_quads(quads)
 }
