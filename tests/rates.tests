@@ -10,6 +10,20 @@ test "a rate is refused if the word couldn't count it" {
   expect not Rate.new(30, skip: Skip.new(2, _ => false)).skips_labels()
 }
 
+test "the standard rates have their published numbers" {
+  (rate, numbers) = each(
+    (timecode.fps_23_976, (24, 24_000, 1001, 2_073_600)),
+    (timecode.fps_24, (24, 24, 1, 2_073_600)),
+    (fps_25, (25, 25, 1, 2_160_000)),
+    (fps_29_97, (30, 30_000, 1001, 2_592_000)),
+    (fps_29_97_drop, (30, 30_000, 1001, 2_589_408)),
+    (fps_30, (30, 30, 1, 2_592_000)),
+    (timecode.fps_30_drop, (30, 30, 1, 2_589_408)),
+  )
+
+  expect (rate.labels_per_second, rate.frames, rate.seconds, rate.labels_per_day()) == numbers
+}
+
 test "drop frame skips two labels a minute, but not in each tenth" {
   expect fps_29_97_drop.label(1, each(1, 9, 11, 59), 0, each(0, 1)) fails :skipped
   expect "{fps_29_97_drop.label(1, 1, 0, 2)}" == "01:01:00;02"
