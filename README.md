@@ -86,14 +86,36 @@ bench/main.stet runs each job on a whole day at 29.97 frames a second, which is 
 bench/unusual.stet times tiny inputs, and those that miss the shortcuts. A Rate or a Timebase holds about 3 KB of tables, so make one once and pass it around.
 
 ## How it's checked
-**Proved,** for every speed and sample rate, of the calls that return:
+The proofs hold for every rate, rule of skipped labels, sample rate and capture that the package accepts. src/promises.stet and src/tape_promises.stet state the main ones.
+
+**Proved of labels:**
+- Every `Label` is a time of day. No call on a rate, a timebase or a tape gives one that its rate skips, or has too few frames for.
+- `label` and `from_word` accept just the rate's labels, and return the one that they were given. `from_word` also refuses unknown flags, and the drop frame flag at a rate that skips nothing.
+- Frame numbers count the day's labels in order, with none left out or repeated, and `next` passes over none.
+- `previous`, `step`, `add` and `subtract` land where counting frames one at a time would. Like `next`, each keeps the label's flags, and going the other way returns the same label.
+
+**Proved of samples:**
 - `start_of_frame` gives the sample nearest to a frame's exact start, with a tie going to the later one. It has an answer for every frame within two billion of zero.
-- `frame_at` gives the last frame that starts at or before a sample, so a frame's start leads back to that frame.
-- `sample_of` rounds in the same way, once, for the count of frames from the origin to the label. That count is only tested.
+- `frame_at` gives the last frame that starts at or before a sample.
+- `sample_of` rounds in the same way, once, for the frames from the origin to the label. `label_at` leads from that sample back to the label's digits, with the origin's flags.
+
+**Proved of tapes:**
+- `Tape.new` accepts just the captures whose samples increase and are within 2^61 of zero, and otherwise names the first bad one. Its runs, places and rejected readings are just those that the plain rule in src/transfer.stet gives, dropouts included.
+- `places_of` returns every place of a label, in order, and no other. Each reading of a label has its place, at the sample where it was read, and a place that isn't marked as estimated was really read.
+- `place_at` returns the frame that a sample is in, or none if there isn't one.
+- Within a run, each frame has the next label and starts where the last one ends. A reading that has the next label, and comes a frame later to within half a frame, never starts a new run. Without `max_dropout`, a reading of any other label or at any other time does.
+- All three calls come to an end.
+
+**Proved of all of it:** no index, sum or conversion can fail. A build still keeps some of their guards, since it searches less hard than `stet prove` does.
+
+**Where the proofs stop:** they're stated in terms of three plain models, which are src/digit_specs.stet, src/numbering.stet and src/transfer.stet. They say nothing about time or memory, or about whether a reading is what was really on the tape.
 
 **Only tested:**
-- Label arithmetic, including that a step can be taken back and that no skipped label is produced. It's compared with a plain clock on generated rates and skip rules, and with a list of every label of a day at four rates.
-- Tapes, including that a repeated label returns every place. They're compared with two plain lists on generated, damaged captures, and run on a capture two days long.
-- Reading and printing labels, and checking a word's digits.
+- Which texts `parse` accepts and which label it reads from them, and how a label prints. It's only proved that a parsed label is one that the rate has.
+- Which bit each flag has, apart from drop frame.
+- `start_of_frame` having an answer beyond two billion frames, wherever the sample fits in an Int.
+- The standard rates' own numbers.
 
-**Checked at run time:** arithmetic and conversions panic if they're given a label that their rate doesn't have. Some internal indexes and sums keep their guards.
+The tests also compare labels and tapes with plain versions of their own, on generated rates and damaged captures, and go through every label of a day at four rates.
+
+**Checked at run time:** arithmetic and conversions panic if they're given a label that their rate doesn't have. That's the package's only panic.
