@@ -194,15 +194,14 @@ fn Rate.move_by_any_gaps(self, label: Label, gaps: Int) -> Label {
   proof digits.fields_decide(moved.word, label.word)
   if digits.is_same_minute(moved.word, label.word) and not @is_skipped(moved.word) { return moved }
 
-  (later, direction) = if gaps > 0 { (moved, 1) } else { (label, -1) }
-  if @gap_in_minute_of(later.word) == 0 {
-    proof digits.zero_is_midnight()
-    return moved
+  spec jump = if gaps > 0 { 1 } else { -1 }
+  proof digits.zero_is_midnight()
+  proof shift_is_counted(@rule, moved.word, jump * @rule.skipped, @plus_gaps(moved, jump).word)
+  if gaps > 0 {
+    if @gap_in_minute_of(moved.word) > 0 { @plus_gaps(moved, 1) } else { moved }
+  } else {
+    if @gap_in_minute_of(label.word) > 0 { @plus_gaps(moved, -1) } else { moved }
   }
-
-  jumped = @plus_gaps(moved, direction)
-  proof shift_is_counted(@rule, moved.word, direction * @rule.skipped, jumped.word)
-  jumped
 }
 
 fn Rate.plus_gaps(self, label: Label, gaps: Int) -> Label {
