@@ -108,7 +108,7 @@ The proofs hold for every rate, rule of skipped labels, sample rate and capture 
 
 **Proved of all of it:** no index, sum or conversion can fail. A build still keeps some of their guards, since it searches less hard than `stet prove` does.
 
-**Where the proofs stop:** they're stated in terms of three plain models, which are src/digit_specs.stet, src/numbering.stet and src/transfer.stet. They say nothing about time or memory, or about whether a reading is what was really on the tape.
+**Where the proofs stop:** they're stated in terms of three plain models, which are src/digit_specs.stet, src/numbering.stet and src/transfer.stet. They say nothing about time or memory, or about whether a reading is what was really on the tape. The rest is proved for any set of skipping minutes, but `Skip.new`, which makes that set, is only proved for the functions that this project passes it.
 
 **Only tested:**
 - Which texts `parse` accepts and which label it reads from them, and how a label prints. It's only proved that a parsed label is one that the rate has.
@@ -118,4 +118,4 @@ The proofs hold for every rate, rule of skipped labels, sample rate and capture 
 
 The tests also compare labels and tapes with plain versions of their own, on generated rates and damaged captures, and go through every label of a day at four rates.
 
-**Checked at run time:** arithmetic and conversions panic if they're given a label that their rate doesn't have. That's the package's only panic.
+**Checked at run time:** arithmetic and conversions panic if they're given a label that their rate doesn't have.
