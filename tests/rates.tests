@@ -86,6 +86,12 @@ test "a drop frame label isn't taken for a plain one" {
   expect fps_29_97.from_word(fps_29_97_drop.label(1, 0, 0, 0).word) fails :not_drop_frame
 }
 
+test "nor does a rate that skips nothing say that it has one" {
+  cue = fps_29_97_drop.parse("01:00:59;29")
+  expect not fps_29_97.has(cue)
+  expect fps_29_97.has(cue.with_flag(:drop_frame, false))
+}
+
 test "text is read as people write it" {
   text = each("01:02:03;04", "01:02:03:04", "01;02;03;04", "1:2:3:004")
   expect fps_29_97_drop.parse(text) == fps_29_97_drop.label(1, 2, 3, 4)
