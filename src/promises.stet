@@ -15,6 +15,15 @@ pub proof fn a_rate_has_just_the_labels_it_does_not_skip(rate: Rate, label: Labe
       and not (label.seconds() == 0 and label.frames() < rate.skipped_in(label.minutes())))
 }
 
+// A rate counts just the labels that it would read from a word, and whatever it moves one to can be
+// saved and read back. Each call that moves a label claims `leads_to`.
+pub proof fn a_rate_reads_back_what_it_counts(rate: Rate, label: Label, frames: Int, moved: Label) {
+  claim rate.has(label) == (rate.from_word(label.word) returns _)
+  claim if rate.has(label) and rate.leads_to(label, frames, moved) {
+    rate.from_word(moved.word) returns saved and saved == moved
+  }
+}
+
 // Frame numbers count the day's labels in the order of the clock, with none left out or repeated.
 pub proof fn frame_numbers_follow_the_clock(rate: Rate, a: Label, b: Label, number: Int) {
   require rate.has(a), rate.has(b), 0 <= number < rate.labels_per_day()

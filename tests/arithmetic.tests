@@ -1,6 +1,6 @@
 import sim
 import tasks
-import timecode { Rate, fps_25, fps_29_97_drop }
+import timecode { Rate, Timebase, fps_25, fps_29_97, fps_29_97_drop }
 import ./plain { PlainRate, Spot, time_of }
 
 test "sums worked by hand" {
@@ -67,11 +67,23 @@ test "the most lopsided rules get the largest corrections right" {
 }
 
 test "a label from another rate is never quietly counted" {
-  sim.allow_panics(5)
-  (rate, foreign) = (fps_29_97_drop, fps_25.label(0, 1, 0, 0))
+  sim.allow_panics(13)
+  (rate, foreign) = each(
+    (fps_29_97_drop, fps_25.label(0, 1, 0, 0)),     // It's skipped.
+    (fps_25, fps_29_97.label(0, 0, 0, 25)),         // It has too many frames.
+    (fps_29_97, fps_29_97_drop.label(1, 0, 0, 0)),  // It's marked as drop frame.
+  )
+
+  (own, timebase) = (rate.midnight(), Timebase.new(rate, 48_000))
   expect tasks.isolated(() => rate.next(foreign)) fails _
   expect tasks.isolated(() => rate.previous(foreign)) fails _
   expect tasks.isolated(() => rate.step(foreign, 0)) fails _
-  expect tasks.isolated(() => rate.add(rate.midnight(), foreign)) fails _
-  expect tasks.isolated(() => rate.subtract(foreign, rate.midnight())) fails _
+  expect tasks.isolated(() => rate.frame_number(foreign)) fails _
+  expect tasks.isolated(() => timebase.label_at(0, foreign)) fails _
+  for (a, b) in [(own, foreign), (foreign, own)] {
+    expect tasks.isolated(() => rate.add(a, b)) fails _
+    expect tasks.isolated(() => rate.subtract(a, b)) fails _
+    expect tasks.isolated(() => rate.frames_between(a, b)) fails _
+    expect tasks.isolated(() => timebase.sample_of(a, b)) fails _
+  }
 }
