@@ -16,7 +16,7 @@
 7. A run never hides a break, and a continuous stretch is never split.
 
 ## Other rules
-- A word or text that's marked as drop frame is refused by a rate that skips nothing. One that isn't marked is accepted by a rate that does skip.
+- A word, text or label that's marked as drop frame is refused by a rate that skips nothing. One that isn't marked is accepted by a rate that does skip.
 - `parse` takes four fields of digits, of any width, with `:` or `;` between them and no spaces.
 - Flags never break a run, and a search ignores them. A place has the flags that were read there, and an estimated one has those of the last reading before it.
 - A run's last frame lasts one nominal frame, or until the next run starts if that's sooner.

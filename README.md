@@ -57,7 +57,7 @@ To add two words, each digit is first raised by 16 less its radix, so that one b
 | `Tape.new(timebase, capture, max_dropout)` | Divides a capture into `tape.runs`. It fails unless the samples increase. |
 | `tape.places_of(label)`, `place_at(sample)` | Every place where a label occurs, and the frame at a sample. |
 
-Arithmetic wraps at midnight and keeps the label's flags. If a label came from another rate, ask `rate.has(label)` first.
+Arithmetic wraps at midnight and keeps the label's flags. If a label came from another rate, ask `rate.has(label)` first. A rate that skips nothing doesn't have one that's marked as drop frame, so to count its digits as plain ones, clear that with `label.with_flag(:drop_frame, false)`.
 
 A reading continues a run if it has the next label and comes one frame later, to within half a frame. Each frame keeps the sample at which it was read, so a tape that plays a little fast or slow doesn't drift. A word that isn't a label at the tape's rate counts as unread, and is listed in `tape.rejected`. Any unread frame ends a run, unless you pass `max_dropout`. Then up to that many in a row are filled in where the labels and the samples agree on the gap, and their places say `is_estimated`.
 
@@ -90,7 +90,7 @@ The proofs hold for every rate, rule of skipped labels, sample rate and capture 
 
 **Proved of labels:**
 - Every `Label` is a time of day. No call on a rate, a timebase or a tape gives one that its rate skips, or has too few frames for.
-- `label` and `from_word` accept just the rate's labels, and return the one that they were given. `from_word` also refuses unknown flags, and the drop frame flag at a rate that skips nothing.
+- `label` and `from_word` accept just the rate's labels, and return the one that they were given. `from_word` also refuses unknown flags, and the drop frame flag at a rate that skips nothing. `has` agrees with it on every label.
 - Frame numbers count the day's labels in order, with none left out or repeated, and `next` passes over none.
 - `previous`, `step`, `add` and `subtract` land where counting frames one at a time would. Like `next`, each keeps the label's flags, and going the other way returns the same label.
 

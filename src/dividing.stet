@@ -82,7 +82,7 @@ fn Divider.follow(
 inline fn distance(timebase: Timebase, from: Frame, to: Frame) -> Int? {
   spec rule = timebase.rate.rule
   spec frames = rule.in_day(rule.number(to.label.word) - rule.number(from.label.word))
-  proved require rule.has(from.label.word), rule.has(to.label.word)
+  proved require timebase.rate.has(from.label), timebase.rate.has(to.label)
   claim (result is not none) == (frames > 0 and timebase.lasts_about(to.start - from.start, frames))
   claim if result is some(found) { found == frames }
 

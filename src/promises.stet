@@ -12,7 +12,8 @@ pub proof fn a_rate_has_just_the_labels_it_does_not_skip(rate: Rate, label: Labe
   claim label.hours() < 24, label.minutes() < 60, label.seconds() < 60
   claim rate.has(label)
     == (label.frames() < rate.labels_per_second
-      and not (label.seconds() == 0 and label.frames() < rate.skipped_in(label.minutes())))
+      and not (label.seconds() == 0 and label.frames() < rate.skipped_in(label.minutes()))
+      and (rate.skips_labels() or not label.has_flag(:drop_frame)))
 }
 
 // A rate counts just the labels that it would read from a word, and whatever it moves one to can be

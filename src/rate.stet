@@ -226,11 +226,14 @@ pub spec fn Rate.has_own_flags(self, label: Label) -> Bool {
   digits.flags(label.word) == Int(@rule.minutes != 0)
 }
 
-// Whether a label exists at this rate. One that was made by another rate may not.
+// Whether a label exists at this rate. One that was made by another rate may not, and a rate that
+// skips nothing has no label that's marked as drop frame.
 pub inline fn Rate.has(self, label: Label) -> Bool {
-  claim result == @rule.has(label.word)
+  claim result == @accepts(label.word)
 
-  @has_frames(label.word)
+  proof tables_check_word(self, label.word)
+
+  label.word & @foreign_bits == 0 and @has_frames(label.word)
 }
 
 inline fn Rate.has_frames(self, word: u64) -> Bool { @radix.has(word) and not @is_skipped(word) }

@@ -59,6 +59,18 @@ spec fn is_honest(place: Place, capture: [Reading], max_dropout: Int) -> Bool {
   }
 }
 
+// A tape's labels can all be given back to its rate, even those that it estimated.
+pub proof fn a_tape_gives_only_its_rates_labels(
+  timebase: Timebase,
+  capture: [Reading],
+  max_dropout: Size,
+  at: Size,
+) {
+  claim if Tape.new(timebase, capture, max_dropout) returns tape and at < tape.places.size {
+    timebase.rate.has(tape.places[at].label)
+  }
+}
+
 // A reading that has the next label, and comes a frame later to within half a frame, stays in its
 // run. Unless dropouts are allowed, no other reading does.
 pub proof fn runs_end_just_at_breaks(
