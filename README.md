@@ -95,7 +95,7 @@ The proofs hold for every rate, rule of skipped labels, sample rate and capture 
 - `previous`, `step`, `add` and `subtract` land where counting frames one at a time would. Like `next`, each keeps the label's flags, and going the other way returns the same label.
 
 **Proved of samples:**
-- `start_of_frame` gives the sample nearest to a frame's exact start, with a tie going to the later one. It has an answer for every frame within two billion of zero.
+- `start_of_frame` gives the sample nearest to a frame's exact start, with a tie going to the later one. It has an answer whenever that sample fits in an Int, as it does for every frame within two billion of zero.
 - `frame_at` gives the last frame that starts at or before a sample.
 - `sample_of` rounds in the same way, once, for the frames from the origin to the label. `label_at` leads from that sample back to the label's digits, with the origin's flags.
 
@@ -113,7 +113,6 @@ The proofs hold for every rate, rule of skipped labels, sample rate and capture 
 **Only tested:**
 - Which texts `parse` accepts and which label it reads from them, and how a label prints. It's only proved that a parsed label is one that the rate has.
 - Which bit each flag has, apart from drop frame.
-- `start_of_frame` having an answer beyond two billion frames, wherever the sample fits in an Int.
 - The standard rates' own numbers.
 
 The tests also compare labels and tapes with plain versions of their own, on generated rates and damaged captures, and go through every label of a day at four rates.

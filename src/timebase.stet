@@ -91,6 +91,9 @@ pub fn Timebase.new(rate: Rate, sample_rate: Int) -> Timebase fails InvalidTimeb
 pub inline fn Timebase.start_of_frame(self, frame: Int) -> Int? {
   claim if result is some(sample) { @is_start_of(frame, sample) }
   claim if -2_000_000_000 <= frame <= 2_000_000_000 { result is not none }
+  claim if result is none {
+    every sample: Int { not @is_start_of(frame, sample) }
+  }
 
   if 0 <= frame < near_frames { @start_of_near_frame(frame) } else { @start_of_any_frame(frame) }
 }
@@ -127,9 +130,20 @@ proof fn high_fraction_is_exact(
 fn Timebase.start_of_any_frame(self, frame: Int) -> Int? {
   claim if result is some(sample) { @is_start_of(frame, sample) }
   claim if -2_000_000_000 <= frame <= 2_000_000_000 { result is not none }
+  claim if result is none {
+    every sample: Int { not @is_start_of(frame, sample) }
+  }
 
   frames = i128(@rate.frames)
-  Int.of((2 * i128(frame) * @samples + frames).floor_div(2 * frames))
+  start = (2 * i128(frame) * @samples + frames).floor_div(2 * frames)
+  prove @is_start_of(frame, start)
+  proof start_is_bounded(self, frame, start)
+  Int.of(start)
+}
+
+proof fn start_is_bounded(timebase: Timebase, frame: Int, start: Int) {
+  require timebase.is_start_of(frame, start)
+  claim start.abs() <= frame.abs() * max_frame_samples
 }
 
 // The frame that a sample belongs to, which is the last one that starts at or before it.
