@@ -135,6 +135,17 @@ pub proof fn a_sample_leads_back_to_its_label(timebase: Timebase, label: Label, 
   )
 }
 
+// Each flag is read from its own bit of the word, so a saved word never changes its meaning.
+pub proof fn each_flag_has_its_bit(label: Label) {
+  spec flags = digits.flags(label.word)
+  claim label.has_flag(:drop_frame) == (flags % 2 == 1)
+  claim label.has_flag(:color_frame) == (flags / 2 % 2 == 1)
+  claim label.has_flag(:field_mark) == (flags / 4 % 2 == 1)
+  claim label.has_flag(:group_0) == (flags / 8 % 2 == 1)
+  claim label.has_flag(:group_1) == (flags / 16 % 2 == 1)
+  claim label.has_flag(:group_2) == (flags / 32 == 1), flags < 64
+}
+
 // What a move claims about its flags holds of each one.
 pub proof fn each_flag_is_kept(a: Label, b: Label, flag: Flag) {
   require a.has_flags_of(b)

@@ -25,7 +25,10 @@ test "the standard rates have their published numbers" {
 }
 
 test "drop frame skips two labels a minute, but not in each tenth" {
-  expect fps_29_97_drop.label(1, each(1, 9, 11, 59), 0, each(0, 1)) fails :skipped
+  (rate, minute) = (each(fps_29_97_drop, timecode.fps_30_drop), each(0..60))
+  first = if [0, 10, 20, 30, 40, 50].has(minute) { 0 } else { 2 }
+  for frames in 0..first { expect rate.label(1, minute, 0, frames) fails :skipped }
+  expect rate.label(1, minute, 0, first).frames() == first
   expect "{fps_29_97_drop.label(1, 1, 0, 2)}" == "01:01:00;02"
   expect "{fps_29_97_drop.label(1, 1, 1, 0)}" == "01:01:01;00"
   expect "{fps_29_97_drop.label(1, 10, 0, 0)}" == "01:10:00;00"
