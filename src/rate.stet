@@ -276,7 +276,19 @@ pub inline fn Rate.from_word(self, word: u64) -> Label fails InvalidLabel {
 
 // Reads a label such as 01:02:03:04. A `;` in place of any `:` says that it's drop frame.
 pub fn Rate.parse(self, text: Str) -> Label fails InvalidLabel {
+  spec parts = text.split_in(separators)
+  claim (fails :malformed) == (parts.size != 4 or parts.any(part => part.parse_digits(10) is none))
   claim if succeeds { @has(result) }
+  claim if parts.size == 4
+      and parts[0].parse_digits(10) is some(h)
+      and parts[1].parse_digits(10) is some(m)
+      and parts[2].parse_digits(10) is some(s)
+      and parts[3].parse_digits(10) is some(f) {
+    succeeds == (@has_fields(h, m, s, f) and (@rule.minutes != 0 or not text.has(';')))
+      and if succeeds {
+        digits.spells(result.word, h, m, s, f) and @has_own_flags(result)
+      }
+  }
 
   var fields = [0; 4], count = 0
   for field in text.split_in(separators) {
@@ -291,6 +303,8 @@ pub fn Rate.parse(self, text: Str) -> Label fails InvalidLabel {
 }
 
 const separators = ascii_set(":;")
+
+claim every byte: u8 { separators.has(byte) == (byte is ':' | ';') }
 
 inline fn Rate.flagged(self, time: Digits) -> Label {
   proved require digits.is_time(time, digits.max_radix)
