@@ -92,6 +92,7 @@ The proofs hold for every rate, rule of skipped labels, sample rate and capture 
 - Every `Label` is a time of day. No call on a rate, a timebase or a tape gives one that its rate skips, or has too few frames for.
 - `label` and `from_word` accept just the rate's labels, and return the one that they were given. `from_word` also refuses unknown flags, and the drop frame flag at a rate that skips nothing. `has` agrees with it on every label.
 - `parse` accepts just the texts whose four numbers, with `:` or `;` between them, are a label of the rate, and returns that label. It refuses a `;` at a rate that skips nothing.
+- A printed label parses back to the same digits, and has a `;` just if it's marked as drop frame.
 - Each flag has the bit that's given above, and `with_flag` changes no other.
 - Frame numbers count the day's labels in order, with none left out or repeated, and `next` passes over none.
 - `previous`, `step`, `add` and `subtract` land where counting frames one at a time would. Like `next`, each keeps the label's flags, and going the other way returns the same label.
@@ -113,7 +114,7 @@ The proofs hold for every rate, rule of skipped labels, sample rate and capture 
 **Where the proofs stop:** they're stated in terms of three plain models, which are src/digit_specs.stet, src/numbering.stet and src/transfer.stet. They say nothing about time or memory, or about whether a reading is what was really on the tape. The rest is proved for any set of skipping minutes, but `Skip.new`, which makes that set, is only proved for the functions that this project passes it.
 
 **Only tested:**
-- How a label prints.
+- A printed label's padding, and which of its separators is the `;`.
 - The standard rates' own numbers. They're constants, and the tests read each one's speed, its count of labels and what it skips in each minute.
 
 The tests also compare labels and tapes with plain versions of their own, on generated rates and damaged captures, and go through every label of a day at four rates.

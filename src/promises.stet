@@ -1,9 +1,11 @@
 // The package's promises that take more than one call to state. Each holds at every rate.
 
+part proofs/promises
+
 import ./digits
 import ./label { Flag, Label }
 import ./numbering
-import ./rate { Rate }
+import ./rate { Rate, fields_of }
 import ./timebase { Timebase }
 
 // Each call that gives a label claims that its rate has it. So it's a time of day, and isn't
@@ -23,6 +25,22 @@ pub proof fn a_rate_reads_back_what_it_counts(rate: Rate, label: Label, frames: 
   claim if rate.has(label) and rate.leads_to(label, frames, moved) {
     rate.from_word(moved.word) returns saved and saved == moved
   }
+}
+
+// A label that's written in a log can be read back from it, and has a `;` just if it's drop frame.
+pub proof fn a_printed_label_reads_back(rate: Rate, label: Label) {
+  require rate.has(label)
+  claim rate.parse(label.text()).is_same_time(label)
+  claim label.text().has(';') == label.has_flag(:drop_frame)
+
+  (h, m, s, f) = (label.hours(), label.minutes(), label.seconds(), label.frames())
+  field_reads_back(h)
+  field_reads_back(m)
+  field_reads_back(s)
+  field_reads_back(f)
+  separator: u8 = if label.has_flag(:drop_frame) { ';' } else { ':' }
+  fields_are_split(label.text(), field(h), field(m), field(s), separator, field(f))
+  prove rate.has_fields(h, m, s, f)
 }
 
 // Frame numbers count the day's labels in the order of the clock, with none left out or repeated.

@@ -276,7 +276,7 @@ pub inline fn Rate.from_word(self, word: u64) -> Label fails InvalidLabel {
 
 // Reads a label such as 01:02:03:04. A `;` in place of any `:` says that it's drop frame.
 pub fn Rate.parse(self, text: Str) -> Label fails InvalidLabel {
-  spec parts = text.split_in(separators)
+  spec parts = fields_of(text.bytes)
   claim (fails :malformed) == (parts.size != 4 or parts.any(part => part.parse_digits(10) is none))
   claim if succeeds { @has(result) }
   claim if parts.size == 4
@@ -291,7 +291,7 @@ pub fn Rate.parse(self, text: Str) -> Label fails InvalidLabel {
   }
 
   var fields = [0; 4], count = 0
-  for field in text.split_in(separators) {
+  for field in text.bytes.split_where(byte => byte is ':' | ';') {
     if count == 4 { fail :malformed }
     fields[count] = field.parse_digits(10) else fail :malformed
     count += 1
@@ -302,9 +302,11 @@ pub fn Rate.parse(self, text: Str) -> Label fails InvalidLabel {
   @label(fields[0], fields[1], fields[2], fields[3])
 }
 
-const separators = ascii_set(":;")
-
-claim every byte: u8 { separators.has(byte) == (byte is ':' | ';') }
+// The parts of a text between its separators.
+internal spec fn fields_of(text: [u8]) -> List<List<u8>> {
+  opaque
+  text.split_where(byte => byte is ':' | ';')
+}
 
 inline fn Rate.flagged(self, time: Digits) -> Label {
   proved require digits.is_time(time, digits.max_radix)

@@ -1,0 +1,37 @@
+// Why a printed label splits back into its fields.
+
+part of promises
+
+// A number as a label prints it.
+spec fn field(number: Int) -> [u8] { zero_padded(number, 2) }
+
+spec fn is_field(bytes: [u8]) -> Bool {
+  every byte in bytes { '0' <= byte <= '9' }
+}
+
+proof fn field_reads_back(number: Int) {
+  require 0 <= number < 1000
+  claim is_field(field(number)), field(number).parse_digits(10) == number
+
+  number_reads_back(number, 2)
+}
+
+proof fn field_is_split_off(first: [u8], separator: u8, rest: [u8]) {
+  require is_field(first), separator is ':' | ';'
+  claim fields_of(first) == [first]
+  claim fields_of(first + [separator] + rest) == [first] + fields_of(rest)
+}
+
+proof fn fields_are_split(text: [u8], h: [u8], m: [u8], s: [u8], separator: u8, f: [u8]) {
+  require is_field(h), is_field(m), is_field(s), is_field(f), separator is ':' | ';'
+  require text == h + [':'] + (m + [':'] + (s + [separator] + f))
+  claim fields_of(text) == [h, m, s, f]
+  claim text.has(';') == (separator == ';')
+
+  field_is_split_off(f, ':', [])
+  field_is_split_off(s, separator, f)
+  prove fields_of(s + [separator] + f) == [s, f]
+  field_is_split_off(m, ':', s + [separator] + f)
+  prove fields_of(m + [':'] + (s + [separator] + f)) == [m, s, f]
+  field_is_split_off(h, ':', m + [':'] + (s + [separator] + f))
+}
