@@ -89,6 +89,7 @@ bench/unusual.stet times tiny inputs, and those that miss the shortcuts. A Rate 
 The proofs hold for every rate, rule of skipped labels, sample rate and capture that the package accepts. src/promises.stet and src/tape_promises.stet state the main ones.
 
 **Proved of labels:**
+- A rate skips just the labels that its `Skip` asks for.
 - Every `Label` is a time of day. No call on a rate, a timebase or a tape gives one that its rate skips, or has too few frames for.
 - `label` and `from_word` accept just the rate's labels, and return the one that they were given. `from_word` also refuses unknown flags, and the drop frame flag at a rate that skips nothing. `has` agrees with it on every label.
 - `parse` accepts just the texts whose four numbers, with `:` or `;` between them, are a label of the rate, and returns that label. It refuses a `;` at a rate that skips nothing.
@@ -111,7 +112,7 @@ The proofs hold for every rate, rule of skipped labels, sample rate and capture 
 
 **Proved of all of it:** no index, sum or conversion can fail. A build still keeps some of their guards, since it searches less hard than `stet prove` does.
 
-**Where the proofs stop:** they're stated in terms of three plain models, which are src/digit_specs.stet, src/numbering.stet and src/transfer.stet. They say nothing about time or memory, or about whether a reading is what was really on the tape. The rest is proved for any set of skipping minutes, but `Skip.new`, which makes that set, is only proved for the functions that this project passes it.
+**Where the proofs stop:** they're stated in terms of three plain models, which are src/digit_specs.stet, src/numbering.stet and src/transfer.stet. They say nothing about time or memory, or about whether a reading is what was really on the tape. `Skip.new` is proved for any choice of minutes, but not for a function that panics or has effects.
 
 **Only tested:**
 - A printed label's padding, and which of its separators is the `;`.

@@ -5,8 +5,23 @@ part proofs/promises
 import ./digits
 import ./label { Flag, Label }
 import ./numbering
-import ./rate { Rate, fields_of }
+import ./rate { Rate, Skip, fields_of }
 import ./timebase { Timebase }
+
+// A rate skips just what its user asked for. `Skip.new` is only proved for the functions that it's
+// given here, so this one stands for any choice of minutes.
+pub proof fn any_minutes_can_skip(per_second: Int, labels: Int, picks: [Bool; 60]) {
+  require 0 <= labels < per_second <= 1000
+
+  spec rate = Rate.new(per_second, skip: Skip.new(labels, minute => picks[minute]))
+  claim every minute in 0..60 {
+    rate.skipped_in(minute) == if picks[minute] { labels } else { 0 }
+  }
+
+  claim rate.skips_labels() == (labels > 0 and picks.has(true))
+
+  numbering.a_set_has_its_first_minute(rate.rule.minutes)
+}
 
 // Each call that gives a label claims that its rate has it. So it's a time of day, and isn't
 // skipped.

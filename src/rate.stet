@@ -29,6 +29,7 @@ pub spec fn Skip.labels_in(self, minute: Int) -> Int {
 
 // Skips the first `labels` labels of each minute of the hour, 0 to 59, that `in_minute` picks.
 pub fn Skip.new(labels: Int, in_minute: fn(Int) -> Bool) -> Skip {
+  claim result.labels == labels
   claim every minute in 0..60 {
     result.labels_in(minute) == if labels > 0 and in_minute(minute) { labels } else { 0 }
   }

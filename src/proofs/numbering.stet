@@ -2,6 +2,12 @@
 
 part of numbering
 
+internal proof fn a_set_has_its_first_minute(set: u64) {
+  claim if 0 < set < 1 << 60 {
+    set.trailing_zeros() < 60 and has_minute(set, set.trailing_zeros())
+  } by bits
+}
+
 internal proof fn minute_is_counted(rule: Numbering, minute: Int) {
   require minute >= 0
 
