@@ -59,7 +59,7 @@ To add two words, each digit is first raised by 16 less its radix, so that one b
 
 Arithmetic wraps at midnight and keeps the label's flags. If a label came from another rate, ask `rate.has(label)` first. A rate that skips nothing doesn't have one that's marked as drop frame, so to count its digits as plain ones, clear that with `label.with_flag(:drop_frame, false)`.
 
-A reading continues a run if it has the next label and comes one frame later, to within half a frame. Each frame keeps the sample at which it was read, so a tape that plays a little fast or slow doesn't drift. A word that isn't a label at the tape's rate counts as unread, and is listed in `tape.rejected`. Any unread frame ends a run, unless you pass `max_dropout`. Then up to that many in a row are filled in where the labels and the samples agree on the gap, and their places say `is_estimated`.
+A reading continues a run if it has the next label and comes one frame later, to within half a frame. Each frame keeps the sample at which it was read, so a tape that plays a little fast or slow doesn't drift. A word that isn't a label at the tape's rate counts as unread, and is listed in `tape.rejected`. Any unread frame ends a run, unless you pass `max_dropout`. Then up to that many in a row are filled in where the labels and the samples agree on the gap, and their places say `is_estimated`. Each takes time and memory, so pass the longest dropout that you'd trust, and not a huge number.
 
 ## Speed
 These times are from one core of a Xeon server. bench/batch.stet processes 1,000 damaged half-hour reels, which have 47 million readings, and keeps all their tapes:
@@ -108,13 +108,14 @@ The proofs hold for every rate, rule of skipped labels, sample rate and capture 
 - `places_of` returns every place of a label, in order, and no other. Each reading of a label has its place, at the sample where it was read, and a place that isn't marked as estimated was really read.
 - `place_at` returns the frame that a sample is in, or none if there isn't one.
 - Within a run, each frame has the next label and starts where the last one ends. A reading that has the next label, and comes a frame later to within half a frame, never starts a new run. Without `max_dropout`, a reading of any other label or at any other time does.
-- All three calls come to an end.
+- All three calls come to an end. That covers the loop that `stet add` says may not terminate.
 
 **Proved of all of it:** no index, sum or conversion can fail. A build still keeps some of their guards, since it searches less hard than `stet prove` does.
 
 **Where the proofs stop:** they're stated in terms of three plain models, which are src/digit_specs.stet, src/numbering.stet and src/transfer.stet. They say nothing about time or memory, or about whether a reading is what was really on the tape. `Skip.new` is proved for any choice of minutes, but not for a function that panics or has effects.
 
 **Only tested:**
+- Which reason is given when a rate, a timebase or a label is refused. Whether it's refused is proved.
 - A printed label's padding, and which of its separators is the `;`.
 - The standard rates' own numbers. They're constants, and the tests read each one's speed, its count of labels and what it skips in each minute.
 

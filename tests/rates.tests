@@ -95,6 +95,12 @@ test "nor does a rate that skips nothing say that it has one" {
   expect fps_29_97.has(cue.with_flag(:drop_frame, false))
 }
 
+test "a drop frame rate takes an unmarked word, and leaves it unmarked" {
+  label = fps_29_97_drop.from_word(0x01_00_59_0029)
+  expect "{fps_29_97_drop.next(label)}" == "01:01:00:02"
+  expect fps_29_97_drop.parse("{label}") == label.with_flag(:drop_frame)
+}
+
 test "text is read as people write it" {
   text = each("01:02:03;04", "01:02:03:04", "01;02;03;04", "1:2:3:004")
   expect fps_29_97_drop.parse(text) == fps_29_97_drop.label(1, 2, 3, 4)

@@ -107,6 +107,26 @@ test "a dropout is a break if it's too long, or its labels and samples disagree"
   expect tape_of([(0, 0), (0, 10)], max_dropout: 3).runs.size == 2
 }
 
+test "a dropout is measured at the nominal speed, so a long one splits a slow tape" {
+  (lost, runs) = each((15, 1), (16, 2))
+  var pairs = List.filled_by(200, i => (i, 103 * i))
+  pairs.remove_range(100, 100 + lost)
+  expect tape_of(pairs, max_dropout: 50).runs.size == runs
+}
+
+test "a misread word that's still a label isn't treated as a dropout" {
+  tape = tape_of([(0, 0), (9, 100), (2, 200)], max_dropout: 5)
+  expect tape.runs.size == 3 and tape.places_of(numbered(1)).is_empty()
+  expect tape.place_at(100)?.label == numbered(9)
+}
+
+test "a stray word between two frames doesn't end their run" {
+  var capture = capture_of([(0, 0), (1, 100)])
+  capture.insert(1, Reading { word: 0xbad, sample: 40 })
+  tape = Tape.new(round_numbers(), capture)
+  expect tape.rejected == [1] and spans(tape) == [(0, 200)]
+}
+
 test "an estimated frame has the flags of the reading before it" {
   var capture = capture_of([(0, 0), (2, 200)])
   capture[0].word = numbered(0).with_flag(:color_frame).word
