@@ -36,6 +36,7 @@ fn starts_for(rule: Numbering) -> Starts {
   var hours: [Start; 0x40] = [no_start; 0x40]
   per_hour = labels_per_hour(rule)
   for n in 0..24 {
+    // The hours before this one have their starts.
     invariant lists_multiples(hours, per_hour, n)
 
     hours[digits.to_pair(n)] = i32(n * per_hour)

@@ -57,6 +57,7 @@ internal fn SpanIndex.new(spans: [Span]) -> SpanIndex {
       bound == count_below(buckets, bucket) + count_in(buckets, bucket, position)
     }
 
+    // The spans after this one are in their slots.
     invariant fills_slots(spans, buckets, position, firsts, sizes, positions)
 
     span = spans[position]

@@ -34,13 +34,9 @@ proof fn columns_add_up(a: u64, b: u64, sum: u64) {
 
   prove seconds(a) + seconds(b) + carry(a, b, 4) == seconds(sum) + 60 * carry(a, b, 6)
 
-  prove minutes(a) + minutes(b) + carry(a, b, 6) == minutes(sum) + 60 * carry(a, b, 8) by {
-    prove is_column(a, b, sum, 6), is_column(a, b, sum, 7)
-  }
+  prove minutes(a) + minutes(b) + carry(a, b, 6) == minutes(sum) + 60 * carry(a, b, 8)
 
-  prove hours(a) + hours(b) + carry(a, b, 8) == hours(sum) + 100 * carry(a, b, 10) by {
-    prove is_column(a, b, sum, 8), is_column(a, b, sum, 9)
-  }
+  prove hours(a) + hours(b) + carry(a, b, 8) == hours(sum) + 100 * carry(a, b, 10)
 }
 
 internal proof fn fields_are_bounded(word: u64) {
@@ -67,8 +63,6 @@ proof fn difference_is_decimal(a: u64, b: u64, difference: u64) {
   claim is_decimal(difference), is_sum(difference, b, a, 10_000, 100)
   claim flags(a)
     == wrapped(flags(difference) + flags(b) + Int(hours(a) < hours(difference) + hours(b)), 1 << 24)
-
-  prove is_decimal(difference) by bits
 
   columns_add_up(difference, b, a)
 }
@@ -179,7 +173,6 @@ proof fn raise_splits(time: Digits, raised: u64, in_frames: Bool, in_hours: Bool
   )
   claim flags(addend) == if in_hours { 0xff_ffff } else { 0 }
 
-  order_is_kept(raised, time)
   raise_splits_in_bits(time, raised, in_frames, in_hours, addend)
   fields_mix(
     addend,

@@ -139,7 +139,6 @@ proof fn frame_is_bridged(
 
   bridge_has_ends(transfer, open.at, open.last, frames, next)
   shares_rise(next.start - open.last.start, step, frames)
-  place_is_explained(transfer, open.at, step, place)
   numbering.number_is_in_day(rule, next.label.word)
 }
 

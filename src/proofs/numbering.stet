@@ -61,7 +61,6 @@ proof fn number_rises(rule: Numbering, a: u64, b: u64) {
   number_is_in_day(rule, a)
   number_is_in_day(rule, b)
   minutes_rise(rule, minutes(a) + 1, minutes(b))
-  if hours(a) < hours(b) { mul_monotonic(hours(a) + 1, hours(b), rule.per_hour()) }
 }
 
 internal proof fn days_are_dropped(rule: Numbering, number: Int, days: Int) {

@@ -148,7 +148,6 @@ proof fn stretch_is_steady(
     at = count - 1
     stretch_is_steady(steady, piece, pattern, readings, out, at)
     prove pattern.is_met(readings[..out.size + 1], low_digits, at, out[at])
-    unfold pattern.is_met(readings[..out.size + 1], low_digits, at, out[at])
 
     // The last sample was in range, so a small step means that this one is too.
     step_does_not_wrap(pattern, readings[at], readings[count])
@@ -207,7 +206,6 @@ proof fn frame_is_steady(steady: Steady, base: Int, readings: [Reading], at: Int
   claim key_for(word, rule.per_second) == key_for(readings[0].word, rule.per_second) + at
   claim rule.number(readings[at + 1].word) == rule.in_day(rule.number(word) + 1)
 
-  unfold steady.allows(base, readings, at, step)
   numbering.number_is_in_day(rule, readings[at + 1].word)
 }
 
@@ -306,8 +304,6 @@ proof fn pieces_can_be_indexed(packer: Packer) {
   spec origin = packer.pieces.first()?.start else 0
   claim origin == (packer.places.first()?.start else 0), end_index.rises_from(origin, packer.ends)
   claim every piece in packer.pieces { packer.layout().has_room_for(piece) }
-
-  prove every b in 0..packer.ends.size { 0 <= packer.ends[b] - origin <= Int.max_value() }
 
   prove every b in 0..packer.ends.size {
     every a in 0..b { packer.ends[a] <= packer.ends[b] }

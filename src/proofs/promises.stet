@@ -12,8 +12,6 @@ spec fn is_field(bytes: [u8]) -> Bool {
 proof fn field_reads_back(number: Int) {
   require 0 <= number < 1000
   claim is_field(field(number)), field(number).parse_digits(10) == number
-
-  number_reads_back(number, 2)
 }
 
 proof fn field_is_split_off(first: [u8], separator: u8, rest: [u8]) {
@@ -28,10 +26,8 @@ proof fn fields_are_split(text: [u8], h: [u8], m: [u8], s: [u8], separator: u8, 
   claim fields_of(text) == [h, m, s, f]
   claim text.has(';') == (separator == ';')
 
-  field_is_split_off(f, ':', [])
-  field_is_split_off(s, separator, f)
-  prove fields_of(s + [separator] + f) == [s, f]
-  field_is_split_off(m, ':', s + [separator] + f)
-  prove fields_of(m + [':'] + (s + [separator] + f)) == [m, s, f]
-  field_is_split_off(h, ':', m + [':'] + (s + [separator] + f))
+  field_is_split_off(h, ':', m + [':'] + (s + [separator] + f))  // The hours come off first,
+  field_is_split_off(m, ':', s + [separator] + f)                // then the minutes,
+  field_is_split_off(s, separator, f)                            // and then the seconds,
+  field_is_split_off(f, ':', [])                                 // which leaves the frames whole.
 }

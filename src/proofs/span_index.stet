@@ -82,14 +82,6 @@ proof fn bucket_is_counted(buckets: [Int], bucket: Int) {
     == count_below(buckets, bucket) + count_in(buckets, bucket, buckets.size)
 }
 
-proof fn counts_rise(buckets: [Int], bucket: Int, from: Int, to: Int) {
-  require 0 <= from <= to <= buckets.size
-  decreases to - from
-  claim count_in(buckets, bucket, from) <= count_in(buckets, bucket, to)
-
-  if from < to { counts_rise(buckets, bucket, from, to - 1) }
-}
-
 proof fn slot_is_in_bucket(buckets: [Int], position: Int) {
   require 0 <= position < buckets.size, buckets[position] >= 0
 
@@ -97,16 +89,12 @@ proof fn slot_is_in_bucket(buckets: [Int], position: Int) {
   claim count_below(buckets, bucket)
     <= slot_of(buckets, position)
     < count_below(buckets, bucket + 1)
-
-  counts_rise(buckets, bucket, position + 1, buckets.size)
 }
 
 // Slots are in order of bucket, and then of position.
 proof fn slots_are_sorted(buckets: [Int], a: Int, b: Int) {
   require 0 <= a < buckets.size, 0 <= b < buckets.size, buckets[a] >= 0, buckets[b] >= 0
   claim if buckets[a] < buckets[b] + Int(a < b) { slot_of(buckets, a) < slot_of(buckets, b) }
-
-  slot_is_in_bucket(buckets, a)
 }
 
 proof fn slot_is_filled(
@@ -132,9 +120,7 @@ proof fn slot_is_filled(
   )
 
   slot_is_in_bucket(buckets, position)
-  prove every later in position + 1..spans.size { slot_of(buckets, later) != slot } by {
-    slots_are_sorted(buckets, later, position)
-  }
+  prove every later in position + 1..spans.size { slot_of(buckets, later) != slot }
 }
 
 spec fn SpanIndex.buckets(self) -> [Int] { buckets_of(@spans, @bucket_bits) }
@@ -188,7 +174,6 @@ proof fn span_is_matched(index: SpanIndex, key: u32, position: Int) {
   claim index.buckets()[position] == hash(key / (1 << position_bits), index.bucket_bits)
   claim index.bound_for(key, false) <= slot < index.bound_for(key, true), index.is_match(slot, key)
 
-  prove index.spans[position].first / (1 << position_bits) == key / (1 << position_bits)
   slot_is_in_bucket(index.buckets(), position)
 }
 
@@ -209,10 +194,6 @@ proof fn window_is_passed(index: SpanIndex, search: Search) {
     index.lacks(search.key, search.passed, index.spans.size)
   }
 
-  unfold index.is_searching(search)
-  zero_has_no_bits()
-  slots_are_passed(index, search, search.from + window)
-  unfold index.divides_at(search.key, search.passed, search.from + window)
   prove every position, span in index.spans {
     if span.has(search.key) { slot_of(index.buckets(), position) < search.end }
   } by {
