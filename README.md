@@ -59,7 +59,22 @@ To add two words, each digit is first raised by 16 less its radix, so that one b
 
 Arithmetic wraps at midnight and keeps the label's flags. If a label came from another rate, ask `rate.has(label)` first. A rate that skips nothing doesn't have one that's marked as drop frame, so to count its digits as plain ones, clear that with `label.with_flag(:drop_frame, false)`.
 
+`with_flag` can set the drop frame flag too, but that converts nothing. The digits stay as they were, so 00:01:00:00 becomes 00:01:00;00, which no standard rate has. Ask `rate.has(label)` afterwards.
+
+A rate that skips labels accepts unmarked ones, since people type `:` for `;`, and a reader may lose the flag. So beware of a cue that really was non-drop. It's counted as drop frame, and at 29.97 it lands 3.6 seconds early for each hour since the origin. It's only refused if its digits are a skipped label's.
+
 A reading continues a run if it has the next label and comes one frame later, to within half a frame. Each frame keeps the sample at which it was read, so a tape that plays a little fast or slow doesn't drift. A word that isn't a label at the tape's rate counts as unread, and is listed in `tape.rejected`. Any unread frame ends a run, unless you pass `max_dropout`. Then up to that many in a row are filled in where the labels and the samples agree on the gap, and their places say `is_estimated`. Each takes time and memory, so pass the longest dropout that you'd trust, and not a huge number.
+
+### Tape that's off speed
+A dropout is measured at the rate's own speed, and the readings on each side of it have to agree with that to within half a frame. So whatever `max_dropout` is, a tape whose frames are p% too long or short only fills in a dropout of n frames if (n + 1) × p is under 50. That's up to 123 frames at 0.4%, 48 at 1%, and 15 at 3%. A longer one ends the run.
+
+The way round it is a `Rate` with the tape's real speed. Give it a `skip` too, if the tape is drop frame.
+
+```stet
+// This 25 fps tape plays 3% slow, so 2500 frames take 103 seconds.
+slow = Rate.new(25, speed: (2500, 103))
+tape = Tape.new(Timebase.new(slow, 48_000), capture, max_dropout: 50)
+```
 
 ## Speed
 These times are from one core of a Xeon server. bench/batch.stet processes 1,000 damaged half-hour reels, which have 47 million readings, and keeps all their tapes:

@@ -101,6 +101,12 @@ test "a drop frame rate takes an unmarked word, and leaves it unmarked" {
   expect fps_29_97_drop.parse("{label}") == label.with_flag(:drop_frame)
 }
 
+test "setting the drop frame flag converts nothing, and can make a label that's skipped" {
+  marked = fps_29_97.parse("00:01:00:00").with_flag(:drop_frame)
+  expect "{marked}" == "00:01:00;00"
+  expect not fps_29_97_drop.has(marked) and not fps_29_97.has(marked)
+}
+
 test "text is read as people write it" {
   text = each("01:02:03;04", "01:02:03:04", "01;02;03;04", "1:2:3:004")
   expect fps_29_97_drop.parse(text) == fps_29_97_drop.label(1, 2, 3, 4)

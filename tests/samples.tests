@@ -88,3 +88,10 @@ test "frames of every size are exact" (terms: [(Term, Shift); 3], number: Int) {
     expect timebase.frame_at(sample) == frame and timebase.frame_at(sample - 1) == frame - 1
   }
 }
+
+test "a non-drop cue lands 3.6 seconds early for each hour, if it's counted as drop frame" {
+  hours = each(1, 2, 23)
+  (cue, origin) = (fps_29_97.label(hours, 0, 0, 0), fps_29_97.midnight())
+  meant = Timebase.new(fps_29_97, 10_000).sample_of(cue, origin)
+  expect Timebase.new(fps_29_97_drop, 10_000).sample_of(cue, origin) == meant - 36_036 * hours
+}

@@ -108,10 +108,20 @@ test "a dropout is a break if it's too long, or its labels and samples disagree"
 }
 
 test "a dropout is measured at the nominal speed, so a long one splits a slow tape" {
-  (lost, runs) = each((15, 1), (16, 2))
-  var pairs = List.filled_by(200, i => (i, 103 * i))
+  (length, lost, runs) = each((103, 15, 1), (103, 16, 2), (101, 48, 1), (101, 49, 2))
+  var pairs = List.filled_by(200, i => (i, length * i))
   pairs.remove_range(100, 100 + lost)
   expect tape_of(pairs, max_dropout: 50).runs.size == runs
+}
+
+test "a rate with the tape's real speed fills that dropout in" {
+  var pairs = List.filled_by(200, i => (i, 103 * i))
+  pairs.remove_range(100, 140)
+  expect tape_of(pairs, max_dropout: 50).runs.size == 2
+
+  slow = Rate.new(25, speed: (2500, 103))
+  tape = Tape.new(Timebase.new(slow, 2500), capture_of(pairs), max_dropout: 50)
+  expect spans(tape) == [(0, 20_600)] and tape.runs[0].frames == 200
 }
 
 test "a misread word that's still a label isn't treated as a dropout" {
