@@ -5,6 +5,10 @@ part of tape
 // A frame whose end isn't known yet.
 type Frame { label: Label, start: Sample, is_estimated: Bool = false }
 
+// A reading that doesn't continue the run before it, and its position in the capture. The next
+// reading shows whether it was misread, or begins a run.
+type Suspect { frame: Frame, at: Size }
+
 // A run that hasn't ended. It has `frames` frames before `last`, which hasn't been added yet, and
 // was read at position `at` of the capture.
 type OpenRun { first: Frame, last: Frame, frames: Size = 0, at: ProofOnly<Int> }
@@ -14,6 +18,8 @@ type Divider {
   packer: Packer,
   runs: List<Run> = [],
   rejected: List<Size> = [],
+  overruled: List<Size> = [],
+  suspect: Suspect? = none,
   transfer: ProofOnly<Transfer>,
 }
   claim @max_dropout == @transfer.max_dropout, @packer.steady.suits(@transfer.timebase)
@@ -44,38 +50,69 @@ fn Divider.divide(edit self, timebase: Timebase, capture: [Reading]) fails Inval
       continue
     }
 
-    open = @follow(timebase, latest, Frame { label, start }, proof_only(at))
-    longer = @add_steady(open, capture, at)
+    open = @follow(timebase, latest, Frame { label, start }, at)
+    longer = if @suspect is none { @add_steady(open, capture, at) } else { open }
     at += longer.frames - open.frames + 1
     latest = longer
   }
 
-  if latest is some(open) { @end_run(timebase, open, Int.max_value()) }
+  if latest is some(open) {
+    @end_run(timebase, @settle(timebase, open, none), Int.max_value())
+  }
 }
 
-// Adds the last frame that was read, now that the next reading shows where it ends. Returns the run
-// that the next one is in.
+// Takes in the next reading, as the last frame of the open run or else as its suspect.
 fn Divider.follow(
   edit self,
   timebase: Timebase,
   latest: OpenRun?,
   next: Frame,
-  at: ProofOnly<Int>,
+  at: Size,
 ) -> OpenRun {
   proved require identical(@transfer.timebase, timebase), @has_reached(latest, at)
   proved require @transfer.reads(at, next), at == 0 or @transfer.sample(at - 1) < next.start
   claim @keeps(old self), @is_open(result), result.at == at
 
-  if latest is some(open) {
-    if distance(timebase, open.last, next) is some(frames) and frames - 1 <= @max_dropout {
-      @bridge(timebase, open, next, frames)
-      return OpenRun { first: open.first, last: next, frames: open.frames + frames, at }
-    }
-
-    @end_run(timebase, open, next.start)
+  unsettled = latest else return OpenRun { first: next, last: next, at: proof_only(at) }
+  open = @settle(timebase, unsettled, next)
+  frames = @frames_to(timebase, open.last, next) else {
+    @suspect = Suspect { frame: next, at }
+    return open
   }
 
-  OpenRun { first: next, last: next, at }
+  @bridge(timebase, open, next, frames)
+  OpenRun { first: open.first, last: next, frames: open.frames + frames, at: proof_only(at) }
+}
+
+// Overrules a run's suspect, or else ends the run there. Returns the run that's then open.
+inline fn Divider.settle(edit self, timebase: Timebase, open: OpenRun, next: Frame?) -> OpenRun {
+  suspect = @suspect.take() else return open
+  if next is some(frame) and @is_misread(timebase, open.last, suspect.frame, frame) {
+    @overruled.push(suspect.at)
+    return open
+  }
+
+  @end_run(timebase, open, suspect.frame.start)
+  OpenRun { first: suspect.frame, last: suspect.frame, at: proof_only(suspect.at) }
+}
+
+// Whether the readings on each side of a suspect agree with each other, and not with it.
+inline fn Divider.is_misread(
+  self,
+  timebase: Timebase,
+  last: Frame,
+  suspect: Frame,
+  next: Frame,
+) -> Bool {
+  @max_dropout > 0
+    and @frames_to(timebase, last, next) is not none
+    and @frames_to(timebase, suspect, next) is none
+}
+
+// How many frames later one reading is than another, if it continues that one's run.
+inline fn Divider.frames_to(self, timebase: Timebase, from: Frame, to: Frame) -> Int? {
+  frames = try distance(timebase, from, to)
+  if frames - 1 <= @max_dropout { frames } else { none }
 }
 
 // How many frames apart two frames are, if their labels and their samples agree on it.

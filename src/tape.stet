@@ -56,6 +56,9 @@ pub type Tape {
   // The positions in the capture of the readings that weren't labels at this rate.
   pub readonly rejected: List<Size>,
 
+  // The positions in the capture of the labels that were left out as lone misreads, in order.
+  pub readonly overruled: List<Size>,
+
   dial: Dial,
 
   // These are in the order that they were played.
@@ -147,6 +150,9 @@ pub InvalidCapture is Shown {
 //
 // A run also carries on over a dropout of up to `max_dropout` unread frames, if the labels and the
 // samples agree on how long it was. Those frames are spread evenly across it.
+//
+// If dropouts are allowed, a lone misread counts as one. That's a reading that doesn't continue the
+// run before it, when the next reading does, and doesn't continue it. It's listed in `overruled`.
 pub fn Tape.new(timebase: Timebase, capture: [Reading], max_dropout: Size = 0) -> Tape
     fails InvalidCapture {
   claim succeeds == samples_increase(capture, capture.size)
@@ -161,20 +167,22 @@ pub fn Tape.new(timebase: Timebase, capture: [Reading], max_dropout: Size = 0) -
   }
 
   divider.divide(timebase, capture)
-  Divider { packer, runs, rejected, .. } = take divider
-  Tape.of_parts(packer, runs, rejected)
+  Divider { packer, runs, rejected, overruled, .. } = take divider
+  Tape.of_parts(packer, runs, rejected, overruled)
 }
 
 inline fn Tape.of_parts(
   take packer: Packer,
   take runs: List<Run>,
   take rejected: List<Size>,
+  take overruled: List<Size>,
 ) -> Tape {
   proved require lists_runs(runs, packer.places),
     frames_before(runs, runs.size) == packer.places.size
   claim result.places == packer.places,
     result.rule == packer.steady.rule,
-    result.rejected == rejected
+    result.rejected == rejected,
+    result.overruled == overruled
 
   spec packed = packer
   proof pieces_can_be_indexed(packer)
@@ -187,6 +195,7 @@ inline fn Tape.of_parts(
   Tape {
     runs: fitted(runs),
     rejected: fitted(rejected),
+    overruled: fitted(overruled),
     dial,
     pieces: totaled,
     steps: all_steps,

@@ -3,41 +3,63 @@
 
 import timecode { Label, Place, Reading, Run, Timebase }
 
-pub data PlainTape { places: List<Place> = [], rejected: List<Size> = [] }
+pub data PlainTape {
+  places: List<Place> = [],
+  rejected: List<Size> = [],
+  overruled: List<Size> = [],
+}
+
+// A word that's a label, and its position in the capture.
+data ReadLabel { at: Size, label: Label, start: Int }
 
 pub fn PlainTape.new(timebase: Timebase, capture: [Reading], max_dropout: Size) -> PlainTape {
-  var tape = PlainTape {}
+  var tape = PlainTape {}, readings = List<ReadLabel>()
   for at, reading in capture {
     label = timebase.rate.from_word(reading.word) catch _ {
       tape.rejected.push(at)
       continue
     }
 
-    tape.add_reading(timebase, label, reading.sample, max_dropout)
+    readings.push(ReadLabel { at, label, start: reading.sample })
+  }
+
+  var kept: ReadLabel? = none
+  for index, reading in readings {
+    is_break = kept is some(last) and not continues(timebase, last, reading, max_dropout)
+    if max_dropout > 0
+        and is_break
+        and kept is some(last)
+        and readings.get(index + 1) is some(next)
+        and not continues(timebase, reading, next, max_dropout)
+        and continues(timebase, last, next, max_dropout) {
+      tape.overruled.push(reading.at)
+    } else {
+      tape.add_reading(timebase, reading.label, reading.start, is_break)
+      kept = reading
+    }
   }
 
   tape
 }
 
-fn PlainTape.add_reading(
-  edit self,
-  timebase: Timebase,
-  label: Label,
-  start: Int,
-  max_dropout: Size,
-) {
+fn continues(timebase: Timebase, from: ReadLabel, to: ReadLabel, max_dropout: Size) -> Bool {
+  steps = timebase.rate.frames_between(from.label, to.label)
+  samples = i128(timebase.sample_rate) * timebase.rate.seconds
+  error = i128(to.start - from.start) * timebase.rate.frames - steps * samples
+  1 <= steps <= max_dropout + 1 and 2 * error.abs() < samples
+}
+
+fn PlainTape.add_reading(edit self, timebase: Timebase, label: Label, start: Int, is_break: Bool) {
   end = start + (timebase.start_of_frame(1) else panic("a frame's samples fit in an Int"))
   if @places.is_empty() { return @places.push(Place { label, run: 0, start, end }) }
 
   last = copy @places[@places.size - 1]
-  steps = timebase.rate.frames_between(last.label, label)
-  samples = i128(timebase.sample_rate) * timebase.rate.seconds
-  error = i128(start - last.start) * timebase.rate.frames - steps * samples
-  if not 1 <= steps <= max_dropout + 1 or 2 * error.abs() >= samples {
+  if is_break {
     @places[@places.size - 1].end = min(last.end, start)
     return @places.push(Place { label, run: last.run + 1, start, end })
   }
 
+  steps = timebase.rate.frames_between(last.label, label)
   for step in 1..=steps {
     offset = (start - last.start).mul_div(step, steps, :half_up) else panic("a part fits in an Int")
     @places[@places.size - 1].end = last.start + offset

@@ -78,6 +78,7 @@ fn compare(timebase: Timebase, capture: [Reading], max_dropout: Size) {
   (tape, plain) =
     (Tape.new(timebase, capture, max_dropout), PlainTape.new(timebase, capture, max_dropout))
   expect tape.runs == plain.runs() and tape.rejected == plain.rejected
+  expect tape.overruled == plain.overruled
 
   by_time = plain.by_time()
   for _, places in by_time {

@@ -4,7 +4,7 @@ import timecode { Place, Reading, Tape, Timebase }
 import ./plain { PlainRate, Time, time_of }
 
 type Few = Int where 0 <= it <= 9
-type Event = play(Few) | drop_out(Few) | garble | jump(i8) | rewind(Few) | slip(i8)
+type Event = play(Few) | drop_out(Few) | garble | misread(i8) | jump(i8) | rewind(Few) | slip(i8)
 
 // A frame is 12.5 samples, so positions have to be rounded.
 const per_second = 4
@@ -21,13 +21,14 @@ fn play(plain: PlainRate, first: Int, events: [Event]) -> List<(Int, Time?)> {
       :rewind(frames) => number -= frames
       :slip(samples) => slip += samples
       :drop_out(frames) => (number, elapsed) = (number + frames, elapsed + frames)
-      :play(_) | :garble => {}
+      :play(_) | :garble | :misread(_) => {}
     }
 
     for _ in 0..(if event is :play(frames) { frames } else { 1 }) {
       var sample = elapsed * sample_rate / per_second + slip
       if readings.last() is some(last) { sample = max(sample, last.0 + 1) }
-      readings.push((sample, if event is :garble { none } else { plain.time_at(number) }))
+      error = if event is :misread(frames) { frames } else { 0 }
+      readings.push((sample, if event is :garble { none } else { plain.time_at(number + error) }))
       (number, elapsed) = (number + 1, elapsed + 1)
     }
   }
@@ -55,13 +56,37 @@ fn missed(
   if clock == time { places } else { none }
 }
 
-fn plain_places(plain: PlainRate, readings: [(Int, Time?)], max_dropout: Int) -> List<PlainPlace> {
-  var places = List<PlainPlace>(), run = 0
-  for (start, reading) in readings {
+// Whether the first of some later readings that isn't garbled continues a place's run.
+fn is_continued(plain: PlainRate, place: PlainPlace, later: [(Int, Time?)], most: Int) -> Bool {
+  for (sample, reading) in later {
+    if reading is some(time) { return missed(plain, place, time, sample, most) is not none }
+  }
+
+  false
+}
+
+// Returns the places, and the positions of the overruled readings.
+fn plain_tape(
+  plain: PlainRate,
+  readings: [(Int, Time?)],
+  max_dropout: Int,
+) -> (List<PlainPlace>, List<Size>) {
+  var places = List<PlainPlace>(), overruled = List<Size>(), run = 0
+  for at, (start, reading) in readings {
     time = reading else continue
     if places.last() is some(last) {
       if missed(plain, last, time, start, max_dropout) is some(between) {
         places.extend(between)
+      } else if max_dropout > 0
+          and is_continued(plain, last, readings[at + 1..], max_dropout)
+          and not is_continued(
+            plain,
+            PlainPlace { time, run, start },
+            readings[at + 1..],
+            max_dropout,
+          ) {
+        overruled.push(at)
+        continue
       } else {
         run += 1
       }
@@ -79,7 +104,7 @@ fn plain_places(plain: PlainRate, readings: [(Int, Time?)], max_dropout: Int) ->
     places[i].end = end
   }
 
-  places
+  (places, overruled)
 }
 
 fn as_plain(place: Place) -> PlainPlace {
@@ -98,7 +123,8 @@ test "a tape answers as a plain list does" (minute: Few, events: List<Event>, ma
   })
 
   tape = Tape.new(Timebase.new(rate, sample_rate), capture, max_dropout)
-  places = plain_places(plain, readings, max_dropout)
+  (places, overruled) = plain_tape(plain, readings, max_dropout)
+  expect tape.overruled == overruled
   expect tape.rejected.size == events.count(event => event is :garble)
   expect tape.runs.sum(run => run.frames) == places.size
   for index, run in tape.runs {
