@@ -28,10 +28,13 @@ type Divider {
 fn Divider.divide(edit self, timebase: Timebase, capture: [Reading]) fails InvalidCapture {
   proved require identical(@transfer.timebase, timebase), @transfer.capture == capture
   proved require @packer.places.is_empty(), @runs.is_empty(), @rejected.is_empty()
+  proved require @overruled.is_empty(), @suspect is none
   claim identical(@transfer, old @transfer), succeeds == samples_increase(capture, capture.size)
   claim if fails problem { problem.is_first_in(capture) }
   claim if succeeds {
-    @has_ended(capture.size) and @rejected == @transfer.unread_before(capture.size)
+    @has_ended(capture.size)
+      and @rejected == @transfer.unread_before(capture.size)
+      and @overruled == @transfer.overruled_before(capture.size)
   }
 
   var latest: OpenRun? = none, at = 0
@@ -56,8 +59,9 @@ fn Divider.divide(edit self, timebase: Timebase, capture: [Reading]) fails Inval
     latest = longer
   }
 
-  if latest is some(open) {
-    @end_run(timebase, @settle(timebase, open, none), Int.max_value())
+  if latest is some(unsettled) {
+    open = @settle(timebase, unsettled, none, proof_only(at))
+    @end_run(timebase, open, Int.max_value())
   }
 }
 
@@ -70,11 +74,14 @@ fn Divider.follow(
   at: Size,
 ) -> OpenRun {
   proved require identical(@transfer.timebase, timebase), @has_reached(latest, at)
-  proved require @transfer.reads(at, next), at == 0 or @transfer.sample(at - 1) < next.start
-  claim @keeps(old self), @is_open(result), result.at == at
+  proved require @transfer.comes_next(at, next)
+  claim identical(@transfer, old @transfer), @rejected == old @rejected
+  claim @has_reached(result, at + 1), @suspect is not none or result.at == at
 
+  proof reading_is_counted(@transfer, at)
+  proof unfold @transfer.is_misread_after(@transfer.last_kept(at), at)
   unsettled = latest else return OpenRun { first: next, last: next, at: proof_only(at) }
-  open = @settle(timebase, unsettled, next)
+  open = @settle(timebase, unsettled, next, proof_only(at))
   frames = @frames_to(timebase, open.last, next) else {
     @suspect = Suspect { frame: next, at }
     return open
@@ -85,8 +92,26 @@ fn Divider.follow(
 }
 
 // Overrules a run's suspect, or else ends the run there. Returns the run that's then open.
-inline fn Divider.settle(edit self, timebase: Timebase, open: OpenRun, next: Frame?) -> OpenRun {
+inline fn Divider.settle(
+  edit self,
+  timebase: Timebase,
+  open: OpenRun,
+  next: Frame?,
+  at: ProofOnly<Int>,
+) -> OpenRun {
+  proved require identical(@transfer.timebase, timebase), @has_reached(open, at)
+  proved require if next is some(frame) {
+    @transfer.comes_next(at, frame)
+  } else {
+    at == @transfer.capture.size
+  }
+
+  claim identical(@transfer, old @transfer), @rejected == old @rejected
+  claim @suspect is none, @has_reached(result, at)
+
   suspect = @suspect.take() else return open
+  proof reading_is_counted(@transfer, suspect.at)
+  proof unfold @transfer.is_misread_after(open.at, suspect.at)
   if next is some(frame) and @is_misread(timebase, open.last, suspect.frame, frame) {
     @overruled.push(suspect.at)
     return open
@@ -104,6 +129,9 @@ inline fn Divider.is_misread(
   suspect: Frame,
   next: Frame,
 ) -> Bool {
+  proved require timebase.rate.has(last.label), timebase.rate.has(suspect.label)
+  proved require timebase.rate.has(next.label)
+
   @max_dropout > 0
     and @frames_to(timebase, last, next) is not none
     and @frames_to(timebase, suspect, next) is none
@@ -111,6 +139,8 @@ inline fn Divider.is_misread(
 
 // How many frames later one reading is than another, if it continues that one's run.
 inline fn Divider.frames_to(self, timebase: Timebase, from: Frame, to: Frame) -> Int? {
+  proved require timebase.rate.has(from.label), timebase.rate.has(to.label)
+
   frames = try distance(timebase, from, to)
   if frames - 1 <= @max_dropout { frames } else { none }
 }
@@ -182,7 +212,7 @@ fn Divider.end_run(edit self, timebase: Timebase, open: OpenRun, next_start: Int
   proved require identical(@transfer.timebase, timebase), @is_open(open)
   proved require not @transfer.continues(open.at)
   proved require open.last.start < next_start,
-    next_start == @transfer.sample(@transfer.next_read(open.at + 1))
+    next_start == @transfer.sample(@transfer.next_kept(open.at + 1))
   claim @keeps(old self), @has_ended(open.at + 1)
   claim @packer.places.last() is some(place)
     and place.run == @runs.size - 1
@@ -205,6 +235,8 @@ inline fn Divider.add_steady(edit self, open: OpenRun, capture: [Reading], at: S
     at <= result.at,
     result.at == at + result.frames - open.frames
   claim @transfer.unread_before(result.at + 1) == @transfer.unread_before(at)
+  claim @transfer.overruled_before(result.at + 1) == @transfer.overruled_before(at + 1)
+  claim @transfer.last_kept(result.at + 1) == result.at
   claim every later in at + 1..=result.at { sample_increases(capture, later) }
 
   count = @packer.add_steady(@runs.size, open.last.label, capture[at..])

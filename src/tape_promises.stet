@@ -2,13 +2,15 @@
 
 import ./digits
 import ./label { Label, label_of }
-import ./numbering
+import ./numbering { Numbering }
 import ./tape {
-  Place, Reading, Tape, Transfer, place_follows, places_are_sorted, reading_is_counted,
+  Place, Reading, Tape, Transfer, are_in_order, neighbors_are_kept, place_follows,
+  places_are_sorted, reading_is_counted, sample_increases, samples_increase,
 }
 import ./timebase { Timebase }
 
-// A label is found at every place where it was read, however often that was.
+// A label is found at every place where it was read, however often that was, unless that reading
+// is listed as overruled.
 pub proof fn no_reading_is_lost(
   timebase: Timebase,
   capture: [Reading],
@@ -17,7 +19,8 @@ pub proof fn no_reading_is_lost(
 ) {
   require at < capture.size
   claim if Tape.new(timebase, capture, max_dropout) returns tape
-      and timebase.rate.from_word(capture[at].word) returns label {
+      and timebase.rate.from_word(capture[at].word) returns label
+      and not tape.overruled.has(at) {
     tape.place_at(capture[at].sample) is some(place)
       and place.label == label
       and place.start == capture[at].sample
@@ -27,7 +30,9 @@ pub proof fn no_reading_is_lost(
 
   if Tape.new(timebase, capture, max_dropout) returns tape
       and timebase.rate.accepts(capture[at].word) {
-    reading_has_place(Transfer { timebase, capture, max_dropout }, tape, at)
+    transfer = Transfer { timebase, capture, max_dropout }
+    word_is_listed(transfer, capture.size, at)
+    if transfer.is_kept(at) { reading_has_place(transfer, tape, at) }
   }
 }
 
@@ -101,13 +106,15 @@ pub proof fn runs_end_just_at_breaks(
 
   if Tape.new(timebase, capture, max_dropout) returns tape {
     transfer = Transfer { timebase, capture, max_dropout }
-    reading_has_place(transfer, tape, at)
-    reading_has_place(transfer, tape, at + 1)
+    reading_is_in_frame(transfer, tape, at)
+    reading_is_in_frame(transfer, tape, at + 1)
     reading_is_counted(transfer, at)
     numbering.numbers_keep_order(rate.rule, rate.next(a).word, b.word)
-    prove transfer.frames_after(at) == rate.frames_between(a, b)
-    prove (transfer.frames_after(at) == 1) == rate.next(a).is_same_time(b)
-    prove timebase.lasts_about(transfer.samples_after(at), 1) == (frame < 2 * gap < 3 * frame)
+    prove transfer.frames_between(at, at + 1) == rate.frames_between(a, b)
+    prove (transfer.frames_between(at, at + 1) == 1) == rate.next(a).is_same_time(b)
+    prove timebase.lasts_about(transfer.sample(at + 1) - transfer.sample(at), 1)
+      == (frame < 2 * gap < 3 * frame)
+    if is_continuous { neighbors_are_kept(transfer, at) }
     unfold transfer.continues(at)
   }
 }
@@ -157,9 +164,10 @@ proof fn place_is_as_read(transfer: Transfer, at: Int, place: Place) {
 }
 
 proof fn reading_has_place(transfer: Transfer, tape: Tape, at: Int) {
-  require transfer.gives(tape), transfer.is_read(at)
+  require transfer.gives(tape), transfer.is_kept(at)
   claim tape.place_at(transfer.capture[at].sample) is some(place)
     and tape.places.has(place)
+    and tape.places.get(transfer.places_before(at)) == place
     and place.label.word == transfer.word(at)
     and place.start == transfer.sample(at)
     and place.run == transfer.breaks_before(at)
@@ -194,4 +202,108 @@ proof fn place_has_reading(transfer: Transfer, index: Int, place: Place) {
   } by {
     if not place.is_estimated { place_is_as_read(transfer, at, place) }
   }
+}
+
+proof fn word_is_listed(transfer: Transfer, count: Int, at: Int) {
+  decreases max(count, 0)
+  claim transfer.unread_before(count).has(at) == (0 <= at < count and not transfer.is_read(at))
+  claim transfer.overruled_before(count).has(at) == (at < count and transfer.is_overruled(at))
+
+  if count > 0 { word_is_listed(transfer, count - 1, at) }
+}
+
+// An overruled reading has no place of its own, but its neighbors' run passes over its sample.
+proof fn reading_is_in_frame(transfer: Transfer, tape: Tape, at: Int) {
+  require transfer.gives(tape), transfer.is_read(at)
+  require samples_increase(transfer.capture, transfer.capture.size)
+  claim tape.place_at(transfer.capture[at].sample) is some(place)
+    and (transfer.is_overruled(at) or place.run == transfer.breaks_before(at))
+  claim transfer.max_dropout > 0 or transfer.is_kept(at)
+
+  if transfer.is_kept(at) {
+    reading_has_place(transfer, tape, at)
+  } else {
+    (last, next) = (transfer.last_kept(at), transfer.next_read(at + 1))
+    misread_is_bridged(transfer, at)
+    reading_has_place(transfer, tape, last)
+    reading_has_place(transfer, tape, next)
+    samples_rise(transfer, last, at)
+    samples_rise(transfer, at, next)
+    places_rise(transfer, last, next)
+    run_has_no_hole(
+      tape.rule,
+      tape.places,
+      transfer.places_before(last),
+      transfer.places_before(next),
+      transfer.sample(at),
+    )
+  }
+}
+
+proof fn misread_is_bridged(transfer: Transfer, at: Int) {
+  spec last = transfer.last_kept(at)
+  spec next = transfer.next_read(at + 1)
+
+  require transfer.is_overruled(at)
+
+  claim transfer.max_dropout > 0, last < at < next, transfer.is_kept(last), transfer.is_kept(next)
+  claim transfer.breaks_before(last) == transfer.breaks_before(next)
+
+  unfold transfer.is_misread_after(last, at)
+  last_kept_is_last(transfer, at)
+  next_read_is_next(transfer, at + 1)
+  reading_is_counted(transfer, at)
+  unfold transfer.is_misread_after(last, next)
+  reading_is_counted(transfer, last)
+  unfold transfer.continues(last)
+}
+
+proof fn last_kept_is_last(transfer: Transfer, at: Int) {
+  spec last = transfer.last_kept(at)
+
+  require last >= 0, at <= transfer.capture.size
+  decreases max(at, 0)
+
+  claim last < at, transfer.is_kept(last), transfer.next_kept(last + 1) == transfer.next_kept(at)
+  claim transfer.breaks_before(last + 1) == transfer.breaks_before(at)
+
+  reading_is_counted(transfer, at - 1)
+  if not transfer.is_kept(at - 1) { last_kept_is_last(transfer, at - 1) }
+}
+
+proof fn next_read_is_next(transfer: Transfer, at: Int) {
+  spec next = transfer.next_read(at)
+
+  require at >= 0, next < transfer.capture.size
+  decreases max(transfer.capture.size - at, 0)
+
+  claim at <= next, transfer.is_read(next), transfer.last_kept(next) == transfer.last_kept(at)
+  claim transfer.next_kept(next) == transfer.next_kept(at)
+  claim transfer.breaks_before(next) == transfer.breaks_before(at)
+
+  reading_is_counted(transfer, at)
+  if not transfer.is_read(at) { next_read_is_next(transfer, at + 1) }
+}
+
+proof fn samples_rise(transfer: Transfer, from: Int, to: Int) {
+  require samples_increase(transfer.capture, transfer.capture.size)
+  require 0 <= from < to < transfer.capture.size
+  decreases to
+  claim transfer.sample(from) < transfer.sample(to)
+
+  unfold sample_increases(transfer.capture, to)
+  if from < to - 1 { samples_rise(transfer, from, to - 1) }
+}
+
+// A sample between two places is in some frame, unless a run ends between them.
+proof fn run_has_no_hole(rule: Numbering, places: [Place], from: Int, to: Int, sample: Int) {
+  require are_in_order(rule, places), 0 <= from <= to < places.size
+  decreases to
+  claim places[from].run <= places[to].run
+  claim if places[from].run == places[to].run and places[from].start <= sample < places[to].end {
+    any place in places { place.start <= sample < place.end }
+  }
+
+  place_follows(rule, places, to)
+  if from < to { run_has_no_hole(rule, places, from, to - 1, sample) }
 }

@@ -5,11 +5,12 @@ part of tape
 // The arguments of `Tape.new`. Each `at` below is a position in the capture.
 pub spec data Transfer { timebase: Timebase, capture: List<Reading>, max_dropout: Size }
 
-// Whether a tape has every place that the readings give, and no other.
+// Whether a tape has every place that the kept readings give, and no other.
 pub spec fn Transfer.gives(self, tape: Tape) -> Bool {
   tape.places.size == @places_before(@capture.size)
     and @explains(tape.places)
     and tape.rejected == @unread_before(@capture.size)
+    and tape.overruled == @overruled_before(@capture.size)
     and tape.rule == @rule()
 }
 
@@ -33,25 +34,33 @@ internal spec fn Transfer.is_place(self, at: Int, step: Int, place: Place) -> Bo
     and place.is_estimated == (step > 0)
 }
 
-// Whether a reading's run goes on to the next label that was read. It does if that's no more than a
-// dropout later, and the samples agree on how many frames that is.
+// Whether a reading's run goes on to the next one that's kept.
 internal spec fn Transfer.continues(self, at: Int) -> Bool {
   opaque
 
   claim if result { @frames_after(at) > 0 }
 
-  @next_read(at + 1) < @capture.size
-    and 1 <= @frames_after(at) <= @max_dropout + 1
-    and @timebase.lasts_about(@samples_after(at), @frames_after(at))
+  @next_kept(at + 1) < @capture.size and @carries_on(at, @next_kept(at + 1))
 }
 
-// How far it is to the next label that was read, by the labels and by the samples.
+// Whether a later reading would carry on an earlier one's run. It would if it's no more than a
+// dropout later, and the samples agree on how many frames that is.
+internal spec fn Transfer.carries_on(self, from: Int, to: Int) -> Bool {
+  frames = @frames_between(from, to)
+  1 <= frames <= @max_dropout + 1 and @timebase.lasts_about(@sample(to) - @sample(from), frames)
+}
+
+internal spec fn Transfer.frames_between(self, from: Int, to: Int) -> Int {
+  @rule().in_day(@rule().number(@word(to)) - @rule().number(@word(from)))
+}
+
+// How far it is to the next reading that's kept, by the labels and by the samples.
 internal spec fn Transfer.frames_after(self, at: Int) -> Int {
-  @rule().in_day(@rule().number(@word(@next_read(at + 1))) - @rule().number(@word(at)))
+  @frames_between(at, @next_kept(at + 1))
 }
 
 internal spec fn Transfer.samples_after(self, at: Int) -> Int {
-  @sample(@next_read(at + 1)) - @sample(at)
+  @sample(@next_kept(at + 1)) - @sample(at)
 }
 
 // A dropout's frames are spread evenly.
@@ -69,12 +78,12 @@ spec fn share(total: Int, part: Int, parts: Int) -> Int {
 }
 
 spec fn Transfer.end_of_run(self, at: Int) -> Int {
-  min(@sample(at) + @timebase.frame_length(), @sample(@next_read(at + 1)))
+  min(@sample(at) + @timebase.frame_length(), @sample(@next_kept(at + 1)))
 }
 
 // A reading's own frame, and those of any dropout after it.
 internal spec fn Transfer.frames_of(self, at: Int) -> Int {
-  if not @is_read(at) { 0 } else if @continues(at) { @frames_after(at) } else { 1 }
+  if not @is_kept(at) { 0 } else if @continues(at) { @frames_after(at) } else { 1 }
 }
 
 internal spec fn Transfer.places_before(self, at: Int) -> Int {
@@ -93,17 +102,66 @@ internal spec fn Transfer.breaks_before(self, at: Int) -> Int {
   if at <= 0 {
     0
   } else {
-    @breaks_before(at - 1) + Int(@is_read(at - 1) and not @continues(at - 1))
+    @breaks_before(at - 1) + Int(@is_kept(at - 1) and not @continues(at - 1))
   }
 }
 
-spec fn Transfer.unread_before(self, at: Int) -> [Int] {
+internal spec fn Transfer.unread_before(self, at: Int) -> [Int] {
   opaque
 
   claim at > 0 or result.size == 0
 
   if at <= 0 { return [] }
   if @is_read(at - 1) { @unread_before(at - 1) } else { @unread_before(at - 1) + [at - 1] }
+}
+
+internal spec fn Transfer.overruled_before(self, at: Int) -> [Int] {
+  opaque
+
+  claim at > 0 or result.size == 0
+
+  if at <= 0 { return [] }
+  earlier = @overruled_before(at - 1)
+  if @is_overruled(at - 1) { earlier + [at - 1] } else { earlier }
+}
+
+internal spec fn Transfer.is_kept(self, at: Int) -> Bool { @is_read(at) and not @is_overruled(at) }
+
+internal spec fn Transfer.is_overruled(self, at: Int) -> Bool {
+  @is_read(at) and @is_misread_after(@last_kept(at), at)
+}
+
+// Whether a reading is a lone misread, if `last` is the last one that was kept before it.
+internal spec fn Transfer.is_misread_after(self, last: Int, at: Int) -> Bool {
+  opaque
+  next = @next_read(at + 1)
+  @max_dropout >= 1
+    and last >= 0
+    and not @carries_on(last, at)
+    and next < @capture.size
+    and not @carries_on(at, next)
+    and @carries_on(last, next)
+}
+
+// The last reading before here that's kept, or else -1.
+internal spec fn Transfer.last_kept(self, at: Int) -> Int {
+  opaque
+
+  claim at > 0 or result == -1
+
+  if at <= 0 { return -1 }
+  last = @last_kept(at - 1)
+  if @is_read(at - 1) and not @is_misread_after(last, at - 1) { at - 1 } else { last }
+}
+
+// The first reading from here on that's kept, or else the end of the capture.
+internal spec fn Transfer.next_kept(self, at: Int) -> Int {
+  opaque
+
+  decreases max(@capture.size - at, 0)
+  claim if at >= @capture.size or @is_kept(at) { result == at }
+
+  if at >= @capture.size or @is_kept(at) { at } else { @next_kept(at + 1) }
 }
 
 // The first reading from here on that's a label, or else the end of the capture.
@@ -135,7 +193,7 @@ pub spec fn samples_increase(capture: [Reading], count: Int) -> Bool {
   every at in 0..min(count, capture.size) { sample_increases(capture, at) }
 }
 
-spec fn sample_increases(capture: [Reading], at: Int) -> Bool {
+internal spec fn sample_increases(capture: [Reading], at: Int) -> Bool {
   opaque
   0 <= at < capture.size
     and -max_sample <= capture[at].sample <= max_sample

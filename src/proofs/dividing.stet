@@ -3,7 +3,10 @@
 part of tape
 
 spec fn Divider.keeps(self, was: Divider) -> Bool {
-  identical(@transfer, was.transfer) and @rejected == was.rejected
+  identical(@transfer, was.transfer)
+    and @rejected == was.rejected
+    and @overruled == was.overruled
+    and @suspect == was.suspect
 }
 
 // Whether all that comes before a step of a reading has been added.
@@ -34,20 +37,44 @@ spec fn Divider.awaits(self, first: Frame, frames: Int, next: Frame) -> Bool {
 
 spec fn Divider.is_open(self, open: OpenRun) -> Bool {
   @transfer.reads(open.at, open.last)
+    and @transfer.is_kept(open.at)
     and @is_before(open.at, 0)
     and @awaits(open.first, open.frames, open.last)
 }
 
-// Whether no label was read between the open run and a position.
+// Whether every word before a position has been dealt with, apart from any suspect.
 spec fn Divider.has_reached(self, latest: OpenRun?, at: Int) -> Bool {
-  open = latest else return @has_ended(at) and @runs.is_empty()
-  after = open.at + 1
+  suspect = @suspect else return @has_settled(latest, at)
+  open = latest else return false
+  @has_settled(open, suspect.at)
+    and @transfer.reads(suspect.at, suspect.frame)
+    and open.last.start < suspect.frame.start
+    and not @transfer.carries_on(open.at, suspect.at)
+    and @transfer.keeps_none_between(suspect.at, at)
+    and @transfer.next_read(suspect.at + 1) == @transfer.next_read(at)
+    and @transfer.overruled_before(suspect.at + 1) == @transfer.overruled_before(at)
+}
+
+// Whether each word between the open run and a position is known to be left out.
+spec fn Divider.has_settled(self, latest: OpenRun?, at: Int) -> Bool {
+  if @overruled != @transfer.overruled_before(at) { return false }
+  open = latest else return @has_ended(at) and @runs.is_empty() and @transfer.last_kept(at) == -1
   @is_open(open)
-    and after <= at
-    and open.last.start <= @transfer.sample(at - 1)
-    and @transfer.next_read(after) == @transfer.next_read(at)
-    and @transfer.places_before(after) == @transfer.places_before(at)
-    and @transfer.breaks_before(after) == @transfer.breaks_before(at)
+    and @transfer.last_kept(at) == open.at
+    and @transfer.keeps_none_between(open.at, at)
+}
+
+spec fn Transfer.keeps_none_between(self, from: Int, to: Int) -> Bool {
+  from < to
+    and @sample(from) <= @sample(to - 1)
+    and @last_kept(from + 1) == @last_kept(to)
+    and @next_kept(from + 1) == @next_kept(to)
+    and @places_before(from + 1) == @places_before(to)
+    and @breaks_before(from + 1) == @breaks_before(to)
+}
+
+spec fn Transfer.comes_next(self, at: Int, frame: Frame) -> Bool {
+  @reads(at, frame) and (at == 0 or @sample(at - 1) < frame.start)
 }
 
 spec fn Transfer.reads(self, at: Int, frame: Frame) -> Bool {
@@ -66,7 +93,8 @@ spec fn Transfer.is_frame(self, at: Int, step: Int, frame: Frame) -> Bool {
 // Whether a run goes on from one reading to the next, which is so many frames later.
 spec fn Transfer.joins(self, at: Int, last: Frame, frames: Int, next: Frame) -> Bool {
   @reads(at, last)
-    and @reads(@next_read(at + 1), next)
+    and @is_kept(at)
+    and @reads(@next_kept(at + 1), next)
     and @continues(at)
     and frames == @frames_after(at)
 }
@@ -75,12 +103,28 @@ internal proof fn reading_is_counted(transfer: Transfer, at: Int) {
   require 0 <= at < transfer.capture.size
 
   spec is_read = transfer.is_read(at)
+  spec is_kept = transfer.is_kept(at)
+  spec overruled = transfer.overruled_before(at)
   spec unread = transfer.unread_before(at)
   claim transfer.places_before(at + 1) == transfer.places_before(at) + transfer.frames_of(at)
   claim transfer.breaks_before(at + 1)
-    == transfer.breaks_before(at) + Int(is_read and not transfer.continues(at))
+    == transfer.breaks_before(at) + Int(is_kept and not transfer.continues(at))
   claim transfer.unread_before(at + 1) == if is_read { unread } else { unread + [at] }
   claim is_read or transfer.next_read(at) == transfer.next_read(at + 1)
+  claim transfer.overruled_before(at + 1)
+    == if transfer.is_overruled(at) { overruled + [at] } else { overruled }
+  claim transfer.last_kept(at + 1) == if is_kept { at } else { transfer.last_kept(at) }
+  claim is_kept or transfer.next_kept(at) == transfer.next_kept(at + 1)
+}
+
+// The first is kept because the second continues it, and so the second continues the last kept one.
+internal proof fn neighbors_are_kept(transfer: Transfer, at: Int) {
+  require transfer.is_read(at), transfer.is_read(at + 1), transfer.carries_on(at, at + 1)
+  claim transfer.is_kept(at), transfer.is_kept(at + 1)
+
+  unfold transfer.is_misread_after(transfer.last_kept(at), at)
+  reading_is_counted(transfer, at)
+  unfold transfer.is_misread_after(at, at + 1)
 }
 
 proof fn place_is_explained(transfer: Transfer, at: Int, step: Int, place: Place) {
@@ -144,6 +188,7 @@ proof fn frame_is_bridged(
 
 proof fn run_is_ended(transfer: Transfer, at: Int, last: Frame, place: Place) {
   require transfer.reads(at, last),
+    transfer.is_kept(at),
     not transfer.continues(at),
     place == last.until(place.end, place.run)
   require place.run == transfer.breaks_before(at), place.end == transfer.end_of_run(at)
@@ -174,10 +219,10 @@ proof fn steady_frame_continues(
   require 0 <= from <= at < capture.size - 1,
     transfer.capture == capture,
     steady.suits(transfer.timebase)
-  require transfer.is_read(at), steady.is_steady(capture[from..], at - from)
+  require transfer.is_kept(at), steady.is_steady(capture[from..], at - from)
 
   spec rule = transfer.rule()
-  claim transfer.is_read(at + 1), transfer.continues(at), transfer.frames_after(at) == 1
+  claim transfer.is_kept(at + 1), transfer.continues(at), transfer.frames_after(at) == 1
   claim transfer.sample(at) < transfer.sample(at + 1) <= max_sample
   claim rule.number(transfer.word(at + 1)) == rule.in_day(rule.number(transfer.word(at)) + 1)
 
@@ -186,9 +231,10 @@ proof fn steady_frame_continues(
   timebase.lengths_between_are_about(
     transfer.timebase,
     steady.shortest,
-    transfer.samples_after(at),
+    transfer.sample(at + 1) - transfer.sample(at),
     steady.longest,
   )
+  neighbors_are_kept(transfer, at)
 }
 
 proof fn stretch_is_counted(
@@ -203,20 +249,24 @@ proof fn stretch_is_counted(
   require 0 <= from <= to < capture.size,
     transfer.capture == capture,
     steady.suits(transfer.timebase)
-  require transfer.is_read(from), -max_sample <= transfer.sample(from) <= max_sample
+  require transfer.is_kept(from), -max_sample <= transfer.sample(from) <= max_sample
   require every at in 0..count { steady.is_steady(capture[from..], at) }
   decreases count
 
-  claim transfer.is_read(to), -max_sample <= transfer.sample(to) <= max_sample
+  claim transfer.is_kept(to), -max_sample <= transfer.sample(to) <= max_sample
   claim transfer.places_before(to) == transfer.places_before(from) + count
   claim transfer.breaks_before(to) == transfer.breaks_before(from)
   claim transfer.unread_before(to + 1) == transfer.unread_before(from)
+  claim transfer.overruled_before(to + 1) == transfer.overruled_before(from + 1)
+  claim transfer.last_kept(to + 1) == to
   claim every at in from + 1..=to { sample_increases(capture, at) }
 
   if count > 0 {
     stretch_is_counted(transfer, steady, capture, from, count - 1)
     steady_frame_continues(transfer, steady, capture, from, to - 1)
   }
+
+  reading_is_counted(transfer, to)
 }
 
 proof fn steady_place_is_explained(
@@ -232,7 +282,7 @@ proof fn steady_place_is_explained(
   require 0 <= from <= at < capture.size - 1,
     transfer.capture == capture,
     steady.suits(transfer.timebase)
-  require transfer.is_read(from),
+  require transfer.is_kept(from),
     -max_sample <= transfer.sample(from) <= max_sample,
     run == transfer.breaks_before(from)
   require every each in 0..=frame { steady.is_steady(capture[from..], each) }
