@@ -3,7 +3,8 @@
 // A tape is never quite at its nominal speed, so each frame keeps the sample at which it was read.
 // That usually takes one byte, since a frame is about as long as its neighbors.
 
-part dividing, packing, steady, transfer, proofs/dividing, proofs/packing, proofs/searching
+part dividing, packing, steady, transfer
+part proofs/dividing, proofs/packing, proofs/searching, proofs/transfer
 
 import ./dial { Dial }
 import ./digits { Digits }

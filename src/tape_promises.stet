@@ -4,8 +4,9 @@ import ./digits
 import ./label { Label, label_of }
 import ./numbering { Numbering }
 import ./tape {
-  Place, Reading, Tape, Transfer, are_in_order, neighbors_are_kept, place_follows,
-  places_are_sorted, reading_is_counted, sample_increases, samples_increase,
+  Place, Reading, Tape, Transfer, are_in_order, misread_is_bridged, neighbors_are_kept,
+  place_follows, places_are_sorted, reading_is_counted, samples_increase, samples_rise,
+  unread_words_are_passed, word_is_listed,
 }
 import ./timebase { Timebase }
 
@@ -33,6 +34,80 @@ pub proof fn no_reading_is_lost(
     transfer = Transfer { timebase, capture, max_dropout }
     word_is_listed(transfer, capture.size, at)
     if transfer.is_kept(at) { reading_has_place(transfer, tape, at) }
+  }
+}
+
+// Each word of a capture is just one of these: rejected, overruled, or found where it was read.
+pub proof fn no_word_vanishes(timebase: Timebase, capture: [Reading], max_dropout: Size, at: Size) {
+  require at < capture.size
+  claim if Tape.new(timebase, capture, max_dropout) returns tape {
+    is_found = tape.place_at(capture[at].sample) is some(place)
+      and place.start == capture[at].sample
+      and not place.is_estimated
+    Int(tape.rejected.has(at)) + Int(tape.overruled.has(at)) + Int(is_found) == 1
+  }
+
+  if Tape.new(timebase, capture, max_dropout) returns tape {
+    transfer = Transfer { timebase, capture, max_dropout }
+    word_is_listed(transfer, capture.size, at)
+    if transfer.is_kept(at) {
+      reading_has_place(transfer, tape, at)
+    } else {
+      word_has_no_place(transfer, tape, at)
+    }
+  }
+}
+
+// If a reading continues the one before it, whatever rejected words lie between them, neither is
+// overruled. So a retake of two frames keeps its places.
+pub proof fn a_retake_is_never_overruled(
+  timebase: Timebase,
+  capture: [Reading],
+  max_dropout: Size,
+  first: Size,
+  second: Size,
+  a: Label,
+  b: Label,
+) {
+  spec rate = timebase.rate
+
+  require first < second < capture.size, rate.accepts(a.word), rate.accepts(b.word)
+  require a.word == capture[first].word, b.word == capture[second].word
+  require every at in first + 1..second { not rate.accepts(capture[at].word) }
+
+  spec frames = rate.frames_between(a, b)
+  spec frame = timebase.sample_rate * rate.seconds
+  spec gap = (capture[second].sample - capture[first].sample) * rate.frames
+  spec continues = 1 <= frames <= max_dropout + 1 and -frame < 2 * (gap - frames * frame) < frame
+  claim if continues and Tape.new(timebase, capture, max_dropout) returns tape {
+    not tape.overruled.has(first) and not tape.overruled.has(second)
+  }
+
+  if continues {
+    transfer = Transfer { timebase, capture, max_dropout }
+    prove transfer.carries_on(first, second)
+    unread_words_are_passed(transfer, first + 1, second)
+    neighbors_are_kept(transfer, first)
+    word_is_listed(transfer, capture.size, first)
+    word_is_listed(transfer, capture.size, second)
+  }
+}
+
+// A reading is only overruled if dropouts are allowed, and never leaves a hole in the tape.
+pub proof fn a_misread_leaves_no_hole(
+  timebase: Timebase,
+  capture: [Reading],
+  max_dropout: Size,
+  at: Size,
+) {
+  claim if Tape.new(timebase, capture, max_dropout) returns tape and tape.overruled.has(at) {
+    max_dropout > 0 and at < capture.size and tape.place_at(capture[at].sample) is not none
+  }
+
+  if Tape.new(timebase, capture, max_dropout) returns tape and tape.overruled.has(at) {
+    transfer = Transfer { timebase, capture, max_dropout }
+    word_is_listed(transfer, capture.size, at)
+    reading_is_in_frame(transfer, tape, at)
   }
 }
 
@@ -204,12 +279,33 @@ proof fn place_has_reading(transfer: Transfer, index: Int, place: Place) {
   }
 }
 
-proof fn word_is_listed(transfer: Transfer, count: Int, at: Int) {
-  decreases max(count, 0)
-  claim transfer.unread_before(count).has(at) == (0 <= at < count and not transfer.is_read(at))
-  claim transfer.overruled_before(count).has(at) == (at < count and transfer.is_overruled(at))
+// Only a kept reading has a place that was read, and no two words share a sample.
+proof fn word_has_no_place(transfer: Transfer, tape: Tape, at: Int) {
+  require transfer.gives(tape), 0 <= at < transfer.capture.size, not transfer.is_kept(at)
+  require samples_increase(transfer.capture, transfer.capture.size)
+  claim every place in tape.places { place.is_estimated or place.start != transfer.sample(at) }
 
-  if count > 0 { word_is_listed(transfer, count - 1, at) }
+  prove every index, place in tape.places {
+    place.is_estimated or place.start != transfer.sample(at)
+  } by {
+    place_is_elsewhere(transfer, index, place, at)
+  }
+}
+
+proof fn place_is_elsewhere(transfer: Transfer, index: Int, place: Place, at: Int) {
+  require transfer.has_place(index, place),
+    0 <= at < transfer.capture.size,
+    not transfer.is_kept(at)
+  require samples_increase(transfer.capture, transfer.capture.size)
+  claim place.is_estimated or place.start != transfer.sample(at)
+
+  prove every other in 0..transfer.capture.size {
+    if transfer.is_place(other, index - transfer.places_before(other), place) {
+      place.is_estimated or place.start != transfer.sample(at)
+    }
+  } by {
+    if other != at { samples_rise(transfer, min(at, other), max(at, other)) }
+  }
 }
 
 // An overruled reading has no place of its own, but its neighbors' run passes over its sample.
@@ -238,61 +334,6 @@ proof fn reading_is_in_frame(transfer: Transfer, tape: Tape, at: Int) {
       transfer.sample(at),
     )
   }
-}
-
-proof fn misread_is_bridged(transfer: Transfer, at: Int) {
-  spec last = transfer.last_kept(at)
-  spec next = transfer.next_read(at + 1)
-
-  require transfer.is_overruled(at)
-
-  claim transfer.max_dropout > 0, last < at < next, transfer.is_kept(last), transfer.is_kept(next)
-  claim transfer.breaks_before(last) == transfer.breaks_before(next)
-
-  unfold transfer.is_misread_after(last, at)
-  last_kept_is_last(transfer, at)
-  next_read_is_next(transfer, at + 1)
-  reading_is_counted(transfer, at)
-  unfold transfer.is_misread_after(last, next)
-  reading_is_counted(transfer, last)
-  unfold transfer.continues(last)
-}
-
-proof fn last_kept_is_last(transfer: Transfer, at: Int) {
-  spec last = transfer.last_kept(at)
-
-  require last >= 0, at <= transfer.capture.size
-  decreases max(at, 0)
-
-  claim last < at, transfer.is_kept(last), transfer.next_kept(last + 1) == transfer.next_kept(at)
-  claim transfer.breaks_before(last + 1) == transfer.breaks_before(at)
-
-  reading_is_counted(transfer, at - 1)
-  if not transfer.is_kept(at - 1) { last_kept_is_last(transfer, at - 1) }
-}
-
-proof fn next_read_is_next(transfer: Transfer, at: Int) {
-  spec next = transfer.next_read(at)
-
-  require at >= 0, next < transfer.capture.size
-  decreases max(transfer.capture.size - at, 0)
-
-  claim at <= next, transfer.is_read(next), transfer.last_kept(next) == transfer.last_kept(at)
-  claim transfer.next_kept(next) == transfer.next_kept(at)
-  claim transfer.breaks_before(next) == transfer.breaks_before(at)
-
-  reading_is_counted(transfer, at)
-  if not transfer.is_read(at) { next_read_is_next(transfer, at + 1) }
-}
-
-proof fn samples_rise(transfer: Transfer, from: Int, to: Int) {
-  require samples_increase(transfer.capture, transfer.capture.size)
-  require 0 <= from < to < transfer.capture.size
-  decreases to
-  claim transfer.sample(from) < transfer.sample(to)
-
-  unfold sample_increases(transfer.capture, to)
-  if from < to - 1 { samples_rise(transfer, from, to - 1) }
 }
 
 // A sample between two places is in some frame, unless a run ends between them.

@@ -193,7 +193,7 @@ pub spec fn samples_increase(capture: [Reading], count: Int) -> Bool {
   every at in 0..min(count, capture.size) { sample_increases(capture, at) }
 }
 
-internal spec fn sample_increases(capture: [Reading], at: Int) -> Bool {
+spec fn sample_increases(capture: [Reading], at: Int) -> Bool {
   opaque
   0 <= at < capture.size
     and -max_sample <= capture[at].sample <= max_sample

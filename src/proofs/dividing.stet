@@ -117,16 +117,6 @@ internal proof fn reading_is_counted(transfer: Transfer, at: Int) {
   claim is_kept or transfer.next_kept(at) == transfer.next_kept(at + 1)
 }
 
-// The first is kept because the second continues it, and so the second continues the last kept one.
-internal proof fn neighbors_are_kept(transfer: Transfer, at: Int) {
-  require transfer.is_read(at), transfer.is_read(at + 1), transfer.carries_on(at, at + 1)
-  claim transfer.is_kept(at), transfer.is_kept(at + 1)
-
-  unfold transfer.is_misread_after(transfer.last_kept(at), at)
-  reading_is_counted(transfer, at)
-  unfold transfer.is_misread_after(at, at + 1)
-}
-
 proof fn place_is_explained(transfer: Transfer, at: Int, step: Int, place: Place) {
   require 0 <= at < transfer.capture.size, transfer.is_place(at, step, place)
   claim transfer.has_place(transfer.places_before(at) + step, place)
