@@ -86,5 +86,10 @@ fn main() {
 
   time_tape("mostly dropouts", timebase, i => Reading { word: words[4 * i], sample: 4 * 1920 * i })
   time_tape("backward", timebase, i => Reading { word: words[frames - i], sample: 1920 * i })
+  time_tape("half misread", timebase, i => Reading {
+    word: words[i + i % 2 * (i + 100)],
+    sample: 1920 * i,
+  })
+
   time_tiny(timebase)
 }

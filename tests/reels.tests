@@ -113,6 +113,41 @@ test "generated reels" (choice: u8, condition: Condition, frames: Frames, most: 
   compare(timebase, record(timebase, condition.faults, frames, edit rng), max_dropout: most % 14)
 }
 
+test "a reel maps as it would with its overruled readings left out" {
+  timebase = timebase_for(each(0..timebase_count))
+  var rng = random.new(2)
+  capture = record(timebase, Faults { misread_every: 5, flags_every: 20 }, 1500, edit rng)
+  tape = Tape.new(timebase, capture, max_dropout: 10)
+  expect not tape.overruled.is_empty()
+
+  var cleaned = copy capture
+  for at in reverse tape.overruled { _ = cleaned.remove(at) }
+
+  clean = Tape.new(timebase, cleaned, max_dropout: 10)
+  expect clean.overruled.is_empty() and clean.runs == tape.runs
+  for reading in capture {
+    expect tape.place_at(reading.sample) == clean.place_at(reading.sample)
+  }
+}
+
+test "a half-hour reel of three takes has three runs, though one word in 500 is misread" {
+  (rate, take_frames) = (fps_29_97_drop, 18_000)
+  labels = List.filled_by(take_frames, i => rate.from_frame_number(100_000 + i))
+  var rng = random.new(3), capture = List<Reading>()
+  for at in 0..3 * take_frames {
+    misread = if at % 500 == 250 { u64(1) << rng.below(40) } else { 0 }
+    capture.push(Reading { word: labels[at % take_frames].word ^ misread, sample: 1603 * at })
+  }
+
+  tape = Tape.new(Timebase.new(rate, 48_000), capture, max_dropout: 10)
+  expect tape.runs.map(run => run.frames) == [take_frames; 3]
+  expect tape.overruled.size > 0 and tape.overruled.size + tape.rejected.size == capture.size / 500
+  for i, label in labels {
+    expect tape.places_of(label).map(place => place.start)
+      == [0, 1, 2].map(run => 1603 * (run * take_frames + i))
+  }
+}
+
 test "a bad sample is found wherever it is in a steady stretch" {
   var capture =
     List.filled_by(100, i => Reading { word: fps_25.from_frame_number(i).word, sample: 1920 * i })
