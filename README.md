@@ -55,6 +55,7 @@ To add two words, each digit is first raised by 16 less its radix, so that one b
 | `timebase.sample_of(label, origin)`, `label_at(sample, origin)` | Convert at the nominal speed, with `origin` at sample 0. For samples since midnight, pass `rate.midnight()`. A label before the origin counts as the next day's. |
 | `timebase.start_of_frame(n)`, `frame_at(sample)` | The same for counts of frames, which may be negative. |
 | `Tape.new(timebase, capture, max_dropout)` | Divides a capture into `tape.runs`. It fails unless the samples increase. |
+| `tape.rejected`, `tape.overruled` | The positions in the capture of the words that weren't labels, and of the lone misreads. |
 | `tape.places_of(label)`, `place_at(sample)` | Every place where a label occurs, and the frame at a sample. |
 
 Arithmetic wraps at midnight and keeps the label's flags. If a label came from another rate, ask `rate.has(label)` first. A rate that skips nothing doesn't have one that's marked as drop frame, so to count its digits as plain ones, clear that with `label.with_flag(:drop_frame, false)`.
@@ -64,6 +65,13 @@ Arithmetic wraps at midnight and keeps the label's flags. If a label came from a
 A rate that skips labels accepts unmarked ones, since people type `:` for `;`, and a reader may lose the flag. So beware of a cue that really was non-drop. It's counted as drop frame, and at 29.97 it lands 3.6 seconds early for each hour since the origin. It's only refused if its digits are a skipped label's.
 
 A reading continues a run if it has the next label and comes one frame later, to within half a frame. Each frame keeps the sample at which it was read, so a tape that plays a little fast or slow doesn't drift. A word that isn't a label at the tape's rate counts as unread, and is listed in `tape.rejected`. Any unread frame ends a run, unless you pass `max_dropout`. Then up to that many in a row are filled in where the labels and the samples agree on the gap, and their places say `is_estimated`. Each takes time and memory, so pass the longest dropout that you'd trust, and not a huge number.
+
+### Misreads
+A misread word may still be a valid label. If `max_dropout` is 1 or more, a lone one is *overruled*. That's a reading that doesn't continue the last one that was kept, when the next reading continues that kept one and not this one. Rejected words are passed over, and flags play no part.
+
+The tape is mapped as if the overruled readings weren't there. So a frame that's filled in says `is_estimated`, counts toward `max_dropout`, and takes neither its sample nor its flags from the misread. `tape.overruled` gives their positions in the capture, in order, so that you can check them. A bad sample fails the capture even on a misread.
+
+The rule has limits. Two misreads in a row are believed, as is one at either end of a take, or in a dropout that's too long to fill in. A real insert of one frame can't be told from a misread, so it's overruled. A retake of two frames or more keeps its places.
 
 ### Tape that's off speed
 A dropout is measured at the rate's own speed, and the readings on each side of it have to agree with that to within half a frame. So whatever `max_dropout` is, a tape whose frames are p% too long or short only fills in a dropout of n frames if (n + 1) × p is under 50. That's up to 123 frames at 0.4%, 48 at 1%, and 15 at 3%. A longer one ends the run.
@@ -86,7 +94,7 @@ These times are from one core of a Xeon server. bench/batch.stet processes 1,000
 | 5 million `place_at` | 70 ms |
 | For each reading: `from_word`, `add`, `subtract`, `next`, `previous`, `sample_of` and `label_at` | 550 ms |
 
-Its peak memory is 84 MB. Such a tape takes under 2 bytes a frame, since it keeps only how each frame's length differs from its neighbors'. Where the flags keep changing, or the lengths vary by more than about 60 samples either way, it takes about ten times that. Each run adds about 120 bytes.
+Its peak memory is 77 MB. Such a tape takes under 2 bytes a frame, since it keeps only how each frame's length differs from its neighbors'. Where the flags keep changing, or the lengths vary by more than about 60 samples either way, it takes about ten times that. Each run adds about 120 bytes.
 
 bench/main.stet runs each job on a whole day at 29.97 frames a second, which is 2,589,408 labels:
 
@@ -119,8 +127,11 @@ The proofs hold for every rate, rule of skipped labels, sample rate and capture 
 - `sample_of` rounds in the same way, once, for the frames from the origin to the label. `label_at` leads from that sample back to the label's digits, with the origin's flags.
 
 **Proved of tapes:**
-- `Tape.new` accepts just the captures whose samples increase and are within 2^61 of zero, and otherwise names the first bad one. Its runs, places and rejected readings are just those that the plain rule in src/transfer.stet gives, dropouts included.
-- `places_of` returns every place of a label, in order, and no other. Each reading of a label has its place, at the sample where it was read, and a place that isn't marked as estimated was really read.
+- `Tape.new` accepts just the captures whose samples increase and are within 2^61 of zero, and otherwise names the first bad one. Its runs, its places and its lists of rejected and overruled readings are just those that the plain rule in src/transfer.stet gives, dropouts and misreads included.
+- `places_of` returns every place of a label, in order, and no other. Each reading of a label that isn't overruled has its place, at the sample where it was read, and a place that isn't marked as estimated was really read.
+- Each word of a capture is just one of these: rejected, overruled, or found as a read place at its own sample.
+- When a reading continues the one before it, neither is overruled, even with rejected words or a dropout between them.
+- Nothing is overruled without `max_dropout`, and an overruled reading's sample is still in some frame.
 - `place_at` returns the frame that a sample is in, or none if there isn't one.
 - Within a run, each frame has the next label and starts where the last one ends. A reading that has the next label, and comes a frame later to within half a frame, never starts a new run. Without `max_dropout`, a reading of any other label or at any other time does.
 - All three calls come to an end. That covers the loop that `stet add` says may not terminate.
