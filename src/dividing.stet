@@ -43,7 +43,6 @@ fn Divider.divide(edit self, timebase: Timebase, capture: [Reading]) fails Inval
     invariant @has_reached(latest, at), @rejected == @transfer.unread_before(at)
     decreases capture.size - at
 
-    proof unfold sample_increases(capture, at)
     start = Sample.of(capture[at].sample) else fail :out_of_range(at)
     if at > 0 and start <= capture[at - 1].sample { fail :out_of_order(at) }
     proof reading_is_counted(@transfer, at)
@@ -79,7 +78,6 @@ fn Divider.follow(
   claim @has_reached(result, at + 1), @suspect is not none or result.at == at
 
   proof reading_is_counted(@transfer, at)
-  proof unfold @transfer.is_misread_after(@transfer.last_kept(at), at)
   unsettled = latest else return OpenRun { first: next, last: next, at: proof_only(at) }
   open = @settle(timebase, unsettled, next, proof_only(at))
   frames = @frames_to(timebase, open.last, next) else {

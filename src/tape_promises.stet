@@ -85,7 +85,6 @@ pub proof fn a_retake_is_never_overruled(
 
   if continues {
     transfer = Transfer { timebase, capture, max_dropout }
-    prove transfer.carries_on(first, second)
     unread_words_are_passed(transfer, first + 1, second)
     neighbors_are_kept(transfer, first)
     word_is_listed(transfer, capture.size, first)
@@ -325,7 +324,6 @@ proof fn reading_is_in_frame(transfer: Transfer, tape: Tape, at: Int) {
     reading_has_place(transfer, tape, next)
     samples_rise(transfer, last, at)
     samples_rise(transfer, at, next)
-    places_rise(transfer, last, next)
     run_has_no_hole(
       tape.rule,
       tape.places,
@@ -345,6 +343,5 @@ proof fn run_has_no_hole(rule: Numbering, places: [Place], from: Int, to: Int, s
     any place in places { place.start <= sample < place.end }
   }
 
-  place_follows(rule, places, to)
   if from < to { run_has_no_hole(rule, places, from, to - 1, sample) }
 }

@@ -255,8 +255,6 @@ proof fn stretch_is_counted(
     stretch_is_counted(transfer, steady, capture, from, count - 1)
     steady_frame_continues(transfer, steady, capture, from, to - 1)
   }
-
-  reading_is_counted(transfer, to)
 }
 
 proof fn steady_place_is_explained(

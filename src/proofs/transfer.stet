@@ -10,10 +10,7 @@ internal proof fn neighbors_are_kept(transfer: Transfer, at: Int) {
 
   claim transfer.is_kept(at), transfer.is_kept(next)
 
-  unfold transfer.is_misread_after(transfer.last_kept(at), at)
-  reading_is_counted(transfer, at)
   next_read_is_next(transfer, at + 1)
-  unfold transfer.is_misread_after(at, next)
 }
 
 internal proof fn word_is_listed(transfer: Transfer, count: Int, at: Int) {
@@ -24,6 +21,7 @@ internal proof fn word_is_listed(transfer: Transfer, count: Int, at: Int) {
   if count > 0 { word_is_listed(transfer, count - 1, at) }
 }
 
+// The readings on each side of an overruled one are both kept, and are in one run.
 internal proof fn misread_is_bridged(transfer: Transfer, at: Int) {
   spec last = transfer.last_kept(at)
   spec next = transfer.next_read(at + 1)
@@ -33,13 +31,8 @@ internal proof fn misread_is_bridged(transfer: Transfer, at: Int) {
   claim transfer.max_dropout > 0, last < at < next, transfer.is_kept(last), transfer.is_kept(next)
   claim transfer.breaks_before(last) == transfer.breaks_before(next)
 
-  unfold transfer.is_misread_after(last, at)
   last_kept_is_last(transfer, at)
   next_read_is_next(transfer, at + 1)
-  reading_is_counted(transfer, at)
-  unfold transfer.is_misread_after(last, next)
-  reading_is_counted(transfer, last)
-  unfold transfer.continues(last)
 }
 
 proof fn last_kept_is_last(transfer: Transfer, at: Int) {
@@ -51,7 +44,6 @@ proof fn last_kept_is_last(transfer: Transfer, at: Int) {
   claim last < at, transfer.is_kept(last), transfer.next_kept(last + 1) == transfer.next_kept(at)
   claim transfer.breaks_before(last + 1) == transfer.breaks_before(at)
 
-  reading_is_counted(transfer, at - 1)
   if not transfer.is_kept(at - 1) { last_kept_is_last(transfer, at - 1) }
 }
 
@@ -65,7 +57,6 @@ proof fn next_read_is_next(transfer: Transfer, at: Int) {
   claim transfer.next_kept(next) == transfer.next_kept(at)
   claim transfer.breaks_before(next) == transfer.breaks_before(at)
 
-  reading_is_counted(transfer, at)
   if not transfer.is_read(at) { next_read_is_next(transfer, at + 1) }
 }
 
@@ -75,7 +66,6 @@ internal proof fn samples_rise(transfer: Transfer, from: Int, to: Int) {
   decreases to
   claim transfer.sample(from) < transfer.sample(to)
 
-  unfold sample_increases(transfer.capture, to)
   if from < to - 1 { samples_rise(transfer, from, to - 1) }
 }
 
