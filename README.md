@@ -67,7 +67,7 @@ A rate that skips labels accepts unmarked ones, since people type `:` for `;`, a
 A reading continues a run if it has the next label and comes one frame later, to within half a frame. Each frame keeps the sample at which it was read, so a tape that plays a little fast or slow doesn't drift. A word that isn't a label at the tape's rate counts as unread, and is listed in `tape.rejected`. Any unread frame ends a run, unless you pass `max_dropout`. Then up to that many in a row are filled in where the labels and the samples agree on the gap, and their places say `is_estimated`. Each takes time and memory, so pass the longest dropout that you'd trust, and not a huge number.
 
 ### Misreads
-A misread word may still be a valid label. If `max_dropout` is 1 or more, a lone one is *overruled*. That's a reading that doesn't continue the last one that was kept, when the next reading continues that kept one and not this one. Rejected words are passed over, and flags play no part.
+A misread word may still be a valid label. If `max_dropout` is 1 or more, a lone one is *overruled*. That's a reading that doesn't continue the last one that was kept, when the next reading continues that kept one and not this one. Here a reading may continue another directly or over an allowed dropout. Rejected words are passed over, and flags play no part.
 
 The tape is mapped as if the overruled readings weren't there. So a frame that's filled in says `is_estimated`, counts toward `max_dropout`, and takes neither its sample nor its flags from the misread. `tape.overruled` gives their positions in the capture, in order, so that you can check them. A bad sample fails the capture even on a misread.
 
