@@ -1,5 +1,5 @@
-// Tape timecode in one word: packed decimal arithmetic, exact sample positions, and the continuous
-// runs of a captured tape.
+// Tape timecode in one word: packed decimal arithmetic, exact sample positions, a reader for the
+// timecode track's audio, and the continuous runs of a captured tape.
 
 pub module
 
@@ -8,6 +8,7 @@ must not panic
 
 import ./src/label
 import ./src/rate
+import ./src/reader
 import ./src/tape
 import ./src/timebase
 
@@ -21,6 +22,9 @@ pub type InvalidLabel = rate.InvalidLabel
 
 pub type Timebase = timebase.Timebase
 pub type InvalidTimebase = timebase.InvalidTimebase
+
+pub type Reader = reader.Reader
+pub type InvalidReader = reader.InvalidReader
 
 pub type Tape = tape.Tape
 pub type Reading = tape.Reading

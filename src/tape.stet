@@ -19,7 +19,7 @@ import ./steps { Steps }
 import ./timebase { Timebase }
 
 // Samples within this of zero can be subtracted, and have a frame added, with no overflow.
-const max_sample = 1 << 61
+internal const max_sample = 1 << 61
 
 type Sample = Int where -max_sample <= it <= max_sample
 
