@@ -1,0 +1,44 @@
+// Times the reader on half an hour of 96 kHz audio, from a clean track to the worst of noise.
+
+import random
+import timecode { Reader, Timebase }
+
+const sample_rate = 96_000
+const seconds = 1800
+
+// Each half bit is 24 samples, as it is at 25 frames a second.
+fn square_wave(bits: Str) -> List<i32> {
+  var audio = List<i32>(), level = i32(-8000)
+  for half in 0..2 * bits.size {
+    if half % 2 == 0 or bits[half / 2] == '1' { level = -level }
+    audio.grow_by(24, level)
+  }
+
+  audio
+}
+
+// Plays the audio over and over, in blocks of this size.
+fn time(job: Str, audio: [i32], block_size: Size = 4096) {
+  var reader = Reader.new(Timebase.new(timecode.fps_25, sample_rate), 1000), readings = 0
+  start = Clock.monotonic()
+  while reader.position < seconds * sample_rate {
+    for block in audio.chunks(block_size) { readings += reader.read(block).size }
+  }
+
+  ms = (Clock.monotonic() - start).ms()
+  Console.print("{job.pad_end(32)}{"{ms}".pad_start(6)} ms  ({readings} readings)")
+}
+
+fn main() {
+  var rng = random.new(1)
+  sync = "0011111111111101"
+  frames = List.filled_by(250, _ => (rng.next() & rng.next()).to_radix(2, 64) + sync)
+  track = square_wave(frames.join(""))
+
+  time("a clean track", track)
+  time("the same, in blocks of 1", track, block_size: 1)
+  time("silence", List.filled(track.size, i32(0)))
+  time("nothing but sync words", square_wave(sync.repeat(1250)))
+  time("an edge at every sample", List.filled_by(track.size, at => i32(at % 2 * 16_000 - 8000)))
+  time("loud white noise", List.filled_by(track.size, _ => i32(rng.between(-8000, 8000))))
+}

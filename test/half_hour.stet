@@ -1,0 +1,61 @@
+// Reads half an hour of 96 kHz timecode, a frame's audio at a time, and maps it. The tape plays a
+// little slow, and every 1,000th frame has a dropout.
+
+import timecode { Label, Reader, Reading, Tape, Timebase }
+
+const rate: timecode.Rate = timecode.fps_29_97_drop
+const frames = 53_946
+
+// At the nominal speed, a frame would be 3203.2 samples.
+const frame_samples = 3210
+
+data Mismatch { job: Text }
+
+fn verify(holds: Bool, job: Str) {
+  if not holds { fail Mismatch { job } }
+}
+
+fn bits_of(label: Label) -> List<Bool> {
+  var bits = List<Bool>()
+  for field in [label.frames(), label.seconds(), label.minutes(), label.hours()] {
+    for digit in [field % 10, field / 10] {
+      for bit in 0..8 { bits.push((digit >> bit) & 1 == 1) }
+    }
+  }
+
+  bits[10] = label.has_flag(:drop_frame)
+  bits + "0011111111111101".bytes.map(bit => bit == '1')
+}
+
+fn audio_of(label: Label, edit level: i32) -> List<i32> {
+  bits = bits_of(label)
+  var audio = List<i32>()
+  for half in 0..160 {
+    if half % 2 == 0 or bits[half / 2] { level = -level }
+    audio.grow_to((half + 1) * frame_samples / 160, level)
+  }
+
+  audio
+}
+
+fn main() {
+  timebase = Timebase.new(rate, 96_000)
+  first = rate.parse("00:59:30;00")
+  var reader = Reader.new(timebase, threshold: 256_000), level = i32(2_000_000)
+  var capture = List<Reading>(), expected = List<Reading>()
+  for frame in 0..frames {
+    label = rate.step(first, frame)
+    var audio = audio_of(label, edit level)
+    if frame % 1000 == 500 {
+      audio[1000..2000].fill(0)
+    } else {
+      expected.push(Reading { word: label.word, sample: frame * frame_samples })
+    }
+
+    capture.append(reader.read(audio))
+  }
+
+  verify(reader.position == 173_166_660 and capture == expected, "reading")
+  tape = Tape.new(timebase, capture, max_dropout: 1)
+  verify(tape.runs.map(run => (run.first, run.frames)) == [(first, frames)], "mapping")
+}
