@@ -1,6 +1,8 @@
 // What a timecode track's readings have to be, an edge at a time. A `Reader` is proved to give just
 // these.
 
+part proofs/track
+
 import ./ltc_word
 import ./tape { Reading, max_sample }
 import ./timebase { Timebase }
