@@ -144,3 +144,57 @@ internal proof fn sample_is_heard(track: Track, block: [i32], at: Int) {
 
   prove after[..after.size - 1] == before
 }
+
+internal proof fn readings_are_frames(edges: Edges, count: Int, reading: Reading) {
+  require edges.readings_before(count).has(reading)
+  decreases max(count, 0)
+  claim any last in 0..count {
+    any first in 0..last {
+      edges.is_frame(first, last) and reading == edges.reading(first, last)
+    }
+  }
+
+  if edges.readings_before(count - 1).has(reading) {
+    readings_are_frames(edges, count - 1, reading)
+  } else {
+    first = edges.first_edge(edges.first_free(count - 1), count - 1)
+    prove edges.is_frame(first, count - 1) and reading == edges.reading(first, count - 1)
+  }
+}
+
+internal spec fn are_rising(samples: [Int], limit: Int) -> Bool {
+  every at, sample in samples {
+    0 <= sample < limit and every earlier in 0..at { samples[earlier] < sample }
+  }
+}
+
+internal proof fn edges_rise(audio: [i32], threshold: Int) {
+  decreases audio.size
+  claim are_rising(edges_in(audio, threshold), audio.size)
+
+  if audio.size > 0 { edges_rise(audio[..audio.size - 1], threshold) }
+}
+
+// Each reading is before the first free edge, and the next is at that edge or after it.
+internal proof fn readings_rise(edges: Edges, count: Int) {
+  require are_rising(edges.samples, max_sample), count <= edges.samples.size
+  decreases max(count, 0)
+
+  spec readings = edges.readings_before(count)
+  claim every at, reading in readings {
+    0 <= reading.sample < edges.sample(edges.first_free(count))
+      and (at == 0 or readings[at - 1].sample < reading.sample)
+  }
+
+  if count > 0 {
+    last = count - 1
+    readings_rise(edges, last)
+    first = edges.first_edge(edges.first_free(last), last)
+    if first < last {
+      prove edges.sample(edges.first_free(last))
+        <= edges.reading(first, last).sample
+        < edges.sample(last)
+      prove readings == edges.readings_before(last) + [edges.reading(first, last)]
+    }
+  }
+}

@@ -1,0 +1,78 @@
+// What a caller can count on from a reader, in terms of the audio that it's given.
+
+import ./reader { Reader }
+import ./tape { Reading, max_sample, samples_increase }
+import ./timebase { Timebase }
+import ./track { Track, edges_in, edges_rise, level_of, readings_are_frames, readings_rise }
+
+// However the audio is cut into blocks, the readings are those of the whole track. So what's said
+// below of a track's readings holds for every reader.
+pub fn blocks_make_no_difference(
+  timebase: Timebase,
+  threshold: Int,
+  blocks: [List<i32>],
+) -> List<Reading> {
+  proved require joined(blocks).size <= max_sample
+  claim if succeeds {
+    result == Track { timebase, threshold, audio: joined(blocks) }.readings()
+  }
+
+  var reader = Reader.new(timebase, threshold), capture = List<Reading>()
+  for at, block in blocks {
+    invariant identical(reader.track, Track { timebase, threshold, audio: joined(blocks[..at]) })
+    invariant capture == reader.track.readings()
+
+    capture.append(reader.read(block))
+  }
+
+  capture
+}
+
+spec fn joined(blocks: [List<i32>]) -> [i32] { blocks.flat_map(block => block) }
+
+// The lowest sample has no negative, so upside down it's the highest.
+pub proof fn wiring_makes_no_difference(track: Track, inverted: [i32]) {
+  require 1 <= track.threshold < 1 << 31, is_upside_down(track.audio, inverted)
+  claim Track { ..track, audio: inverted }.readings() == track.readings()
+
+  levels_are_opposite(track.audio, inverted, track.threshold)
+}
+
+spec fn is_upside_down(audio: [i32], inverted: [i32]) -> Bool {
+  inverted.size == audio.size
+    and every at, sample in audio { inverted[at] == min(-Int(sample), (1 << 31) - 1) }
+}
+
+proof fn levels_are_opposite(audio: [i32], inverted: [i32], threshold: Int) {
+  require 1 <= threshold < 1 << 31, is_upside_down(audio, inverted)
+  decreases audio.size
+  claim level_of(inverted, threshold) == -level_of(audio, threshold)
+  claim edges_in(inverted, threshold) == edges_in(audio, threshold)
+
+  if audio.size > 0 {
+    levels_are_opposite(audio[..audio.size - 1], inverted[..inverted.size - 1], threshold)
+  }
+}
+
+// Every reading is a frame that's in the audio, at the edge that begins it.
+pub proof fn nothing_is_invented(track: Track, reading: Reading) {
+  require track.readings().has(reading)
+
+  spec edges = track.edges()
+  claim any last in 0..edges.samples.size {
+    any first in 0..last {
+      edges.is_frame(first, last) and reading == edges.reading(first, last)
+    }
+  }
+
+  readings_are_frames(edges, edges.samples.size, reading)
+}
+
+// The readings' samples increase and are in range, which is just when `Tape.new` succeeds.
+pub proof fn a_tape_accepts_the_readings(track: Track) {
+  require track.audio.size <= max_sample
+  claim samples_increase(track.readings(), track.readings().size)
+
+  edges_rise(track.audio, track.threshold)
+  readings_rise(track.edges(), track.edges().samples.size)
+}
