@@ -3,7 +3,10 @@
 import ./reader { Reader }
 import ./tape { Reading, max_sample, samples_increase }
 import ./timebase { Timebase }
-import ./track { Track, edges_in, edges_rise, level_of, readings_are_frames, readings_rise }
+import ./track {
+  Edges, Track, clean_frames_are_read, edges_in, edges_rise, half_bits, level_of,
+  readings_are_frames, readings_rise,
+}
 
 // However the audio is cut into blocks, the readings are those of the whole track. So what's said
 // below of a track's readings holds for every reader.
@@ -75,4 +78,40 @@ pub proof fn a_tape_accepts_the_readings(track: Track) {
 
   edges_rise(track.audio, track.threshold)
   readings_rise(track.edges(), track.edges().samples.size)
+}
+
+// Whatever its bits, a track of whole frames gives each of them once, and nothing else.
+pub proof fn a_clean_track_gives_every_frame(track: Track, starts: [Int]) {
+  spec edges = track.edges()
+
+  require edges.is_clean(starts), starts.last() == edges.samples.size
+
+  claim track.readings().size == starts.size - 1
+  claim every at, reading in track.readings() {
+    reading == edges.reading(starts[at], starts[at + 1] - 1)
+  }
+
+  clean_frames_are_read(edges, starts, starts.size - 1)
+}
+
+// A gap of 1 or 2 half bits is measured right if it's up to 10% too long or too short, and then up
+// to a sample more.
+pub proof fn speed_makes_no_difference(
+  timebase: Timebase,
+  threshold: Int,
+  count: Int,
+  samples: Int,
+) {
+  spec (length, parts) = (timebase.sample_rate * timebase.rate.seconds, 160 * timebase.rate.frames)
+
+  require Reader.new(timebase, threshold) returns _, 1 <= count <= 2
+  require 9 * count * length <= 10 * (samples + 1) * parts
+  require 10 * (samples - 1) * parts <= 11 * count * length
+
+  claim half_bits(timebase, samples) == count
+
+  prove length >= 4 * parts
+  prove 2 * count * length <= 2 * samples * parts + length < 2 * (count + 1) * length by {
+    cases count == 1
+  }
 }

@@ -1,7 +1,7 @@
 // What a timecode track's readings have to be, an edge at a time. A `Reader` is proved to give just
 // these.
 
-part proofs/track
+part proofs/clean_track, proofs/track
 
 import ./ltc_word
 import ./tape { Reading, max_sample }
@@ -101,6 +101,14 @@ pub spec fn Edges.is_frame(self, first: Int, last: Int) -> Bool {
   opaque
   bits = @bits(first, last)
   @is_unbroken(first, last) and bits.size == 80 and every at in 64..80 { bits[at] == sync_bit(at) }
+}
+
+// Whether frames begin at these edges, one straight after another, from the track's first edge.
+// The last number is that of the edge after the last frame's.
+internal spec fn Edges.is_clean(self, starts: [Int]) -> Bool {
+  starts.first() == 0 and every at in 0..starts.size - 1 {
+    @is_frame(starts[at], starts[at + 1] - 1) and (at == 0 or @gap(starts[at] - 1) == 1)
+  }
 }
 
 // Bits 64 to 79 are 0011111111111101.
