@@ -4,7 +4,7 @@ import ./reader { Reader }
 import ./tape { Reading, max_sample, samples_increase }
 import ./timebase { Timebase }
 import ./track {
-  Edges, Track, clean_frames_are_read, edges_in, edges_rise, half_bits, level_of,
+  Track, clean_frames_are_read, edges_in, edges_rise, frame_after_sync_is_read, half_bits, level_of,
   readings_are_frames, readings_rise,
 }
 
@@ -114,4 +114,19 @@ pub proof fn speed_makes_no_difference(
   prove 2 * count * length <= 2 * samples * parts + length < 2 * (count + 1) * length by {
     cases count == 1
   }
+}
+
+// Whatever came earlier, a label is read if its frame and the sync word before it are whole. So
+// damage can only cost the one frame after those that it's in. At over 30 labels a second, that
+// isn't always so: see NOTES.md.
+pub proof fn damage_does_not_spread(track: Track, from: Int, first: Int, last: Int) {
+  spec rate = track.timebase.rate
+  spec reading = track.edges().reading(first, last)
+
+  require track.edges().follows_sync(from, first, last)
+  require rate.labels_per_second <= 30, rate.accepts(reading.word)
+
+  claim track.readings().has(reading)
+
+  frame_after_sync_is_read(track.edges(), from, first, last)
 }

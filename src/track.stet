@@ -1,8 +1,9 @@
 // What a timecode track's readings have to be, an edge at a time. A `Reader` is proved to give just
 // these.
 
-part proofs/clean_track, proofs/track
+part proofs/clean_track, proofs/damaged_track, proofs/track
 
+import ./digits
 import ./ltc_word
 import ./tape { Reading, max_sample }
 import ./timebase { Timebase }
@@ -109,6 +110,17 @@ internal spec fn Edges.is_clean(self, starts: [Int]) -> Bool {
   starts.first() == 0 and every at in 0..starts.size - 1 {
     @is_frame(starts[at], starts[at + 1] - 1) and (at == 0 or @gap(starts[at] - 1) == 1)
   }
+}
+
+// Whether a frame comes straight after a whole sync word, which begins at the edge `from`.
+internal spec fn Edges.follows_sync(self, from: Int, first: Int, last: Int) -> Bool {
+  bits = @bits(from, last)
+  @is_frame(first, last) and @is_unbroken(from, last) and bits.size == 96 and has_sync_at(bits, 0)
+}
+
+spec fn has_sync_at(bits: [Bool], from: Int) -> Bool {
+  0 <= from <= bits.size - 16
+    and every at in from..from + 16 { bits[at] == sync_bit(64 + at - from) }
 }
 
 // Bits 64 to 79 are 0011111111111101.
