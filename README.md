@@ -1,6 +1,6 @@
 # timecode
 
-A Stet package for digitizing tapes that carry timecode. It holds each label as decimal digits and flags in one word, adds and subtracts labels without unpacking them, converts them to and from audio samples, and divides a captured tape into continuous runs.
+A Stet package for digitizing tapes that carry timecode. It holds each label as decimal digits and flags in one word, adds and subtracts labels without unpacking them, converts them to and from audio samples, reads them from a tape's timecode track, and divides a captured tape into continuous runs.
 
 Add it to your project with `stet add PATH/TO/timecode studio/timecode`. Then:
 
@@ -36,6 +36,49 @@ fn main() {
 
 demo/main.stet maps a damaged reel with two takes on it. Build it with `stet build demo/main.stet -o tmp/demo`, and run tmp/demo.
 
+## Reading a timecode track
+A `Reader` turns an audio track of SMPTE longitudinal timecode (LTC) into a capture. This is the whole job, from blocks of audio to a cue's places:
+
+```stet
+import studio/timecode { Place, Reader, Reading, Tape, Timebase }
+
+// The blocks are one channel of 24-bit audio at 96 kHz, in order. They could as well come from a
+// file, one at a time.
+fn find_cue(blocks: [List<i32>], cue: Str) -> List<Place> {
+  timebase = Timebase.new(timecode.fps_25, 96_000)
+  var reader = Reader.new(timebase, threshold: 256_000), capture = List<Reading>()
+  for block in blocks { capture.append(reader.read(block)) }
+
+  tape = Tape.new(timebase, capture, max_dropout: 10)
+  tape.places_of(timebase.rate.parse(cue))
+}
+```
+
+Blocks can be any size, even empty, and the track can be wired either way up. Each block gives the readings that it completes, so there's nothing to flush at the end. A reading's sample is the edge that begins its frame, counted from the first block's first sample. So make a new reader for each track.
+
+The reader doesn't judge labels. It passes on the digits and flags as they were read, and leaves the tape to reject, overrule and fill in. It ignores the user bits and the polarity bit, and never sets `field_mark`. The group flags are bits 43, 58 and 59 of a frame, or 27, 58 and 43 at 25 labels a second.
+
+### Choosing a threshold
+The level turns high at a sample at or above the threshold, and low at one at or below its negative. Each change is an *edge*. So the threshold has to be above the track's hiss and crosstalk, and below its weakest peaks on both sides of zero. Too low a one adds edges, and too high a one misses them. Either way, frames are lost.
+
+The threshold is in the samples' own units. Start at about 30 dB below full scale:
+
+| The samples | Full scale | Threshold |
+|-|-:|-:|
+| 16-bit | 32,767 | 1,000 |
+| 24-bit | 8,388,607 | 256,000 |
+| Either, shifted up to fill 32 bits | 2,147,483,647 | 65,536,000 |
+
+For a quiet or a noisy track, try about a quarter of its usual peak, and keep the threshold that gives the most readings.
+
+### What isn't read
+- **Backward audio** isn't read.
+- **A take's first frame** is lost if no edge begins it. Silence leaves the level as it was, so that happens when a take starts on the side where the last one stopped.
+- **Tape that's far off speed.** Frames may be up to 10% too long or too short. Each gap between edges is measured in half bits at the rate's own speed, and any that doesn't round to 1 or 2 is damage. For more than that, use a `Rate` with the tape's real speed, as shown below.
+- **Damaged frames** are lost, and at most one more after them. The exception is a series of frames whose first 64 bits hold a false sync word, which no label of a standard rate does (see NOTES.md). LTC has no checksum, so damage that still spells a frame gives a misread.
+
+`Reader.new` refuses a rate of more than 40 labels a second, a frame of under 640 samples, and a threshold that isn't 1 to 2^31 − 1.
+
 ## The word
 In hexadecimal, a label's `word` reads `GG_HH_MM_SS_0FFF`. GG holds six flags, from bit 40 up: `drop_frame`, `color_frame`, `field_mark`, and `group_0` to `group_2`. Three frame digits allow up to 1000 labels a second.
 
@@ -54,6 +97,8 @@ To add two words, each digit is first raised by 16 less its radix, so that one b
 | `rate.frame_number(label)`, `from_frame_number(n)`, `frames_between(from, to)` | Convert to and from counts of frames. |
 | `timebase.sample_of(label, origin)`, `label_at(sample, origin)` | Convert at the nominal speed, with `origin` at sample 0. For samples since midnight, pass `rate.midnight()`. A label before the origin counts as the next day's. |
 | `timebase.start_of_frame(n)`, `frame_at(sample)` | The same for counts of frames, which may be negative. |
+| `Reader.new(timebase, threshold)` | Makes a reader for one timecode track, or fails with the reason. |
+| `reader.read(block)`, `reader.position` | The readings that the next block of audio completes, and how many samples have been read. |
 | `Tape.new(timebase, capture, max_dropout)` | Divides a capture into `tape.runs`. It fails unless the samples increase. |
 | `tape.rejected`, `tape.overruled` | The positions in the capture of the words that weren't labels, and of the lone misreads. |
 | `tape.places_of(label)`, `place_at(sample)` | Every place where a label occurs, and the frame at a sample. |
@@ -106,10 +151,19 @@ bench/main.stet runs each job on a whole day at 29.97 frames a second, which is 
 | `Tape.new`, with one run, and with a break at every frame | 7 ms, and 190 ms |
 | `places_of` in scattered order, on the same two tapes | 110 ms, and 950 ms |
 
+bench/audio.stet reads half an hour of 96 kHz audio, which is 173 million samples. A reader takes about 2 KB, however much it has read.
+
+| The audio | Time |
+|-|-:|
+| A clean track | 0.4 s |
+| The same, one sample to a block | 1.5 s |
+| Silence | 0.2 s |
+| White noise, far above the threshold | 1.9 s |
+
 bench/unusual.stet times tiny inputs, and those that miss the shortcuts. A Rate or a Timebase holds about 3 KB of tables, so make one once and pass it around.
 
 ## How it's checked
-The proofs hold for every rate, rule of skipped labels, sample rate and capture that the package accepts. src/promises.stet and src/tape_promises.stet state the main ones.
+The proofs hold for every rate, rule of skipped labels, sample rate, track and capture that the package accepts. src/promises.stet, src/reader_promises.stet and src/tape_promises.stet state the main ones.
 
 **Proved of labels:**
 - A rate skips just the labels that its `Skip` asks for.
@@ -126,6 +180,14 @@ The proofs hold for every rate, rule of skipped labels, sample rate and capture 
 - `frame_at` gives the last frame that starts at or before a sample.
 - `sample_of` rounds in the same way, once, for the frames from the origin to the label. `label_at` leads from that sample back to the label's digits, with the origin's flags.
 
+**Proved of the reader:**
+- `Reader.new` refuses just what's listed above.
+- The readings are just those that the plain rule in src/track.stet gives, with each digit and flag in its place. Each comes from the block that completes it, and every call comes to an end.
+- They're the same however the audio is cut into blocks, and whichever way up it is.
+- Every reading is a frame that's in the audio, at the edge that begins it. Their samples increase, so `Tape.new` accepts them.
+- A track whose gaps spell whole frames, one after another, gives each of them once and nothing else. A gap is measured right if it's up to 10% too long or too short, and then a sample more.
+- At up to 30 labels a second, a label of the rate is always read if its frame and the sync word before it are whole, whatever damage came earlier.
+
 **Proved of tapes:**
 - `Tape.new` accepts just the captures whose samples increase and are within 2^61 of zero, and otherwise names the first bad one. Its runs, its places and its lists of rejected and overruled readings are just those that the plain rule in src/transfer.stet gives, dropouts and misreads included.
 - `places_of` returns every place of a label, in order, and no other. Each reading of a label that isn't overruled has its place, at the sample where it was read, and a place that isn't marked as estimated was really read.
@@ -138,13 +200,15 @@ The proofs hold for every rate, rule of skipped labels, sample rate and capture 
 
 **Proved of all of it:** no index, sum or conversion can fail. A build still keeps some of their guards, since it searches less hard than `stet prove` does.
 
-**Where the proofs stop:** they're stated in terms of three plain models, which are src/digit_specs.stet, src/numbering.stet and src/transfer.stet. They say nothing about time or memory, or about whether a reading is what was really on the tape. `Skip.new` is proved for any choice of minutes, but not for a function that panics or has effects.
+**Where the proofs stop:** they're stated in terms of four plain models, which are src/digit_specs.stet, src/numbering.stet, src/track.stet and src/transfer.stet. They say nothing about time or memory, or about whether a reading is what was really on the tape. `Skip.new` is proved for any choice of minutes, but not for a function that panics or has effects.
 
 **Only tested:**
-- Which reason is given when a rate, a timebase or a label is refused. Whether it's refused is proved.
+- Which reason is given when a rate, a timebase, a reader or a label is refused. Whether it's refused is proved.
+- That a recorded wave, clean or damaged, has the gaps that the reader's last two proofs start from. The tests' tracks are generated, and none is from a real tape.
+- That damage loses at most one more frame at 31 to 40 labels a second, where no frame holds a false sync word, and that backward audio gives nothing.
 - A printed label's padding, and which of its separators is the `;`.
 - The standard rates' own numbers. They're constants, and the tests read each one's speed, its count of labels and what it skips in each minute.
 
-The tests also compare labels and tapes with plain versions of their own, on generated rates and damaged captures, and go through every label of a day at four rates.
+The tests also compare labels, readings and tapes with plain versions of their own, on generated rates and damaged tracks and captures. They go through every label of a day at four rates, and read half an hour of audio.
 
-**Checked at run time:** arithmetic and conversions panic if they're given a label that their rate doesn't have.
+**Checked at run time:** arithmetic and conversions panic if they're given a label that their rate doesn't have. A reader panics past 2^61 samples, which is as far as a tape goes, and takes 380,000 years at 192 kHz.

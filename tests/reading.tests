@@ -1,5 +1,5 @@
 import timecode {
-  Flag, Rate, Reader, Reading, Tape, Timebase, fps_25, fps_29_97, fps_29_97_drop, fps_30,
+  Flag, Place, Rate, Reader, Reading, Tape, Timebase, fps_25, fps_29_97, fps_29_97_drop, fps_30,
 }
 import ./tracks { frame, negated, read, silence, square_wave, sync, user_bits }
 
@@ -131,4 +131,21 @@ test "a reader is refused, with the reason" {
   expect Reader.new(Timebase.new(fps_25, 15_999), 1000) fails :frame_length
   expect Reader.new(Timebase.new(Rate.new(41), 48_000), 1000) fails :labels_per_second
   expect Reader.new(pal(), each(0, -1000, 1 << 31)) fails :threshold
+}
+
+// This is README.md's example.
+fn find_cue(blocks: [List<i32>], cue: Str) -> List<Place> {
+  timebase = Timebase.new(timecode.fps_25, 96_000)
+  var reader = Reader.new(timebase, threshold: 256_000), capture = List<Reading>()
+  for block in blocks { capture.append(reader.read(block)) }
+
+  tape = Tape.new(timebase, capture, max_dropout: 10)
+  tape.places_of(timebase.rate.parse(cue))
+}
+
+test "a cue is found in both takes of a track" {
+  one_take = square_wave([u64(0), 1, 2].map(word => frame(word)).join(""), 48.0)
+  audio = (one_take + silence(5000) + one_take).map(sample => sample * 256)
+  places = find_cue(audio.chunks(4096).map(block => copy block), "00:00:00:01")
+  expect places.map(place => (place.run, place.start)) == [(0, 3840), (1, 20_360)]
 }
