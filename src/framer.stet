@@ -71,7 +71,6 @@ internal inline fn Framer.add(edit self, sample: Position) -> Reading? {
   (first, bits) = try @frame_ending_at(last)
   reading = Reading { word: ltc_word.word_of(bits, @labels_per_second), sample: @edge(first) }
   prove reading == @edges().reading(first, last)
-  prove @edges().readings_before(last + 1) == earlier + [reading]
   @first_free = last
   reading
 }

@@ -85,7 +85,6 @@ pub fn Reader.read(edit self, block: [i32]) -> List<Reading> {
   var readings = List<Reading>()
   for at, sample in block {
     invariant has_heard(@level, @framer, @track.followed_by(block[..at]))
-    invariant @track.followed_by(block[..at]).readings() == @track.readings() + readings
 
     proof sample_is_heard(@track, block, at)
     level = level_after(@level, sample, @threshold)

@@ -111,9 +111,7 @@ pub proof fn speed_makes_no_difference(
   claim half_bits(timebase, samples) == count
 
   prove length >= 4 * parts
-  prove 2 * count * length <= 2 * samples * parts + length < 2 * (count + 1) * length by {
-    cases count == 1
-  }
+  prove 2 * count * length <= 2 * samples * parts + length < 2 * (count + 1) * length
 }
 
 // Whatever came earlier, a label is read if its frame and the sync word before it are whole. So

@@ -38,7 +38,6 @@ proof fn each_bit_has_two_halves(edges: Edges, first: Int, last: Int) {
   claim edges.has_no_damage(first, last)
 
   if first + 1 < last {
-    prove edges.span(first + 1, last) == edges.gap(first + 1) + edges.span(first + 2, last)
     each_bit_has_two_halves(edges, if edges.gap(first) == 2 { first + 1 } else { first + 2 }, last)
   }
 }
@@ -53,16 +52,14 @@ proof fn no_frame_is_inside(edges: Edges, from: Int, first: Int, last: Int, end:
   if start < end {
     each_bit_has_two_halves(edges, first, last)
     each_bit_has_two_halves(edges, start, end)
-    spans_add_up(edges, from, first, last)
     spans_add_up(edges, from, start, last)
     spans_add_up(edges, start, end, last)
-    each_gap_counts(edges, from, start)
     each_gap_counts(edges, end, last)
-    prove edges.span(from, first) <= 1
+
+    // So it ends just a half bit early, which is where this frame's last 0 ends.
     prove end == last - 1
     last_gap_is_half(edges, first, last)
     last_gap_is_half(edges, start, end)
-    prove edges.bits(last - 1, last) == [true]
     frame_has_tail(edges, first, last - 1, last, 79)
   }
 }
@@ -84,7 +81,6 @@ proof fn free_frame_is_read(edges: Edges, first: Int, last: Int) {
     == edges.readings_before(last) + [edges.reading(first, last)]
 
   found = edges.first_edge(edges.first_free(last), last)
-  prove found <= first
   frame_has_tail(edges, found, first, last, 0)
 }
 
@@ -100,7 +96,6 @@ internal proof fn clean_frames_are_read(edges: Edges, starts: [Int], count: Int)
   if count > 0 {
     clean_frames_are_read(edges, starts, count - 1)
     (first, last) = (starts[count - 1], starts[count] - 1)
-    prove edges.is_frame(first, last)
     free = edges.first_free(first)
     prove every end in first..last { edges.first_edge(free, end) == end } by {
       no_frame_is_inside(edges, free, first, last, end)

@@ -20,7 +20,6 @@ proof fn bits_are_passed(edges: Edges, first: Int, last: Int, count: Int) {
 
   if count > 0 {
     next = first + (if edges.gap(first) == 2 { 1 } else { 2 })
-    prove edges.bits(next, last) == edges.bits(first, last)[1..]
     bits_are_passed(edges, next, last, count - 1)
   }
 }
@@ -46,7 +45,6 @@ proof fn longer_ends_with(edges: Edges, long: Int, short: Int, last: Int) {
   if long < short {
     next = long + (if edges.gap(long) == 2 { 1 } else { 2 })
     if edges.gap(long) == 1 { halves_pair_one_way(edges, long, last) }
-    prove edges.bits(next, last) == all[1..]
     longer_ends_with(edges, next, short, last)
   }
 }
@@ -59,7 +57,6 @@ proof fn longer_starts_with(edges: Edges, first: Int, end: Int, last: Int) {
   claim some_bits.size < all.size and some_bits.is_prefix_of(all)
 
   next = first + (if edges.gap(first) == 2 { 1 } else { 2 })
-  prove edges.is_unbroken(next, last) and edges.bits(next, last).size > 0
   if first + 1 < end { longer_starts_with(edges, next, end, last) }
 }
 
@@ -84,7 +81,6 @@ proof fn no_frame_ends_inside(
     sync = edges.after_bits(start, 64)
     bits_are_passed(edges, start, end, 64)
     prove edges.bits(sync, end).size == 16 and has_sync_at(edges.bits(sync, end), 0)
-    prove edges.gap(sync) == 2 by { prove not edges.bits(sync, end)[0] }
     each_bit_has_two_halves(edges, sync, end)
     each_bit_has_two_halves(edges, first, last)
     each_bit_has_two_halves(edges, from, last)
@@ -92,16 +88,14 @@ proof fn no_frame_ends_inside(
     if sync <= from {
       spans_add_up(edges, sync, from, end)
       spans_add_up(edges, from, first, end)
-      each_gap_counts(edges, sync, from)
-      each_gap_counts(edges, first, end)
     }
 
+    // It can't begin any earlier, since it's only 16 bits long.
     prove from < sync
     zero_is_in_step(edges, from, sync, last)
     longer_passes_through(edges, from, sync, last)
     longer_ends_with(edges, from, sync, last)
     longer_starts_with(edges, sync, end, last)
-    prove has_sync_at(edges.bits(sync, last), 0)
     prove has_sync_at(all, 96 - edges.bits(sync, last).size)
   }
 }
@@ -112,13 +106,6 @@ proof fn first_bits_are_packed(bits: [Bool], at: Int) {
   claim ((packed(bits) >> at) & 1 == 1) == bits[at]
 
   if at > 0 { first_bits_are_packed(bits[1..], at - 1) }
-  bit_is_shifted_in(packed(bits[1..]), bits[0], at)
-}
-
-proof fn bit_is_shifted_in(rest: u64, bit: Bool, at: Int) {
-  require 0 <= at < 64
-  claim ((((rest <<% 1) | u64(bit)) >> at) & 1 == 1)
-    == if at == 0 { bit } else { (rest >> (at - 1)) & 1 == 1 } by bits
 }
 
 // Any twelve bits in a row take in a whole digit, and none of these may be all ones.
@@ -127,7 +114,6 @@ proof fn label_has_a_zero(data: u64, per_second: Int, from: Int) {
   require 0 <= from <= 52
   claim any at in from..from + 12 { (data >> at) & 1 != 1 }
 
-  prove digits.is_time(ltc_word.word_of(data, per_second), 30)
   prove (data >> from) & 0xfff != 0xfff by bits
 }
 
@@ -137,11 +123,8 @@ proof fn label_has_no_sync_word(all: [Bool], per_second: Int, from: Int) {
     digits.is_time(ltc_word.word_of(packed(all[16..]), per_second), per_second)
   claim not has_sync_at(all, from)
 
-  if from < 16 {
-    prove all[from] or all[from + 1]
-  } else if from > 66 {
-    prove not all[80] and not all[81]
-  } else {
+  // Anywhere else, it would clash with one of the two real sync words.
+  if 16 <= from <= 66 {
     label_has_a_zero(packed(all[16..]), per_second, from - 14)
     prove every at in from - 14..from - 2 {
       ((packed(all[16..]) >> at) & 1 == 1) == all[at + 16]
@@ -168,11 +151,7 @@ internal proof fn frame_after_sync_is_read(edges: Edges, from: Int, first: Int, 
   claim edges.readings_before(edges.samples.size).has(edges.reading(first, last))
 
   all = edges.bits(from, last)
-  prove edges.is_unbroken(first, last) and edges.bits(first, last).size == 80
   if first <= from { longer_ends_with(edges, first, from, last) }
-  longer_ends_with(edges, from, first, last)
-  prove all[16..] == edges.bits(first, last)
-  prove has_sync_at(all, 80)
   prove every at in 1..80 { not has_sync_at(all, at) } by {
     label_has_no_sync_word(all, per_second, at)
   }

@@ -73,9 +73,6 @@ internal proof fn tail_grows(edges: Edges, tail: Int, last: Int, index: Int, bit
   spec longer = tail - 1 - Int(bit)
   claim edges.is_tail(longer, last, index - 1)
   claim packed(edges.bits(longer, last)) == (packed(edges.bits(tail, last)) <<% 1) | u64(bit)
-
-  prove edges.bits(longer, last) == [bit] + edges.bits(tail, last)
-  prove edges.bits(longer, last)[1..] == edges.bits(tail, last)
 }
 
 internal spec fn Edges.is_start_of(self, more: Edges) -> Bool {
@@ -90,7 +87,6 @@ proof fn bits_stay(edges: Edges, more: Edges, first: Int, last: Int) {
 
   if first < last {
     prove edges.gap(first) == more.gap(first)
-    prove first + 1 >= last or edges.gap(first + 1) == more.gap(first + 1)
     bits_stay(edges, more, first + 1, last)
     bits_stay(edges, more, first + 2, last)
   }
@@ -103,7 +99,6 @@ proof fn first_edge_stays(edges: Edges, more: Edges, from: Int, last: Int) {
 
   if from < last {
     bits_stay(edges, more, from, last)
-    prove edges.is_frame(from, last) == more.is_frame(from, last)
     first_edge_stays(edges, more, from + 1, last)
   }
 }
@@ -120,7 +115,6 @@ internal proof fn readings_stay(edges: Edges, more: Edges, count: Int) {
     first_edge_stays(edges, more, edges.first_free(last), last)
     first = edges.first_edge(edges.first_free(last), last)
     bits_stay(edges, more, first, last)
-    prove edges.reading(first, last) == more.reading(first, last)
   }
 }
 
@@ -141,8 +135,6 @@ internal proof fn sample_is_heard(track: Track, block: [i32], at: Int) {
     }
 
   claim edges_in(after, track.threshold) == if now == was { edges } else { edges + [before.size] }
-
-  prove after[..after.size - 1] == before
 }
 
 internal proof fn readings_are_frames(edges: Edges, count: Int, reading: Reading) {
@@ -156,9 +148,6 @@ internal proof fn readings_are_frames(edges: Edges, count: Int, reading: Reading
 
   if edges.readings_before(count - 1).has(reading) {
     readings_are_frames(edges, count - 1, reading)
-  } else {
-    first = edges.first_edge(edges.first_free(count - 1), count - 1)
-    prove edges.is_frame(first, count - 1) and reading == edges.reading(first, count - 1)
   }
 }
 
@@ -186,15 +175,5 @@ internal proof fn readings_rise(edges: Edges, count: Int) {
       and (at == 0 or readings[at - 1].sample < reading.sample)
   }
 
-  if count > 0 {
-    last = count - 1
-    readings_rise(edges, last)
-    first = edges.first_edge(edges.first_free(last), last)
-    if first < last {
-      prove edges.sample(edges.first_free(last))
-        <= edges.reading(first, last).sample
-        < edges.sample(last)
-      prove readings == edges.readings_before(last) + [edges.reading(first, last)]
-    }
-  }
+  if count > 0 { readings_rise(edges, count - 1) }
 }
