@@ -1,7 +1,7 @@
 # Notes
 
 ## Open question
-Should the reader guard against a frame whose first 64 bits hold the sync word, 0011111111111101? The ticket's rule for what counts as a frame can then lose more than rule 11 allows. After damage, or where a track starts in mid-frame, it reads 80 bits that straddle two frames, and stays out of step for as long as each frame holds that false sync word. No label of a standard rate holds one. It takes digits that aren't a label, or frames 30 and up with both the drop frame and color frame flags set and particular user bits. Today the reader follows the ticket's rule, since passing over such a frame would mean judging labels.
+What is the position when a block ends partway through one moment's channels? The ticket's cases all cut between moments, but rule 10 allows any cut. Today the position counts the samples of the timecode's channel, and a reading comes from the block that has the timecode's sample. Neither waits for that moment's later channels. So after 4 samples of 3 channels, the position is 2 for channel 1, and 1 for channels 2 and 3.
 
 ## Rules that must always hold
 1. Stepping forward and back, by any amount, returns the same label with the same flags.
@@ -13,9 +13,11 @@ Should the reader guard against a frame whose first 64 bits hold the sync word, 
 7. A run never hides a break, and a continuous stretch is never split.
 8. No reading vanishes. Each word of a capture is just one of these: rejected, overruled, or found as a read place at its own sample.
 9. When one reading continues the reading just before it, neither is overruled. So a real retake, even of two frames, keeps its places.
-10. However the audio is cut into blocks, and whichever way up it's wired, the readings are the same.
-11. A clean track, with frames up to 10% too long or too short, gives every frame once, at its own first edge. Damage loses the frames in it, and at most one more.
+10. However the audio is cut into blocks, even between one moment's channels, and whichever way up it's wired, the readings are the same.
+11. A clean track, with frames up to 10% too long or too short, gives every frame once, at its own first edge. Damage loses the frames in it, and at most one more. The one exception is a frame whose first 64 bits hold the sync word, 0011111111111101. After damage, or where a track starts in mid-frame, the reader may read 80 bits that straddle two such frames, and stay out of step for as long as they last. It judges no label, so it doesn't guard against that.
 12. Nothing is invented: every reading is a frame that's in the audio, and their samples increase, so a tape always accepts them.
+13. Of interleaved audio, the readings are those that the timecode's channel would give by itself.
+14. Nothing on another channel changes a reading.
 
 ## Other rules
 - Leaving out rejected words, and going in order, a reading is overruled just when `max_dropout` is 1 or more, it doesn't continue the last kept reading, and the next reading continues that one and not it. Every other reading is kept. Flags play no part.
@@ -24,7 +26,7 @@ Should the reader guard against a frame whose first 64 bits hold the sync word, 
 - A `Tape` places a label at the sample where it was read. A `Timebase` gives where a perfect tape would have it.
 - A capture is decoded words, each with the sample at which its frame starts. They may come from a `Reader`, or from any other decoder.
 - A frame's gaps end with the first gap of its last bit. So the next frame may begin at the very edge that completed it, and shares no gap with it.
-- A reader's frame length is judged exactly, so 639.96 samples is under 640. If there are several reasons to refuse a reader, the labels a second come first, then the frame's length, and then the threshold.
+- A reader's frame length is judged exactly, so 639.96 samples is under 640. If there are several reasons to refuse a reader, the labels a second come first, then the frame's length, the threshold, the number of channels, and the timecode's channel.
 - A rule for skipped labels skips the first few labels of any chosen minutes, the same in every hour. It can't skip in the middle of a minute.
 - The flags are the six of SMPTE timecode. The word's layout is this package's own, since SMPTE's has no room for more than 40 frames a second.
 - `with_flag` sets any flag, even drop frame, and leaves the digits alone.

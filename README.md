@@ -75,7 +75,8 @@ For a quiet or a noisy track, try about a quarter of its usual peak, and keep th
 - **Backward audio** isn't read.
 - **A take's first frame** is lost if no edge begins it. Silence leaves the level as it was, so that happens when a take starts on the side where the last one stopped.
 - **Tape that's far off speed.** Frames may be up to 10% too long or too short. Each gap between edges is measured in half bits at the rate's own speed, and any that doesn't round to 1 or 2 is damage. For more than that, use a `Rate` with the tape's real speed, as shown below.
-- **Damaged frames** are lost, and at most one more after them. The exception is a series of frames whose first 64 bits hold a false sync word, which no label of a standard rate does (see NOTES.md). LTC has no checksum, so damage that still spells a frame gives a misread.
+- **Damaged frames** are lost, and at most one more after them. LTC has no checksum, so damage that still spells a frame gives a misread.
+- **Frames that hold a false sync word** in their first 64 bits are the exception to "at most one more". After damage, or where a track starts in mid-frame, the reader may stay out of step for as long as they last. No label of a standard rate holds one. It takes digits that aren't a label, or frames 30 and up with both the drop frame and color frame flags set and particular user bits.
 
 `Reader.new` refuses a rate of more than 40 labels a second, a frame of under 640 samples, and a threshold that isn't 1 to 2^31 − 1.
 

@@ -114,7 +114,7 @@ test "damage loses the frames in it, and at most one more" (
   expect readings == read_plainly(timebase, audio, 1000)
 }
 
-// This is today's answer to the open question in NOTES.md.
+// This is the exception to "at most one more", which is rule 11 in NOTES.md.
 test "after damage, frames that hold a false sync word keep the reader out of step" {
   timebase = Timebase.new(Rate.new(40), 48_000)
   words: List<u64> = [0x2_0028, 0x2_0029, 0x2_0030, 0x2_0031, 0x2_0032, 0x2_0033, 0x2_0034]
