@@ -1,6 +1,7 @@
 // Reads SMPTE longitudinal timecode from a tape's audio track, a block at a time.
 
 import ./framer { Framer, Position }
+import ./multitrack { Multitrack }
 import ./tape { Reading, max_sample }
 import ./timebase { Timebase }
 import ./track { Track, level_of, sample_is_heard }
@@ -12,8 +13,11 @@ const max_labels_per_second = 40
 const min_frame_samples = 640
 
 const max_threshold = 0x7fff_ffff
+const max_channels = 256
 
 type Threshold = i32 where it >= 1
+type Channels = Int where 1 <= it <= max_channels
+type Offset = Int where 0 <= it < max_channels
 
 table Level | sign: Int {
   neither   | 0
@@ -22,18 +26,23 @@ table Level | sign: Int {
 }
 
 pub type Reader {
-  // How many samples have been read, which is the position of the next one.
+  // How many samples of the timecode's channel have been read, which is the position of the next.
   pub readonly position: Position = 0,
+
+  channels: Channels,
+
+  // Where the timecode's first sample is in the next block. A block may end on any channel.
+  offset: Offset,
 
   threshold: Threshold,
   level: Level = :neither,
   framer: Framer,
 
   // All that's been read. It's what the other fields stand for.
-  internal readonly track: ProofOnly<Track>,
+  internal readonly input: ProofOnly<Multitrack>,
 }
-  claim @position == @track.audio.size, @threshold == @track.threshold
-  claim has_heard(@level, @framer, @track)
+  claim @position == @input.track().audio.size, @threshold == @input.threshold
+  claim has_heard(@level, @framer, @input.track())
 
 spec fn has_heard(level: Level, framer: Framer, track: Track) -> Bool {
   level.sign == level_of(track.audio, track.threshold)
@@ -41,7 +50,7 @@ spec fn has_heard(level: Level, framer: Framer, track: Track) -> Bool {
     and framer.is_current()
 }
 
-pub type InvalidReader = labels_per_second | frame_length | threshold
+pub type InvalidReader = labels_per_second | frame_length | threshold | channels | channel
 
 pub InvalidReader is Shown {
   fn text(self) -> Text {
@@ -49,52 +58,63 @@ pub InvalidReader is Shown {
       :labels_per_second => "audio timecode has at most {max_labels_per_second} labels a second"
       :frame_length => "a frame of audio must last at least {min_frame_samples} samples"
       :threshold => "a threshold must be 1 to {max_threshold}"
+      :channels => "audio must have 1 to {max_channels} channels"
+      :channel => "the timecode's channel must be one of the audio's, counted from 1"
     }
   }
 }
 
 // The level turns high at a sample of `threshold` or more, and low at one of `-threshold` or less.
-pub fn Reader.new(timebase: Timebase, threshold: Int) -> Reader fails InvalidReader {
+// The audio has `channels` interleaved, and the timecode is on `channel`, counted from 1.
+pub fn Reader.new(timebase: Timebase, threshold: Int, channels: Int = 1, channel: Int = 1) -> Reader
+    fails InvalidReader {
   claim succeeds
     == (timebase.rate.labels_per_second <= 40
       and timebase.sample_rate * timebase.rate.seconds >= 640 * timebase.rate.frames
-      and 1 <= threshold < 1 << 31)
+      and 1 <= threshold < 1 << 31
+      and 1 <= channel <= channels <= 256)
   claim if succeeds {
-    identical(result.track, Track { timebase, threshold, audio: [] })
+    identical(result.input, Multitrack { timebase, threshold, channels, channel, audio: [] })
   }
 
   rate = timebase.rate
   if rate.labels_per_second > max_labels_per_second { fail :labels_per_second }
   if timebase.sample_rate * rate.seconds < min_frame_samples * rate.frames { fail :frame_length }
   if not 1 <= threshold <= max_threshold { fail :threshold }
+  if not 1 <= channels <= max_channels { fail :channels }
+  if not 1 <= channel <= channels { fail :channel }
   Reader {
+    channels,
+    offset: channel - 1,
     threshold: i32(threshold),
     framer: Framer.new(timebase),
-    track: proof_only(Track { timebase, threshold, audio: [] }),
+    input: proof_only(Multitrack { timebase, threshold, channels, channel, audio: [] }),
   }
 }
 
-// Takes the next samples of one channel, and returns the readings that they complete, in order.
+// Takes the next samples of the audio, and returns the readings that they complete, in order.
 pub fn Reader.read(edit self, block: [i32]) -> List<Reading> {
   // This is as far as a tape's samples go. At 192 kHz, it's 380,000 years.
   require @position + block.size <= max_sample
-  claim identical(@track, (old @track).followed_by(block))
-  claim @track.readings() == (old @track).readings() + result
+  claim identical(@input, (old @input).followed_by(block))
+  claim @input.track().readings() == (old @input).track().readings() + result
   claim terminates
 
-  var readings = List<Reading>()
-  for at, sample in block {
-    invariant has_heard(@level, @framer, @track.followed_by(block[..at]))
+  var readings = List<Reading>(), at: Int = @offset, position = @position
+  while at < block.size {
+    level = level_after(@level, block[at], @threshold)
+    if level != @level {
+      @level = level
+      if @framer.add(position) is some(reading) { readings.push(reading) }
+    }
 
-    proof sample_is_heard(@track, block, at)
-    level = level_after(@level, sample, @threshold)
-    if level == @level { continue }
-    @level = level
-    if @framer.add(@position + at) is some(reading) { readings.push(reading) }
+    at += @channels
+    position += 1
   }
 
-  @position += block.size
-  @track = proof_only(@track.followed_by(block))
+  @position = position
+  @offset = at - block.size
+  @input = proof_only(@input.followed_by(block))
   readings
 }
 

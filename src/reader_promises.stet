@@ -1,5 +1,6 @@
 // What a caller can count on from a reader, in terms of the audio that it's given.
 
+import ./multitrack { Multitrack }
 import ./reader { Reader }
 import ./tape { Reading, max_sample, samples_increase }
 import ./timebase { Timebase }
@@ -8,22 +9,33 @@ import ./track {
   readings_are_frames, readings_rise,
 }
 
-// However the audio is cut into blocks, the readings are those of the whole track. So what's said
-// below of a track's readings holds for every reader.
+// However the audio is cut into blocks, the readings are those of the timecode's whole track. So
+// what's said below of a track's readings holds for every reader.
 pub fn blocks_make_no_difference(
   timebase: Timebase,
   threshold: Int,
+  channels: Int,
+  channel: Int,
   blocks: [List<i32>],
 ) -> List<Reading> {
   proved require joined(blocks).size <= max_sample
   claim if succeeds {
-    result == Track { timebase, threshold, audio: joined(blocks) }.readings()
+    result
+      == Multitrack { timebase, threshold, channels, channel, audio: joined(blocks) }.track()
+        .readings()
   }
 
-  var reader = Reader.new(timebase, threshold), capture = List<Reading>()
+  var reader = Reader.new(timebase, threshold, channels, channel), capture = List<Reading>()
   for at, block in blocks {
-    invariant identical(reader.track, Track { timebase, threshold, audio: joined(blocks[..at]) })
-    invariant capture == reader.track.readings()
+    invariant identical(reader.input, Multitrack {
+      timebase,
+      threshold,
+      channels,
+      channel,
+      audio: joined(blocks[..at]),
+    })
+
+    invariant capture == reader.input.track().readings()
 
     capture.append(reader.read(block))
   }

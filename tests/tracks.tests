@@ -37,19 +37,31 @@ pub fn silence(samples: Size) -> List<i32> { List.filled(samples, i32(0)) }
 
 pub fn negated(audio: [i32]) -> List<i32> { audio.map(sample => -sample) }
 
+// The first sample of each track in turn, then the second of each, and so on.
+pub fn interleaved(tracks: [List<i32>]) -> List<i32> {
+  List.filled_by(tracks.size * tracks[0].size, at => tracks[at % tracks.size][at / tracks.size])
+}
+
 // Reads audio in blocks of these sizes, which are used over and over. With none, it's one block.
 pub fn read(
   timebase: Timebase,
   audio: [i32],
   sizes: [Int] = [],
   threshold: Int = 1000,
+  channels: Int = 1,
+  channel: Int = 1,
 ) -> List<Reading> {
-  var reader = Reader.new(timebase, threshold), readings = List<Reading>()
-  while sizes.sum() > 0 and reader.position < audio.size {
+  var reader = Reader.new(timebase, threshold, channels, channel), readings = List<Reading>()
+  var rest = audio
+  while sizes.sum() > 0 and not rest.is_empty() {
     for size in sizes {
-      readings.append(reader.read(audio[reader.position..].first_items(size)))
+      block = rest.first_items(size)
+      readings.append(reader.read(block))
+      rest = rest[block.size..]
     }
   }
 
-  readings + reader.read(audio[reader.position..])
+  readings.append(reader.read(rest))
+  expect reader.position == (audio.size + channels - channel) / channels
+  readings
 }
