@@ -1,6 +1,7 @@
 // Reads SMPTE longitudinal timecode from a tape's audio track, a block at a time.
 
 import ./framer { Framer, Position }
+import ./level { Level, Threshold }
 import ./multitrack { Multitrack }
 import ./tape { Reading, max_sample }
 import ./timebase { Timebase }
@@ -15,15 +16,8 @@ const min_frame_samples = 640
 const max_threshold = 0x7fff_ffff
 const max_channels = 256
 
-type Threshold = i32 where it >= 1
 type Channels = Int where 1 <= it <= max_channels
 type Offset = Int where 0 <= it < max_channels
-
-table Level | sign: Int {
-  neither   | 0
-  high      | 1
-  low       | -1
-}
 
 pub type Reader {
   // How many samples of the timecode's channel have been read, which is the position of the next.
@@ -35,7 +29,7 @@ pub type Reader {
   offset: Offset,
 
   threshold: Threshold,
-  level: Level = :neither,
+  level: Level,
   framer: Framer,
 
   // All that's been read. It's what the other fields stand for.
@@ -45,7 +39,7 @@ pub type Reader {
   claim has_heard(@level, @framer, @input.track())
 
 spec fn has_heard(level: Level, framer: Framer, track: Track) -> Bool {
-  level.sign == level_of(track.audio, track.threshold)
+  level.is_sign(level_of(track.audio, track.threshold), track.threshold)
     and identical(framer.edges(), track.edges())
     and framer.is_current()
 }
@@ -87,6 +81,7 @@ pub fn Reader.new(timebase: Timebase, threshold: Int, channels: Int = 1, channel
     channels,
     offset: channel - 1,
     threshold: i32(threshold),
+    level: Level.neither(i32(threshold)),
     framer: Framer.new(timebase),
     input: proof_only(Multitrack { timebase, threshold, channels, channel, audio: [] }),
   }
@@ -102,9 +97,8 @@ pub fn Reader.read(edit self, block: [i32]) -> List<Reading> {
 
   var readings = List<Reading>(), at: Int = @offset, position = @position
   while at < block.size {
-    level = level_after(@level, block[at], @threshold)
-    if level != @level {
-      @level = level
+    if @level.is_changed_by(block[at]) {
+      @level = Level.after_edge(block[at], @threshold)
       if @framer.add(position) is some(reading) { readings.push(reading) }
     }
 
@@ -116,8 +110,4 @@ pub fn Reader.read(edit self, block: [i32]) -> List<Reading> {
   @offset = at - block.size
   @input = proof_only(@input.followed_by(block))
   readings
-}
-
-inline fn level_after(level: Level, sample: i32, threshold: Threshold) -> Level {
-  if sample >= threshold { :high } else if sample <= -threshold { :low } else { level }
 }
