@@ -3,7 +3,7 @@
 import random { Rng }
 import timecode { Rate, Reading, Tape, Timebase, fps_23_976, fps_25, fps_29_97_drop, fps_30 }
 import ./plain_reader { read_plainly }
-import ./tracks { frame, nearest, negated, read, square_wave, sync, user_bits }
+import ./tracks { frame, interleaved, nearest, negated, read, square_wave, sync, user_bits }
 
 type Format = pal | ntsc | film | shortest | barely_longer | forty
 
@@ -167,6 +167,49 @@ test "any audio gives the plain reader's readings, in any blocks and either way 
   expect read(timebase, audio, [], threshold) == readings
   expect read(timebase, negated(audio), sizes.map(size => Int(size)), threshold) == readings
   _ = Tape.new(timebase, readings, max_dropout: 1)
+}
+
+// Audio that would add or remove edges if any of it were heard.
+fn other_track(own: [i32], edit rng: Rng) -> List<i32> {
+  shift = rng.below(own.size)
+  match rng.below(3) {
+    0 => negated(own)
+    1 => own[shift..] + own[..shift]
+    else => own.map(_ => i32.wrap(rng.next()))
+  }
+}
+
+type FewChannels = Int where 1 <= it <= 5
+
+test "a channel gives the plain reader's readings of it alone, whatever the others hold" (
+  format: Format,
+  channels: FewChannels,
+  sizes: List<u8>,
+  seed: u64,
+) {
+  var rng = random.new(seed)
+  timebase = format.timebase()
+  own = jumble(timebase, 1000, edit rng)
+  channel = rng.between(1, channels)
+  var tracks = List<List<i32>>()
+  for number in 1..=channels {
+    tracks.push(if number == channel { copy own } else { other_track(own, edit rng) })
+  }
+
+  audio = interleaved(tracks)
+  expect read(timebase, audio, sizes.map(size => Int(size)), channels: channels, channel: channel)
+    == read_plainly(timebase, own, 1000)
+}
+
+test "that holds for the most channels, in blocks that are shorter or longer than a moment" {
+  var rng = random.new(1)
+  timebase = Format.shortest.timebase()
+  made = record(timebase, [0; 2], edit rng)
+  (channel, size) = (each(1, 128, 256), each(255, 257))
+  var tracks = List.filled(256, made.audio.reversed())
+  tracks[channel - 1] = made.audio
+  expect read(timebase, interleaved(tracks), [size], channels: 256, channel: channel)
+    == made.readings
 }
 
 test "those jumbles have frames that are read, and frames that aren't" {
