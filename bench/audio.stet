@@ -1,6 +1,7 @@
-// Times the reader on half an hour of 96 kHz audio, from a clean track to the worst of noise.
+// Times the reader on half an hour of 96 kHz audio, from a clean track to the worst of noise, and
+// as one channel of many.
 
-import random
+import random { Rng }
 import timecode { Reader, Timebase }
 
 const sample_rate = 96_000
@@ -17,9 +18,17 @@ fn square_wave(bits: Str) -> List<i32> {
   audio
 }
 
-// Plays the audio over and over, in blocks of this size.
-fn time(job: Str, audio: [i32], block_size: Size = 4096) {
-  var reader = Reader.new(Timebase.new(timecode.fps_25, sample_rate), 1000), readings = 0
+// The other channels are loud noise.
+fn as_last_of(channels: Size, track: [i32], edit rng: Rng) -> List<i32> {
+  List.filled_by(channels * track.size, at => {
+    if at % channels == channels - 1 { track[at / channels] } else { i32.wrap(rng.next()) }
+  })
+}
+
+// Plays the audio over and over, in blocks of this size, and reads its last channel.
+fn time(job: Str, audio: [i32], block_size: Size = 4096, channels: Int = 1) {
+  timebase = Timebase.new(timecode.fps_25, sample_rate)
+  var reader = Reader.new(timebase, 1000, channels, channel: channels), readings = 0
   start = Clock.monotonic()
   while reader.position < seconds * sample_rate {
     for block in audio.chunks(block_size) { readings += reader.read(block).size }
@@ -41,4 +50,9 @@ fn main() {
   time("nothing but sync words", square_wave(sync.repeat(1250)))
   time("an edge at every sample", List.filled_by(track.size, at => i32(at % 2 * 16_000 - 8000)))
   time("loud white noise", List.filled_by(track.size, _ => i32(rng.between(-8000, 8000))))
+
+  multitrack = as_last_of(24, track, edit rng)
+  time("the last of 24 channels", multitrack, channels: 24)
+  time("the same, in blocks of 24", multitrack, block_size: 24, channels: 24)
+  time("the last of 256 channels", as_last_of(256, track, edit rng), channels: 256)
 }

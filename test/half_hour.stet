@@ -1,5 +1,6 @@
 // Reads half an hour of 96 kHz timecode, a frame's audio at a time, and maps it. The tape plays a
-// little slow, and every 1,000th frame has a dropout.
+// little slow, and every 1,000th frame has a dropout. It's read by itself, and as the last of 24
+// channels.
 
 import timecode { Label, Reader, Reading, Tape, Timebase }
 
@@ -8,6 +9,7 @@ const frames = 53_946
 
 // At the nominal speed, a frame would be 3203.2 samples.
 const frame_samples = 3210
+const channels = 24
 
 data Mismatch { job: Text }
 
@@ -43,6 +45,8 @@ fn main() {
   first = rate.parse("00:59:30;00")
   var reader = Reader.new(timebase, threshold: 256_000), level = i32(2_000_000)
   var capture = List<Reading>(), expected = List<Reading>()
+  var multitrack = Reader.new(timebase, threshold: 256_000, channels: channels, channel: channels)
+  var interleaved = List.filled_by(channels * frame_samples, at => i32(at % 7 - 3) * 2_000_000)
   for frame in 0..frames {
     label = rate.step(first, frame)
     var audio = audio_of(label, edit level)
@@ -52,10 +56,17 @@ fn main() {
       expected.push(Reading { word: label.word, sample: frame * frame_samples })
     }
 
-    capture.append(reader.read(audio))
+    readings = reader.read(audio)
+    for at, sample in audio { interleaved[channels * (at + 1) - 1] = sample }
+
+    // The cut is on a different channel each time.
+    first_part = multitrack.read(interleaved[..frame])
+    verify(first_part + multitrack.read(interleaved[frame..]) == readings, "reading 24 channels")
+    capture.append(readings)
   }
 
   verify(reader.position == 173_166_660 and capture == expected, "reading")
+  verify(multitrack.position == reader.position, "counting one channel's samples")
   tape = Tape.new(timebase, capture, max_dropout: 1)
   verify(tape.runs.map(run => (run.first, run.frames)) == [(first, frames)], "mapping")
 }
