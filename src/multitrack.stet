@@ -1,5 +1,7 @@
 // Which samples of interleaved audio are the timecode's. A `Reader` is proved to hear just these.
 
+part proofs/multitrack
+
 import ./timebase { Timebase }
 import ./track { Track }
 

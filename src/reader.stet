@@ -2,7 +2,7 @@
 
 import ./framer { Framer, Position }
 import ./level { Level, Threshold }
-import ./multitrack { Multitrack }
+import ./multitrack { Multitrack, block_is_stepped_through, step_is_heard }
 import ./tape { Reading, max_sample }
 import ./timebase { Timebase }
 import ./track { Track, level_of, sample_is_heard }
@@ -36,6 +36,7 @@ pub type Reader {
   internal readonly input: ProofOnly<Multitrack>,
 }
   claim @position == @input.track().audio.size, @threshold == @input.threshold
+  claim @channels == @input.channels, 1 <= @input.channel <= @channels, @offset == @input.offset()
   claim has_heard(@level, @framer, @input.track())
 
 spec fn has_heard(level: Level, framer: Framer, track: Track) -> Bool {
@@ -95,8 +96,18 @@ pub fn Reader.read(edit self, block: [i32]) -> List<Reading> {
   claim @input.track().readings() == (old @input).track().readings() + result
   claim terminates
 
+  spec (before, heard) = (@input.track(), @input.heard_in(block))
+  proof block_is_stepped_through(@input, block)
   var readings = List<Reading>(), at: Int = @offset, position = @position
   while at < block.size {
+    invariant 0 <= position - @position <= heard.size, position - @position <= block.size
+    invariant at == @offset + (position - @position) * @channels
+    invariant has_heard(@level, @framer, before.followed_by(heard[..position - @position]))
+    invariant @framer.edges().readings_before(@framer.edges().samples.size)
+      == before.readings() + readings
+
+    proof step_is_heard(@input, block, position - @position)
+    proof sample_is_heard(before, heard, position - @position)
     if @level.is_changed_by(block[at]) {
       @level = Level.after_edge(block[at], @threshold)
       if @framer.add(position) is some(reading) { readings.push(reading) }
@@ -106,6 +117,7 @@ pub fn Reader.read(edit self, block: [i32]) -> List<Reading> {
     position += 1
   }
 
+  proof step_is_heard(@input, block, position - @position)
   @position = position
   @offset = at - block.size
   @input = proof_only(@input.followed_by(block))

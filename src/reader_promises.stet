@@ -1,6 +1,6 @@
 // What a caller can count on from a reader, in terms of the audio that it's given.
 
-import ./multitrack { Multitrack }
+import ./multitrack { Multitrack, channel_is_every_nth, channel_is_kept }
 import ./reader { Reader }
 import ./tape { Reading, max_sample, samples_increase }
 import ./timebase { Timebase }
@@ -44,6 +44,35 @@ pub fn blocks_make_no_difference(
 }
 
 spec fn joined(blocks: [List<i32>]) -> [i32] { blocks.flat_map(block => block) }
+
+// Take the timecode's sample of each moment, including a last moment that's cut short after it. A
+// reader of just those, as one channel, has the same readings and the same position.
+pub proof fn a_channel_reads_as_it_would_alone(input: Multitrack, own: [i32]) {
+  spec (channels, channel) = (input.channels, input.channel)
+
+  require 1 <= channel <= channels
+  require own.size == (input.audio.size + channels - channel) / channels
+  require every moment, sample in own { input.audio.get(moment * channels + channel - 1) == sample }
+
+  spec alone = Multitrack { ..input, channels: 1, channel: 1, audio: own }
+  claim input.track().audio == own, alone.track().audio == own
+  claim input.track().readings() == alone.track().readings()
+
+  channel_is_every_nth(input.audio, channels, channel)
+  channel_is_every_nth(own, 1, 1)
+}
+
+// Whatever is recorded over the other channels, the readings stay the same.
+pub proof fn other_channels_make_no_difference(input: Multitrack, other: [i32]) {
+  require 1 <= input.channel <= input.channels, other.size == input.audio.size
+  require every at, sample in other {
+    at % input.channels != input.channel - 1 or sample == input.audio[at]
+  }
+
+  claim Multitrack { ..input, audio: other }.track().readings() == input.track().readings()
+
+  channel_is_kept(input.audio, other, input.channels, input.channel)
+}
 
 // The lowest sample has no negative, so upside down it's the highest.
 pub proof fn wiring_makes_no_difference(track: Track, inverted: [i32]) {
