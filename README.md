@@ -58,6 +58,27 @@ Blocks can be any size, even empty, and the track can be wired either way up. Ea
 
 The reader doesn't judge labels. It passes on the digits and flags as they were read, and leaves the tape to reject, overrule and fill in. It ignores the user bits and the polarity bit, and never sets `field_mark`. The group flags are bits 43, 58 and 59 of a frame, or 27, 58 and 43 at 25 labels a second.
 
+### A multitrack transfer
+A reader can take interleaved audio as it comes from the file: the first sample of each channel in turn, then the second of each, and so on. Tell it how many `channels` there are, and which `channel` has the timecode, counted from 1 as on a track sheet. Each is 1 if it's left out.
+
+```stet
+import studio/timecode { Reader, Reading, Tape, Timebase }
+
+// The blocks are a 24-track transfer, at 24 bits and 96 kHz, with its timecode on track 24.
+fn map_reel(blocks: [List<i32>]) -> Tape {
+  timebase = Timebase.new(timecode.fps_25, 96_000)
+  var reader = Reader.new(timebase, threshold: 256_000, channels: 24, channel: 24)
+  var capture = List<Reading>()
+  for block in blocks { capture.append(reader.read(block)) }
+
+  Tape.new(timebase, capture, max_dropout: 10)
+}
+```
+
+The readings are those that the channel would give by itself. A reading's sample, `reader.position` and the timebase's sample rate all count the samples of one channel, so a place means the same moment on every track. In the interleaved audio, that moment begins at `sample * channels`.
+
+The first block has to start with channel 1, but a block may end on any channel, and the next carries on from there. The position counts a moment as soon as its timecode sample has been read.
+
 ### Choosing a threshold
 The level turns high at a sample at or above the threshold, and low at one at or below its negative. Each change is an *edge*. So the threshold has to be above the track's hiss and crosstalk, and below its weakest peaks on both sides of zero. Too low a one adds edges, and too high a one misses them. Either way, frames are lost.
 
@@ -78,7 +99,7 @@ For a quiet or a noisy track, try about a quarter of its usual peak, and keep th
 - **Damaged frames** are lost, and at most one more after them. LTC has no checksum, so damage that still spells a frame gives a misread.
 - **Frames that hold a false sync word** in their first 64 bits are the exception to "at most one more". After damage, or where a track starts in mid-frame, the reader may stay out of step for as long as they last. No label of a standard rate holds one. It takes digits that aren't a label, or frames 30 and up with both the drop frame and color frame flags set and particular user bits.
 
-`Reader.new` refuses a rate of more than 40 labels a second, a frame of under 640 samples, and a threshold that isn't 1 to 2^31 − 1.
+`Reader.new` refuses a rate of more than 40 labels a second, a frame of under 640 samples, a threshold that isn't 1 to 2^31 − 1, a number of channels that isn't 1 to 256, and a channel that isn't one of them. It gives the first of those reasons that applies.
 
 ## The word
 In hexadecimal, a label's `word` reads `GG_HH_MM_SS_0FFF`. GG holds six flags, from bit 40 up: `drop_frame`, `color_frame`, `field_mark`, and `group_0` to `group_2`. Three frame digits allow up to 1000 labels a second.
@@ -98,8 +119,8 @@ To add two words, each digit is first raised by 16 less its radix, so that one b
 | `rate.frame_number(label)`, `from_frame_number(n)`, `frames_between(from, to)` | Convert to and from counts of frames. |
 | `timebase.sample_of(label, origin)`, `label_at(sample, origin)` | Convert at the nominal speed, with `origin` at sample 0. For samples since midnight, pass `rate.midnight()`. A label before the origin counts as the next day's. |
 | `timebase.start_of_frame(n)`, `frame_at(sample)` | The same for counts of frames, which may be negative. |
-| `Reader.new(timebase, threshold)` | Makes a reader for one timecode track, or fails with the reason. |
-| `reader.read(block)`, `reader.position` | The readings that the next block of audio completes, and how many samples have been read. |
+| `Reader.new(timebase, threshold, channels, channel)` | Makes a reader for one timecode track, or fails with the reason. The last two are optional. |
+| `reader.read(block)`, `reader.position` | The readings that the next block of audio completes, and how many samples of the timecode's channel have been read. |
 | `Tape.new(timebase, capture, max_dropout)` | Divides a capture into `tape.runs`. It fails unless the samples increase. |
 | `tape.rejected`, `tape.overruled` | The positions in the capture of the words that weren't labels, and of the lone misreads. |
 | `tape.places_of(label)`, `place_at(sample)` | Every place where a label occurs, and the frame at a sample. |
@@ -152,14 +173,17 @@ bench/main.stet runs each job on a whole day at 29.97 frames a second, which is 
 | `Tape.new`, with one run, and with a break at every frame | 7 ms, and 190 ms |
 | `places_of` in scattered order, on the same two tapes | 110 ms, and 950 ms |
 
-bench/audio.stet reads half an hour of 96 kHz audio, which is 173 million samples. A reader takes about 2 KB, however much it has read.
+bench/audio.stet reads half an hour of 96 kHz audio, which is 173 million samples on each channel. A reader takes about 2 KB, however much it has read.
 
 | The audio | Time |
 |-|-:|
-| A clean track | 0.4 s |
-| The same, one sample to a block | 1.5 s |
+| A clean track | 0.3 s |
+| The same, one sample to a block | 1.6 s |
 | Silence | 0.2 s |
-| White noise, far above the threshold | 1.9 s |
+| White noise, far above the threshold | 1.6 s |
+| A clean track, as the last of 24 channels | 1.5 s |
+| The same, 24 samples to a block | 2.9 s |
+| A clean track, as the last of 256 channels | 2.2 s |
 
 bench/unusual.stet times tiny inputs, and those that miss the shortcuts. A Rate or a Timebase holds about 3 KB of tables, so make one once and pass it around.
 
@@ -184,7 +208,8 @@ The proofs hold for every rate, rule of skipped labels, sample rate, track and c
 **Proved of the reader:**
 - `Reader.new` refuses just what's listed above.
 - The readings are just those that the plain rule in src/track.stet gives, with each digit and flag in its place. Each comes from the block that completes it, and every call comes to an end.
-- They're the same however the audio is cut into blocks, and whichever way up it is.
+- The readings are the same however the audio is cut into blocks, and whichever way up it is.
+- Of interleaved audio, the readings and the position are those that the timecode's channel would give by itself. Nothing on another channel changes a reading.
 - Every reading is a frame that's in the audio, at the edge that begins it. Their samples increase, so `Tape.new` accepts them.
 - A track whose gaps spell whole frames, one after another, gives each of them once and nothing else. A gap is measured right if it's up to 10% too long or too short, and then a sample more.
 - At up to 30 labels a second, a label of the rate is always read if its frame and the sync word before it are whole, whatever damage came earlier.
@@ -201,7 +226,7 @@ The proofs hold for every rate, rule of skipped labels, sample rate, track and c
 
 **Proved of all of it:** no index, sum or conversion can fail. A build still keeps some of their guards, since it searches less hard than `stet prove` does.
 
-**Where the proofs stop:** they're stated in terms of four plain models, which are src/digit_specs.stet, src/numbering.stet, src/track.stet and src/transfer.stet. They say nothing about time or memory, or about whether a reading is what was really on the tape. `Skip.new` is proved for any choice of minutes, but not for a function that panics or has effects.
+**Where the proofs stop:** they're stated in terms of five plain models, which are src/digit_specs.stet, src/numbering.stet, src/multitrack.stet, src/track.stet and src/transfer.stet. They say nothing about time or memory, or about whether a reading is what was really on the tape. `Skip.new` is proved for any choice of minutes, but not for a function that panics or has effects.
 
 **Only tested:**
 - Which reason is given when a rate, a timebase, a reader or a label is refused. Whether it's refused is proved.
@@ -210,6 +235,6 @@ The proofs hold for every rate, rule of skipped labels, sample rate, track and c
 - A printed label's padding, and which of its separators is the `;`.
 - The standard rates' own numbers. They're constants, and the tests read each one's speed, its count of labels and what it skips in each minute.
 
-The tests also compare labels, readings and tapes with plain versions of their own, on generated rates and damaged tracks and captures. They go through every label of a day at four rates, and read half an hour of audio.
+The tests also compare labels, readings and tapes with plain versions of their own, on generated rates and damaged tracks and captures. They go through every label of a day at four rates, and read half an hour of audio, both by itself and among 24 channels.
 
-**Checked at run time:** arithmetic and conversions panic if they're given a label that their rate doesn't have. A reader panics past 2^61 samples, which is as far as a tape goes, and takes 380,000 years at 192 kHz.
+**Checked at run time:** arithmetic and conversions panic if they're given a label that their rate doesn't have. A reader panics if its position and a block's size add up to more than 2^61, which is as far as a tape goes, and takes 380,000 years at 192 kHz.

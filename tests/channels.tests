@@ -98,3 +98,20 @@ test "the number of channels is the last reason but one, and the channel is the 
   expect Reader.new(pal(), 0, channels: 0) fails :threshold
   expect Reader.new(pal(), 1000, channels: 257, channel: each(0, 258)) fails :channels
 }
+
+// This is README.md's example.
+fn map_reel(blocks: [List<i32>]) -> Tape {
+  timebase = Timebase.new(timecode.fps_25, 96_000)
+  var reader = Reader.new(timebase, threshold: 256_000, channels: 24, channel: 24)
+  var capture = List<Reading>()
+  for block in blocks { capture.append(reader.read(block)) }
+
+  Tape.new(timebase, capture, max_dropout: 10)
+}
+
+test "a 24-track reel is mapped from its last track" {
+  audio =
+    square_wave([u64(0), 1, 2].map(word => frame(word)).join(""), 48.0).map(sample => sample * 256)
+  reel = interleaved(List.filled(23, audio.reversed()) + [audio])
+  expect spans(map_reel(reel.chunks(4096).map(block => copy block))) == [(0, 11_520)]
+}
