@@ -100,7 +100,6 @@ pub fn Reader.read(edit self, block: [i32]) -> List<Reading> {
   proof block_is_stepped_through(@input, block)
   var readings = List<Reading>(), at: Int = @offset, position = @position
   while at < block.size {
-    invariant 0 <= position - @position <= heard.size, position - @position <= block.size
     invariant at == @offset + (position - @position) * @channels
     invariant has_heard(@level, @framer, before.followed_by(heard[..position - @position]))
     invariant @framer.edges().readings_before(@framer.edges().samples.size)

@@ -22,14 +22,7 @@ internal proof fn channel_is_every_nth(audio: [i32], channels: Int, channel: Int
   if audio.size > 0 {
     before = audio[..audio.size - 1]
     channel_is_every_nth(before, channels, channel)
-    turn_comes(before.size, channel_of(before, channels, channel).size, channels, channel)
   }
-}
-
-proof fn turn_comes(at: Int, position: Int, channels: Int, channel: Int) {
-  require 1 <= channel <= channels, at >= 0
-  require 0 <= index_of(position, channels, channel) - at < channels
-  claim is_on_channel(at, channels, channel) == (at == index_of(position, channels, channel))
 }
 
 // A channel's samples in more audio begin with those that it had.
