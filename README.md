@@ -195,42 +195,48 @@ The proofs hold for every rate, rule of skipped labels, sample rate, track and c
 - Every `Label` is a time of day. No call on a rate, a timebase or a tape gives one that its rate skips, or has too few frames for.
 - `label` and `from_word` accept just the rate's labels, and return the one that they were given. `from_word` also refuses unknown flags, and the drop frame flag at a rate that skips nothing. `has` agrees with it on every label.
 - `parse` accepts just the texts whose four numbers, with `:` or `;` between them, are a label of the rate, and returns that label. It refuses a `;` at a rate that skips nothing.
-- A printed label parses back to the same digits, and has a `;` just if it's marked as drop frame.
-- Each flag has the bit that's given above, and `with_flag` changes no other.
+- A printed label parses back to the same digits at any rate that has it, and has a `;` just if it's marked as drop frame.
+- Each flag has the bit that's given under "The word", and `with_flag` changes no other.
 - Frame numbers count the day's labels in order, with none left out or repeated, and `next` passes over none.
 - `previous`, `step`, `add` and `subtract` land where counting frames one at a time would. Like `next`, each keeps the label's flags, and going the other way returns the same label.
 
 **Proved of samples:**
 - `start_of_frame` gives the sample nearest to a frame's exact start, with a tie going to the later one. It has an answer whenever that sample fits in an Int, as it does for every frame within two billion of zero.
 - `frame_at` gives the last frame that starts at or before a sample.
-- `sample_of` rounds in the same way, once, for the frames from the origin to the label. `label_at` leads from that sample back to the label's digits, with the origin's flags.
+- `sample_of` rounds as `start_of_frame` does, just once, for the frames from the origin to the label. `label_at` leads from that sample back to the label's digits, with the origin's flags.
 
 **Proved of the reader:**
-- `Reader.new` refuses just what's listed above.
-- The readings are just those that the plain rule in src/track.stet gives, with each digit and flag in its place. Each comes from the block that completes it, and every call comes to an end.
+- `Reader.new` refuses just the settings that are listed under "What isn't read".
+- The readings are just those that the plain rule in src/track.stet gives, with each digit and flag in its place. Each comes from the block that completes it, and `read` always comes to an end.
 - The readings are the same however the audio is cut into blocks, and whichever way up it is.
 - Of interleaved audio, the readings and the position are those that the timecode's channel would give by itself. Nothing on another channel changes a reading.
-- Every reading is a frame that's in the audio, at the edge that begins it. Their samples increase, so `Tape.new` accepts them.
-- A track whose gaps spell whole frames, one after another, gives each of them once and nothing else. A gap is measured right if it's up to 10% too long or too short, and then a sample more.
-- At up to 30 labels a second, a label of the rate is always read if its frame and the sync word before it are whole, whatever damage came earlier.
+- Every reading is 80 unbroken bits of the audio that end in the sync word, and its sample is the edge that begins them. The samples increase, so `Tape.new` accepts them.
+- A gap between edges is measured right if it's up to 10% too long or too short, even with one more sample of error.
+- If a track's gaps spell nothing but whole frames, from its first edge to its last, it gives each of them once and nothing else.
+- At up to 30 labels a second, a label of the rate is always read if its frame and the sync word before it are whole. That's so after any damage, and on a track that starts in mid-frame.
 
 **Proved of tapes:**
 - `Tape.new` accepts just the captures whose samples increase and are within 2^61 of zero, and otherwise names the first bad one. Its runs, its places and its lists of rejected and overruled readings are just those that the plain rule in src/transfer.stet gives, dropouts and misreads included.
-- `places_of` returns every place of a label, in order, and no other. Each reading of a label that isn't overruled has its place, at the sample where it was read, and a place that isn't marked as estimated was really read.
+- `places_of` returns every place of a label, in order, and no other. Each reading of a label that isn't overruled has its place, at the sample where it was read, and a place that isn't marked as estimated is a reading of the capture.
 - Each word of a capture is just one of these: rejected, overruled, or found as a read place at its own sample.
 - When a reading continues the one before it, neither is overruled, even with rejected words or a dropout between them.
 - Nothing is overruled without `max_dropout`, and an overruled reading's sample is still in some frame.
 - `place_at` returns the frame that a sample is in, or none if there isn't one.
-- Within a run, each frame has the next label and starts where the last one ends. A reading that has the next label, and comes a frame later to within half a frame, never starts a new run. Without `max_dropout`, a reading of any other label or at any other time does.
-- All three calls come to an end. That covers the loop that `stet add` says may not terminate.
+- Within a run, each frame has the next label and starts where the last one ends.
+- A reading that has the next label, and comes a frame later to within half a frame, never starts a new run. Without `max_dropout`, a reading of any other label or at any other time does.
+- `Tape.new`, `places_of` and `place_at` always come to an end. That covers the loop that `stet add` says may not terminate.
 
-**Proved of all of it:** no index, sum or conversion can fail. A build still keeps some of their guards, since it searches less hard than `stet prove` does.
+**Proved of all of it:** no index, sum or conversion can fail. A built program still tests some of them as it runs, since a build proves less than `stet prove` does.
 
-**Where the proofs stop:** they're stated in terms of five plain models, which are src/digit_specs.stet, src/numbering.stet, src/multitrack.stet, src/track.stet and src/transfer.stet. They say nothing about time or memory, or about whether a reading is what was really on the tape. `Skip.new` is proved for any choice of minutes, but not for a function that panics or has effects.
+**Where the proofs stop:**
+- They don't say that a reading is a label that was really recorded. Damage can spell a frame, and so can a cut from one take to another in mid-frame. If the tape believes that reading, `places_of` returns it like any other. So check a place whose run has only one frame.
+- They show that the code follows the plain rules in src/digit_specs.stet, src/numbering.stet, src/multitrack.stet, src/track.stet, src/ltc_word.stet and src/transfer.stet, and not that those rules are right.
+- They say nothing about time or memory.
+- `Skip.new` is proved for any choice of minutes, but not for a function that panics or has effects.
 
 **Only tested:**
 - Which reason is given when a rate, a timebase, a reader or a label is refused. Whether it's refused is proved.
-- That a recorded wave, clean or damaged, has the gaps that the reader's last two proofs start from. The tests' tracks are generated, and none is from a real tape.
+- That a clean wave's gaps spell whole frames, and that they do again after damage. The proofs that frames are read assume that. The tests' tracks are generated, and none is from a real tape.
 - That damage loses at most one more frame at 31 to 40 labels a second, where no frame holds a false sync word, and that backward audio gives nothing.
 - A printed label's padding, and which of its separators is the `;`.
 - The standard rates' own numbers. They're constants, and the tests read each one's speed, its count of labels and what it skips in each minute.
