@@ -30,8 +30,16 @@ pub data Reading { word: u64, sample: Int }
 pub data Run { first: Label, last: Label, frames: Size, start: Int, end: Int }
 
 // One frame of a tape. Its samples are `start..end`, and `run` is an index into the tape's runs.
-// It's estimated if it lies in a dropout, and so was never read.
-pub data Place { label: Label, run: Size, start: Int, end: Int, is_estimated: Bool = false }
+// It's estimated if it lies in a dropout, and so was never read. It's unconfirmed if it's the only
+// frame of its run, so that no other reading backs it up, and it may be a misread.
+pub data Place {
+  label: Label,
+  run: Size,
+  start: Int,
+  end: Int,
+  is_estimated: Bool = false,
+  is_unconfirmed: Bool = false,
+}
 
 // A part of a run whose keys count up from `key`. A frame's length is `base` plus its step, and all
 // have the same flags. Frames that vary too much for that are kept in a *loose* piece.

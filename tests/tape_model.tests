@@ -108,7 +108,7 @@ fn plain_tape(
 }
 
 fn as_plain(place: Place) -> PlainPlace {
-  Place { label, run, start, end, is_estimated } = place
+  Place { label, run, start, end, is_estimated, .. } = place
   PlainPlace { time: time_of(label), run, start, end, is_estimated }
 }
 

@@ -234,3 +234,34 @@ test "a bad sample fails the capture, even on a misread or just after one" {
   expect tape_of([(0, 0), (9, far), (2, 200)], max_dropout: 1) fails :out_of_range(1)
   expect tape_of([(0, 0), (9, 100), (2, far)], max_dropout: 1) fails :out_of_range(2)
 }
+
+// Whether each place of these frames is unconfirmed.
+fn marks(tape: Tape, numbers: [Int]) -> List<Bool> {
+  numbers.flat_map(number => tape.places_of(numbered(number)).map(place => place.is_unconfirmed))
+}
+
+fn tape_at_48_khz(numbers: [Int], max_dropout: Size) -> Tape {
+  capture = capture_of(List.filled_by(numbers.size, i => (numbers[i], 1920 * i)))
+  Tape.new(Timebase.new(fps_25, 48_000), capture, max_dropout)
+}
+
+test "a misread that's believed leaves three unconfirmed places, and one that's overruled none" {
+  expect marks(tape_at_48_khz([0, 9, 2], max_dropout: 0), [0, 9, 2]) == [true, true, true]
+
+  tape = tape_at_48_khz([0, 9, 2], max_dropout: 1)
+  expect tape.overruled == [1] and marks(tape, [0, 1, 2]) == [false, false, false]
+  expect tape.places_of(numbered(1))
+    == [Place { label: numbered(1), run: 0, start: 1920, end: 3840, is_estimated: true }]
+}
+
+test "a take of two frames is confirmed, and a take of one isn't" {
+  tape = tape_at_48_khz([0, 1, 0, 1, 7], max_dropout: 10)
+  expect marks(tape, [each(0, 1)]) == [false, false] and marks(tape, [7]) == [true]
+}
+
+test "a rejected word doesn't confirm the reading beside it" {
+  var capture = capture_of([(1, 100)])
+  capture.insert(0, Reading { word: 0xbad, sample: 0 })
+  capture.push(Reading { word: 0xbad, sample: 200 })
+  expect marks(Tape.new(round_numbers(), capture, max_dropout: each(0, 10)), [1]) == [true]
+}
