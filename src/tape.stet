@@ -85,6 +85,7 @@ pub type Tape {
 }
   claim are_in_order(@rule, @places), @dial.per_second == @rule.per_second
   claim lists_runs(@runs, @places), frames_before(@runs, @runs.size) == @places.size
+  claim every place in @places { place.is_marked_by(@runs) }
   claim @layout().is_cut_into(@pieces), has_totals(@pieces, @steps.bytes, @pieces.size)
   claim lists_spans(@by_key.spans, @pieces), lists_ends(@by_end.rising, @pieces, @places)
   claim @by_end.origin == (@places.first()?.start else 0)
@@ -132,6 +133,11 @@ internal spec fn Run.sums_up(self, index: Int, places: [Place], from: Int) -> Bo
     and last.run == index
     and last.label == @last
     and last.end == @end
+}
+
+// Whether a place is unconfirmed just if its run has one frame.
+pub spec fn Place.is_marked_by(self, runs: [Run]) -> Bool {
+  @run < runs.size and @is_unconfirmed == (runs[@run].frames == 1)
 }
 
 internal spec fn frames_before(runs: [Run], index: Int) -> Int {

@@ -138,6 +138,32 @@ spec fn is_honest(place: Place, capture: [Reading], max_dropout: Int) -> Bool {
   }
 }
 
+// A place is unconfirmed just when its run has one frame, whichever search finds it.
+pub proof fn a_run_of_one_frame_is_unconfirmed(tape: Tape, label: Label, sample: Int) {
+  claim every place in tape.places_of(label) { place.is_marked_by(tape.runs) }
+  claim if tape.place_at(sample) is some(place) { place.is_marked_by(tape.runs) }
+}
+
+// A reading that continues no other, and that no other continues, never passes for a sure one.
+pub proof fn a_stray_reading_is_never_trusted(
+  timebase: Timebase,
+  capture: [Reading],
+  max_dropout: Size,
+  at: Size,
+) {
+  require is_stray(Transfer { timebase, capture, max_dropout }, at)
+  claim if Tape.new(timebase, capture, max_dropout) returns tape and not tape.overruled.has(at) {
+    tape.place_at(capture[at].sample) is some(place) and place.is_unconfirmed
+  }
+}
+
+spec fn is_stray(transfer: Transfer, at: Int) -> Bool {
+  transfer.is_read(at) and every other in 0..transfer.capture.size {
+    not transfer.is_read(other)
+      or not (transfer.carries_on(other, at) or transfer.carries_on(at, other))
+  }
+}
+
 // A tape's labels can all be given back to its rate, even those that it estimated.
 pub proof fn a_tape_gives_only_its_rates_labels(
   timebase: Timebase,

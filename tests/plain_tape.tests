@@ -39,6 +39,9 @@ pub fn PlainTape.new(timebase: Timebase, capture: [Reading], max_dropout: Size) 
     }
   }
 
+  runs = tape.runs()
+  for edit place in tape.places { place.is_unconfirmed = runs[place.run].frames == 1 }
+
   tape
 }
 

@@ -10,7 +10,14 @@ type Event = play(Few) | drop_out(Few) | garble | misread(i8) | jump(i8) | rewin
 const per_second = 4
 const sample_rate = 50
 
-data PlainPlace { time: Time, run: Int, start: Int, end: Int = 0, is_estimated: Bool = false }
+data PlainPlace {
+  time: Time,
+  run: Int,
+  start: Int,
+  end: Int = 0,
+  is_estimated: Bool = false,
+  is_unconfirmed: Bool = false,
+}
 
 // Plays a tape from a frame number. Each reading is a sample, and a time unless it was garbled.
 fn play(plain: PlainRate, first: Int, events: [Event]) -> List<(Int, Time?)> {
@@ -102,14 +109,15 @@ fn plain_tape(
     }
 
     places[i].end = end
+    places[i].is_unconfirmed = places.count(other => other.run == places[i].run) == 1
   }
 
   (places, overruled)
 }
 
 fn as_plain(place: Place) -> PlainPlace {
-  Place { label, run, start, end, is_estimated, .. } = place
-  PlainPlace { time: time_of(label), run, start, end, is_estimated }
+  Place { label, run, start, end, is_estimated, is_unconfirmed } = place
+  PlainPlace { time: time_of(label), run, start, end, is_estimated, is_unconfirmed }
 }
 
 test "a tape answers as a plain list does" (minute: Few, events: List<Event>, max_dropout: Few) {
