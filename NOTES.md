@@ -18,6 +18,7 @@ What is the position when a block ends partway through one moment's channels? Th
 12. Nothing is invented: every reading is a frame that's in the audio, and their samples increase, so a tape always accepts them.
 13. Of interleaved audio, the readings are those that the timecode's channel would give by itself.
 14. Nothing on another channel changes a reading.
+15. A place is unconfirmed just when its run has one frame, whatever `max_dropout` is, and whether it was found by its label or by a sample. Filled-in frames count as frames of their run, and rejected and overruled readings don't.
 
 ## Other rules
 - Leaving out rejected words, and going in order, a reading is overruled just when `max_dropout` is 1 or more, it doesn't continue the last kept reading, and the next reading continues that one and not it. Every other reading is kept. Flags play no part.

@@ -88,7 +88,8 @@ fn convert_labels(timebase: Timebase, capture: [Reading], offset: Label) -> Int 
 }
 
 fn checksum(place: Place) -> Int {
-  Int.wrap(place.label.word) +% place.run +% place.start +% place.end +% Int(place.is_estimated)
+  marks = Int(place.is_estimated) + 2 * Int(place.is_unconfirmed)
+  Int.wrap(place.label.word) +% place.run +% place.start +% place.end +% marks
 }
 
 fn search_by_label(tape: Tape, cues: [Label]) -> Int {

@@ -189,7 +189,7 @@ inline fn Divider.bridge(edit self, timebase: Timebase, open: OpenRun, next: Fra
       frame.until(following.start, @runs.size),
       following,
     )
-    @add(frame, following.start)
+    @add(frame.until(following.start, @runs.size))
     frame = following
   }
 }
@@ -212,14 +212,16 @@ fn Divider.end_run(edit self, timebase: Timebase, open: OpenRun, next_start: Int
   proved require open.last.start < next_start,
     next_start == @transfer.sample(@transfer.next_kept(open.at + 1))
   claim @keeps(old self), @has_ended(open.at + 1)
-  claim @packer.places.last() is some(place)
-    and place.run == @runs.size - 1
-    and place.end <= next_start
+  claim @packer.places.last() is some(added)
+    and added.run == @runs.size - 1
+    and added.end <= next_start
 
   OpenRun { first, last, frames, .. } = open
   end = min(last.start + timebase.frame_length(), next_start)
-  proof run_is_ended(@transfer, open.at, last, last.until(end, @runs.size))
-  @add(last, end)
+  place = Place { ..last.until(end, @runs.size), is_unconfirmed: frames == 0 }
+  proof run_is_ended(@transfer, open.at, last, place)
+  proof if frames == 0 { last_run_is_over(@runs, @packer.places) }
+  @add(place)
   run = Run { first: first.label, last: last.label, frames: frames + 1, start: first.start, end }
   proof run_is_listed(@runs, @packer.places, run)
   @runs.push(run)
@@ -249,13 +251,12 @@ inline fn Divider.add_steady(edit self, open: OpenRun, capture: [Reading], at: S
 }
 
 // Adds a frame to the open run.
-inline fn Divider.add(edit self, frame: Frame, end: Int) {
-  spec place = frame.until(end, old @runs.size)
-  proved require @transfer.has_place(@packer.places.size, place), @is_next(frame)
-  proved require @transfer.rule().has(frame.label.word), frame.start < end <= 2 * max_sample
+inline fn Divider.add(edit self, place: Place) {
+  proved require @transfer.has_place(@packer.places.size, place)
+  proved require can_follow(@transfer.rule(), @packer.places.last(), place)
   claim @keeps(old self), @runs == old @runs, @packer.places == old @packer.places + [place]
 
-  @packer.add(frame.until(end, @runs.size))
+  @packer.add(place)
 }
 
 inline fn Frame.until(self, end: Int, run: Size) -> Place {

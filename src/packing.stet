@@ -64,6 +64,7 @@ fn Packer.piece_for(self, first: Place, key: Key, misfits: Int) -> Piece {
   proved require 0 < first.end - first.start <= 3 * max_sample
   claim result.frames == 0, result.key == key, result.run == first.run, result.start == first.start
   claim result.first == @places.size, @layout().ends_with(result)
+  claim result.is_unconfirmed == first.is_unconfirmed
   claim result.can_hold(first.label.flags(), first.end - first.start)
 
   length = first.end - first.start
@@ -76,6 +77,7 @@ fn Packer.piece_for(self, first: Place, key: Key, misfits: Int) -> Piece {
     start: first.start,
     from: if is_loose { @loose_frames.size } else { @steps.size },
     is_loose,
+    is_unconfirmed: first.is_unconfirmed,
     flags: first.label.flags(),
     base: base else 0,
     first: proof_only(@places.size),

@@ -53,6 +53,7 @@ type Piece {
   total_before: u16 = 0,  // This is the tape's total of steps at `from`.
   flags: Flags,
   is_loose: Bool,
+  is_unconfirmed: Bool,   // This is kept here so that a search needn't read the run.
   first: ProofOnly<Int>,  // This is where its frames begin, among the tape's places.
 }
 
@@ -96,7 +97,8 @@ internal spec fn are_in_order(rule: Numbering, places: [Place]) -> Bool {
   every at, place in places { can_follow(rule, places.get(at - 1), place) }
 }
 
-// Within a run, a place has the next label, and starts just where the one before it ends.
+// Within a run, a place has the next label, and starts just where the one before it ends. Neither
+// of the two is unconfirmed.
 internal spec fn can_follow(rule: Numbering, before: Place?, place: Place) -> Bool {
   opaque
 
@@ -107,13 +109,15 @@ internal spec fn can_follow(rule: Numbering, before: Place?, place: Place) -> Bo
   rule.has(place.label.word)
     and place.start < place.end <= 2 * max_sample
     and is_next_start(rule, before, place.run, place.label.word, place.start)
+    and not (place.is_unconfirmed and before?.run == place.run)
 }
 
 spec fn is_next_start(rule: Numbering, before: Place?, run: Int, word: u64, start: Int) -> Bool {
   start >= -max_sample and match before {
     none => run == 0
-    some(last) if run == last.run =>
-      start == last.end and rule.number(word) == rule.in_day(rule.number(last.label.word) + 1)
+    some(last) if run == last.run => start == last.end
+      and not last.is_unconfirmed
+      and rule.number(word) == rule.in_day(rule.number(last.label.word) + 1)
     some(last) => run == last.run + 1 and start >= last.end
   }
 }
@@ -133,6 +137,7 @@ internal spec fn Run.sums_up(self, index: Int, places: [Place], from: Int) -> Bo
     and last.run == index
     and last.label == @last
     and last.end == @end
+    and last.is_unconfirmed == (@frames == 1)
 }
 
 // Whether a place is unconfirmed just if its run has one frame.
@@ -201,6 +206,7 @@ inline fn Tape.of_parts(
 
   spec packed = packer
   proof pieces_can_be_indexed(packer)
+  proof places_are_marked(packer.steady.rule, runs, packer.places, runs.size)
   Packer { dial, steady, pieces, ends, steps: encoded, loose_frames, places, .. } = take packer
   by_key = SpanIndex.new(pieces.map(piece => Span { first: piece.key, size: piece.frames }))
   by_end = EndIndex.new(pieces.first()?.start else 0, ends)
@@ -337,6 +343,7 @@ inline fn Tape.packed_place_at(self, index: Size, end: Int, sample: Int) -> Plac
     start: begins,
     end: ends,
     is_estimated: @steps.is_estimated(piece.from + frame),
+    is_unconfirmed: piece.is_unconfirmed,
   }
 
   prove place == @place_in(index, frame)
@@ -355,7 +362,14 @@ inline fn Tape.place(self, index: Size, frame: Int, time: Digits) -> Place {
     proof frame_is_kept(self, index, frame - 1)
     LooseFrame { end, flags, is_estimated } = @loose_frames[piece.from + frame]
     start = if frame == 0 { piece.start } else { @loose_frames[piece.from + frame - 1].end }
-    return Place { label: Label.of_parts(time, flags), run: piece.run, start, end, is_estimated }
+    return Place {
+      label: Label.of_parts(time, flags),
+      run: piece.run,
+      start,
+      end,
+      is_estimated,
+      is_unconfirmed: piece.is_unconfirmed,
+    }
   }
 
   start = piece.start + @offset_of(index, frame)
@@ -365,6 +379,7 @@ inline fn Tape.place(self, index: Size, frame: Int, time: Digits) -> Place {
     start,
     end: start + @length_of(index, frame),
     is_estimated: @steps.is_estimated(piece.from + frame),
+    is_unconfirmed: piece.is_unconfirmed,
   }
 }
 

@@ -4,9 +4,10 @@ import ./digits
 import ./label { Label, label_of }
 import ./numbering { Numbering }
 import ./tape {
-  Place, Reading, Tape, Transfer, are_in_order, misread_is_bridged, neighbors_are_kept,
-  place_follows, places_are_sorted, reading_is_counted, samples_increase, samples_rise,
-  unread_words_are_passed, word_is_listed,
+  Place, Reading, Tape, Transfer, are_in_order, breaks_rise, frames_before, last_kept_is_last,
+  last_kept_rises, next_kept_is_kept, misread_is_bridged, neighbors_are_kept, place_follows,
+  places_are_sorted, reading_is_counted, samples_increase, samples_rise, unread_words_are_passed,
+  word_is_listed,
 }
 import ./timebase { Timebase }
 
@@ -155,6 +156,15 @@ pub proof fn a_stray_reading_is_never_trusted(
   claim if Tape.new(timebase, capture, max_dropout) returns tape and not tape.overruled.has(at) {
     tape.place_at(capture[at].sample) is some(place) and place.is_unconfirmed
   }
+
+  if Tape.new(timebase, capture, max_dropout) returns tape {
+    transfer = Transfer { timebase, capture, max_dropout }
+    word_is_listed(transfer, capture.size, at)
+    if transfer.is_kept(at) {
+      reading_has_place(transfer, tape, at)
+      stray_is_a_run(transfer, tape, at)
+    }
+  }
 }
 
 spec fn is_stray(transfer: Transfer, at: Int) -> Bool {
@@ -302,6 +312,43 @@ proof fn place_has_reading(transfer: Transfer, index: Int, place: Place) {
   } by {
     if not place.is_estimated { place_is_as_read(transfer, at, place) }
   }
+}
+
+// A run ends at a stray reading, and another ended at the last kept reading before it.
+proof fn stray_has_own_run(transfer: Transfer, at: Int, index: Int, place: Place) {
+  require is_stray(transfer, at), transfer.is_kept(at), transfer.has_place(index, place)
+  require place.run == transfer.breaks_before(at)
+  claim index == transfer.places_before(at)
+
+  next_kept_is_kept(transfer, at + 1)
+  prove not transfer.continues(at)
+  prove every other in 0..transfer.capture.size {
+    if transfer.is_place(other, index - transfer.places_before(other), place) { other == at }
+  } by {
+    if other > at { breaks_rise(transfer, at + 1, other) }
+    if other < at {
+      last = transfer.last_kept(at)
+      last_kept_rises(transfer, other + 1, at)
+      last_kept_is_last(transfer, at)
+      prove not transfer.continues(last)
+      breaks_rise(transfer, other, last)
+    }
+  }
+}
+
+proof fn stray_is_a_run(transfer: Transfer, tape: Tape, at: Int) {
+  spec index = transfer.breaks_before(at)
+
+  require transfer.gives(tape), is_stray(transfer, at), transfer.is_kept(at)
+  require 0 <= index < tape.runs.size
+
+  claim tape.runs[index].frames == 1
+
+  first = frames_before(tape.runs, index)
+  last = first + tape.runs[index].frames - 1
+  prove tape.runs[index].sums_up(index, tape.places, first)
+  stray_has_own_run(transfer, at, first, tape.places[first])
+  stray_has_own_run(transfer, at, last, tape.places[last])
 }
 
 // Only a kept reading has a place that was read, and no two words share a sample.

@@ -180,13 +180,23 @@ proof fn run_is_ended(transfer: Transfer, at: Int, last: Frame, place: Place) {
   require transfer.reads(at, last),
     transfer.is_kept(at),
     not transfer.continues(at),
-    place == last.until(place.end, place.run)
+    place == Place { ..last.until(place.end, place.run), is_unconfirmed: place.is_unconfirmed }
   require place.run == transfer.breaks_before(at), place.end == transfer.end_of_run(at)
   claim transfer.has_place(transfer.places_before(at), place)
   claim transfer.places_before(at + 1) == transfer.places_before(at) + 1
   claim transfer.breaks_before(at + 1) == transfer.breaks_before(at) + 1
 
   reading_is_first_frame(transfer, at, last)
+}
+
+proof fn last_run_is_over(runs: [Run], places: [Place]) {
+  require lists_runs(runs, places), frames_before(runs, runs.size) == places.size
+  claim places.last()?.run != runs.size
+
+  if runs.last() is some(run) {
+    from = frames_before(runs, runs.size - 1)
+    prove run.sums_up(runs.size - 1, places, from), places.size == from + run.frames
+  }
 }
 
 proof fn run_is_listed(runs: [Run], places: [Place], run: Run) {
@@ -196,6 +206,24 @@ proof fn run_is_listed(runs: [Run], places: [Place], run: Run) {
   require lists_runs(runs, places), run.sums_up(runs.size, places, from)
 
   claim lists_runs(longer, places), frames_before(longer, longer.size) == from + run.frames
+}
+
+// No place of a run but its last can be unconfirmed, and the run says whether that one is.
+proof fn places_are_marked(rule: Numbering, runs: [Run], places: [Place], count: Int) {
+  require are_in_order(rule, places), lists_runs(runs, places), 0 <= count <= runs.size
+  decreases count
+  claim every at, place in places { at >= frames_before(runs, count) or place.is_marked_by(runs) }
+
+  if count > 0 {
+    (from, to) = (frames_before(runs, count - 1), frames_before(runs, count))
+    places_are_marked(rule, runs, places, count - 1)
+    prove runs[count - 1].sums_up(count - 1, places, from), to == from + runs[count - 1].frames
+    prove every at in from..to { places[at].is_marked_by(runs) } by {
+      places_are_sorted(rule, places, from, at)
+      places_are_sorted(rule, places, at + 1, to - 1)
+      if at + 1 < to { place_follows(rule, places, at + 1) }
+    }
+  }
 }
 
 // A steady frame passes the full check.

@@ -73,6 +73,7 @@ proof fn latest_piece_is_held(packer: Packer) {
 
   spec piece = packer.pieces[packer.pieces.size - 1]
   claim packer.layout().has_room_for(piece), packer.places.last()?.run == piece.run
+  claim packer.places.last()?.is_unconfirmed == piece.is_unconfirmed
 }
 
 // The test that a scan makes of a frame.

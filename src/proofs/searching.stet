@@ -25,6 +25,7 @@ spec fn Layout.stores(self, piece: Piece, frame: Int, place: Place) -> Bool {
   flags = digits.flags(place.label.word)
   frame >= 0
     and place.run == piece.run
+    and place.is_unconfirmed == piece.is_unconfirmed
     and key_for(place.label.word, @per_second) == piece.key + frame
     and if piece.is_loose {
       at < @loose_frames.size
@@ -153,6 +154,7 @@ internal proof fn place_follows(rule: Numbering, places: [Place], at: Int) {
   claim if at > 0 {
     if places[at - 1].run == place.run {
       places[at - 1].end == place.start
+        and not places[at - 1].is_unconfirmed
         and rule.number(place.label.word) == rule.in_day(rule.number(places[at - 1].label.word) + 1)
     } else {
       places[at - 1].end <= place.start and places[at - 1].run < place.run

@@ -35,7 +35,7 @@ internal proof fn misread_is_bridged(transfer: Transfer, at: Int) {
   next_read_is_next(transfer, at + 1)
 }
 
-proof fn last_kept_is_last(transfer: Transfer, at: Int) {
+internal proof fn last_kept_is_last(transfer: Transfer, at: Int) {
   spec last = transfer.last_kept(at)
 
   require last >= 0, at <= transfer.capture.size
@@ -45,6 +45,29 @@ proof fn last_kept_is_last(transfer: Transfer, at: Int) {
   claim transfer.breaks_before(last + 1) == transfer.breaks_before(at)
 
   if not transfer.is_kept(at - 1) { last_kept_is_last(transfer, at - 1) }
+}
+
+internal proof fn last_kept_rises(transfer: Transfer, from: Int, to: Int) {
+  require 0 <= from <= to
+  decreases to
+  claim transfer.last_kept(from) <= transfer.last_kept(to) < to
+
+  if to > 0 { last_kept_rises(transfer, min(from, to - 1), to - 1) }
+}
+
+internal proof fn breaks_rise(transfer: Transfer, from: Int, to: Int) {
+  require from <= to
+  decreases to - from
+  claim transfer.breaks_before(from) <= transfer.breaks_before(to)
+
+  if from < to { breaks_rise(transfer, from, to - 1) }
+}
+
+internal proof fn next_kept_is_kept(transfer: Transfer, at: Int) {
+  decreases max(transfer.capture.size - at, 0)
+  claim transfer.next_kept(at) >= transfer.capture.size or transfer.is_kept(transfer.next_kept(at))
+
+  if at < transfer.capture.size and not transfer.is_kept(at) { next_kept_is_kept(transfer, at + 1) }
 }
 
 proof fn next_read_is_next(transfer: Transfer, at: Int) {
