@@ -52,6 +52,12 @@ fn find_cue(blocks: [List<i32>], cue: Str) -> List<Place> {
   tape = Tape.new(timebase, capture, max_dropout: 10)
   tape.places_of(timebase.rate.parse(cue))
 }
+
+// An unconfirmed place may be a misread, so someone should listen there before it's used.
+fn describe(place: Place) -> Text {
+  warning = if place.is_unconfirmed { " (unconfirmed)" } else { "" }
+  "{place.label} is at sample {place.start}{warning}"
+}
 ```
 
 Blocks can be any size, even empty, and the track can be wired either way up. Each block gives the readings that it completes, so there's nothing to flush at the end. A reading's sample is the edge that begins its frame, counted from the first block's first sample. So make a new reader for each track.
@@ -124,6 +130,7 @@ To add two words, each digit is first raised by 16 less its radix, so that one b
 | `Tape.new(timebase, capture, max_dropout)` | Divides a capture into `tape.runs`. It fails unless the samples increase. |
 | `tape.rejected`, `tape.overruled` | The positions in the capture of the words that weren't labels, and of the lone misreads. |
 | `tape.places_of(label)`, `place_at(sample)` | Every place where a label occurs, and the frame at a sample. |
+| `place.is_estimated`, `place.is_unconfirmed` | Whether a frame was filled in, and whether it's the only one of its run, and so may be a misread. |
 
 Arithmetic wraps at midnight and keeps the label's flags. If a label came from another rate, ask `rate.has(label)` first. A rate that skips nothing doesn't have one that's marked as drop frame, so to count its digits as plain ones, clear that with `label.with_flag(:drop_frame, false)`.
 
@@ -139,6 +146,15 @@ A misread word may still be a valid label. If `max_dropout` is 1 or more, a lone
 The tape is mapped as if the overruled readings weren't there. So a frame that's filled in says `is_estimated`, counts toward `max_dropout`, and takes neither its sample nor its flags from the misread. `tape.overruled` gives their positions in the capture, in order, so that you can check them. A bad sample fails the capture even on a misread.
 
 The rule has limits. Two misreads in a row are believed, as is one at either end of a take, or in a dropout that's too long to fill in. A real insert of one frame can't be told from a misread, so it's overruled. A retake of two frames or more keeps its places.
+
+### Unconfirmed places
+A punch-in in mid-frame, or a converter that drops or repeats a buffer, can spell a frame that was never recorded there. The audio can't settle whether it's real, so a reading that's believed keeps its place. But that place says `is_unconfirmed` if its run has just one frame, whatever `max_dropout` is, and whichever search finds it. Filled-in frames count as frames of their run, and rejected and overruled readings don't.
+
+Don't cue or cut at an unconfirmed place until someone has listened there, or compared it with the runs on each side. If the label has another place that isn't marked, prefer that one. Places come in the order played, so the first may be the false one.
+
+The mark is a warning, and has limits both ways:
+- A real take of one frame is marked. So is a real frame between two dropouts that aren't filled in.
+- False readings that continue one another aren't marked, and nor is one that happens to continue a real run, or to lead into one.
 
 ### Tape that's off speed
 A dropout is measured at the rate's own speed, and the readings on each side of it have to agree with that to within half a frame. So whatever `max_dropout` is, a tape whose frames are p% too long or short only fills in a dropout of n frames if (n + 1) × p is under 50. That's up to 123 frames at 0.4%, 48 at 1%, and 15 at 3%. A longer one ends the run.
@@ -222,6 +238,7 @@ The proofs hold for every rate, rule of skipped labels, sample rate, track and c
 - When a reading continues the one before it, neither is overruled, even with rejected words or a dropout between them.
 - Nothing is overruled without `max_dropout`, and an overruled reading's sample is still in some frame.
 - `place_at` returns the frame that a sample is in, or none if there isn't one.
+- A place is unconfirmed just when its run has one frame, whether `places_of` or `place_at` finds it. A reading that continues no other, and that no other continues, is either overruled or unconfirmed.
 - Within a run, each frame has the next label and starts where the last one ends.
 - A reading that has the next label, and comes a frame later to within half a frame, never starts a new run. Without `max_dropout`, a reading of any other label or at any other time does.
 - `Tape.new`, `places_of` and `place_at` always come to an end. That covers the loop that `stet add` says may not terminate.
@@ -229,7 +246,7 @@ The proofs hold for every rate, rule of skipped labels, sample rate, track and c
 **Proved of all of it:** no index, sum or conversion can fail. A built program still tests some of them as it runs, since a build proves less than `stet prove` does.
 
 **Where the proofs stop:**
-- They don't say that a reading is a label that was really recorded. Damage can spell a frame, and so can a cut from one take to another in mid-frame. If the tape believes that reading, `places_of` returns it like any other. So check a place whose run has only one frame.
+- They don't say that a reading is a label that was really recorded. Damage can spell a frame, and so can a cut from one take to another in mid-frame. If the tape believes that reading, it has a place, which is only marked as unconfirmed if its run has one frame.
 - They show that the code follows the plain rules in src/digit_specs.stet, src/numbering.stet, src/multitrack.stet, src/track.stet, src/ltc_word.stet and src/transfer.stet, and not that those rules are right.
 - They say nothing about time or memory.
 - `Skip.new` is proved for any choice of minutes, but not for a function that panics or has effects.

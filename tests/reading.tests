@@ -143,9 +143,22 @@ fn find_cue(blocks: [List<i32>], cue: Str) -> List<Place> {
   tape.places_of(timebase.rate.parse(cue))
 }
 
+// An unconfirmed place may be a misread, so someone should listen there before it's used.
+fn describe(place: Place) -> Text {
+  warning = if place.is_unconfirmed { " (unconfirmed)" } else { "" }
+  "{place.label} is at sample {place.start}{warning}"
+}
+
 test "a cue is found in both takes of a track" {
   one_take = square_wave([u64(0), 1, 2].map(word => frame(word)).join(""), 48.0)
   audio = (one_take + silence(5000) + one_take).map(sample => sample * 256)
   places = find_cue(audio.chunks(4096).map(block => copy block), "00:00:00:01")
   expect places.map(place => (place.run, place.start)) == [(0, 3840), (1, 20_360)]
+}
+
+test "a real take of one frame is described as unconfirmed" {
+  bits = [u64(0), 1, 2, 1].map(word => frame(word)).join("")
+  audio = square_wave(bits, 48.0).map(sample => sample * 256)
+  expect find_cue([audio], "00:00:00:01").map(describe)
+    == ["00:00:00:01 is at sample 3840", "00:00:00:01 is at sample 11520 (unconfirmed)"]
 }
