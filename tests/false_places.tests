@@ -1,15 +1,10 @@
 // Audio that spells a frame which was never recorded there, and what a caller is told of it.
 
-import timecode { Label, Rate, Tape, Timebase, fps_25 }
-import ./tracks { frame, read, square_wave }
+import timecode { Label, Tape, Timebase, fps_25 }
+import ./tracks { read, square_wave, take_bits }
 
 // A bit is 24 samples.
 fn pal() -> Timebase { Timebase.new(fps_25, 48_000) }
-
-fn take_bits(rate: Rate, first: Str, frames: Size, ones: [Int] = []) -> Text {
-  label = rate.parse(first)
-  List.filled_by(frames, i => frame(rate.step(label, i).word, ones)).join("")
-}
 
 fn take_a() -> List<i32> { square_wave(take_bits(fps_25, "01:00:00:00", 10)) }
 

@@ -1,6 +1,6 @@
 // Writes timecode tracks for tests to read. Bits are text, in the order played.
 
-import timecode { Reader, Reading, Timebase }
+import timecode { Rate, Reader, Reading, Timebase }
 
 pub const sync = "0011111111111101"
 
@@ -16,6 +16,12 @@ pub fn frame(word: u64, ones: [Int] = []) -> Text {
   }
 
   bits.map(bit => if bit { "1" } else { "0" }).join("") + sync
+}
+
+// So many frames from a label on, each with these other bits set.
+pub fn take_bits(rate: Rate, first: Str, frames: Size, ones: [Int] = []) -> Text {
+  label = rate.parse(first)
+  List.filled_by(frames, i => frame(rate.step(label, i).word, ones)).join("")
 }
 
 pub const user_bits: List<Int> = List.filled_by(32, i => 8 * (i / 4) + 4 + i % 4)
