@@ -19,6 +19,7 @@ What is the position when a block ends partway through one moment's channels? Th
 13. Of interleaved audio, the readings are those that the timecode's channel would give by itself.
 14. Nothing on another channel changes a reading.
 15. A place is unconfirmed just when its run has one frame, whatever `max_dropout` is, and whether it was found by its label or by a sample. Filled-in frames count as frames of their run, and rejected and overruled readings don't.
+16. At up to 30 labels a second, a clean track of the rate's labels gives nothing when it's played backward, whatever its flags and user bits. Otherwise a frame may hold the sync word backward, and then it's read like any other 80 bits that end in one.
 
 ## Other rules
 - Leaving out rejected words, and going in order, a reading is overruled just when `max_dropout` is 1 or more, it doesn't continue the last kept reading, and the next reading continues that one and not it. Every other reading is kept. Flags play no part.

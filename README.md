@@ -99,7 +99,7 @@ The threshold is in the samples' own units. Start at about 30 dB below full scal
 For a quiet or a noisy track, try about a quarter of its usual peak, and keep the threshold that gives the most readings.
 
 ### What isn't read
-- **Backward audio** isn't read.
+- **Backward audio** gives nothing, if it's a clean track of the rate's labels at up to 30 a second, whatever its flags and user bits. The exception is a frame that holds the sync word backward, as 1011111111111100. That can be read, as a label that was never recorded, and its place isn't always marked as unconfirmed. No label of a standard rate holds one. It takes digits that aren't a label, or frames 30 and up with both the drop frame and color frame flags set and particular user bits and seconds. For example, 01:00:00;34 holds one if bits 4–7 and 10–15 are set.
 - **A take's first frame** is lost if no edge begins it. Silence leaves the level as it was, so that happens when a take starts on the side where the last one stopped.
 - **Tape that's far off speed.** Frames may be up to 10% too long or too short. Each gap between edges is measured in half bits at the rate's own speed, and any that doesn't round to 1 or 2 is damage. For more than that, use a `Rate` with the tape's real speed, as shown below.
 - **Damaged frames** are lost, and at most one more after them. LTC has no checksum, so damage that still spells a frame gives a misread.
@@ -230,6 +230,7 @@ The proofs hold for every rate, rule of skipped labels, sample rate, track and c
 - A gap between edges is measured right if it's up to 10% too long or too short, even with one more sample of error.
 - If a track's gaps spell nothing but whole frames, from its first edge to its last, it gives each of them once and nothing else.
 - At up to 30 labels a second, a label of the rate is always read if its frame and the sync word before it are whole. That's so after any damage, and on a track that starts in mid-frame.
+- At up to 30 labels a second, if a track's gaps spell nothing but whole frames of the rate's labels, the same gaps in reverse order give nothing, whatever the flags and user bits.
 
 **Proved of tapes:**
 - `Tape.new` accepts just the captures whose samples increase and are within 2^61 of zero, and otherwise names the first bad one. Its runs, its places and its lists of rejected and overruled readings are just those that the plain rule in src/transfer.stet gives, dropouts and misreads included.
@@ -253,8 +254,9 @@ The proofs hold for every rate, rule of skipped labels, sample rate, track and c
 
 **Only tested:**
 - Which reason is given when a rate, a timebase, a reader or a label is refused. Whether it's refused is proved.
-- That a clean wave's gaps spell whole frames, and that they do again after damage. The proofs that frames are read assume that. The tests' tracks are generated, and none is from a real tape.
-- That damage loses at most one more frame at 31 to 40 labels a second, where no frame holds a false sync word, and that backward audio gives nothing.
+- That a clean wave's gaps spell whole frames, that they do again after damage, and that the wave has the same gaps when it's played backward. The proofs that frames are read, and that backward ones aren't, assume that. The tests' tracks are generated, and none is from a real tape.
+- That damage loses at most one more frame at 31 to 40 labels a second, where no frame holds a false sync word.
+- What it takes for a frame to hold the sync word backward at 31 to 40 labels a second.
 - A printed label's padding, and which of its separators is the `;`.
 - The standard rates' own numbers. They're constants, and the tests read each one's speed, its count of labels and what it skips in each minute.
 

@@ -1,12 +1,13 @@
 // What a caller can count on from a reader, in terms of the audio that it's given.
 
+import ./digits
 import ./multitrack { Multitrack, channel_is_every_nth, channel_is_kept }
 import ./reader { Reader }
 import ./tape { Reading, max_sample, samples_increase }
 import ./timebase { Timebase }
 import ./track {
   Track, clean_frames_are_read, edges_in, edges_rise, frame_after_sync_is_read, half_bits, level_of,
-  readings_are_frames, readings_rise,
+  no_frame_is_backward, readings_are_frames, readings_rise,
 }
 
 // However the audio is cut into blocks, the readings are those of the timecode's whole track. So
@@ -168,4 +169,18 @@ pub proof fn damage_does_not_spread(track: Track, from: Int, first: Int, last: I
   claim track.readings().has(reading)
 
   frame_after_sync_is_read(track.edges(), from, first, last)
+}
+
+// A clean track of labels gives nothing when it's played backward, from any of its edges, whatever
+// its flags and user bits. At over 30 labels a second, that isn't always so: see NOTES.md.
+pub proof fn backward_audio_gives_nothing(track: Track, starts: [Int], backward: Track, from: Int) {
+  spec (edges, per_second) = (track.edges(), track.timebase.rate.labels_per_second)
+
+  require edges.is_clean(starts), starts.last() == edges.samples.size, per_second <= 30
+  require every reading in track.readings() { digits.is_time(reading.word, per_second) }
+  require backward.edges().reverses(edges, from)
+
+  claim backward.readings().is_empty()
+
+  no_frame_is_backward(edges, starts, backward.edges(), from)
 }

@@ -1,7 +1,7 @@
 // What a timecode track's readings have to be, an edge at a time. A `Reader` is proved to give just
 // these.
 
-part proofs/clean_track, proofs/damaged_track, proofs/track
+part proofs/backward_track, proofs/clean_track, proofs/damaged_track, proofs/track
 
 import ./digits
 import ./ltc_word
@@ -116,6 +116,12 @@ internal spec fn Edges.is_clean(self, starts: [Int]) -> Bool {
 internal spec fn Edges.follows_sync(self, from: Int, first: Int, last: Int) -> Bool {
   bits = @bits(from, last)
   @is_frame(first, last) and @is_unbroken(from, last) and bits.size == 96 and has_sync_at(bits, 0)
+}
+
+// Whether these gaps are another track's in reverse order, from its edge `from` back. The first may
+// be anything, since it begins where that track was cut off, and not at one of its edges.
+internal spec fn Edges.reverses(self, other: Edges, from: Int) -> Bool {
+  every at in 1..@samples.size - 1 { @gap(at) == other.gap(from - at) }
 }
 
 spec fn has_sync_at(bits: [Bool], from: Int) -> Bool {
