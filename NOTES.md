@@ -28,6 +28,7 @@ What is the position when a block ends partway through one moment's channels? Th
 - A `Tape` places a label at the sample where it was read. A `Timebase` gives where a perfect tape would have it.
 - A capture is decoded words, each with the sample at which its frame starts. They may come from a `Reader`, or from any other decoder.
 - A frame's gaps end with the first gap of its last bit. So the next frame may begin at the very edge that completed it, and shares no gap with it.
+- A reader doesn't refuse tape that's more than 10% off speed, since tape that's a little past that is read well and has to stay so.
 - A reader's frame length is judged exactly, so 639.96 samples is under 640. If there are several reasons to refuse a reader, the labels a second come first, then the frame's length, the threshold, the number of channels, and the timecode's channel.
 - A rule for skipped labels skips the first few labels of any chosen minutes, the same in every hour. It can't skip in the middle of a minute.
 - The flags are the six of SMPTE timecode. The word's layout is this package's own, since SMPTE's has no room for more than 40 frames a second.

@@ -98,10 +98,14 @@ The threshold is in the samples' own units. Start at about 30 dB below full scal
 
 For a quiet or a noisy track, try about a quarter of its usual peak, and keep the threshold that gives the most readings.
 
+### Audio that's off speed
+Frames may be up to 10% too long or too short. Each gap between edges is measured in half bits at the rate's own speed, and any that doesn't round to 1 or 2 is damage.
+
+Beyond 10%, frames may be read, lost or misread, since a gap can round to the wrong one of the two. Such a misread isn't always marked as unconfirmed. The way round it is a `Rate` with the tape's real speed, for both the reader and the tape. If a 25 fps tape's frames are 25% too short, that's `Rate.new(25, speed: (100, 3))`.
+
 ### What isn't read
 - **Backward audio** gives nothing, if it's a clean track of the rate's labels at up to 30 a second, whatever its flags and user bits. The exception is a frame that holds the sync word backward, as 1011111111111100. That can be read, as a label that was never recorded, and its place isn't always marked as unconfirmed. No label of a standard rate holds one. It takes digits that aren't a label, or frames 30 and up with both the drop frame and color frame flags set and particular user bits and seconds. For example, 01:00:00;34 holds one if bits 4–7 and 10–15 are set.
 - **A take's first frame** is lost if no edge begins it. Silence leaves the level as it was, so that happens when a take starts on the side where the last one stopped.
-- **Tape that's far off speed.** Frames may be up to 10% too long or too short. Each gap between edges is measured in half bits at the rate's own speed, and any that doesn't round to 1 or 2 is damage. For more than that, use a `Rate` with the tape's real speed, as shown below.
 - **Damaged frames** are lost, and at most one more after them. LTC has no checksum, so damage that still spells a frame gives a misread.
 - **Frames that hold a false sync word** in their first 64 bits are the exception to "at most one more". After damage, or where a track starts in mid-frame, the reader may stay out of step for as long as they last. No label of a standard rate holds one. It takes digits that aren't a label, or frames 30 and up with both the drop frame and color frame flags set and particular user bits.
 

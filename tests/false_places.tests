@@ -1,6 +1,6 @@
 // Audio that spells a frame which was never recorded there, and what a caller is told of it.
 
-import timecode { Label, Tape, Timebase, fps_25 }
+import timecode { Label, Rate, Tape, Timebase, fps_25 }
 import ./tracks { read, square_wave, take_bits }
 
 // A bit is 24 samples.
@@ -41,4 +41,35 @@ test "a label that's in neither take is the only one that's unconfirmed" {
 test "the false place from a dropped buffer is unconfirmed" {
   tape = tape_of(take_a()[..8704] + take_a()[9728..])
   expect marks(tape, fps_25.parse("01:00:00:00")) == [(0, false), (8568, true)]
+}
+
+// Five frames that are 25% too short, so that a 0 is measured as a half bit if it loses a sample.
+fn fast_take(first: Str, lost_samples: [Int]) -> List<i32> {
+  var audio = square_wave(take_bits(fps_25, first, 5), 18.0)
+  for at in reverse lost_samples { _ = audio.remove(at) }
+  audio
+}
+
+fn real_speed() -> Timebase { Timebase.new(Rate.new(25, speed: (100, 3)), 48_000) }
+
+test "tape that's far off speed may be misread, but isn't at a rate with its real speed" {
+  (audio, cue) = (fast_take("01:00:00:00", [100, 1550, 1570]), fps_25.parse("01:00:00:03"))
+  expect marks(tape_of(audio), cue) == [(1421, true), (4317, false)]
+
+  tape = tape_of(audio, real_speed())
+  expect spans(tape) == [(0, 7197)] and tape.runs[0].frames == 5
+  expect marks(tape, cue) == [(4317, false)]
+}
+
+test "such a misread isn't marked if it leads into a real run" {
+  audio = fast_take("00:59:59:24", [100, 1550, 1570, 3000, 4440])
+  cue = fps_25.parse("01:00:00:01")
+  expect marks(tape_of(audio), cue) == [(1421, false)]
+  expect marks(tape_of(audio, real_speed()), cue) == [(2877, false)]
+}
+
+test "a clean track that's a little more than 10% off speed is still read" {
+  percent = each(-15, -11, 11, 15)
+  audio = square_wave(take_bits(fps_25, "01:00:00:00", 10), 0.24 * F64(100 + percent))
+  expect tape_of(audio).runs.map(run => ("{run.first}", run.frames)) == [("01:00:00:00", 10)]
 }
