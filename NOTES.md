@@ -1,8 +1,5 @@
 # Notes
 
-## Open question
-What is the position when a block ends partway through one moment's channels? The ticket's cases all cut between moments, but rule 10 allows any cut. Today the position counts the samples of the timecode's channel, and a reading comes from the block that has the timecode's sample. Neither waits for that moment's later channels. So after 4 samples of 3 channels, the position is 2 for channel 1, and 1 for channels 2 and 3.
-
 ## Rules that must always hold
 1. Stepping forward and back, by any amount, returns the same label with the same flags.
 2. A skipped label is never produced, and nor is any other that the rate doesn't have. So every label is a time of day, and a call that's given one checks only its frames and its drop frame flag against the rate.
@@ -20,6 +17,7 @@ What is the position when a block ends partway through one moment's channels? Th
 14. Nothing on another channel changes a reading.
 15. A place is unconfirmed just when its run has one frame, whatever `max_dropout` is, and whether it was found by its label or by a sample. Filled-in frames count as frames of their run, and rejected and overruled readings don't.
 16. At up to 30 labels a second, a clean track of the rate's labels gives nothing when it's played backward, whatever its flags and user bits. Otherwise a frame may hold the sync word backward, and then it's read like any other 80 bits that end in one.
+17. The position counts a moment as soon as its timecode sample is read, and a reading comes from the block that has that sample. Neither waits for the moment's later channels.
 
 ## Other rules
 - Leaving out rejected words, and going in order, a reading is overruled just when `max_dropout` is 1 or more, it doesn't continue the last kept reading, and the next reading continues that one and not it. Every other reading is kept. Flags play no part.

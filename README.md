@@ -83,7 +83,7 @@ fn map_reel(blocks: [List<i32>]) -> Tape {
 
 The readings are those that the channel would give by itself. A reading's sample, `reader.position` and the timebase's sample rate all count the samples of one channel, so a place means the same moment on every track. In the interleaved audio, that moment begins at `sample * channels`.
 
-The first block has to start with channel 1, but a block may end on any channel, and the next carries on from there. The position counts a moment as soon as its timecode sample has been read.
+The first block has to start with channel 1, but a block may end on any channel, and the next carries on from there. The position counts a moment as soon as its timecode sample has been read, and a reading comes from the block that has that sample. Neither waits for the moment's later channels.
 
 ### Choosing a threshold
 The level turns high at a sample at or above the threshold, and low at one at or below its negative. Each change is an *edge*. So the threshold has to be above the track's hiss and crosstalk, and below its weakest peaks on both sides of zero. Too low a one adds edges, and too high a one misses them. Either way, frames are lost.

@@ -63,13 +63,18 @@ test "a reading comes from the block that completes it" {
   expect reader.read(audio[7224..7227]) == [its_readings[0]] and reader.position == 2409
 }
 
-// This is today's answer to the open question in NOTES.md.
 test "neither a reading nor the position waits for a moment's later channels" {
   audio = interleaved([silence(track_size), track(), silence(track_size)])
   var reader = Reader.new(pal(), 1000, channels: 3, channel: 2)
   expect reader.read(audio[..7225]) == [] and reader.position == 2408
   expect reader.read(audio[7225..7226]) == [its_readings[0]] and reader.position == 2409
   expect reader.read(audio[7226..7227]) == [] and reader.position == 2409
+}
+
+test "after 4 samples of 3 channels, only channel 1 has had two" {
+  (channel, position) = each((1, 2), (2, 1), (3, 1))
+  var reader = Reader.new(pal(), 1000, channels: 3, channel: channel)
+  expect reader.read(silence(4)) == [] and reader.position == position
 }
 
 test "a frame that's damaged on the timecode's channel isn't taken from another" {
