@@ -330,7 +330,6 @@ proof fn stray_has_own_run(transfer: Transfer, at: Int, index: Int, place: Place
       last = transfer.last_kept(at)
       last_kept_rises(transfer, other + 1, at)
       last_kept_is_last(transfer, at)
-      prove not transfer.continues(last)
       breaks_rise(transfer, other, last)
     }
   }

@@ -31,11 +31,8 @@ proof fn halves_are_ones(edges: Edges, first: Int, last: Int, count: Int) {
       }
   }
 
-  if count > 0 {
-    prove bits[0] == (edges.gap(first) == 1)
-    if first + 1 < last and edges.gap(first) == 1 {
-      halves_are_ones(edges, first + 2, last, count - 1)
-    }
+  if count > 0 and first + 1 < last and edges.gap(first) == 1 {
+    halves_are_ones(edges, first + 2, last, count - 1)
   }
 }
 
@@ -50,8 +47,6 @@ proof fn frame_ends_with_sync(edges: Edges, first: Int, last: Int) {
 
   bits_are_passed(edges, first, last, 64)
   prove edges.is_tail(sync, last, 64)
-  prove edges.gap(sync) == 2 and edges.is_tail(sync + 1, last, 65)
-  prove edges.gap(sync + 1) == 2 and edges.is_tail(sync + 2, last, 66)
   halves_are_ones(edges, sync + 2, last, 12)
   prove edges.is_tail(sync + 26, last, 78)
   longer_ends_with(edges, sync, max(first, sync), last)
@@ -96,8 +91,6 @@ proof fn ones_are_the_sync_words(bits: [Bool], per_second: Int, zero: Int) {
       first_bits_are_packed(bits, at)
     }
   }
-
-  prove not bits[64], not bits[65], not bits[78]
 }
 
 // So in a label's frame, it could only begin at the last 0, and go on into the next frame.
@@ -110,17 +103,11 @@ proof fn backward_sync_straddles(edges: Edges, first: Int, zero: Int, last: Int)
   zero_is_in_step(edges, first, zero, last)
   longer_ends_with(edges, first, zero, last)
   at = 79 - rest.size
-  prove edges.is_unbroken(zero + 1, last), 0 <= at < 79, not bits[at], rest == bits[at + 1..]
   halves_are_ones(edges, zero + 1, last, 12)
-  prove every one in at + 1..min(at + 13, 80) { bits[one] } by { prove rest[one - at - 1] }
   ones_are_the_sync_words(bits, edges.timebase.rate.labels_per_second, at)
-  if at == 65 {
-    prove edges.is_tail(zero + 25, last, 78)
-    prove edges.is_tail(zero + 26, last, 79)
-  } else {
-    each_bit_has_two_halves(edges, zero + 1, last)
-    each_gap_counts(edges, zero + 1, last)
-  }
+
+  // The real sync word's last 0 has a 1 after it, and not another 0.
+  if at == 65 { prove edges.is_tail(zero + 26, last, 79) }
 }
 
 // Whether every frame of a clean track is a time of day, at up to 30 labels a second.
@@ -159,17 +146,13 @@ internal proof fn no_frame_is_backward(edges: Edges, starts: [Int], backward: Ed
   claim backward.readings_before(backward.samples.size).is_empty()
 
   clean_frames_are_read(edges, starts, starts.size - 1)
-  prove every at in 0..starts.size - 1 { edges.has_time(starts[at], starts[at + 1] - 1) } by {
-    prove digits.is_time(edges.readings_before(edges.samples.size)[at].word, per_second)
-  }
 
+  // A backward frame's sync word would be a backward one in the track.
   prove every last in 0..backward.samples.size { backward.first_edge(0, last) == last } by {
     first = backward.first_edge(0, last)
     if first < last {
       frame_ends_with_sync(backward, first, last)
       zero = from - backward.after_bits(first, 64) - 26
-      prove every at in zero..zero + 27 { edges.gap(at) == backward.gap(from - at) }
-      prove edges.has_backward_sync(zero)
       no_sync_is_backward(edges, starts, zero, starts.size - 1)
     }
   }

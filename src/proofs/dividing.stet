@@ -192,11 +192,6 @@ proof fn run_is_ended(transfer: Transfer, at: Int, last: Frame, place: Place) {
 proof fn last_run_is_over(runs: [Run], places: [Place]) {
   require lists_runs(runs, places), frames_before(runs, runs.size) == places.size
   claim places.last()?.run != runs.size
-
-  if runs.last() is some(run) {
-    from = frames_before(runs, runs.size - 1)
-    prove run.sums_up(runs.size - 1, places, from), places.size == from + run.frames
-  }
 }
 
 proof fn run_is_listed(runs: [Run], places: [Place], run: Run) {
@@ -220,7 +215,6 @@ proof fn places_are_marked(rule: Numbering, runs: [Run], places: [Place], count:
     prove runs[count - 1].sums_up(count - 1, places, from), to == from + runs[count - 1].frames
     prove every at in from..to { places[at].is_marked_by(runs) } by {
       places_are_sorted(rule, places, from, at)
-      places_are_sorted(rule, places, at + 1, to - 1)
       if at + 1 < to { place_follows(rule, places, at + 1) }
     }
   }
