@@ -37,7 +37,7 @@ fn main() {
 demo/main.stet maps a damaged reel with two takes on it. Build it with `stet build demo/main.stet -o tmp/demo`, and run tmp/demo.
 
 ## Reading a timecode track
-A `Reader` turns an audio track of SMPTE longitudinal timecode (LTC) into a capture. This is the whole job, from blocks of audio to a cue's places:
+A `Reader` turns an audio track of SMPTE longitudinal timecode (LTC) into a capture, which is a list of decoded words, each with the sample at which its frame starts. A capture may also come from any other decoder. This is the whole job, from blocks of audio to a cue's places:
 
 ```stet
 import studio/timecode { Place, Reader, Reading, Tape, Timebase }
@@ -101,7 +101,7 @@ For a quiet or a noisy track, try about a quarter of its usual peak, and keep th
 ### Audio that's off speed
 Frames may be up to 10% too long or too short. Each gap between edges is measured in half bits at the rate's own speed, and any that doesn't round to 1 or 2 is damage.
 
-Beyond 10%, frames may be read, lost or misread, since a gap can round to the wrong one of the two. Such a misread isn't always marked as unconfirmed. The way round it is a `Rate` with the tape's real speed, for both the reader and the tape. If a 25 fps tape's frames are 25% too short, that's `Rate.new(25, speed: (100, 3))`.
+The reader doesn't refuse tape that's further off, and still reads a clean track that's a little past 10%. But beyond 10%, frames may be lost or misread, since a gap can round to the wrong one of the two. Such a misread isn't always marked as unconfirmed. The way round it is a `Rate` with the tape's real speed, for both the reader and the tape. If a 25 fps tape's frames are 25% too short, that's `Rate.new(25, speed: (100, 3))`.
 
 ### What isn't read
 - **Backward audio** gives nothing, if it's a clean track of the rate's labels at up to 30 a second, whatever its flags and user bits. The exception is a frame that holds the sync word backward, as 1011111111111100. That can be read, as a label that was never recorded, and its place isn't always marked as unconfirmed. No label of a standard rate holds one. It takes digits that aren't a label, or frames 30 and up with both the drop frame and color frame flags set and particular user bits and seconds. For example, 01:00:00;34 holds one if bits 4–7 and 10–15 are set.
@@ -112,7 +112,7 @@ Beyond 10%, frames may be read, lost or misread, since a gap can round to the wr
 `Reader.new` refuses a rate of more than 40 labels a second, a frame of under 640 samples, a threshold that isn't 1 to 2^31 − 1, a number of channels that isn't 1 to 256, and a channel that isn't one of them. It gives the first of those reasons that applies.
 
 ## The word
-In hexadecimal, a label's `word` reads `GG_HH_MM_SS_0FFF`. GG holds six flags, from bit 40 up: `drop_frame`, `color_frame`, `field_mark`, and `group_0` to `group_2`. Three frame digits allow up to 1000 labels a second.
+In hexadecimal, a label's `word` reads `GG_HH_MM_SS_0FFF`. GG holds the six flags of SMPTE timecode, from bit 40 up: `drop_frame`, `color_frame`, `field_mark`, and `group_0` to `group_2`. Three frame digits allow up to 1000 labels a second. The layout is this package's own, since SMPTE's has no room for more than 40.
 
 To add two words, each digit is first raised by 16 less its radix, so that one binary addition carries just where the clock does. The frames and the hours are raised further if they're about to reach the rate's limit or 24, so that they carry in the same addition. src/digits.stet has the details, and src/arithmetic.stet corrects for skipped labels.
 

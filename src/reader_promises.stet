@@ -158,7 +158,7 @@ pub proof fn speed_makes_no_difference(
 
 // Whatever came earlier, a label is read if its frame and the sync word before it are whole. So
 // damage can only cost the one frame after those that it's in. At over 30 labels a second, that
-// isn't always so: see NOTES.md.
+// isn't always so: see rule 11 in NOTES.md.
 pub proof fn damage_does_not_spread(track: Track, from: Int, first: Int, last: Int) {
   spec rate = track.timebase.rate
   spec reading = track.edges().reading(first, last)
@@ -172,7 +172,8 @@ pub proof fn damage_does_not_spread(track: Track, from: Int, first: Int, last: I
 }
 
 // A clean track of labels gives nothing when it's played backward, from any of its edges, whatever
-// its flags and user bits. At over 30 labels a second, that isn't always so: see NOTES.md.
+// its flags and user bits. At over 30 labels a second, that isn't always so: see rule 15 in
+// NOTES.md.
 pub proof fn backward_audio_gives_nothing(track: Track, starts: [Int], backward: Track, from: Int) {
   spec (edges, per_second) = (track.edges(), track.timebase.rate.labels_per_second)
 
