@@ -3,20 +3,13 @@
 
 import random { Rng }
 import timecode { Reader, Timebase }
+import /support/ltc { square_wave, sync }
 
 const sample_rate = 96_000
 const seconds = 1800
 
-// Each half bit is 24 samples, as it is at 25 frames a second.
-fn square_wave(bits: Str) -> List<i32> {
-  var audio = List<i32>(), level = i32(-8000)
-  for half in 0..2 * bits.size {
-    if half % 2 == 0 or bits[half / 2] == '1' { level = -level }
-    audio.grow_by(24, level)
-  }
-
-  audio
-}
+// This is a bit's length at 25 frames a second.
+const bit_samples = 48.0
 
 // The other channels are loud noise.
 fn as_last_of(channels: Size, track: [i32], edit rng: Rng) -> List<i32> {
@@ -40,14 +33,13 @@ fn time(job: Str, audio: [i32], block_size: Size = 4096, channels: Int = 1) {
 
 fn main() {
   var rng = random.new(1)
-  sync = "0011111111111101"
   frames = List.filled_by(250, _ => (rng.next() & rng.next()).to_radix(2, 64) + sync)
-  track = square_wave(frames.join(""))
+  track = square_wave(frames.join(""), bit_samples)
 
   time("a clean track", track)
   time("the same, in blocks of 1", track, block_size: 1)
   time("silence", List.filled(track.size, i32(0)))
-  time("nothing but sync words", square_wave(sync.repeat(1250)))
+  time("nothing but sync words", square_wave(sync.repeat(1250), bit_samples))
   time("an edge at every sample", List.filled_by(track.size, at => i32(at % 2 * 16_000 - 8000)))
   time("loud white noise", List.filled_by(track.size, _ => i32(rng.between(-8000, 8000))))
 

@@ -3,6 +3,7 @@
 // channels.
 
 import timecode { Label, Reader, Reading, Tape, Timebase }
+import /support/ltc { Wave }
 
 const rate: timecode.Rate = timecode.fps_29_97_drop
 const frames = 53_946
@@ -17,27 +18,12 @@ fn verify(holds: Bool, job: Str) {
   if not holds { fail Mismatch { job } }
 }
 
-fn bits_of(label: Label) -> List<Bool> {
-  var bits = List<Bool>()
-  for field in [label.frames(), label.seconds(), label.minutes(), label.hours()] {
-    for digit in [field % 10, field / 10] {
-      for bit in 0..8 { bits.push((digit >> bit) & 1 == 1) }
-    }
-  }
-
-  bits[10] = label.has_flag(:drop_frame)
-  bits + "0011111111111101".bytes.map(bit => bit == '1')
-}
-
+// A frame's audio, which carries on from the last one's level. Bit 10 is the drop frame flag.
 fn audio_of(label: Label, edit level: i32) -> List<i32> {
-  bits = bits_of(label)
-  var audio = List<i32>()
-  for half in 0..160 {
-    if half % 2 == 0 or bits[half / 2] { level = -level }
-    audio.grow_to((half + 1) * frame_samples / 160, level)
-  }
-
-  audio
+  var wave = Wave { level }
+  wave.add(ltc.frame(label.word, [10]), F64(frame_samples) / 80.0)
+  level = wave.level
+  wave.audio
 }
 
 fn main() {

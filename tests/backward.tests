@@ -2,7 +2,8 @@
 
 import random
 import timecode { Rate, Skip, Tape, Timebase, fps_30_drop }
-import ./tracks { frame, read, square_wave, take_bits, user_bits }
+import /support/ltc { frame, square_wave, take_bits, user_bits }
+import ./tracks { read }
 
 fn forty() -> Timebase {
   Timebase.new(Rate.new(40, skip: Skip.new(2, minute => minute % 10 != 0)), 96_000)

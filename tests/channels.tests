@@ -1,14 +1,13 @@
 // Reads timecode from one channel of interleaved audio.
 
 import timecode { Rate, Reader, Reading, Tape, Timebase, fps_25 }
-import ./tracks { frame, interleaved, read, silence, square_wave }
+import /support/ltc { frames, square_wave }
+import ./tracks { interleaved, read, silence }
 
 // A bit is 24 samples.
 fn pal() -> Timebase { Timebase.new(fps_25, 48_000) }
 
-fn three_frames(first: u64) -> List<i32> {
-  square_wave([first, first + 1, first + 2].map(word => frame(word)).join(""))
-}
+fn three_frames(first: u64) -> List<i32> { square_wave(frames([first, first + 1, first + 2])) }
 
 fn track() -> List<i32> { silence(500) + three_frames(0) }
 
@@ -115,8 +114,7 @@ fn map_reel(blocks: [List<i32>]) -> Tape {
 }
 
 test "a 24-track reel is mapped from its last track" {
-  audio =
-    square_wave([u64(0), 1, 2].map(word => frame(word)).join(""), 48.0).map(sample => sample * 256)
+  audio = square_wave(frames([0, 1, 2]), 48.0).map(sample => sample * 256)
   reel = interleaved(List.filled(23, audio.reversed()) + [audio])
   expect spans(map_reel(reel.chunks(4096).map(block => copy block))) == [(0, 11_520)]
 }

@@ -1,7 +1,8 @@
 // Audio that spells a frame which was never recorded there, and what a caller is told of it.
 
 import timecode { Label, Rate, Tape, Timebase, fps_25 }
-import ./tracks { read, square_wave, take_bits }
+import /support/ltc { square_wave, take_bits }
+import ./tracks { read }
 
 // A bit is 24 samples.
 fn pal() -> Timebase { Timebase.new(fps_25, 48_000) }

@@ -3,7 +3,8 @@
 import random { Rng }
 import timecode { Rate, Reading, Tape, Timebase, fps_23_976, fps_25, fps_29_97_drop, fps_30 }
 import ./plain_reader { read_plainly }
-import ./tracks { frame, interleaved, nearest, negated, read, square_wave, sync, user_bits }
+import /support/ltc { Wave, frame, frames, nearest, square_wave, sync, user_bits }
+import ./tracks { interleaved, negated, read }
 
 type Format = pal | ntsc | film | shortest | barely_longer | forty
 
@@ -27,26 +28,23 @@ fn pick<T: Copy>(choices: [T], edit rng: Rng) -> T { choices[rng.below(choices.s
 type Percent = Int where -10 <= it <= 10
 
 // Each frame is `percent` too long. The readings are what the track should give.
-data Take { audio: List<i32> = [], readings: List<Reading> = [] }
+data Take { audio: List<i32>, readings: List<Reading> }
 
 fn record(timebase: Timebase, percents: [Percent], edit rng: Rng) -> Take {
   rate = timebase.rate
   first = rng.below(rate.labels_per_day())
-  var made = Take {}, level = i32(pick([8000, -8000], edit rng)), time = rng.float() / 2.0
+  var wave = Wave { level: i32(pick([8000, -8000], edit rng)), time: rng.float() / 2.0 }
+  var readings = List<Reading>()
   for index, percent in percents {
     word = rate.from_frame_number(first + index).with_flag(:color_frame, rng.chance(0.5)).word
     ones = [10, 11].filter(bit => (word >> (30 + bit)) & 1 == 1)
     all_user_bits = rng.chance(0.3)
     bits = frame(word, ones + user_bits.filter(_ => all_user_bits or rng.chance(0.5)))
-    made.readings.push(Reading { word, sample: made.audio.size })
-    for half in 0..160 {
-      if half % 2 == 0 or bits[half / 2] == '1' { level = -level }
-      time += half_bit(timebase) * F64(100 + percent) / 100.0
-      made.audio.grow_to(nearest(time), level)
-    }
+    readings.push(Reading { word, sample: wave.audio.size })
+    wave.add(bits, 2.0 * half_bit(timebase) * F64(100 + percent) / 100.0)
   }
 
-  made
+  Take { audio: wave.audio, readings }
 }
 
 test "a clean track gives every frame once, up to 10% off speed" (
@@ -118,7 +116,7 @@ test "damage loses the frames in it, and at most one more" (
 test "after damage, frames that hold a false sync word keep the reader out of step" {
   timebase = Timebase.new(Rate.new(40), 48_000)
   words: List<u64> = [0x2_0028, 0x2_0029, 0x2_0030, 0x2_0031, 0x2_0032, 0x2_0033, 0x2_0034]
-  var audio = square_wave(words.map(word => frame(word, [10, 11] + user_bits)).join(""), 15.0)
+  var audio = square_wave(frames(words, [10, 11] + user_bits), 15.0)
   expect read(timebase, audio).map(reading => reading.sample) == List.filled_by(7, i => 1200 * i)
 
   audio[1250..1300].fill(0)

@@ -1,7 +1,8 @@
 import timecode {
   Flag, Place, Rate, Reader, Reading, Tape, Timebase, fps_25, fps_29_97, fps_29_97_drop, fps_30,
 }
-import ./tracks { frame, negated, read, silence, square_wave, sync, user_bits }
+import /support/ltc { frame, frames, square_wave, sync, user_bits }
+import ./tracks { negated, read, silence }
 
 // A bit is 24 samples.
 fn pal() -> Timebase { Timebase.new(fps_25, 48_000) }
@@ -25,7 +26,7 @@ test "a frame is read at the edge in its last bit, whichever way up it is" {
 }
 
 test "a take is read in blocks of any size, without its user bits, and not backward" {
-  audio = silence(500) + square_wave([u64(0), 1, 2].map(word => frame(word, user_bits)).join(""))
+  audio = silence(500) + square_wave(frames([0, 1, 2], user_bits))
   sizes: List<Int> = each([], [1], [7, 0])
   readings = read(pal(), audio, sizes)
   expect pairs(readings) == [(0, 500), (1, 2420), (2, 4340)]
@@ -50,7 +51,7 @@ test "the group flags move at 25 labels a second, whatever the speed" {
 
 test "drop frame labels are read at any rate, and left for the tape to judge" {
   words = ["01:00:59;29", "01:01:00;02", "01:01:00;03"].map(text => fps_29_97_drop.parse(text).word)
-  audio = square_wave(words.map(word => frame(word, [10])).join(""), 20.02)
+  audio = square_wave(frames(words, [10]), 20.02)
   (drop, plain) = (Timebase.new(fps_29_97_drop, 48_000), Timebase.new(fps_29_97, 48_000))
   readings = read(drop, audio)
   expect pairs(readings) == [(words[0], 0), (words[1], 1602), (words[2], 3203)]
@@ -79,7 +80,7 @@ test "the level turns at the threshold, and stays as it was inside it" {
 }
 
 test "a tape fills in a damaged frame, and one that isn't a label" {
-  var audio = square_wave([u64(0), 1, 2, 3, 0xf, 5].map(word => frame(word)).join(""))
+  var audio = square_wave(frames([0, 1, 2, 3, 0xf, 5]))
   audio[4000..4500].fill(0)
   readings = read(pal(), audio)
   expect pairs(readings) == [(0, 0), (1, 1920), (3, 5760), (0xf, 7680), (5, 9600)]
@@ -110,7 +111,7 @@ test "a frame may begin at the edge that completed the last" {
 }
 
 test "a take's first frame is lost if no edge begins it" {
-  take_audio = square_wave(frame(0) + frame(1))
+  take_audio = square_wave(frames([0, 1]))
   audio = [each(i32(8000), -8000)] + silence(499) + take_audio
   expected: List<(u64, Int)> = if audio[0] > 0 { [(1, 2420)] } else { [(0, 500), (1, 2420)] }
   expect pairs(read(pal(), audio)) == expected
@@ -150,14 +151,14 @@ fn describe(place: Place) -> Text {
 }
 
 test "a cue is found in both takes of a track" {
-  one_take = square_wave([u64(0), 1, 2].map(word => frame(word)).join(""), 48.0)
+  one_take = square_wave(frames([0, 1, 2]), 48.0)
   audio = (one_take + silence(5000) + one_take).map(sample => sample * 256)
   places = find_cue(audio.chunks(4096).map(block => copy block), "00:00:00:01")
   expect places.map(place => (place.run, place.start)) == [(0, 3840), (1, 20_360)]
 }
 
 test "a real take of one frame is described as unconfirmed" {
-  bits = [u64(0), 1, 2, 1].map(word => frame(word)).join("")
+  bits = frames([0, 1, 2, 1])
   audio = square_wave(bits, 48.0).map(sample => sample * 256)
   expect find_cue([audio], "00:00:00:01").map(describe)
     == ["00:00:00:01 is at sample 3840", "00:00:00:01 is at sample 11520 (unconfirmed)"]

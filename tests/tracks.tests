@@ -1,43 +1,6 @@
-// Writes timecode tracks for tests to read. Bits are text, in the order played.
+// Helpers for the tests that read audio. The audio itself is written by support/ltc.stet.
 
-import timecode { Rate, Reader, Reading, Timebase }
-
-pub const sync = "0011111111111101"
-
-// A frame with a word's digits, and these other bits set. A digit begins at every eighth bit.
-pub fn frame(word: u64, ones: [Int] = []) -> Text {
-  var bits = [false; 64]
-  for bit in ones { bits[bit] = true }
-  widths = [4, 2, 4, 3, 4, 3, 4, 2]
-  for field, digit in [0, 1, 4, 5, 6, 7, 8, 9] {
-    for bit in 0..widths[field] {
-      if (word >> (4 * digit + bit)) & 1 == 1 { bits[8 * field + bit] = true }
-    }
-  }
-
-  bits.map(bit => if bit { "1" } else { "0" }).join("") + sync
-}
-
-// So many frames from a label on, each with these other bits set.
-pub fn take_bits(rate: Rate, first: Str, frames: Size, ones: [Int] = []) -> Text {
-  label = rate.parse(first)
-  List.filled_by(frames, i => frame(rate.step(label, i).word, ones)).join("")
-}
-
-pub const user_bits: List<Int> = List.filled_by(32, i => 8 * (i / 4) + 4 + i % 4)
-
-// A square wave of ±8,000 that starts high, with each edge at the nearest sample.
-pub fn square_wave(bits: Str, bit_samples: F64 = 24.0) -> List<i32> {
-  var audio = List<i32>(), level = i32(-8000)
-  for half in 0..2 * bits.size {
-    if half % 2 == 0 or bits[half / 2] == '1' { level = -level }
-    audio.grow_to(nearest(F64(half + 1) * bit_samples / 2.0), level)
-  }
-
-  audio
-}
-
-pub fn nearest(samples: F64) -> Int { samples.round().to_int() else panic("a track is short") }
+import timecode { Reader, Reading, Timebase }
 
 pub fn silence(samples: Size) -> List<i32> { List.filled(samples, i32(0)) }
 
