@@ -19,7 +19,7 @@ fn as_last_of(channels: Size, track: [i32], edit rng: Rng) -> List<i32> {
 }
 
 // Plays the audio over and over, in blocks of this size, and reads its last channel.
-fn time(job: Str, audio: [i32], block_size: Size = 4096, channels: Int = 1) {
+fn time_reading(job: Str, audio: [i32], block_size: Size = 4096, channels: Int = 1) {
   timebase = Timebase.new(timecode.fps_25, sample_rate)
   var reader = Reader.new(timebase, 1000, channels, channel: channels), readings = 0
   start = Clock.monotonic()
@@ -36,15 +36,18 @@ fn main() {
   frames = List.filled_by(250, _ => (rng.next() & rng.next()).to_radix(2, 64) + sync)
   track = square_wave(frames.join(""), bit_samples)
 
-  time("a clean track", track)
-  time("the same, in blocks of 1", track, block_size: 1)
-  time("silence", List.filled(track.size, i32(0)))
-  time("nothing but sync words", square_wave(sync.repeat(1250), bit_samples))
-  time("an edge at every sample", List.filled_by(track.size, at => i32(at % 2 * 16_000 - 8000)))
-  time("loud white noise", List.filled_by(track.size, _ => i32(rng.between(-8000, 8000))))
+  time_reading("a clean track", track)
+  time_reading("the same, in blocks of 1", track, block_size: 1)
+  time_reading("silence", List.filled(track.size, i32(0)))
+  time_reading("nothing but sync words", square_wave(sync.repeat(1250), bit_samples))
+  time_reading(
+    "an edge at every sample",
+    List.filled_by(track.size, at => i32(at % 2 * 16_000 - 8000)),
+  )
+  time_reading("loud white noise", List.filled_by(track.size, _ => i32(rng.between(-8000, 8000))))
 
   multitrack = as_last_of(24, track, edit rng)
-  time("the last of 24 channels", multitrack, channels: 24)
-  time("the same, in blocks of 24", multitrack, block_size: 24, channels: 24)
-  time("the last of 256 channels", as_last_of(256, track, edit rng), channels: 256)
+  time_reading("the last of 24 channels", multitrack, channels: 24)
+  time_reading("the same, in blocks of 24", multitrack, block_size: 24, channels: 24)
+  time_reading("the last of 256 channels", as_last_of(256, track, edit rng), channels: 256)
 }

@@ -1,14 +1,7 @@
 // Times each job on a whole day of drop frame labels.
 
 import timecode { Label, Rate, Reading, Tape, Timebase }
-
-// The total is printed so that the compiler can't drop the work.
-fn time(job: Str, work: fn() -> Int) {
-  start = Clock.monotonic()
-  total = work()
-  ms = F64((Clock.monotonic() - start).micros()) / 1000.0
-  Console.print("{job.pad_end(28)}{ms.to_fixed(1).pad_start(8)} ms  (total {total})")
-}
+import ./timing { time }
 
 fn time_arithmetic(timebase: Timebase, labels: [Label], shuffled: [Label]) {
   rate = timebase.rate

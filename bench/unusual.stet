@@ -1,16 +1,9 @@
 // Times inputs that miss the shortcuts, and tiny ones.
 
 import timecode { Label, Rate, Reading, Skip, Tape, Timebase }
+import ./timing { time }
 
 const frames = 1_000_000
-
-// The total is printed so that the compiler can't drop the work.
-fn time(job: Str, work: fn() -> Int) {
-  start = Clock.monotonic()
-  total = work()
-  ms = F64((Clock.monotonic() - start).micros()) / 1000.0
-  Console.print("{job.pad_end(32)}{ms.to_fixed(1).pad_start(8)} ms  (total {total})")
-}
 
 fn scattered(rate: Rate, stride: Int) -> List<Label> {
   List.filled_by(frames, i => rate.from_frame_number(i * stride))
