@@ -2,10 +2,8 @@
 
 import timecode { Rate, Reader, Reading, Tape, Timebase, fps_25 }
 import /support/ltc { frames, square_wave }
-import ./tracks { interleaved, read, silence }
-
-// A bit is 24 samples.
-fn pal() -> Timebase { Timebase.new(fps_25, 48_000) }
+import ./captures { spans }
+import ./tracks { interleaved, pal, read, silence }
 
 fn three_frames(first: u64) -> List<i32> { square_wave(frames([first, first + 1, first + 2])) }
 
@@ -18,8 +16,6 @@ const its_readings: List<Reading> = [
   Reading { word: 1, sample: 2420 },
   Reading { word: 2, sample: 4340 },
 ]
-
-fn spans(tape: Tape) -> List<(Int, Int)> { tape.runs.map(run => (run.start, run.end)) }
 
 test "a reader hears just its own channel, and counts that channel's samples" {
   audio = interleaved([silence(track_size), track()])

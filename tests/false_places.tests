@@ -1,29 +1,16 @@
 // Audio that spells a frame which was never recorded there, and what a caller is told of it.
 
-import timecode { Label, Rate, Tape, Timebase, fps_25 }
+import timecode { Rate, Timebase, fps_25 }
 import /support/ltc { square_wave, take_bits }
-import ./tracks { read }
-
-// A bit is 24 samples.
-fn pal() -> Timebase { Timebase.new(fps_25, 48_000) }
+import ./captures { marks, spans }
+import ./tracks { read_tape }
 
 fn take_a() -> List<i32> { square_wave(take_bits(fps_25, "01:00:00:00", 10)) }
 
 fn take_b() -> List<i32> { square_wave(take_bits(fps_25, "02:30:00:00", 4)) }
 
-fn tape_of(audio: [i32], timebase: Timebase = pal()) -> Tape {
-  Tape.new(timebase, read(timebase, audio), max_dropout: 10)
-}
-
-fn spans(tape: Tape) -> List<(Int, Int)> { tape.runs.map(run => (run.start, run.end)) }
-
-// Where each place of a label starts, and whether it's unconfirmed.
-fn marks(tape: Tape, label: Label) -> List<(Int, Bool)> {
-  tape.places_of(label).map(place => (place.start, place.is_unconfirmed))
-}
-
 test "a punch-in's false place is unconfirmed, and the label's true one isn't" {
-  tape = tape_of(take_a()[..6720] + take_b()[960..])
+  tape = read_tape(take_a()[..6720] + take_b()[960..])
   expect spans(tape) == [(0, 5760), (5760, 7680), (7680, 13_440)]
   expect marks(tape, fps_25.parse("02:30:00:03")) == [(5760, true), (11_520, false)]
   expect tape.place_at(each(5760, 7679))?.is_unconfirmed == true
@@ -32,7 +19,7 @@ test "a punch-in's false place is unconfirmed, and the label's true one isn't" {
 
 test "a label that's in neither take is the only one that's unconfirmed" {
   audio = take_a()[..6816] + take_b()[1056..]
-  tape = tape_of(audio)
+  tape = read_tape(audio)
   expect marks(tape, fps_25.parse("02:00:00:03")) == [(5760, true)]
   for sample in 0..audio.size {
     expect tape.place_at(sample)?.is_unconfirmed == (5760 <= sample < 7680)
@@ -40,7 +27,7 @@ test "a label that's in neither take is the only one that's unconfirmed" {
 }
 
 test "the false place from a dropped buffer is unconfirmed" {
-  tape = tape_of(take_a()[..8704] + take_a()[9728..])
+  tape = read_tape(take_a()[..8704] + take_a()[9728..])
   expect marks(tape, fps_25.parse("01:00:00:00")) == [(0, false), (8568, true)]
 }
 
@@ -55,9 +42,9 @@ fn real_speed() -> Timebase { Timebase.new(Rate.new(25, speed: (100, 3)), 48_000
 
 test "tape that's far off speed may be misread, but isn't at a rate with its real speed" {
   (audio, cue) = (fast_take("01:00:00:00", [100, 1550, 1570]), fps_25.parse("01:00:00:03"))
-  expect marks(tape_of(audio), cue) == [(1421, true), (4317, false)]
+  expect marks(read_tape(audio), cue) == [(1421, true), (4317, false)]
 
-  tape = tape_of(audio, real_speed())
+  tape = read_tape(audio, real_speed())
   expect spans(tape) == [(0, 7197)] and tape.runs[0].frames == 5
   expect marks(tape, cue) == [(4317, false)]
 }
@@ -65,12 +52,12 @@ test "tape that's far off speed may be misread, but isn't at a rate with its rea
 test "such a misread isn't marked if it leads into a real run" {
   audio = fast_take("00:59:59:24", [100, 1550, 1570, 3000, 4440])
   cue = fps_25.parse("01:00:00:01")
-  expect marks(tape_of(audio), cue) == [(1421, false)]
-  expect marks(tape_of(audio, real_speed()), cue) == [(2877, false)]
+  expect marks(read_tape(audio), cue) == [(1421, false)]
+  expect marks(read_tape(audio, real_speed()), cue) == [(2877, false)]
 }
 
 test "a clean track that's a little more than 10% off speed is still read" {
   percent = each(-15, -11, 11, 15)
   audio = square_wave(take_bits(fps_25, "01:00:00:00", 10), 0.24 * F64(100 + percent))
-  expect tape_of(audio).runs.map(run => ("{run.first}", run.frames)) == [("01:00:00:00", 10)]
+  expect read_tape(audio).runs.map(run => ("{run.first}", run.frames)) == [("01:00:00:00", 10)]
 }

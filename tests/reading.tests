@@ -2,17 +2,13 @@ import timecode {
   Flag, Place, Rate, Reader, Reading, Tape, Timebase, fps_25, fps_29_97, fps_29_97_drop, fps_30,
 }
 import /support/ltc { frame, frames, square_wave, sync, user_bits }
-import ./tracks { negated, read, silence }
-
-// A bit is 24 samples.
-fn pal() -> Timebase { Timebase.new(fps_25, 48_000) }
+import ./captures { spans }
+import ./tracks { negated, pal, read, silence }
 
 const one_frame = "01000000100000001010000000100000110000000100000000000000100000000011111111111101"
 const its_reading = Reading { word: 0x10_23_45_0012, sample: 0 }
 
 fn pairs(readings: [Reading]) -> List<(u64, Int)> { readings.map(each => (each.word, each.sample)) }
-
-fn spans(tape: Tape) -> List<(Int, Int)> { tape.runs.map(run => (run.start, run.end)) }
 
 test "a frame is read at the edge in its last bit, whichever way up it is" {
   audio = each(square_wave(one_frame), negated(square_wave(one_frame)))

@@ -1,20 +1,6 @@
-import timecode { Label, Place, Rate, Reading, Tape, Timebase, fps_25, fps_29_97_drop }
-
-// At 25 frames a second and this sample rate, a frame is 100 samples.
-fn round_numbers() -> Timebase { Timebase.new(fps_25, 2500) }
-
-fn numbered(number: Int) -> Label { fps_25.from_frame_number(number) }
-
-// Each pair is a frame number and a sample.
-fn capture_of(pairs: [(Int, Int)]) -> List<Reading> {
-  pairs.map(((number, sample)) => Reading { word: numbered(number).word, sample })
-}
-
-fn tape_of(pairs: [(Int, Int)], max_dropout: Size = 0) -> Tape {
-  Tape.new(round_numbers(), capture_of(pairs), max_dropout)
-}
-
-fn spans(tape: Tape) -> List<(Int, Int)> { tape.runs.map(run => (run.start, run.end)) }
+import timecode { Place, Rate, Reading, Tape, Timebase, fps_29_97_drop }
+import ./captures { capture_of, numbered, round_numbers, spans, tape_of }
+import ./tracks { pal }
 
 test "an empty capture has no runs" {
   tape = tape_of([])
@@ -236,32 +222,34 @@ test "a bad sample fails the capture, even on a misread or just after one" {
 }
 
 // Whether each place of these frames is unconfirmed.
-fn marks(tape: Tape, numbers: [Int]) -> List<Bool> {
+fn are_unconfirmed(tape: Tape, numbers: [Int]) -> List<Bool> {
   numbers.flat_map(number => tape.places_of(numbered(number)).map(place => place.is_unconfirmed))
 }
 
 fn tape_at_48_khz(numbers: [Int], max_dropout: Size) -> Tape {
   capture = capture_of(List.filled_by(numbers.size, i => (numbers[i], 1920 * i)))
-  Tape.new(Timebase.new(fps_25, 48_000), capture, max_dropout)
+  Tape.new(pal(), capture, max_dropout)
 }
 
 test "a misread that's believed leaves three unconfirmed places, and one that's overruled none" {
-  expect marks(tape_at_48_khz([0, 9, 2], max_dropout: 0), [0, 9, 2]) == [true, true, true]
+  expect are_unconfirmed(tape_at_48_khz([0, 9, 2], max_dropout: 0), [0, 9, 2]) == [true, true, true]
 
   tape = tape_at_48_khz([0, 9, 2], max_dropout: 1)
-  expect tape.overruled == [1] and marks(tape, [0, 1, 2]) == [false, false, false]
+  expect tape.overruled == [1] and are_unconfirmed(tape, [0, 1, 2]) == [false, false, false]
   expect tape.places_of(numbered(1))
     == [Place { label: numbered(1), run: 0, start: 1920, end: 3840, is_estimated: true }]
 }
 
 test "a take of two frames is confirmed, and a take of one isn't" {
   tape = tape_at_48_khz([0, 1, 0, 1, 7], max_dropout: 10)
-  expect marks(tape, [each(0, 1)]) == [false, false] and marks(tape, [7]) == [true]
+  expect are_unconfirmed(tape, [each(0, 1)]) == [false, false]
+    and are_unconfirmed(tape, [7]) == [true]
 }
 
 test "a rejected word doesn't confirm the reading beside it" {
   var capture = capture_of([(1, 100)])
   capture.insert(0, Reading { word: 0xbad, sample: 0 })
   capture.push(Reading { word: 0xbad, sample: 200 })
-  expect marks(Tape.new(round_numbers(), capture, max_dropout: each(0, 10)), [1]) == [true]
+  expect are_unconfirmed(Tape.new(round_numbers(), capture, max_dropout: each(0, 10)), [1])
+    == [true]
 }

@@ -1,6 +1,9 @@
 // Helpers for the tests that read audio. The audio itself is written by support/ltc.stet.
 
-import timecode { Reader, Reading, Timebase }
+import timecode { Reader, Reading, Tape, Timebase, fps_25 }
+
+// A frame is 1,920 samples, and a bit is 24.
+pub fn pal() -> Timebase { Timebase.new(fps_25, 48_000) }
 
 pub fn silence(samples: Size) -> List<i32> { List.filled(samples, i32(0)) }
 
@@ -33,4 +36,9 @@ pub fn read(
   readings.append(reader.read(rest))
   expect reader.position == (audio.size + channels - channel) / channels
   readings
+}
+
+// Reads audio, and maps its readings with dropouts allowed.
+pub fn read_tape(audio: [i32], timebase: Timebase = pal()) -> Tape {
+  Tape.new(timebase, read(timebase, audio), max_dropout: 10)
 }
