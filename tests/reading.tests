@@ -153,9 +153,8 @@ test "a cue is found in both takes of a track" {
   expect places.map(place => (place.run, place.start)) == [(0, 3840), (1, 20_360)]
 }
 
-test "a real take of one frame is described as unconfirmed" {
-  bits = frames([0, 1, 2, 1])
-  audio = square_wave(bits, 48.0).map(sample => sample * 256)
+test "the example describes each place, and warns of one that's unconfirmed" {
+  audio = square_wave(frames([0, 1, 2, 1]), 48.0).map(sample => sample * 256)
   expect find_cue([audio], "00:00:00:01").map(describe)
     == ["00:00:00:01 is at sample 3840", "00:00:00:01 is at sample 11520 (unconfirmed)"]
 }

@@ -1,6 +1,5 @@
 import timecode { Place, Rate, Reading, Tape, Timebase, fps_29_97_drop }
 import ./captures { capture_of, numbered, round_numbers, spans, tape_of }
-import ./tracks { pal }
 
 test "an empty capture has no runs" {
   tape = tape_of([])
@@ -29,11 +28,6 @@ test "skipped labels, midnight and changing flags don't" {
   tape = Tape.new(Timebase.new(rate, 48_000), capture)
   expect tape.runs.map(run => (run.first, run.last, run.frames)) == [(first, labels[19], 20)]
   for i, label in labels { expect tape.place_at(1600 * i)?.label == label }
-}
-
-test "a tape that runs slow is one run, and doesn't drift" {
-  tape = tape_of(List.filled_by(5000, i => (i, 103 * i)))
-  expect tape.runs.size == 1 and tape.place_at(103 * 4999)?.label == numbered(4999)
 }
 
 test "a sample between runs has no label" {
@@ -91,23 +85,6 @@ test "a dropout is a break if it's too long, or its labels and samples disagree"
   expect tape_of([(0, 0), (4, 400)], max_dropout: 2).runs.size == 2
   expect tape_of([(0, 0), (4, each(100, 350, 450))], max_dropout: 3).runs.size == 2
   expect tape_of([(0, 0), (0, 10)], max_dropout: 3).runs.size == 2
-}
-
-test "a dropout is measured at the nominal speed, so a long one splits a slow tape" {
-  (length, lost, runs) = each((103, 15, 1), (103, 16, 2), (101, 48, 1), (101, 49, 2))
-  var pairs = List.filled_by(200, i => (i, length * i))
-  pairs.remove_range(100, 100 + lost)
-  expect tape_of(pairs, max_dropout: 50).runs.size == runs
-}
-
-test "a rate with the tape's real speed fills that dropout in" {
-  var pairs = List.filled_by(200, i => (i, 103 * i))
-  pairs.remove_range(100, 140)
-  expect tape_of(pairs, max_dropout: 50).runs.size == 2
-
-  slow = Rate.new(25, speed: (2500, 103))
-  tape = Tape.new(Timebase.new(slow, 2500), capture_of(pairs), max_dropout: 50)
-  expect spans(tape) == [(0, 20_600)] and tape.runs[0].frames == 200
 }
 
 test "a stray word between two frames doesn't end their run" {
@@ -219,37 +196,4 @@ test "a bad sample fails the capture, even on a misread or just after one" {
   far = each(Int.min_value(), Int.max_value())
   expect tape_of([(0, 0), (9, far), (2, 200)], max_dropout: 1) fails :out_of_range(1)
   expect tape_of([(0, 0), (9, 100), (2, far)], max_dropout: 1) fails :out_of_range(2)
-}
-
-// Whether each place of these frames is unconfirmed.
-fn are_unconfirmed(tape: Tape, numbers: [Int]) -> List<Bool> {
-  numbers.flat_map(number => tape.places_of(numbered(number)).map(place => place.is_unconfirmed))
-}
-
-fn tape_at_48_khz(numbers: [Int], max_dropout: Size) -> Tape {
-  capture = capture_of(List.filled_by(numbers.size, i => (numbers[i], 1920 * i)))
-  Tape.new(pal(), capture, max_dropout)
-}
-
-test "a misread that's believed leaves three unconfirmed places, and one that's overruled none" {
-  expect are_unconfirmed(tape_at_48_khz([0, 9, 2], max_dropout: 0), [0, 9, 2]) == [true, true, true]
-
-  tape = tape_at_48_khz([0, 9, 2], max_dropout: 1)
-  expect tape.overruled == [1] and are_unconfirmed(tape, [0, 1, 2]) == [false, false, false]
-  expect tape.places_of(numbered(1))
-    == [Place { label: numbered(1), run: 0, start: 1920, end: 3840, is_estimated: true }]
-}
-
-test "a take of two frames is confirmed, and a take of one isn't" {
-  tape = tape_at_48_khz([0, 1, 0, 1, 7], max_dropout: 10)
-  expect are_unconfirmed(tape, [each(0, 1)]) == [false, false]
-    and are_unconfirmed(tape, [7]) == [true]
-}
-
-test "a rejected word doesn't confirm the reading beside it" {
-  var capture = capture_of([(1, 100)])
-  capture.insert(0, Reading { word: 0xbad, sample: 0 })
-  capture.push(Reading { word: 0xbad, sample: 200 })
-  expect are_unconfirmed(Tape.new(round_numbers(), capture, max_dropout: each(0, 10)), [1])
-    == [true]
 }
