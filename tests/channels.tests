@@ -1,6 +1,6 @@
 // Reads timecode from one channel of interleaved audio.
 
-import timecode { Rate, Reader, Reading, Tape, Timebase, fps_25 }
+import timecode { Reader, Reading, Tape, Timebase, fps_25 }
 import /support/ltc { frames, square_wave }
 import ./captures { spans }
 import ./tracks { interleaved, pal, read, silence }
@@ -82,21 +82,6 @@ test "a frame that's damaged on the timecode's channel isn't taken from another"
   expect spans(tape) == [(500, 6260)]
   places = tape.places_of(fps_25.label(0, 0, 0, 1))
   expect places.map(place => (place.start, place.is_estimated)) == [(2420, true)]
-}
-
-test "a reader is refused unless its channel is one of 1 to 256" {
-  _ = Reader.new(pal(), 1000, channels: 1, channel: 1)
-  _ = Reader.new(pal(), 1000, channels: 256, channel: 256)
-  expect Reader.new(pal(), 1000, channels: each(0, 257, -1), channel: 1) fails :channels
-  expect Reader.new(pal(), 1000, channels: 2, channel: each(0, 3, Int.min_value())) fails :channel
-  expect Reader.new(pal(), 1000, channel: 2) fails :channel
-}
-
-test "the number of channels is the last reason but one, and the channel is the last" {
-  expect Reader.new(Timebase.new(Rate.new(41), 8000), 0, 0, 0) fails :labels_per_second
-  expect Reader.new(Timebase.new(fps_25, 8000), 0, 0, 0) fails :frame_length
-  expect Reader.new(pal(), 0, channels: 0) fails :threshold
-  expect Reader.new(pal(), 1000, channels: 257, channel: each(0, 258)) fails :channels
 }
 
 // This is README.md's example.

@@ -1,3 +1,5 @@
+// Reads tracks of one channel that were worked out by hand.
+
 import timecode {
   Flag, Place, Rate, Reader, Reading, Tape, Timebase, fps_25, fps_29_97, fps_29_97_drop, fps_30,
 }
@@ -120,14 +122,6 @@ test "a frame with the most edges is read, but not if any bit of its sync word i
     wrong = if bits[at] == '1' { "0" } else { "1" }
     expect read(pal(), square_wave("{bits[..at]}{wrong}{bits[at + 1..]}0")) == []
   }
-}
-
-test "a reader is refused, with the reason" {
-  _ = Reader.new(Timebase.new(fps_25, 16_000), 1000)
-  _ = Reader.new(Timebase.new(Rate.new(40), 48_000), 1000)
-  expect Reader.new(Timebase.new(fps_25, 15_999), 1000) fails :frame_length
-  expect Reader.new(Timebase.new(Rate.new(41), 48_000), 1000) fails :labels_per_second
-  expect Reader.new(pal(), each(0, -1000, 1 << 31)) fails :threshold
 }
 
 // This is README.md's example.

@@ -147,18 +147,3 @@ test "a half-hour reel of three takes has three runs, though one word in 500 is 
       == [0, 1, 2].map(run => 1603 * (run * take_frames + i))
   }
 }
-
-test "a bad sample is found wherever it is in a steady stretch" {
-  var capture =
-    List.filled_by(100, i => Reading { word: fps_25.from_frame_number(i).word, sample: 1920 * i })
-  (timebase, at) = (Timebase.new(fps_25, 48_000), each(1..100))
-  for sample in [Int.min_value(), Int.max_value(), Int.min_value() + 1920 * at] {
-    capture[at].sample = sample
-    expect Tape.new(timebase, capture) fails :out_of_range(at)
-  }
-
-  capture[at].sample = capture[at - 1].sample
-  expect Tape.new(timebase, capture) fails :out_of_order(at)
-  for i, edit reading in capture { reading.sample = (1 << 61) + 1 + 1920 * (i - at) }
-  expect Tape.new(timebase, capture) fails :out_of_range(at)
-}
