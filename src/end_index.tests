@@ -1,6 +1,9 @@
 type Power = Int where 0 <= it < 50
 
-test "it finds what a scan does, however the ends are crowded" (origin: i32, gaps: List<Power>) {
+test "the end index finds what a scan does, however the ends are crowded" (
+  origin: i32,
+  gaps: List<Power>,
+) {
   var ends = List<Int>()
   for gap in gaps { ends.push((ends.last() else origin) + (1 << gap)) }
   index = EndIndex.new(origin, ends)

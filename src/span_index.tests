@@ -7,7 +7,7 @@ fn SpanIndex.find_all(self, key: u32) -> List<(Int, Int)> {
   found
 }
 
-test "it finds what a scan does" (drawn: List<(Small, Small, Small)>) {
+test "the span index finds what a scan does" (drawn: List<(Small, Small, Small)>) {
   spans = drawn.map(((group, at, size)) => Span { first: (group << position_bits) + at, size })
   index = SpanIndex.new(spans)
   for group in 0..21 {

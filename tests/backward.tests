@@ -29,14 +29,14 @@ test "frames that hold the sync word backward are read, as labels that were neve
     == [(4740, true), (7140, true), (9540, false), (11_940, false)]
 }
 
-test "the same bits give nothing at 30 labels a second" {
+test "both flags, with the user bits beside them, give nothing backward at 30 labels a second" {
   timebase = Timebase.new(fps_30_drop, 96_000)
   audio = square_wave(take_bits(fps_30_drop, "01:00:00;20", 10, around_tens), 40.0)
   expect read(timebase, audio).size == 10 and read(timebase, audio.reversed()) == []
 }
 
 // The sync word's twelve ones may begin at bit 4, 5, 6 or 7, and have to reach past bit 15.
-test "it takes frames 30 and up, both flags, and the right user bits and seconds" {
+test "a backward sync word takes frames 30 and up, both flags, and certain user bits and seconds" {
   (word, below) =
     each((u64(0x0_0034), 0b1111), (0x1_0038, 0b1110), (0x3_0030, 0b1101), (0x7_0030, 0b1010))
   ones = around_tens.filter(bit => bit > 7 or (below >> (bit - 4)) & 1 == 1)
@@ -55,7 +55,7 @@ fn backward_readings(word: u64, ones: [Int]) -> Size {
 type PerSecond = Int where 1 <= it <= 30
 type Percent = Int where -10 <= it <= 10
 
-test "at up to 30 labels a second, a clean track gives nothing, whatever its flags and user bits" (
+test "at up to 30 labels a second, a track gives nothing backward, with any flags and user bits" (
   per_second: PerSecond,
   percent: Percent,
   seed: u64,

@@ -12,7 +12,7 @@ test "a lone misread counts as a dropout" {
   expect tape.places_of(numbered(9)).is_empty()
 }
 
-test "it's believed if dropouts aren't allowed" {
+test "a lone misread is believed if dropouts aren't allowed" {
   tape = tape_of([(0, 0), (9, 100), (2, 200)])
   expect tape.runs.size == 3 and tape.overruled.is_empty()
   expect tape.place_at(100)?.label == numbered(9) and tape.places_of(numbered(1)).is_empty()

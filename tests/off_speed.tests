@@ -30,7 +30,7 @@ test "tape that's far off speed may be misread, but isn't at a rate with its rea
   expect marks(tape, cue) == [(4317, false)]
 }
 
-test "such a misread isn't marked if it leads into a real run" {
+test "a misread from fast tape isn't marked as unconfirmed if it leads into a real run" {
   audio = fast_take("00:59:59:24", [100, 1550, 1570, 3000, 4440])
   cue = fps_25.parse("01:00:00:01")
   expect marks(read_tape(audio), cue) == [(1421, false)]
@@ -49,7 +49,7 @@ test "a dropout is measured at the nominal speed, so a long one splits a slow ta
   expect tape_of(pairs, max_dropout: 50).runs.size == runs
 }
 
-test "a rate with the tape's real speed fills that dropout in" {
+test "a rate with a slow tape's real speed fills in a long dropout" {
   var pairs = List.filled_by(200, i => (i, 103 * i))
   pairs.remove_range(100, 140)
   expect tape_of(pairs, max_dropout: 50).runs.size == 2

@@ -14,7 +14,7 @@ test "a label that occurs twice returns both places" {
   expect tape.places_of(numbered(each(23, 27))).is_empty()
 }
 
-test "even in one run that's longer than a day" {
+test "a label occurs twice in one run that's longer than a day" {
   rate = Rate.new(1)
   capture =
     List.filled_by(86_401, i => Reading { word: rate.from_frame_number(i).word, sample: 2 * i })

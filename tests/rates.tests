@@ -89,7 +89,7 @@ test "a drop frame label isn't taken for a plain one" {
   expect fps_29_97.from_word(fps_29_97_drop.label(1, 0, 0, 0).word) fails :not_drop_frame
 }
 
-test "nor does a rate that skips nothing say that it has one" {
+test "a rate that skips nothing doesn't have a label that's marked as drop frame" {
   cue = fps_29_97_drop.parse("01:00:59;29")
   expect not fps_29_97.has(cue)
   expect fps_29_97.has(cue.with_flag(:drop_frame, false))
@@ -112,7 +112,7 @@ test "text is read as people write it" {
   expect fps_29_97_drop.parse(text) == fps_29_97_drop.label(1, 2, 3, 4)
 }
 
-test "other text is refused" {
+test "text that isn't a label is refused" {
   for text in ["", "1:2:3", "1:2:3:", "1::2:3:4", "1:2:3:4:5", "-1:2:3:4", "1:2:3:é", "1:2:3.4"] {
     expect fps_25.parse(text) fails :malformed
   }

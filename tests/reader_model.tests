@@ -57,7 +57,7 @@ test "a clean track gives every frame once, up to 10% off speed" (
   expect read(format.timebase(), made.audio) == made.readings
 }
 
-test "that holds at 10% either way, however the shortest frames' edges are rounded" {
+test "the shortest frames are read at 10% off speed, however their edges are rounded" {
   var rng = random.new(1)
   percent: Percent = each(-10, 10)
   for sample_rate in 16_000..20_000 by 97 {
@@ -152,6 +152,16 @@ fn jumble(timebase: Timebase, threshold: Int, edit rng: Rng) -> List<i32> {
   audio
 }
 
+test "generated jumbles have frames that are read, and frames that aren't" {
+  var rng = random.new(1), total = 0
+  timebase = each(Format.all).timebase()
+  for _ in 0..10 {
+    total += read(timebase, jumble(timebase, 1000, edit rng)).size
+  }
+
+  expect 10 <= total <= 50
+}
+
 test "any audio gives the plain reader's readings, in any blocks and either way up" (
   format: Format,
   sizes: List<u8>,
@@ -199,7 +209,7 @@ test "a channel gives the plain reader's readings of it alone, whatever the othe
     == read_plainly(timebase, own, 1000)
 }
 
-test "that holds for the most channels, in blocks that are shorter or longer than a moment" {
+test "a channel of 256 is read, in blocks that are shorter or longer than a moment" {
   var rng = random.new(1)
   timebase = Format.shortest.timebase()
   made = record(timebase, [0; 2], edit rng)
@@ -208,14 +218,4 @@ test "that holds for the most channels, in blocks that are shorter or longer tha
   tracks[channel - 1] = made.audio
   expect read(timebase, interleaved(tracks), [size], channels: 256, channel: channel)
     == made.readings
-}
-
-test "those jumbles have frames that are read, and frames that aren't" {
-  var rng = random.new(1), total = 0
-  timebase = each(Format.all).timebase()
-  for _ in 0..10 {
-    total += read(timebase, jumble(timebase, 1000, edit rng)).size
-  }
-
-  expect 10 <= total <= 50
 }

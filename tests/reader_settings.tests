@@ -3,7 +3,7 @@
 import timecode { Rate, Reader, Timebase, fps_25 }
 import ./tracks { pal }
 
-test "a reader is refused, with the reason" {
+test "a reader is refused for its rate, its frame's length or its threshold" {
   _ = Reader.new(Timebase.new(fps_25, 16_000), 1000)
   _ = Reader.new(Timebase.new(Rate.new(40), 48_000), 1000)
   expect Reader.new(Timebase.new(fps_25, 15_999), 1000) fails :frame_length
@@ -19,7 +19,7 @@ test "a reader is refused unless its channel is one of 1 to 256" {
   expect Reader.new(pal(), 1000, channel: 2) fails :channel
 }
 
-test "the number of channels is the last reason but one, and the channel is the last" {
+test "a reader with several bad settings is refused for the first of them" {
   expect Reader.new(Timebase.new(Rate.new(41), 8000), 0, 0, 0) fails :labels_per_second
   expect Reader.new(Timebase.new(fps_25, 8000), 0, 0, 0) fails :frame_length
   expect Reader.new(pal(), 0, channels: 0) fails :threshold

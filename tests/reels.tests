@@ -99,7 +99,7 @@ fn compare(timebase: Timebase, capture: [Reading], max_dropout: Size) {
   }
 }
 
-test "each condition of tape, at each kind of rate" {
+test "a reel in each condition, at each kind of rate, maps as a plain tape does" {
   timebase = timebase_for(each(0..timebase_count))
   var rng = random.new(1)
   compare(timebase, record(timebase, each(Condition.all).faults, 1500, edit rng), max_dropout: 10)
@@ -107,7 +107,13 @@ test "each condition of tape, at each kind of rate" {
 
 type Frames = Int where 1 <= it <= 700
 
-test "generated reels" (choice: u8, condition: Condition, frames: Frames, most: u8, seed: u32) {
+test "a generated reel maps as a plain tape does" (
+  choice: u8,
+  condition: Condition,
+  frames: Frames,
+  most: u8,
+  seed: u32,
+) {
   timebase = timebase_for(choice % timebase_count)
   var rng = random.new(seed)
   compare(timebase, record(timebase, condition.faults, frames, edit rng), max_dropout: most % 14)

@@ -16,14 +16,14 @@ test "a jump, a repeat or a step back in the labels begins a run" {
     == [(0, 200), (200, 400)]
 }
 
-test "so does the right label, if it's half a frame early or late" {
+test "the next label begins a run if it's half a frame early or late" {
   expect spans(tape_of([(0, 0), (1, 50)])) == [(0, 50), (50, 150)]
   expect spans(tape_of([(0, 0), (1, 51)])) == [(0, 151)]
   expect spans(tape_of([(0, 0), (1, 149)])) == [(0, 249)]
   expect spans(tape_of([(0, 0), (1, 150)])) == [(0, 100), (150, 250)]
 }
 
-test "skipped labels, midnight and changing flags don't" {
+test "skipped labels, midnight and changing flags don't end a run" {
   rate = fps_29_97_drop
   first = rate.parse(each("00:00:59;20", "23:59:59;20"))
   labels = List.filled_by(20, i => rate.step(first, i).with_flag(:field_mark, i % 3 == 1))
@@ -33,7 +33,7 @@ test "skipped labels, midnight and changing flags don't" {
   for i, label in labels { expect tape.place_at(1600 * i)?.label == label }
 }
 
-test "a damaged word or a skipped label is set aside" {
+test "a damaged word or a skipped label is rejected" {
   words: [u64] = [0x00_00_59_0029, 0x00_01_00_0000, 0x00_01_00_000f, u64.max_value()]
   capture = List.filled_by(4, i => Reading { word: words[i], sample: 1602 * i })
   tape = Tape.new(Timebase.new(fps_29_97_drop, 48_000), capture)
