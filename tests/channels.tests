@@ -51,14 +51,7 @@ test "the loudest audio on 23 channels doesn't reach the 24th, in blocks of any 
   expect read(pal(), audio, sizes, channels: 24, channel: 23) == []
 }
 
-test "a reading comes from the block that completes it" {
-  audio = interleaved([silence(track_size), track(), silence(track_size)])
-  var reader = Reader.new(pal(), 1000, channels: 3, channel: 2)
-  expect reader.read(audio[..7224]) == [] and reader.position == 2408
-  expect reader.read(audio[7224..7227]) == [its_readings[0]] and reader.position == 2409
-}
-
-test "neither a reading nor the position waits for a moment's later channels" {
+test "a reading and the position come with the timecode's sample, and not with later channels" {
   audio = interleaved([silence(track_size), track(), silence(track_size)])
   var reader = Reader.new(pal(), 1000, channels: 3, channel: 2)
   expect reader.read(audio[..7225]) == [] and reader.position == 2408
