@@ -1,5 +1,9 @@
 // A plain tape to compare the package's with. It keeps a whole Place for each frame, and goes
 // through the capture one reading at a time.
+//
+// This is one of two plain models of a tape. It counts with the package's own Rate and Timebase, so
+// reels.tests can use it at any rate and on long reels, which is what it takes to try how a Tape
+// packs its frames. The other, in clock_tape.tests, shares no arithmetic with the package.
 
 import timecode { Label, Place, Reading, Run, Timebase }
 

@@ -1,4 +1,4 @@
-// Compares a Tape with a plain one, on long reels with the faults of real tape and with worse ones.
+// Compares a Tape with a PlainTape, on long reels with the faults of real tape and with worse ones.
 
 import random { Rng }
 import timecode { Rate, Reading, Skip, Tape, Timebase, fps_24, fps_25, fps_29_97_drop }

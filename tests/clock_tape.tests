@@ -1,4 +1,8 @@
-// Compares a Tape with a plain list of frames, on captures that are damaged in every way.
+// Compares a Tape with a *clock tape*, on short captures that are damaged in every way.
+//
+// This is one of two plain models of a tape. It ticks the plain clock and measures in floats, so it
+// shares no arithmetic with the package, but it only suits one small rate. The other, `PlainTape`
+// in plain_tape.tests, trusts the package's arithmetic so that it can take any rate and long reels.
 
 import timecode { Place, Reading, Tape, Timebase }
 import ./plain { PlainRate, Time, time_of }
@@ -10,7 +14,7 @@ type Event = play(Few) | drop_out(Few) | garble | misread(i8) | jump(i8) | rewin
 const per_second = 4
 const sample_rate = 50
 
-data PlainPlace {
+data ClockPlace {
   time: Time,
   run: Int,
   start: Int,
@@ -46,17 +50,17 @@ fn play(plain: PlainRate, first: Int, events: [Event]) -> List<(Int, Time?)> {
 // The frames that were missed between a place and a reading, or none if the run breaks there.
 fn missed(
   plain: PlainRate,
-  last: PlainPlace,
+  last: ClockPlace,
   time: Time,
   sample: Int,
   most: Int,
-) -> List<PlainPlace>? {
+) -> List<ClockPlace>? {
   frames = F64((sample - last.start) * per_second) / F64(sample_rate)
   steps = try frames.round().to_int(1, most + 1)
-  var places = List<PlainPlace>(), clock = plain.tick(last.time)
+  var places = List<ClockPlace>(), clock = plain.tick(last.time)
   for step in 1..steps {
     offset = try (F64((sample - last.start) * step) / F64(steps)).round().to_int()
-    places.push(PlainPlace { ..last, time: clock, start: last.start + offset, is_estimated: true })
+    places.push(ClockPlace { ..last, time: clock, start: last.start + offset, is_estimated: true })
     clock = plain.tick(clock)
   }
 
@@ -64,7 +68,7 @@ fn missed(
 }
 
 // Whether the first of some later readings that isn't garbled continues a place's run.
-fn is_continued(plain: PlainRate, place: PlainPlace, later: [(Int, Time?)], most: Int) -> Bool {
+fn is_continued(plain: PlainRate, place: ClockPlace, later: [(Int, Time?)], most: Int) -> Bool {
   for (sample, reading) in later {
     if reading is some(time) { return missed(plain, place, time, sample, most) is not none }
   }
@@ -73,12 +77,12 @@ fn is_continued(plain: PlainRate, place: PlainPlace, later: [(Int, Time?)], most
 }
 
 // Returns the places, and the positions of the overruled readings.
-fn plain_tape(
+fn clock_tape(
   plain: PlainRate,
   readings: [(Int, Time?)],
   max_dropout: Int,
-) -> (List<PlainPlace>, List<Size>) {
-  var places = List<PlainPlace>(), overruled = List<Size>(), run = 0
+) -> (List<ClockPlace>, List<Size>) {
+  var places = List<ClockPlace>(), overruled = List<Size>(), run = 0
   for at, (start, reading) in readings {
     time = reading else continue
     if places.last() is some(last) {
@@ -88,7 +92,7 @@ fn plain_tape(
           and is_continued(plain, last, readings[at + 1..], max_dropout)
           and not is_continued(
             plain,
-            PlainPlace { time, run, start },
+            ClockPlace { time, run, start },
             readings[at + 1..],
             max_dropout,
           ) {
@@ -99,7 +103,7 @@ fn plain_tape(
       }
     }
 
-    places.push(PlainPlace { time, run, start })
+    places.push(ClockPlace { time, run, start })
   }
 
   for i in 0..places.size {
@@ -115,12 +119,12 @@ fn plain_tape(
   (places, overruled)
 }
 
-fn as_plain(place: Place) -> PlainPlace {
+fn as_clock_place(place: Place) -> ClockPlace {
   Place { label, run, start, end, is_estimated, is_unconfirmed } = place
-  PlainPlace { time: time_of(label), run, start, end, is_estimated, is_unconfirmed }
+  ClockPlace { time: time_of(label), run, start, end, is_estimated, is_unconfirmed }
 }
 
-test "a tape answers as a plain list does" (minute: Few, events: List<Event>, max_dropout: Few) {
+test "a tape answers as a clock tape does" (minute: Few, events: List<Event>, max_dropout: Few) {
   plain = PlainRate.of(per_second, 2, each_minute => each_minute % 2 == 0)
   rate = plain.build()
   first = plain.labels_before(minute) - 5
@@ -131,7 +135,7 @@ test "a tape answers as a plain list does" (minute: Few, events: List<Event>, ma
   })
 
   tape = Tape.new(Timebase.new(rate, sample_rate), capture, max_dropout)
-  (places, overruled) = plain_tape(plain, readings, max_dropout)
+  (places, overruled) = clock_tape(plain, readings, max_dropout)
   expect tape.overruled == overruled
   expect tape.rejected.size == events.count(event => event is :garble)
   expect tape.runs.sum(run => run.frames) == places.size
@@ -144,13 +148,13 @@ test "a tape answers as a plain list does" (minute: Few, events: List<Event>, ma
   for number in first - 150..first + 150 {
     time = plain.time_at(number)
     found = tape.places_of(rate.from_frame_number(number))
-    expect found.map(as_plain) == places.filter(place => place.time == time)
+    expect found.map(as_clock_place) == places.filter(place => place.time == time)
   }
 
   for place in places {
     for sample in [place.start - 1, place.start, place.end - 1, place.end] {
       expected = places.first_where(other => other.start <= sample < other.end)
-      expect tape.place_at(sample).map(as_plain) == expected
+      expect tape.place_at(sample).map(as_clock_place) == expected
     }
   }
 }
