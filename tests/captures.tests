@@ -1,6 +1,7 @@
 // Helpers for the tests that make a tape from a capture, and look at it.
 
 import timecode { Label, Reading, Tape, Timebase, fps_25 }
+import ./tracks { pal }
 
 // At 25 frames a second and this sample rate, a frame is 100 samples.
 pub fn round_numbers() -> Timebase { Timebase.new(fps_25, 2500) }
@@ -14,6 +15,12 @@ pub fn capture_of(pairs: [(Int, Int)]) -> List<Reading> {
 
 pub fn tape_of(pairs: [(Int, Int)], max_dropout: Size = 0) -> Tape {
   Tape.new(round_numbers(), capture_of(pairs), max_dropout)
+}
+
+// A tape at 48 kHz that has these frame numbers, each a frame after the last.
+pub fn tape_of_frames(numbers: [Int], max_dropout: Size) -> Tape {
+  capture = capture_of(List.filled_by(numbers.size, i => (numbers[i], 1920 * i)))
+  Tape.new(pal(), capture, max_dropout)
 }
 
 pub fn spans(tape: Tape) -> List<(Int, Int)> { tape.runs.map(run => (run.start, run.end)) }

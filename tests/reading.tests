@@ -32,6 +32,16 @@ test "a take is read in blocks of any size, without its user bits, and not backw
   expect read(pal(), audio.reversed(), sizes) == []
 }
 
+test "a reader that's copied in mid-track goes on by itself, as the original does" {
+  audio = square_wave(frames([0, 1, 2]))
+  var original = Reader.new(pal(), 1000)
+  expect pairs(original.read(audio[..3000])) == [(0, 0)]
+
+  var copied = copy original
+  expect pairs(original.read(audio[3000..])) == [(1, 1920), (2, 3840)] and copied.position == 3000
+  expect pairs(copied.read(audio[3000..])) == [(1, 1920), (2, 3840)] and copied.position == 5760
+}
+
 fn flags_read(timebase: Timebase, bit_samples: F64) -> List<u64> {
   [11, 27, 43, 58, 59].flat_map(bit => {
     read(timebase, square_wave(frame(0, [bit]), bit_samples)).map(reading => reading.word)

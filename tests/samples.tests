@@ -36,6 +36,13 @@ test "a label's sample is the first that leads back to it" (number: i32, origin_
   expect timebase.label_at(sample - 1, origin) == rate.previous(label)
 }
 
+test "a sample before the origin is in the day before, and has the origin's flags" {
+  origin = fps_25.midnight().with_flag(:color_frame)
+  (sample, text) = each((-1, "23:59:59:24"), (-1920, "23:59:59:24"), (-1921, "23:59:59:23"))
+  expect Timebase.new(fps_25, 48_000).label_at(sample, origin)
+    == fps_25.parse(text).with_flag(:color_frame)
+}
+
 test "the extremes neither overflow nor wrap" {
   most = 0x7fff_ffff
   timebase = Timebase.new(Rate.new(1000, (most, most)), most)
