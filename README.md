@@ -237,7 +237,7 @@ The proofs hold for every rate, rule of skipped labels, sample rate, track and c
 - At up to 30 labels a second, if a track's gaps spell nothing but whole frames of the rate's labels, the same gaps in reverse order give nothing, whatever the flags and user bits.
 
 **Proved of tapes:**
-- `Tape.new` accepts just the captures whose samples increase and are within 2^61 of zero, and otherwise names the first bad one. Its runs, its places and its lists of rejected and overruled readings are just those that the plain rule in src/transfer.stet gives, dropouts and misreads included.
+- `Tape.new` accepts just the captures whose samples increase and are within 2^61 of zero, and otherwise names the first bad one. Its runs, its places and its lists of rejected and overruled readings are just those that the plain rule in src/mapping.stet gives, dropouts and misreads included.
 - `places_of` returns every place of a label, in order, and no other. Each reading of a label that isn't overruled has its place, at the sample where it was read, and a place that isn't marked as estimated is a reading of the capture.
 - Each word of a capture is just one of these: rejected, overruled, or found as a read place at its own sample.
 - When a reading continues the one before it, neither is overruled, even with rejected words or a dropout between them.
@@ -252,7 +252,7 @@ The proofs hold for every rate, rule of skipped labels, sample rate, track and c
 
 **Where the proofs stop:**
 - They don't say that a reading is a label that was really recorded. Damage can spell a frame, and so can a cut from one take to another in mid-frame. If the tape believes that reading, it has a place, which is only marked as unconfirmed if its run has one frame.
-- They show that the code follows the plain rules in src/digit_specs.stet, src/numbering.stet, src/multitrack.stet, src/track.stet, src/ltc_word.stet and src/transfer.stet, and not that those rules are right.
+- They show that the code follows the plain rules in src/digit_specs.stet, src/numbering.stet, src/multitrack.stet, src/track.stet, src/ltc_word.stet and src/mapping.stet, and not that those rules are right.
 - They say nothing about time or memory.
 - `Skip.new` is proved for any choice of minutes, but not for a function that panics or has effects.
 

@@ -20,32 +20,32 @@ type Divider {
   rejected: List<Size> = [],
   overruled: List<Size> = [],
   suspect: Suspect? = none,
-  transfer: ProofOnly<Transfer>,
+  mapping: ProofOnly<Mapping>,
 }
-  claim @max_dropout == @transfer.max_dropout, @packer.steady.suits(@transfer.timebase)
-  claim @transfer.explains(@packer.places), lists_runs(@runs, @packer.places)
+  claim @max_dropout == @mapping.max_dropout, @packer.steady.suits(@mapping.timebase)
+  claim @mapping.explains(@packer.places), lists_runs(@runs, @packer.places)
 
 fn Divider.divide(edit self, timebase: Timebase, capture: [Reading]) fails InvalidCapture {
-  proved require identical(@transfer.timebase, timebase), @transfer.capture == capture
+  proved require identical(@mapping.timebase, timebase), @mapping.capture == capture
   proved require @packer.places.is_empty(), @runs.is_empty(), @rejected.is_empty()
   proved require @overruled.is_empty(), @suspect is none
-  claim identical(@transfer, old @transfer), succeeds == samples_increase(capture, capture.size)
+  claim identical(@mapping, old @mapping), succeeds == samples_increase(capture, capture.size)
   claim if fails problem { problem.is_first_in(capture) }
   claim if succeeds {
     @has_ended(capture.size)
-      and @rejected == @transfer.unread_before(capture.size)
-      and @overruled == @transfer.overruled_before(capture.size)
+      and @rejected == @mapping.rejected_before(capture.size)
+      and @overruled == @mapping.overruled_before(capture.size)
   }
 
   var latest: OpenRun? = none, at = 0
   while at < capture.size {
-    invariant identical(@transfer, old @transfer), 0 <= at <= capture.size
-    invariant @has_reached(latest, at), @rejected == @transfer.unread_before(at)
+    invariant identical(@mapping, old @mapping), 0 <= at <= capture.size
+    invariant @has_reached(latest, at), @rejected == @mapping.rejected_before(at)
     decreases capture.size - at
 
     start = Sample.of(capture[at].sample) else fail :out_of_range(at)
     if at > 0 and start <= capture[at - 1].sample { fail :out_of_order(at) }
-    proof reading_is_counted(@transfer, at)
+    proof reading_is_counted(@mapping, at)
     label = timebase.rate.from_word(capture[at].word) catch _ {
       @rejected.push(at)
       at += 1
@@ -72,12 +72,12 @@ fn Divider.follow(
   next: Frame,
   at: Size,
 ) -> OpenRun {
-  proved require identical(@transfer.timebase, timebase), @has_reached(latest, at)
-  proved require @transfer.comes_next(at, next)
-  claim identical(@transfer, old @transfer), @rejected == old @rejected
+  proved require identical(@mapping.timebase, timebase), @has_reached(latest, at)
+  proved require @mapping.comes_next(at, next)
+  claim identical(@mapping, old @mapping), @rejected == old @rejected
   claim @has_reached(result, at + 1), @suspect is not none or result.at == at
 
-  proof reading_is_counted(@transfer, at)
+  proof reading_is_counted(@mapping, at)
   unsettled = latest else return OpenRun { first: next, last: next, at: proof_only(at) }
   open = @settle(timebase, unsettled, next, proof_only(at))
   frames = @frames_to(timebase, open.last, next) else {
@@ -97,19 +97,19 @@ inline fn Divider.settle(
   next: Frame?,
   at: ProofOnly<Int>,
 ) -> OpenRun {
-  proved require identical(@transfer.timebase, timebase), @has_reached(open, at)
+  proved require identical(@mapping.timebase, timebase), @has_reached(open, at)
   proved require if next is some(frame) {
-    @transfer.comes_next(at, frame)
+    @mapping.comes_next(at, frame)
   } else {
-    at == @transfer.capture.size
+    at == @mapping.capture.size
   }
 
-  claim identical(@transfer, old @transfer), @rejected == old @rejected
+  claim identical(@mapping, old @mapping), @rejected == old @rejected
   claim @suspect is none, @has_reached(result, at)
 
   suspect = @suspect.take() else return open
-  proof reading_is_counted(@transfer, suspect.at)
-  proof unfold @transfer.is_misread_after(open.at, suspect.at)
+  proof reading_is_counted(@mapping, suspect.at)
+  proof unfold @mapping.is_misread_after(open.at, suspect.at)
   if next is some(frame) and @is_misread(timebase, open.last, suspect.frame, frame) {
     @overruled.push(suspect.at)
     return open
@@ -157,19 +157,19 @@ inline fn distance(timebase: Timebase, from: Frame, to: Frame) -> Int? {
 
 // Adds a run's last reading, and the frames that were missed before the next.
 inline fn Divider.bridge(edit self, timebase: Timebase, open: OpenRun, next: Frame, frames: Int) {
-  proved require identical(@transfer.timebase, timebase), @is_open(open)
-  proved require @transfer.joins(open.at, open.last, frames, next)
+  proved require identical(@mapping.timebase, timebase), @is_open(open)
+  proved require @mapping.joins(open.at, open.last, frames, next)
   claim @keeps(old self),
     @is_before(open.at + 1, 0),
     @awaits(open.first, open.frames + frames, next)
 
-  proof bridge_has_ends(@transfer, open.at, open.last, frames, next)
+  proof bridge_has_ends(@mapping, open.at, open.last, frames, next)
   var frame = open.last
   for step in 1..frames + 1 {
     invariant @keeps(old self), @is_before(open.at, step - 1)
     invariant @awaits(open.first, open.frames + step - 1, frame)
     invariant if step <= frames {
-      @transfer.is_frame(open.at, step - 1, frame)
+      @mapping.is_frame(open.at, step - 1, frame)
     } else {
       frame == next
     }
@@ -181,7 +181,7 @@ inline fn Divider.bridge(edit self, timebase: Timebase, open: OpenRun, next: Fra
     }
 
     proof frame_is_bridged(
-      @transfer,
+      @mapping,
       open,
       frames,
       next,
@@ -207,10 +207,10 @@ fn estimate(rate: Rate, from: Frame, to: Frame, step: Int, steps: Int) -> Frame 
 
 // Nothing marks the end of a run's last frame, so it lasts a nominal frame, or until the next run.
 fn Divider.end_run(edit self, timebase: Timebase, open: OpenRun, next_start: Int) {
-  proved require identical(@transfer.timebase, timebase), @is_open(open)
-  proved require not @transfer.continues(open.at)
+  proved require identical(@mapping.timebase, timebase), @is_open(open)
+  proved require not @mapping.continues(open.at)
   proved require open.last.start < next_start,
-    next_start == @transfer.sample(@transfer.next_kept(open.at + 1))
+    next_start == @mapping.sample(@mapping.next_kept(open.at + 1))
   claim @keeps(old self), @has_ended(open.at + 1)
   claim @packer.places.last() is some(added)
     and added.run == @runs.size - 1
@@ -219,7 +219,7 @@ fn Divider.end_run(edit self, timebase: Timebase, open: OpenRun, next_start: Int
   OpenRun { first, last, frames, .. } = open
   end = min(last.start + timebase.frame_length(), next_start)
   place = Place { ..last.until(end, @runs.size), is_unconfirmed: frames == 0 }
-  proof run_is_ended(@transfer, open.at, last, place)
+  proof run_is_ended(@mapping, open.at, last, place)
   proof if frames == 0 { last_run_is_over(@runs, @packer.places) }
   @add(place)
   run = Run { first: first.label, last: last.label, frames: frames + 1, start: first.start, end }
@@ -229,19 +229,19 @@ fn Divider.end_run(edit self, timebase: Timebase, open: OpenRun, next_start: Int
 
 // Adds the steady frames from a run's last reading on, and returns the longer run.
 inline fn Divider.add_steady(edit self, open: OpenRun, capture: [Reading], at: Size) -> OpenRun {
-  proved require @is_open(open), at == open.at, @transfer.capture == capture
+  proved require @is_open(open), at == open.at, @mapping.capture == capture
   claim @keeps(old self),
     @is_open(result),
     at <= result.at,
     result.at == at + result.frames - open.frames
-  claim @transfer.unread_before(result.at + 1) == @transfer.unread_before(at)
-  claim @transfer.overruled_before(result.at + 1) == @transfer.overruled_before(at + 1)
-  claim @transfer.last_kept(result.at + 1) == result.at
+  claim @mapping.rejected_before(result.at + 1) == @mapping.rejected_before(at)
+  claim @mapping.overruled_before(result.at + 1) == @mapping.overruled_before(at + 1)
+  claim @mapping.last_kept(result.at + 1) == result.at
   claim every later in at + 1..=result.at { sample_increases(capture, later) }
 
   count = @packer.add_steady(@runs.size, open.last.label, capture[at..])
   proof {
-    stretch_is_counted(@transfer, @packer.steady, capture, at, count)
+    stretch_is_counted(@mapping, @packer.steady, capture, at, count)
     stretch_is_explained(old self, open, capture, count)
   }
 
@@ -252,8 +252,8 @@ inline fn Divider.add_steady(edit self, open: OpenRun, capture: [Reading], at: S
 
 // Adds a frame to the open run.
 inline fn Divider.add(edit self, place: Place) {
-  proved require @transfer.has_place(@packer.places.size, place)
-  proved require can_follow(@transfer.rule(), @packer.places.last(), place)
+  proved require @mapping.has_place(@packer.places.size, place)
+  proved require can_follow(@mapping.rule(), @packer.places.last(), place)
   claim @keeps(old self), @runs == old @runs, @packer.places == old @packer.places + [place]
 
   @packer.add(place)

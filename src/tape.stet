@@ -3,8 +3,8 @@
 // A tape is never quite at its nominal speed, so each frame keeps the sample at which it was read.
 // That usually takes one byte, since a frame is about as long as its neighbors.
 
-part dividing, packing, steady, transfer
-part proofs/dividing, proofs/packing, proofs/searching, proofs/transfer
+part dividing, mapping, packing, steady
+part proofs/dividing, proofs/mapping, proofs/packing, proofs/searching
 
 import ./dial { Dial }
 import ./digits { Digits }
@@ -177,13 +177,13 @@ pub fn Tape.new(timebase: Timebase, capture: [Reading], max_dropout: Size = 0) -
     fails InvalidCapture {
   claim succeeds == samples_increase(capture, capture.size)
   claim if fails problem { problem.is_first_in(capture) }
-  claim if succeeds { Transfer { timebase, capture, max_dropout }.gives(result) }
+  claim if succeeds { Mapping { timebase, capture, max_dropout }.gives(result) }
   claim terminates
 
   var divider = Divider {
     max_dropout,
     packer: Packer.new(timebase, capture.size),
-    transfer: proof_only(Transfer { timebase, capture, max_dropout }),
+    mapping: proof_only(Mapping { timebase, capture, max_dropout }),
   }
 
   divider.divide(timebase, capture)

@@ -4,9 +4,9 @@ import ./digits
 import ./label { Label, label_of }
 import ./numbering { Numbering }
 import ./tape {
-  Place, Reading, Tape, Transfer, are_in_order, breaks_rise, frames_before, last_kept_is_last,
+  Place, Reading, Tape, Mapping, are_in_order, breaks_rise, frames_before, last_kept_is_last,
   last_kept_rises, next_kept_is_kept, misread_is_bridged, neighbors_are_kept, place_follows,
-  places_are_sorted, reading_is_counted, samples_increase, samples_rise, unread_words_are_passed,
+  places_are_sorted, reading_is_counted, samples_increase, samples_rise, rejected_words_are_passed,
   word_is_listed,
 }
 import ./timebase { Timebase }
@@ -32,9 +32,9 @@ pub proof fn no_reading_is_lost(
 
   if Tape.new(timebase, capture, max_dropout) returns tape
       and timebase.rate.accepts(capture[at].word) {
-    transfer = Transfer { timebase, capture, max_dropout }
-    word_is_listed(transfer, capture.size, at)
-    if transfer.is_kept(at) { reading_has_place(transfer, tape, at) }
+    mapping = Mapping { timebase, capture, max_dropout }
+    word_is_listed(mapping, capture.size, at)
+    if mapping.is_kept(at) { reading_has_place(mapping, tape, at) }
   }
 }
 
@@ -49,12 +49,12 @@ pub proof fn no_word_vanishes(timebase: Timebase, capture: [Reading], max_dropou
   }
 
   if Tape.new(timebase, capture, max_dropout) returns tape {
-    transfer = Transfer { timebase, capture, max_dropout }
-    word_is_listed(transfer, capture.size, at)
-    if transfer.is_kept(at) {
-      reading_has_place(transfer, tape, at)
+    mapping = Mapping { timebase, capture, max_dropout }
+    word_is_listed(mapping, capture.size, at)
+    if mapping.is_kept(at) {
+      reading_has_place(mapping, tape, at)
     } else {
-      word_has_no_place(transfer, tape, at)
+      word_has_no_place(mapping, tape, at)
     }
   }
 }
@@ -85,11 +85,11 @@ pub proof fn a_retake_is_never_overruled(
   }
 
   if continues {
-    transfer = Transfer { timebase, capture, max_dropout }
-    unread_words_are_passed(transfer, first + 1, second)
-    neighbors_are_kept(transfer, first)
-    word_is_listed(transfer, capture.size, first)
-    word_is_listed(transfer, capture.size, second)
+    mapping = Mapping { timebase, capture, max_dropout }
+    rejected_words_are_passed(mapping, first + 1, second)
+    neighbors_are_kept(mapping, first)
+    word_is_listed(mapping, capture.size, first)
+    word_is_listed(mapping, capture.size, second)
   }
 }
 
@@ -105,9 +105,9 @@ pub proof fn a_misread_leaves_no_hole(
   }
 
   if Tape.new(timebase, capture, max_dropout) returns tape and tape.overruled.has(at) {
-    transfer = Transfer { timebase, capture, max_dropout }
-    word_is_listed(transfer, capture.size, at)
-    reading_is_in_frame(transfer, tape, at)
+    mapping = Mapping { timebase, capture, max_dropout }
+    word_is_listed(mapping, capture.size, at)
+    reading_is_in_frame(mapping, tape, at)
   }
 }
 
@@ -126,7 +126,7 @@ pub proof fn no_place_is_invented(
 
   if Tape.new(timebase, capture, max_dropout) returns tape {
     prove every index, place in tape.places { is_honest(place, capture, max_dropout) } by {
-      place_has_reading(Transfer { timebase, capture, max_dropout }, index, place)
+      place_has_reading(Mapping { timebase, capture, max_dropout }, index, place)
     }
   }
 }
@@ -152,25 +152,25 @@ pub proof fn a_stray_reading_is_never_trusted(
   max_dropout: Size,
   at: Size,
 ) {
-  require is_stray(Transfer { timebase, capture, max_dropout }, at)
+  require is_stray(Mapping { timebase, capture, max_dropout }, at)
   claim if Tape.new(timebase, capture, max_dropout) returns tape and not tape.overruled.has(at) {
     tape.place_at(capture[at].sample) is some(place) and place.is_unconfirmed
   }
 
   if Tape.new(timebase, capture, max_dropout) returns tape {
-    transfer = Transfer { timebase, capture, max_dropout }
-    word_is_listed(transfer, capture.size, at)
-    if transfer.is_kept(at) {
-      reading_has_place(transfer, tape, at)
-      stray_is_a_run(transfer, tape, at)
+    mapping = Mapping { timebase, capture, max_dropout }
+    word_is_listed(mapping, capture.size, at)
+    if mapping.is_kept(at) {
+      reading_has_place(mapping, tape, at)
+      stray_is_a_run(mapping, tape, at)
     }
   }
 }
 
-spec fn is_stray(transfer: Transfer, at: Int) -> Bool {
-  transfer.is_read(at) and every other in 0..transfer.capture.size {
-    not transfer.is_read(other)
-      or not (transfer.carries_on(other, at) or transfer.carries_on(at, other))
+spec fn is_stray(mapping: Mapping, at: Int) -> Bool {
+  mapping.is_accepted(at) and every other in 0..mapping.capture.size {
+    not mapping.is_accepted(other)
+      or not (mapping.carries_on(other, at) or mapping.carries_on(at, other))
   }
 }
 
@@ -215,17 +215,17 @@ pub proof fn runs_end_just_at_breaks(
   }
 
   if Tape.new(timebase, capture, max_dropout) returns tape {
-    transfer = Transfer { timebase, capture, max_dropout }
-    reading_is_in_frame(transfer, tape, at)
-    reading_is_in_frame(transfer, tape, at + 1)
-    reading_is_counted(transfer, at)
+    mapping = Mapping { timebase, capture, max_dropout }
+    reading_is_in_frame(mapping, tape, at)
+    reading_is_in_frame(mapping, tape, at + 1)
+    reading_is_counted(mapping, at)
     numbering.numbers_keep_order(rate.rule, rate.next(a).word, b.word)
-    prove transfer.frames_between(at, at + 1) == rate.frames_between(a, b)
-    prove (transfer.frames_between(at, at + 1) == 1) == rate.next(a).is_same_time(b)
-    prove timebase.lasts_about(transfer.sample(at + 1) - transfer.sample(at), 1)
+    prove mapping.frames_between(at, at + 1) == rate.frames_between(a, b)
+    prove (mapping.frames_between(at, at + 1) == 1) == rate.next(a).is_same_time(b)
+    prove timebase.lasts_about(mapping.sample(at + 1) - mapping.sample(at), 1)
       == (frame < 2 * gap < 3 * frame)
-    if is_continuous { neighbors_are_kept(transfer, at) }
-    unfold transfer.continues(at)
+    if is_continuous { neighbors_are_kept(mapping, at) }
+    unfold mapping.continues(at)
   }
 }
 
@@ -253,47 +253,47 @@ pub proof fn a_run_hides_no_break(
   }
 }
 
-proof fn places_rise(transfer: Transfer, from: Int, to: Int) {
-  require from >= 0, to <= transfer.capture.size
+proof fn places_rise(mapping: Mapping, from: Int, to: Int) {
+  require from >= 0, to <= mapping.capture.size
   decreases max(to - from, 0)
   claim if from < to {
-    transfer.places_before(from) + transfer.frames_of(from) <= transfer.places_before(to)
+    mapping.places_before(from) + mapping.frames_of(from) <= mapping.places_before(to)
   }
 
-  if from < to { places_rise(transfer, from, to - 1) }
+  if from < to { places_rise(mapping, from, to - 1) }
 }
 
-proof fn place_is_as_read(transfer: Transfer, at: Int, place: Place) {
-  require transfer.is_place(at, 0, place)
-  claim place.label.word == transfer.word(at), place.start == transfer.sample(at)
-  claim place.run == transfer.breaks_before(at), not place.is_estimated
+proof fn place_is_as_read(mapping: Mapping, at: Int, place: Place) {
+  require mapping.is_place(at, 0, place)
+  claim place.label.word == mapping.word(at), place.start == mapping.sample(at)
+  claim place.run == mapping.breaks_before(at), not place.is_estimated
 
-  unfold transfer.is_place(at, 0, place)
-  numbering.number_is_in_day(transfer.rule(), transfer.word(at))
-  numbering.numbers_keep_order(transfer.rule(), place.label.word, transfer.word(at))
+  unfold mapping.is_place(at, 0, place)
+  numbering.number_is_in_day(mapping.rule(), mapping.word(at))
+  numbering.numbers_keep_order(mapping.rule(), place.label.word, mapping.word(at))
 }
 
-proof fn reading_has_place(transfer: Transfer, tape: Tape, at: Int) {
-  require transfer.gives(tape), transfer.is_kept(at)
-  claim tape.place_at(transfer.capture[at].sample) is some(place)
+proof fn reading_has_place(mapping: Mapping, tape: Tape, at: Int) {
+  require mapping.gives(tape), mapping.is_kept(at)
+  claim tape.place_at(mapping.capture[at].sample) is some(place)
     and tape.places.has(place)
-    and tape.places.get(transfer.places_before(at)) == place
-    and place.label.word == transfer.word(at)
-    and place.start == transfer.sample(at)
-    and place.run == transfer.breaks_before(at)
+    and tape.places.get(mapping.places_before(at)) == place
+    and place.label.word == mapping.word(at)
+    and place.start == mapping.sample(at)
+    and place.run == mapping.breaks_before(at)
     and not place.is_estimated
 
-  (index, sample) = (transfer.places_before(at), transfer.sample(at))
-  places_rise(transfer, at, transfer.capture.size)
+  (index, sample) = (mapping.places_before(at), mapping.sample(at))
+  places_rise(mapping, at, mapping.capture.size)
   own = tape.places[index]
-  prove every other in 0..transfer.capture.size {
-    if transfer.is_place(other, index - transfer.places_before(other), own) { other == at }
+  prove every other in 0..mapping.capture.size {
+    if mapping.is_place(other, index - mapping.places_before(other), own) { other == at }
   } by {
-    places_rise(transfer, at, other)
-    places_rise(transfer, other, at)
+    places_rise(mapping, at, other)
+    places_rise(mapping, other, at)
   }
 
-  place_is_as_read(transfer, at, own)
+  place_is_as_read(mapping, at, own)
   prove every other, place in tape.places {
     (place.start <= sample < place.end) == (other == index)
   } by {
@@ -301,44 +301,44 @@ proof fn reading_has_place(transfer: Transfer, tape: Tape, at: Int) {
   }
 }
 
-proof fn place_has_reading(transfer: Transfer, index: Int, place: Place) {
-  require transfer.has_place(index, place)
-  claim is_honest(place, transfer.capture, transfer.max_dropout)
+proof fn place_has_reading(mapping: Mapping, index: Int, place: Place) {
+  require mapping.has_place(index, place)
+  claim is_honest(place, mapping.capture, mapping.max_dropout)
 
-  prove every at in 0..transfer.capture.size {
-    if transfer.is_place(at, index - transfer.places_before(at), place) {
-      is_honest(place, transfer.capture, transfer.max_dropout)
+  prove every at in 0..mapping.capture.size {
+    if mapping.is_place(at, index - mapping.places_before(at), place) {
+      is_honest(place, mapping.capture, mapping.max_dropout)
     }
   } by {
-    if not place.is_estimated { place_is_as_read(transfer, at, place) }
+    if not place.is_estimated { place_is_as_read(mapping, at, place) }
   }
 }
 
 // A run ends at a stray reading, and another ended at the last kept reading before it.
-proof fn stray_has_own_run(transfer: Transfer, at: Int, index: Int, place: Place) {
-  require is_stray(transfer, at), transfer.is_kept(at), transfer.has_place(index, place)
-  require place.run == transfer.breaks_before(at)
-  claim index == transfer.places_before(at)
+proof fn stray_has_own_run(mapping: Mapping, at: Int, index: Int, place: Place) {
+  require is_stray(mapping, at), mapping.is_kept(at), mapping.has_place(index, place)
+  require place.run == mapping.breaks_before(at)
+  claim index == mapping.places_before(at)
 
-  next_kept_is_kept(transfer, at + 1)
-  prove not transfer.continues(at)
-  prove every other in 0..transfer.capture.size {
-    if transfer.is_place(other, index - transfer.places_before(other), place) { other == at }
+  next_kept_is_kept(mapping, at + 1)
+  prove not mapping.continues(at)
+  prove every other in 0..mapping.capture.size {
+    if mapping.is_place(other, index - mapping.places_before(other), place) { other == at }
   } by {
-    if other > at { breaks_rise(transfer, at + 1, other) }
+    if other > at { breaks_rise(mapping, at + 1, other) }
     if other < at {
-      last = transfer.last_kept(at)
-      last_kept_rises(transfer, other + 1, at)
-      last_kept_is_last(transfer, at)
-      breaks_rise(transfer, other, last)
+      last = mapping.last_kept(at)
+      last_kept_rises(mapping, other + 1, at)
+      last_kept_is_last(mapping, at)
+      breaks_rise(mapping, other, last)
     }
   }
 }
 
-proof fn stray_is_a_run(transfer: Transfer, tape: Tape, at: Int) {
-  spec index = transfer.breaks_before(at)
+proof fn stray_is_a_run(mapping: Mapping, tape: Tape, at: Int) {
+  spec index = mapping.breaks_before(at)
 
-  require transfer.gives(tape), is_stray(transfer, at), transfer.is_kept(at)
+  require mapping.gives(tape), is_stray(mapping, at), mapping.is_kept(at)
   require 0 <= index < tape.runs.size
 
   claim tape.runs[index].frames == 1
@@ -346,62 +346,60 @@ proof fn stray_is_a_run(transfer: Transfer, tape: Tape, at: Int) {
   first = frames_before(tape.runs, index)
   last = first + tape.runs[index].frames - 1
   prove tape.runs[index].sums_up(index, tape.places, first)
-  stray_has_own_run(transfer, at, first, tape.places[first])
-  stray_has_own_run(transfer, at, last, tape.places[last])
+  stray_has_own_run(mapping, at, first, tape.places[first])
+  stray_has_own_run(mapping, at, last, tape.places[last])
 }
 
 // Only a kept reading has a place that was read, and no two words share a sample.
-proof fn word_has_no_place(transfer: Transfer, tape: Tape, at: Int) {
-  require transfer.gives(tape), 0 <= at < transfer.capture.size, not transfer.is_kept(at)
-  require samples_increase(transfer.capture, transfer.capture.size)
-  claim every place in tape.places { place.is_estimated or place.start != transfer.sample(at) }
+proof fn word_has_no_place(mapping: Mapping, tape: Tape, at: Int) {
+  require mapping.gives(tape), 0 <= at < mapping.capture.size, not mapping.is_kept(at)
+  require samples_increase(mapping.capture, mapping.capture.size)
+  claim every place in tape.places { place.is_estimated or place.start != mapping.sample(at) }
 
   prove every index, place in tape.places {
-    place.is_estimated or place.start != transfer.sample(at)
+    place.is_estimated or place.start != mapping.sample(at)
   } by {
-    place_is_elsewhere(transfer, index, place, at)
+    place_is_elsewhere(mapping, index, place, at)
   }
 }
 
-proof fn place_is_elsewhere(transfer: Transfer, index: Int, place: Place, at: Int) {
-  require transfer.has_place(index, place),
-    0 <= at < transfer.capture.size,
-    not transfer.is_kept(at)
-  require samples_increase(transfer.capture, transfer.capture.size)
-  claim place.is_estimated or place.start != transfer.sample(at)
+proof fn place_is_elsewhere(mapping: Mapping, index: Int, place: Place, at: Int) {
+  require mapping.has_place(index, place), 0 <= at < mapping.capture.size, not mapping.is_kept(at)
+  require samples_increase(mapping.capture, mapping.capture.size)
+  claim place.is_estimated or place.start != mapping.sample(at)
 
-  prove every other in 0..transfer.capture.size {
-    if transfer.is_place(other, index - transfer.places_before(other), place) {
-      place.is_estimated or place.start != transfer.sample(at)
+  prove every other in 0..mapping.capture.size {
+    if mapping.is_place(other, index - mapping.places_before(other), place) {
+      place.is_estimated or place.start != mapping.sample(at)
     }
   } by {
-    if other != at { samples_rise(transfer, min(at, other), max(at, other)) }
+    if other != at { samples_rise(mapping, min(at, other), max(at, other)) }
   }
 }
 
 // An overruled reading has no place of its own, but its neighbors' run passes over its sample.
-proof fn reading_is_in_frame(transfer: Transfer, tape: Tape, at: Int) {
-  require transfer.gives(tape), transfer.is_read(at)
-  require samples_increase(transfer.capture, transfer.capture.size)
-  claim tape.place_at(transfer.capture[at].sample) is some(place)
-    and (transfer.is_overruled(at) or place.run == transfer.breaks_before(at))
-  claim transfer.max_dropout > 0 or transfer.is_kept(at)
+proof fn reading_is_in_frame(mapping: Mapping, tape: Tape, at: Int) {
+  require mapping.gives(tape), mapping.is_accepted(at)
+  require samples_increase(mapping.capture, mapping.capture.size)
+  claim tape.place_at(mapping.capture[at].sample) is some(place)
+    and (mapping.is_overruled(at) or place.run == mapping.breaks_before(at))
+  claim mapping.max_dropout > 0 or mapping.is_kept(at)
 
-  if transfer.is_kept(at) {
-    reading_has_place(transfer, tape, at)
+  if mapping.is_kept(at) {
+    reading_has_place(mapping, tape, at)
   } else {
-    (last, next) = (transfer.last_kept(at), transfer.next_read(at + 1))
-    misread_is_bridged(transfer, at)
-    reading_has_place(transfer, tape, last)
-    reading_has_place(transfer, tape, next)
-    samples_rise(transfer, last, at)
-    samples_rise(transfer, at, next)
+    (last, next) = (mapping.last_kept(at), mapping.next_accepted(at + 1))
+    misread_is_bridged(mapping, at)
+    reading_has_place(mapping, tape, last)
+    reading_has_place(mapping, tape, next)
+    samples_rise(mapping, last, at)
+    samples_rise(mapping, at, next)
     run_has_no_hole(
       tape.rule,
       tape.places,
-      transfer.places_before(last),
-      transfer.places_before(next),
-      transfer.sample(at),
+      mapping.places_before(last),
+      mapping.places_before(next),
+      mapping.sample(at),
     )
   }
 }

@@ -1,30 +1,33 @@
 // What a capture's tape has to be, a reading at a time. `Tape.new` is proved to give just this.
+//
+// A reading is *accepted* if its word is a label of the rate, and is otherwise *rejected*. One
+// that's accepted is then either *overruled*, as a lone misread, or *kept*.
 
 part of tape
 
 // The arguments of `Tape.new`. Each `at` below is a position in the capture.
-pub spec data Transfer { timebase: Timebase, capture: List<Reading>, max_dropout: Size }
+pub spec data Mapping { timebase: Timebase, capture: List<Reading>, max_dropout: Size }
 
 // Whether a tape has every place that the kept readings give, and no other.
-pub spec fn Transfer.gives(self, tape: Tape) -> Bool {
+pub spec fn Mapping.gives(self, tape: Tape) -> Bool {
   tape.places.size == @places_before(@capture.size)
     and @explains(tape.places)
-    and tape.rejected == @unread_before(@capture.size)
+    and tape.rejected == @rejected_before(@capture.size)
     and tape.overruled == @overruled_before(@capture.size)
     and tape.rule == @rule()
 }
 
-internal spec fn Transfer.explains(self, places: [Place]) -> Bool {
+internal spec fn Mapping.explains(self, places: [Place]) -> Bool {
   every index, place in places { @has_place(index, place) }
 }
 
-internal spec fn Transfer.has_place(self, index: Int, place: Place) -> Bool {
+internal spec fn Mapping.has_place(self, index: Int, place: Place) -> Bool {
   opaque
   any at in 0..@capture.size { @is_place(at, index - @places_before(at), place) }
 }
 
 // Whether this is the place of a reading, or of the estimated frame that's some steps after it.
-internal spec fn Transfer.is_place(self, at: Int, step: Int, place: Place) -> Bool {
+internal spec fn Mapping.is_place(self, at: Int, step: Int, place: Place) -> Bool {
   opaque
   0 <= step < @frames_of(at)
     and @timebase.rate.leads_to(label.label_of(@word(at)), step, place.label)
@@ -35,7 +38,7 @@ internal spec fn Transfer.is_place(self, at: Int, step: Int, place: Place) -> Bo
 }
 
 // Whether a reading's run goes on to the next one that's kept.
-internal spec fn Transfer.continues(self, at: Int) -> Bool {
+internal spec fn Mapping.continues(self, at: Int) -> Bool {
   opaque
 
   claim if result { @frames_after(at) > 0 }
@@ -45,26 +48,26 @@ internal spec fn Transfer.continues(self, at: Int) -> Bool {
 
 // Whether a later reading would carry on an earlier one's run. It would if it's no more than a
 // dropout later, and the samples agree on how many frames that is.
-internal spec fn Transfer.carries_on(self, from: Int, to: Int) -> Bool {
+internal spec fn Mapping.carries_on(self, from: Int, to: Int) -> Bool {
   frames = @frames_between(from, to)
   1 <= frames <= @max_dropout + 1 and @timebase.lasts_about(@sample(to) - @sample(from), frames)
 }
 
-internal spec fn Transfer.frames_between(self, from: Int, to: Int) -> Int {
+internal spec fn Mapping.frames_between(self, from: Int, to: Int) -> Int {
   @rule().in_day(@rule().number(@word(to)) - @rule().number(@word(from)))
 }
 
 // How far it is to the next reading that's kept, by the labels and by the samples.
-internal spec fn Transfer.frames_after(self, at: Int) -> Int {
+internal spec fn Mapping.frames_after(self, at: Int) -> Int {
   @frames_between(at, @next_kept(at + 1))
 }
 
-internal spec fn Transfer.samples_after(self, at: Int) -> Int {
+internal spec fn Mapping.samples_after(self, at: Int) -> Int {
   @sample(@next_kept(at + 1)) - @sample(at)
 }
 
 // A dropout's frames are spread evenly.
-internal spec fn Transfer.start_of(self, at: Int, step: Int) -> Int {
+internal spec fn Mapping.start_of(self, at: Int, step: Int) -> Int {
   @sample(at) + share(@samples_after(at), step, @frames_after(at))
 }
 
@@ -77,16 +80,16 @@ spec fn share(total: Int, part: Int, parts: Int) -> Int {
   if part > 0 and parts > 0 { (2 * total * part + parts) / (2 * parts) } else { 0 }
 }
 
-spec fn Transfer.end_of_run(self, at: Int) -> Int {
+spec fn Mapping.end_of_run(self, at: Int) -> Int {
   min(@sample(at) + @timebase.frame_length(), @sample(@next_kept(at + 1)))
 }
 
 // A reading's own frame, and those of any dropout after it.
-internal spec fn Transfer.frames_of(self, at: Int) -> Int {
+internal spec fn Mapping.frames_of(self, at: Int) -> Int {
   if not @is_kept(at) { 0 } else if @continues(at) { @frames_after(at) } else { 1 }
 }
 
-internal spec fn Transfer.places_before(self, at: Int) -> Int {
+internal spec fn Mapping.places_before(self, at: Int) -> Int {
   opaque
 
   claim result >= 0, at > 0 or result == 0
@@ -94,7 +97,7 @@ internal spec fn Transfer.places_before(self, at: Int) -> Int {
   if at <= 0 { 0 } else { @places_before(at - 1) + @frames_of(at - 1) }
 }
 
-internal spec fn Transfer.breaks_before(self, at: Int) -> Int {
+internal spec fn Mapping.breaks_before(self, at: Int) -> Int {
   opaque
 
   claim at > 0 or result == 0
@@ -106,16 +109,16 @@ internal spec fn Transfer.breaks_before(self, at: Int) -> Int {
   }
 }
 
-internal spec fn Transfer.unread_before(self, at: Int) -> [Int] {
+internal spec fn Mapping.rejected_before(self, at: Int) -> [Int] {
   opaque
 
   claim at > 0 or result.size == 0
 
   if at <= 0 { return [] }
-  if @is_read(at - 1) { @unread_before(at - 1) } else { @unread_before(at - 1) + [at - 1] }
+  if @is_accepted(at - 1) { @rejected_before(at - 1) } else { @rejected_before(at - 1) + [at - 1] }
 }
 
-internal spec fn Transfer.overruled_before(self, at: Int) -> [Int] {
+internal spec fn Mapping.overruled_before(self, at: Int) -> [Int] {
   opaque
 
   claim at > 0 or result.size == 0
@@ -125,16 +128,18 @@ internal spec fn Transfer.overruled_before(self, at: Int) -> [Int] {
   if @is_overruled(at - 1) { earlier + [at - 1] } else { earlier }
 }
 
-internal spec fn Transfer.is_kept(self, at: Int) -> Bool { @is_read(at) and not @is_overruled(at) }
+internal spec fn Mapping.is_kept(self, at: Int) -> Bool {
+  @is_accepted(at) and not @is_overruled(at)
+}
 
-internal spec fn Transfer.is_overruled(self, at: Int) -> Bool {
-  @is_read(at) and @is_misread_after(@last_kept(at), at)
+internal spec fn Mapping.is_overruled(self, at: Int) -> Bool {
+  @is_accepted(at) and @is_misread_after(@last_kept(at), at)
 }
 
 // Whether a reading is a lone misread, if `last` is the last one that was kept before it.
-internal spec fn Transfer.is_misread_after(self, last: Int, at: Int) -> Bool {
+internal spec fn Mapping.is_misread_after(self, last: Int, at: Int) -> Bool {
   opaque
-  next = @next_read(at + 1)
+  next = @next_accepted(at + 1)
   @max_dropout >= 1
     and last >= 0
     and not @carries_on(last, at)
@@ -144,18 +149,18 @@ internal spec fn Transfer.is_misread_after(self, last: Int, at: Int) -> Bool {
 }
 
 // The last reading before here that's kept, or else -1.
-internal spec fn Transfer.last_kept(self, at: Int) -> Int {
+internal spec fn Mapping.last_kept(self, at: Int) -> Int {
   opaque
 
   claim at > 0 or result == -1
 
   if at <= 0 { return -1 }
   last = @last_kept(at - 1)
-  if @is_read(at - 1) and not @is_misread_after(last, at - 1) { at - 1 } else { last }
+  if @is_accepted(at - 1) and not @is_misread_after(last, at - 1) { at - 1 } else { last }
 }
 
 // The first reading from here on that's kept, or else the end of the capture.
-internal spec fn Transfer.next_kept(self, at: Int) -> Int {
+internal spec fn Mapping.next_kept(self, at: Int) -> Int {
   opaque
 
   decreases max(@capture.size - at, 0)
@@ -165,28 +170,28 @@ internal spec fn Transfer.next_kept(self, at: Int) -> Int {
 }
 
 // The first reading from here on that's a label, or else the end of the capture.
-internal spec fn Transfer.next_read(self, at: Int) -> Int {
+internal spec fn Mapping.next_accepted(self, at: Int) -> Int {
   opaque
 
   decreases max(@capture.size - at, 0)
-  claim if at >= @capture.size or @is_read(at) { result == at }
+  claim if at >= @capture.size or @is_accepted(at) { result == at }
 
-  if at >= @capture.size or @is_read(at) { at } else { @next_read(at + 1) }
+  if at >= @capture.size or @is_accepted(at) { at } else { @next_accepted(at + 1) }
 }
 
-internal spec fn Transfer.is_read(self, at: Int) -> Bool {
+internal spec fn Mapping.is_accepted(self, at: Int) -> Bool {
   0 <= at < @capture.size and @timebase.rate.accepts(@capture[at].word)
 }
 
-internal spec fn Transfer.word(self, at: Int) -> u64 {
+internal spec fn Mapping.word(self, at: Int) -> u64 {
   if 0 <= at < @capture.size { @capture[at].word } else { 0 }
 }
 
-internal spec fn Transfer.sample(self, at: Int) -> Int {
+internal spec fn Mapping.sample(self, at: Int) -> Int {
   if 0 <= at < @capture.size { @capture[at].sample } else { Int.max_value() }
 }
 
-internal spec fn Transfer.rule(self) -> Numbering { @timebase.rate.rule }
+internal spec fn Mapping.rule(self) -> Numbering { @timebase.rate.rule }
 
 // Whether the first so many samples of a capture are in range, and increase.
 pub spec fn samples_increase(capture: [Reading], count: Int) -> Bool {
