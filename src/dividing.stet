@@ -151,31 +151,31 @@ inline fn distance(timebase: Timebase, from: Frame, to: Frame) -> Int? {
   claim (result is not none) == (frames > 0 and timebase.lasts_about(to.start - from.start, frames))
   claim if result is some(found) { found == frames }
 
-  steps = timebase.rate.frames_between(from.label, to.label)
-  if steps > 0 and timebase.is_about(to.start - from.start, steps) { steps } else { none }
+  apart = timebase.rate.frames_between(from.label, to.label)
+  if apart > 0 and timebase.is_about(to.start - from.start, apart) { apart } else { none }
 }
 
 // Adds a run's last reading, and the frames that were missed before the next.
 inline fn Divider.bridge(edit self, timebase: Timebase, open: OpenRun, next: Frame, frames: Int) {
   proved require identical(@mapping.timebase, timebase), @is_open(open)
   proved require @mapping.joins(open.at, open.last, frames, next)
-  claim @keeps(old self),
+  claim @has_verdicts_of(old self),
     @is_before(open.at + 1, 0),
     @awaits(open.first, open.frames + frames, next)
 
   proof bridge_has_ends(@mapping, open.at, open.last, frames, next)
   var frame = open.last
-  for step in 1..frames + 1 {
-    invariant @keeps(old self), @is_before(open.at, step - 1)
-    invariant @awaits(open.first, open.frames + step - 1, frame)
-    invariant if step <= frames {
-      @mapping.is_frame(open.at, step - 1, frame)
+  for ahead in 1..frames + 1 {
+    invariant @has_verdicts_of(old self), @is_before(open.at, ahead - 1)
+    invariant @awaits(open.first, open.frames + ahead - 1, frame)
+    invariant if ahead <= frames {
+      @mapping.is_frame(open.at, ahead - 1, frame)
     } else {
       frame == next
     }
 
-    following = if step < frames {
-      estimate(timebase.rate, open.last, next, step, frames)
+    following = if ahead < frames {
+      estimate(timebase.rate, open.last, next, ahead, frames)
     } else {
       next
     }
@@ -185,7 +185,7 @@ inline fn Divider.bridge(edit self, timebase: Timebase, open: OpenRun, next: Fra
       open,
       frames,
       next,
-      step - 1,
+      ahead - 1,
       frame.until(following.start, @runs.size),
       following,
     )
@@ -194,15 +194,16 @@ inline fn Divider.bridge(edit self, timebase: Timebase, open: OpenRun, next: Fra
   }
 }
 
-// The frame that is `step` out of `steps` of the way across a dropout.
-fn estimate(rate: Rate, from: Frame, to: Frame, step: Int, steps: Int) -> Frame {
-  require 0 < step < steps
-  proved require rate.has(from.label), to.start - from.start >= steps
-  claim rate.leads_to(from.label, step, result.label), result.is_estimated
-  claim result.start == from.start + share(to.start - from.start, step, steps)
+// The frame that's `ahead` frames after `from`, in the dropout before `to`, which is `frames`
+// after.
+fn estimate(rate: Rate, from: Frame, to: Frame, ahead: Int, frames: Int) -> Frame {
+  require 0 < ahead < frames
+  proved require rate.has(from.label), to.start - from.start >= frames
+  claim rate.leads_to(from.label, ahead, result.label), result.is_estimated
+  claim result.start == from.start + share(to.start - from.start, ahead, frames)
 
-  offset = (to.start - from.start).mul_div(step, steps, :half_up) else never
-  Frame { label: rate.step(from.label, step), start: from.start + offset, is_estimated: true }
+  offset = (to.start - from.start).mul_div(ahead, frames, :half_up) else never
+  Frame { label: rate.step(from.label, ahead), start: from.start + offset, is_estimated: true }
 }
 
 // Nothing marks the end of a run's last frame, so it lasts a nominal frame, or until the next run.
@@ -211,7 +212,7 @@ fn Divider.end_run(edit self, timebase: Timebase, open: OpenRun, next_start: Int
   proved require not @mapping.continues(open.at)
   proved require open.last.start < next_start,
     next_start == @mapping.sample(@mapping.next_kept(open.at + 1))
-  claim @keeps(old self), @has_ended(open.at + 1)
+  claim @has_verdicts_of(old self), @has_ended(open.at + 1)
   claim @packer.places.last() is some(added)
     and added.run == @runs.size - 1
     and added.end <= next_start
@@ -230,7 +231,7 @@ fn Divider.end_run(edit self, timebase: Timebase, open: OpenRun, next_start: Int
 // Adds the steady frames from a run's last reading on, and returns the longer run.
 inline fn Divider.add_steady(edit self, open: OpenRun, capture: [Reading], at: Size) -> OpenRun {
   proved require @is_open(open), at == open.at, @mapping.capture == capture
-  claim @keeps(old self),
+  claim @has_verdicts_of(old self),
     @is_open(result),
     at <= result.at,
     result.at == at + result.frames - open.frames
@@ -254,7 +255,9 @@ inline fn Divider.add_steady(edit self, open: OpenRun, capture: [Reading], at: S
 inline fn Divider.add(edit self, place: Place) {
   proved require @mapping.has_place(@packer.places.size, place)
   proved require can_follow(@mapping.rule(), @packer.places.last(), place)
-  claim @keeps(old self), @runs == old @runs, @packer.places == old @packer.places + [place]
+  claim @has_verdicts_of(old self),
+    @runs == old @runs,
+    @packer.places == old @packer.places + [place]
 
   @packer.add(place)
 }

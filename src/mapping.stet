@@ -26,15 +26,15 @@ internal spec fn Mapping.has_place(self, index: Int, place: Place) -> Bool {
   any at in 0..@capture.size { @is_place(at, index - @places_before(at), place) }
 }
 
-// Whether this is the place of a reading, or of the estimated frame that's some steps after it.
-internal spec fn Mapping.is_place(self, at: Int, step: Int, place: Place) -> Bool {
+// Whether this is the place of a reading, or of the estimated frame that's `ahead` frames after it.
+internal spec fn Mapping.is_place(self, at: Int, ahead: Int, place: Place) -> Bool {
   opaque
-  0 <= step < @frames_of(at)
-    and @timebase.rate.leads_to(label.label_of(@word(at)), step, place.label)
+  0 <= ahead < @frames_of(at)
+    and @timebase.rate.leads_to(label.label_of(@word(at)), ahead, place.label)
     and place.run == @breaks_before(at)
-    and place.start == @start_of(at, step)
-    and place.end == (if @continues(at) { @start_of(at, step + 1) } else { @end_of_run(at) })
-    and place.is_estimated == (step > 0)
+    and place.start == @start_of(at, ahead)
+    and place.end == (if @continues(at) { @start_of(at, ahead + 1) } else { @end_of_run(at) })
+    and place.is_estimated == (ahead > 0)
 }
 
 // Whether a reading's run goes on to the next one that's kept.
@@ -67,8 +67,8 @@ internal spec fn Mapping.samples_after(self, at: Int) -> Int {
 }
 
 // A dropout's frames are spread evenly.
-internal spec fn Mapping.start_of(self, at: Int, step: Int) -> Int {
-  @sample(at) + share(@samples_after(at), step, @frames_after(at))
+internal spec fn Mapping.start_of(self, at: Int, ahead: Int) -> Int {
+  @sample(at) + share(@samples_after(at), ahead, @frames_after(at))
 }
 
 // This is `total * part / parts`, to the nearest whole number.

@@ -11,7 +11,7 @@ import ./track { Track, level_of, sample_is_heard }
 const max_labels_per_second = 40
 
 // This gives a half bit 4 samples. With fewer, rounding could turn a clean gap into another.
-const min_frame_samples = 640
+const min_readable_frame_samples = 640
 
 const max_threshold = 0x7fff_ffff
 const max_channels = 256
@@ -51,7 +51,7 @@ pub InvalidReader is Shown {
   fn text(self) -> Text {
     match self {
       :labels_per_second => "audio timecode has at most {max_labels_per_second} labels a second"
-      :frame_length => "a frame of audio must last at least {min_frame_samples} samples"
+      :frame_length => "a frame of audio must last at least {min_readable_frame_samples} samples"
       :threshold => "a threshold must be 1 to {max_threshold}"
       :channels => "audio must have 1 to {max_channels} channels"
       :channel => "the timecode's channel must be one of the audio's, counted from 1"
@@ -74,7 +74,10 @@ pub fn Reader.new(timebase: Timebase, threshold: Int, channels: Int = 1, channel
 
   rate = timebase.rate
   if rate.labels_per_second > max_labels_per_second { fail :labels_per_second }
-  if timebase.sample_rate * rate.seconds < min_frame_samples * rate.frames { fail :frame_length }
+  if timebase.sample_rate * rate.seconds < min_readable_frame_samples * rate.frames {
+    fail :frame_length
+  }
+
   if not 1 <= threshold <= max_threshold { fail :threshold }
   if not 1 <= channels <= max_channels { fail :channels }
   if not 1 <= channel <= channels { fail :channel }

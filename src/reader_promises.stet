@@ -1,7 +1,7 @@
 // What a caller can count on from a reader, in terms of the audio that it's given.
 
 import ./digits
-import ./multitrack { Multitrack, channel_is_every_nth, channel_is_kept }
+import ./multitrack { Multitrack, channel_is_every_nth, channel_is_untouched }
 import ./reader { Reader }
 import ./tape { Reading, max_sample, samples_increase }
 import ./timebase { Timebase }
@@ -72,7 +72,7 @@ pub proof fn other_channels_make_no_difference(input: Multitrack, other: [i32]) 
 
   claim Multitrack { ..input, audio: other }.track().readings() == input.track().readings()
 
-  channel_is_kept(input.audio, other, input.channels, input.channel)
+  channel_is_untouched(input.audio, other, input.channels, input.channel)
 }
 
 // The lowest sample has no negative, so upside down it's the highest.

@@ -259,7 +259,7 @@ pub fn Tape.places_of(self, label: Label) -> List<Place> {
   loop {
     spec passed = search.passed
 
-    invariant places == matches_before(@places, label, places_before(@pieces, search.passed))
+    invariant places == matches_before(@places, label, places_before_piece(@pieces, search.passed))
     decreases @pieces.size - passed
 
     (index, frame) = @by_key.next(edit search) else {
@@ -295,11 +295,11 @@ inline fn Tape.loose_place_at(self, index: Size, sample: Int) -> Place {
   claim @places.has(result), result.start <= sample < result.end
 
   piece = @pieces[index]
-  proof frame_is_kept(self, index, piece.frames - 1)
+  proof frame_is_stored(self, index, piece.frames - 1)
   frames = @loose_frames[piece.from..piece.from + piece.frames]
   frame = frames.partition_point(each => each.end <= sample)
   prove frame < piece.frames, sample < frames[frame].end
-  proof frame_is_kept(self, index, frame)
+  proof frame_is_stored(self, index, frame)
   @place(index, frame, @time_in(index, frame))
 }
 
@@ -312,7 +312,7 @@ inline fn Tape.packed_place_at(self, index: Size, end: Int, sample: Int) -> Plac
 
   piece = @pieces[index]
   start = piece.start
-  proof frame_is_kept(self, index, piece.frames - 1)
+  proof frame_is_stored(self, index, piece.frames - 1)
   proof steps_add_up(self, index, piece.frames - 1)
   proof guess_is_in_piece(sample - start, piece.frames, end - start)
   var frame = (sample - start) * piece.frames / (end - start)
@@ -321,7 +321,7 @@ inline fn Tape.packed_place_at(self, index: Size, end: Int, sample: Int) -> Plac
     invariant @is_frame(index, frame, begins, ends)
     decreases frame
 
-    proof frame_is_kept(self, index, frame)
+    proof frame_is_stored(self, index, frame)
     frame -= 1
     (begins, ends) = (begins - @length_of(index, frame), begins)
   }
@@ -330,12 +330,12 @@ inline fn Tape.packed_place_at(self, index: Size, end: Int, sample: Int) -> Plac
     invariant @is_frame(index, frame, begins, ends), begins <= sample
     decreases piece.frames - frame
 
-    proof frame_is_kept(self, index, frame + 1)
+    proof frame_is_stored(self, index, frame + 1)
     frame += 1
     (begins, ends) = (ends, ends + @length_of(index, frame))
   }
 
-  proof frame_is_kept(self, index, frame)
+  proof frame_is_stored(self, index, frame)
   proof label.parts_make_label(@place_in(index, frame).label)
   place = Place {
     label: Label.of_parts(@time_in(index, frame), piece.flags),
@@ -355,11 +355,11 @@ inline fn Tape.place(self, index: Size, frame: Int, time: Digits) -> Place {
   proved require @has_frame(index, frame), time == @place_in(index, frame).label.time()
   claim result == @place_in(index, frame)
 
-  proof frame_is_kept(self, index, frame)
+  proof frame_is_stored(self, index, frame)
   proof label.parts_make_label(@place_in(index, frame).label)
   piece = @pieces[index]
   if piece.is_loose {
-    proof frame_is_kept(self, index, frame - 1)
+    proof frame_is_stored(self, index, frame - 1)
     LooseFrame { end, flags, is_estimated } = @loose_frames[piece.from + frame]
     start = if frame == 0 { piece.start } else { @loose_frames[piece.from + frame - 1].end }
     return Place {
@@ -388,7 +388,7 @@ inline fn Tape.offset_of(self, index: Size, frame: Int) -> Int {
   proved require @has_frame(index, frame), not @pieces[index].is_loose
   claim result == @place_in(index, frame).start - @pieces[index].start
 
-  proof frame_is_kept(self, index, frame)
+  proof frame_is_stored(self, index, frame)
   proof steps_add_up(self, index, frame)
   piece = @pieces[index]
   frame * piece.base + (@steps.total_before(piece.from + frame) -% piece.total_before)
@@ -398,7 +398,7 @@ inline fn Tape.length_of(self, index: Size, frame: Int) -> Int {
   proved require @has_frame(index, frame), not @pieces[index].is_loose
   claim result == @place_in(index, frame).end - @place_in(index, frame).start
 
-  proof frame_is_kept(self, index, frame)
+  proof frame_is_stored(self, index, frame)
   piece = @pieces[index]
   piece.base + @steps.step(piece.from + frame)
 }
@@ -407,6 +407,6 @@ inline fn Tape.time_in(self, index: Size, frame: Int) -> Digits {
   proved require @has_frame(index, frame)
   claim result == @place_in(index, frame).label.time()
 
-  proof frame_is_kept(self, index, frame)
+  proof frame_is_stored(self, index, frame)
   time_of(@dial, u32(@pieces[index].key + frame), proof_only(@place_in(index, frame).label))
 }

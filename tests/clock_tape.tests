@@ -56,10 +56,10 @@ fn missed(
   most: Int,
 ) -> List<ClockPlace>? {
   frames = F64((sample - last.start) * per_second) / F64(sample_rate)
-  steps = try frames.round().to_int(1, most + 1)
+  apart = try frames.round().to_int(1, most + 1)
   var places = List<ClockPlace>(), clock = plain.tick(last.time)
-  for step in 1..steps {
-    offset = try (F64((sample - last.start) * step) / F64(steps)).round().to_int()
+  for ahead in 1..apart {
+    offset = try (F64((sample - last.start) * ahead) / F64(apart)).round().to_int()
     places.push(ClockPlace { ..last, time: clock, start: last.start + offset, is_estimated: true })
     clock = plain.tick(clock)
   }

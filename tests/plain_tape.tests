@@ -50,10 +50,10 @@ pub fn PlainTape.new(timebase: Timebase, capture: [Reading], max_dropout: Size) 
 }
 
 fn continues(timebase: Timebase, from: ReadLabel, to: ReadLabel, max_dropout: Size) -> Bool {
-  steps = timebase.rate.frames_between(from.label, to.label)
+  apart = timebase.rate.frames_between(from.label, to.label)
   samples = i128(timebase.sample_rate) * timebase.rate.seconds
-  error = i128(to.start - from.start) * timebase.rate.frames - steps * samples
-  1 <= steps <= max_dropout + 1 and 2 * error.abs() < samples
+  error = i128(to.start - from.start) * timebase.rate.frames - apart * samples
+  1 <= apart <= max_dropout + 1 and 2 * error.abs() < samples
 }
 
 fn PlainTape.add_reading(edit self, timebase: Timebase, label: Label, start: Int, is_break: Bool) {
@@ -66,16 +66,17 @@ fn PlainTape.add_reading(edit self, timebase: Timebase, label: Label, start: Int
     return @places.push(Place { label, run: last.run + 1, start, end })
   }
 
-  steps = timebase.rate.frames_between(last.label, label)
-  for step in 1..=steps {
-    offset = (start - last.start).mul_div(step, steps, :half_up) else panic("a part fits in an Int")
+  apart = timebase.rate.frames_between(last.label, label)
+  for ahead in 1..=apart {
+    offset =
+      (start - last.start).mul_div(ahead, apart, :half_up) else panic("a part fits in an Int")
     @places[@places.size - 1].end = last.start + offset
     @places.push(Place {
-      label: if step < steps { timebase.rate.step(last.label, step) } else { label },
+      label: if ahead < apart { timebase.rate.step(last.label, ahead) } else { label },
       run: last.run,
       start: last.start + offset,
       end,
-      is_estimated: step < steps,
+      is_estimated: ahead < apart,
     })
   }
 }

@@ -134,12 +134,12 @@ proof fn label_has_no_sync_word(all: [Bool], per_second: Int, from: Int) {
   }
 }
 
-proof fn reading_is_kept(edges: Edges, reading: Reading, count: Int, later: Int) {
+proof fn reading_remains(edges: Edges, reading: Reading, count: Int, later: Int) {
   require edges.readings_before(count).has(reading), count <= later
   decreases later - count
   claim edges.readings_before(later).has(reading)
 
-  if count < later { reading_is_kept(edges, reading, count, later - 1) }
+  if count < later { reading_remains(edges, reading, count, later - 1) }
 }
 
 internal proof fn frame_after_sync_is_read(edges: Edges, from: Int, first: Int, last: Int) {
@@ -163,5 +163,5 @@ internal proof fn frame_after_sync_is_read(edges: Edges, from: Int, first: Int, 
 
   nothing_is_read(edges, first + 1, last)
   free_frame_is_read(edges, first, last)
-  reading_is_kept(edges, edges.reading(first, last), last + 1, edges.samples.size)
+  reading_remains(edges, edges.reading(first, last), last + 1, edges.samples.size)
 }

@@ -2,16 +2,17 @@
 
 part of tape
 
-spec fn Divider.keeps(self, was: Divider) -> Bool {
+// Whether nothing has been rejected, overruled or suspected since an earlier state.
+spec fn Divider.has_verdicts_of(self, was: Divider) -> Bool {
   identical(@mapping, was.mapping)
     and @rejected == was.rejected
     and @overruled == was.overruled
     and @suspect == was.suspect
 }
 
-// Whether all that comes before a step of a reading has been added.
-spec fn Divider.is_before(self, at: Int, step: Int) -> Bool {
-  @packer.places.size == @mapping.places_before(at) + step
+// Whether all that comes before the frame that's so far ahead of a reading has been added.
+spec fn Divider.is_before(self, at: Int, ahead: Int) -> Bool {
+  @packer.places.size == @mapping.places_before(at) + ahead
     and @runs.size == @mapping.breaks_before(at)
 }
 
@@ -82,10 +83,10 @@ spec fn Mapping.reads(self, at: Int, frame: Frame) -> Bool {
     and not frame.is_estimated
 }
 
-spec fn Mapping.is_frame(self, at: Int, step: Int, frame: Frame) -> Bool {
-  @timebase.rate.leads_to(label.label_of(@word(at)), step, frame.label)
-    and frame.start == @start_of(at, step)
-    and frame.is_estimated == (step > 0)
+spec fn Mapping.is_frame(self, at: Int, ahead: Int, frame: Frame) -> Bool {
+  @timebase.rate.leads_to(label.label_of(@word(at)), ahead, frame.label)
+    and frame.start == @start_of(at, ahead)
+    and frame.is_estimated == (ahead > 0)
 }
 
 // Whether a run goes on from one reading to the next, which is so many frames later.
@@ -115,9 +116,9 @@ internal proof fn reading_is_counted(mapping: Mapping, at: Int) {
   claim is_kept or mapping.next_kept(at) == mapping.next_kept(at + 1)
 }
 
-proof fn place_is_explained(mapping: Mapping, at: Int, step: Int, place: Place) {
-  require 0 <= at < mapping.capture.size, mapping.is_place(at, step, place)
-  claim mapping.has_place(mapping.places_before(at) + step, place)
+proof fn place_is_explained(mapping: Mapping, at: Int, ahead: Int, place: Place) {
+  require 0 <= at < mapping.capture.size, mapping.is_place(at, ahead, place)
+  claim mapping.has_place(mapping.places_before(at) + ahead, place)
 }
 
 proof fn shares_rise(total: Int, part: Int, parts: Int) {
@@ -149,28 +150,28 @@ proof fn frame_is_bridged(
   open: OpenRun,
   frames: Int,
   next: Frame,
-  step: Int,
+  ahead: Int,
   place: Place,
   following: Frame,
 ) {
   spec rule = mapping.rule()
 
-  require mapping.joins(open.at, open.last, frames, next), 0 <= step < frames
-  require mapping.timebase.rate.leads_to(open.last.label, step, place.label),
-    place.is_estimated == (step > 0)
-  require place.start == mapping.start_of(open.at, step), place.end == following.start
+  require mapping.joins(open.at, open.last, frames, next), 0 <= ahead < frames
+  require mapping.timebase.rate.leads_to(open.last.label, ahead, place.label),
+    place.is_estimated == (ahead > 0)
+  require place.start == mapping.start_of(open.at, ahead), place.end == following.start
   require place.run == mapping.breaks_before(open.at)
-  require if step + 1 < frames {
-    mapping.is_frame(open.at, step + 1, following)
+  require if ahead + 1 < frames {
+    mapping.is_frame(open.at, ahead + 1, following)
   } else {
     following == next
   }
 
-  claim mapping.has_place(mapping.places_before(open.at) + step, place), place.start < place.end
+  claim mapping.has_place(mapping.places_before(open.at) + ahead, place), place.start < place.end
   claim rule.number(following.label.word) == rule.in_day(rule.number(place.label.word) + 1)
 
   bridge_has_ends(mapping, open.at, open.last, frames, next)
-  shares_rise(next.start - open.last.start, step, frames)
+  shares_rise(next.start - open.last.start, ahead, frames)
   numbering.number_is_in_day(rule, next.label.word)
 }
 

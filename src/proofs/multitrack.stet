@@ -36,7 +36,7 @@ internal proof fn channel_grows(audio: [i32], block: [i32], channels: Int, chann
   }
 }
 
-internal proof fn channel_is_kept(audio: [i32], other: [i32], channels: Int, channel: Int) {
+internal proof fn channel_is_untouched(audio: [i32], other: [i32], channels: Int, channel: Int) {
   require other.size == audio.size
   require every at, sample in other {
     not is_on_channel(at, channels, channel) or sample == audio[at]
@@ -46,7 +46,7 @@ internal proof fn channel_is_kept(audio: [i32], other: [i32], channels: Int, cha
   claim channel_of(other, channels, channel) == channel_of(audio, channels, channel)
 
   if audio.size > 0 {
-    channel_is_kept(audio[..audio.size - 1], other[..other.size - 1], channels, channel)
+    channel_is_untouched(audio[..audio.size - 1], other[..other.size - 1], channels, channel)
   }
 }
 

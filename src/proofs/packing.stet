@@ -62,7 +62,7 @@ proof fn piece_grows(was: Packer, layout: Layout, pieces: [Piece], ends: [Int]) 
   claim layout.is_cut_into(pieces), lists_ends(ends, pieces, layout.places)
 
   prove every index in 0..pieces.size {
-    layout.holds(pieces[index]) and pieces[index].first == places_before(pieces, index)
+    layout.holds(pieces[index]) and pieces[index].first == places_before_piece(pieces, index)
   } by {
     if index < was.pieces.size { prove was.layout().holds(was.pieces[index]) }
   }
@@ -277,7 +277,7 @@ proof fn totals_keep_pieces(packer: Packer, pieces: [Piece], padded: [u8]) {
   claim layout.is_cut_into(pieces), lists_ends(packer.ends, pieces, packer.places)
 
   prove every index in 0..pieces.size {
-    layout.holds(pieces[index]) and pieces[index].first == places_before(pieces, index)
+    layout.holds(pieces[index]) and pieces[index].first == places_before_piece(pieces, index)
   } by {
     prove packer.layout().holds(packer.pieces[index])
   }
@@ -286,7 +286,7 @@ proof fn totals_keep_pieces(packer: Packer, pieces: [Piece], padded: [u8]) {
 proof fn pieces_are_sorted(layout: Layout, pieces: [Piece], a: Int, b: Int) {
   require layout.is_cut_into(pieces), 0 <= a <= b <= pieces.size
   decreases b - a
-  claim places_before(pieces, a) <= places_before(pieces, b)
+  claim places_before_piece(pieces, a) <= places_before_piece(pieces, b)
 
   if a < b { pieces_are_sorted(layout, pieces, a, b - 1) }
 }
@@ -296,7 +296,8 @@ proof fn ends_rise(packer: Packer, a: Int, b: Int) {
   claim -max_sample <= packer.pieces[0].start <= packer.ends[a] <= packer.ends[b] <= 2 * max_sample
 
   (rule, places, pieces) = (packer.steady.rule, packer.places, packer.pieces)
-  (last_a, last_b) = (places_before(pieces, a + 1) - 1, places_before(pieces, b + 1) - 1)
+  (last_a, last_b) =
+    (places_before_piece(pieces, a + 1) - 1, places_before_piece(pieces, b + 1) - 1)
   pieces_are_sorted(packer.layout(), pieces, a + 1, b + 1)
   places_are_sorted(rule, places, 0, last_a)
 }

@@ -58,17 +58,17 @@ spec fn Layout.has_room_for(self, piece: Piece) -> Bool {
     and (piece.is_loose or piece.from < @steps.size)
 }
 
-spec fn places_before(pieces: [Piece], index: Int) -> Int {
+spec fn places_before_piece(pieces: [Piece], index: Int) -> Int {
   if 0 < index <= pieces.size { pieces[index - 1].first + pieces[index - 1].frames } else { 0 }
 }
 
 spec fn Layout.is_cut_into(self, pieces: [Piece]) -> Bool {
   opaque
 
-  claim if result { places_before(pieces, pieces.size) == @places.size }
+  claim if result { places_before_piece(pieces, pieces.size) == @places.size }
 
-  places_before(pieces, pieces.size) == @places.size and every index, piece in pieces {
-    @holds(piece) and piece.first == places_before(pieces, index)
+  places_before_piece(pieces, pieces.size) == @places.size and every index, piece in pieces {
+    @holds(piece) and piece.first == places_before_piece(pieces, index)
   }
 }
 
@@ -123,13 +123,13 @@ proof fn piece_is_held(tape: Tape, index: Int) {
   require 0 <= index < tape.pieces.size
 
   spec piece = tape.pieces[index]
-  claim tape.layout().holds(piece), piece.first == places_before(tape.pieces, index)
+  claim tape.layout().holds(piece), piece.first == places_before_piece(tape.pieces, index)
   claim tape.layout().has_room_for(piece)
     and tape.by_end.rising[index] == tape.places[piece.first + piece.frames - 1].end
 }
 
 // All that a search needs to know of one frame.
-proof fn frame_is_kept(tape: Tape, index: Int, frame: Int) {
+proof fn frame_is_stored(tape: Tape, index: Int, frame: Int) {
   require 0 <= index < tape.pieces.size
 
   spec piece = tape.pieces[index]
@@ -211,9 +211,9 @@ proof fn steps_add_up(tape: Tape, index: Int, frame: Int) {
   claim tape.place_in(index, frame).start == piece.start + frame * piece.base + sum
   claim tape.place_in(index, frame).start <= piece.start + (frame << 32)
 
-  frame_is_kept(tape, index, frame)
+  frame_is_stored(tape, index, frame)
   if frame > 0 {
-    frame_is_kept(tape, index, frame - 1)
+    frame_is_stored(tape, index, frame - 1)
     steps_add_up(tape, index, frame - 1)
   }
 }
@@ -264,7 +264,7 @@ proof fn frame_is_searched(tape: Tape, label: Label, index: Int, frame: Int) {
       == (key_for(label.word, tape.rule.per_second) == tape.pieces[index].key + frame)
   }
 
-  frame_is_kept(tape, index, frame)
+  frame_is_stored(tape, index, frame)
   if tape.has_frame(index, frame) {
     label_keys.keys_are_unique(
       tape.place_in(index, frame).label.word,
@@ -280,8 +280,8 @@ proof fn piece_is_searched(tape: Tape, label: Label, index: Int) {
 
   spec piece = tape.pieces[index]
   spec frame = key_for(label.word, tape.rule.per_second) - piece.key
-  spec before = matches_before(tape.places, label, places_before(tape.pieces, index))
-  spec after = matches_before(tape.places, label, places_before(tape.pieces, index + 1))
+  spec before = matches_before(tape.places, label, places_before_piece(tape.pieces, index))
+  spec after = matches_before(tape.places, label, places_before_piece(tape.pieces, index + 1))
   claim if 0 <= frame < piece.frames {
     tape.has_frame(index, frame)
       and after == before + [tape.place_in(index, frame)]
@@ -311,8 +311,8 @@ proof fn pieces_are_passed(tape: Tape, label: Label, from: Int, to: Int) {
   require 0 <= from <= to <= tape.pieces.size, digits.frames(label.word) < tape.rule.per_second
   require tape.by_key.lacks(key_for(label.word, tape.rule.per_second), from, to)
   decreases to - from
-  claim matches_before(tape.places, label, places_before(tape.pieces, to))
-    == matches_before(tape.places, label, places_before(tape.pieces, from))
+  claim matches_before(tape.places, label, places_before_piece(tape.pieces, to))
+    == matches_before(tape.places, label, places_before_piece(tape.pieces, from))
 
   if from < to {
     pieces_are_passed(tape, label, from, to - 1)
