@@ -63,6 +63,16 @@ internal proof fn breaks_rise(mapping: Mapping, from: Int, to: Int) {
   if from < to { breaks_rise(mapping, from, to - 1) }
 }
 
+internal proof fn places_rise(mapping: Mapping, from: Int, to: Int) {
+  require from >= 0, to <= mapping.capture.size
+  decreases max(to - from, 0)
+  claim if from < to {
+    mapping.places_before(from) + mapping.frames_of(from) <= mapping.places_before(to)
+  }
+
+  if from < to { places_rise(mapping, from, to - 1) }
+}
+
 internal proof fn next_kept_is_kept(mapping: Mapping, at: Int) {
   decreases max(mapping.capture.size - at, 0)
   claim mapping.next_kept(at) >= mapping.capture.size or mapping.is_kept(mapping.next_kept(at))

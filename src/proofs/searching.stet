@@ -176,6 +176,24 @@ internal proof fn places_are_sorted(rule: Numbering, places: [Place], a: Int, b:
   if 0 <= a < b < places.size { places_are_sorted(rule, places, a, b - 1) }
 }
 
+// A sample between two places is in some frame, unless a run ends between them.
+internal proof fn run_has_no_hole(
+  rule: Numbering,
+  places: [Place],
+  from: Int,
+  to: Int,
+  sample: Int,
+) {
+  require are_in_order(rule, places), 0 <= from <= to < places.size
+  decreases to
+  claim places[from].run <= places[to].run
+  claim if places[from].run == places[to].run and places[from].start <= sample < places[to].end {
+    any place in places { place.start <= sample < place.end }
+  }
+
+  if from < to { run_has_no_hole(rule, places, from, to - 1, sample) }
+}
+
 proof fn sample_is_between(rule: Numbering, places: [Place], next: Int, sample: Int) {
   require are_in_order(rule, places), 0 <= next <= places.size
   require next == 0 or places[next - 1].end <= sample,
