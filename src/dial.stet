@@ -1,6 +1,8 @@
 // Turns a count of frames from midnight into packed digits, as if no label were skipped. It divides
 // by multiplying.
 
+part proofs/dial
+
 import ./digits { Digits }
 
 internal type PerSecond = Int where 1 <= it <= digits.max_radix
@@ -48,21 +50,6 @@ internal inline fn Dial.time_at(self, count: Count) -> Digits {
   ((seconds + carried[tens]) << 16) + packed_frames[count - seconds * u64(@per_second)]
 }
 
-// A reciprocal that's rounded up is too large by less than one part in `scale`, so its error can't
-// reach the next quotient.
-proof fn reciprocal_is_exact(
-  number: Int,
-  divisor: Int,
-  reciprocal: Int,
-  scale: Int,
-  quotient: Int,
-) {
-  require number >= 0, scale > 0, number * divisor <= scale
-  require 0 <= reciprocal * divisor - scale < divisor
-  require quotient * scale <= number * reciprocal < (quotient + 1) * scale
-  claim quotient * divisor <= number < (quotient + 1) * divisor
-}
-
 // How many frames a time is into its ten seconds.
 internal inline fn Dial.count_in_tens(self, word: u64) -> Int {
   claim if digits.is_time(word, @per_second) {
@@ -81,19 +68,3 @@ const carried: List<Carried> = List.filled_by(8640, tens => {
 
 const packed_frames: List<u16> =
   List.filled_by(digits.max_radix, frames => u16(digits.pack(0, 0, 0, frames)))
-
-proof fn tables_pack(second: Int, frame: Int, per_second: Int) {
-  require 0 <= second < 86_400, 0 <= frame < per_second <= digits.max_radix
-
-  spec time = (second + carried[second / 10]) * 0x1_0000 + packed_frames[frame]
-  claim time <= digits.mask, digits.is_time(u64(time), per_second)
-  claim digits.into_day(u64(time), per_second) == second * per_second + frame
-
-  tens = second / 10
-  (h, m, s) = (tens / 360, tens / 6 % 60, tens % 6 * 10 + second % 10)
-  prove carried[tens] + 10 * tens
-    == 0x1_0000 * digits.pair(h) + 0x100 * digits.pair(m) + 16 * (tens % 6)
-  prove packed_frames[frame] == 0x100 * (frame / 100) + digits.pair(frame % 100)
-  prove time == digits.pack(h, m, s, frame)
-  prove second == 3600 * h + 60 * m + s
-}

@@ -1,5 +1,7 @@
 // A timecode label, as decimal digits and flags in one word.
 
+part proofs/label
+
 import ./digits { Digits, Length, Nudge }
 
 // The flags of SMPTE timecode, in the order of their bits. Arithmetic passes them through.
@@ -32,11 +34,6 @@ internal inline fn Label.of_word(word: u64) -> Label? {
   } else {
     none
   }
-}
-
-internal proof fn word_bits_suffice(word: u64) {
-  claim is_label(word)
-    == (word & ~word_bits == 0 and digits.is_time_of_day(word & digits.mask)) by bits
 }
 
 internal inline fn Label.of_checked(word: u64) -> Label {
@@ -74,10 +71,6 @@ internal inline fn Label.time(self) -> Digits {
   claim digits.reads_as(result, @word)
 
   @word & digits.mask
-}
-
-internal proof fn parts_make_label(label: Label) {
-  claim Label.of_parts(label.time(), label.flags()) == label
 }
 
 internal inline fn Label.with_time(self, time: Digits) -> Label {

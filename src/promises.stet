@@ -184,11 +184,3 @@ pub proof fn each_flag_is_kept(a: Label, b: Label, flag: Flag) {
   require a.has_flags_of(b)
   claim a.has_flag(flag) == b.has_flag(flag)
 }
-
-proof fn comes_back(rate: Rate, label: Label, frames: Int, there: Label, back: Label) {
-  require rate.has(label), rate.leads_to(label, frames, there), rate.leads_to(there, -frames, back)
-  claim back == label
-
-  numbering.wrapping_can_wait(rate.rule, rate.frame_number(label) + frames, -frames)
-  numbering.numbers_keep_order(rate.rule, back.word, label.word)
-}

@@ -1,5 +1,7 @@
 // What a caller can count on from a reader, in terms of the audio that it's given.
 
+part proofs/reader_promises
+
 import ./digits
 import ./multitrack { Multitrack, channel_is_every_nth, channel_is_untouched }
 import ./reader { Reader }
@@ -86,17 +88,6 @@ pub proof fn wiring_makes_no_difference(track: Track, inverted: [i32]) {
 spec fn is_upside_down(audio: [i32], inverted: [i32]) -> Bool {
   inverted.size == audio.size
     and every at, sample in audio { inverted[at] == min(-Int(sample), (1 << 31) - 1) }
-}
-
-proof fn levels_are_opposite(audio: [i32], inverted: [i32], threshold: Int) {
-  require 1 <= threshold < 1 << 31, is_upside_down(audio, inverted)
-  decreases audio.size
-  claim level_of(inverted, threshold) == -level_of(audio, threshold)
-  claim edges_in(inverted, threshold) == edges_in(audio, threshold)
-
-  if audio.size > 0 {
-    levels_are_opposite(audio[..audio.size - 1], inverted[..inverted.size - 1], threshold)
-  }
 }
 
 // Every reading is a frame that's in the audio, at the edge that begins it.

@@ -4,6 +4,8 @@
 // add up. Near frame 0, the division is done by a binary fraction that's precise enough to give the
 // same answer.
 
+part proofs/timebase
+
 import ./label { Label }
 import ./rate { Rate, Term, max_term }
 
@@ -109,24 +111,6 @@ inline fn Timebase.start_of_near_frame(self, frame: Int) -> Int {
   (halves + 1) >> 1
 }
 
-// A number that's at or just above 2 * samples / frames gives the whole part of the exact product,
-// since its error is less than the gap between two such products.
-proof fn high_fraction_is_exact(
-  count: Int,
-  units: HalfSamples,
-  fraction: u64,
-  frames: Term,
-  samples: Product,
-  whole: Int,
-) {
-  require 0 <= count < near_frames
-  require 0 <= (units * (1 << 64) + fraction) * frames - 2 * samples * (1 << 64) < frames
-  require whole * (1 << 64) <= count * (units * (1 << 64) + fraction) < (whole + 1) * (1 << 64)
-  claim whole * frames <= 2 * count * samples < (whole + 1) * frames
-
-  prove 0 <= count * ((units * (1 << 64) + fraction) * frames - 2 * samples * (1 << 64)) < 1 << 64
-}
-
 fn Timebase.start_of_any_frame(self, frame: Int) -> Int? {
   claim if result is some(sample) { @is_start_of(frame, sample) }
   claim if -2_000_000_000 <= frame <= 2_000_000_000 { result is not none }
@@ -139,11 +123,6 @@ fn Timebase.start_of_any_frame(self, frame: Int) -> Int? {
   prove @is_start_of(frame, start)
   proof start_is_bounded(self, frame, start)
   Int.of(start)
-}
-
-proof fn start_is_bounded(timebase: Timebase, frame: Int, start: Int) {
-  require timebase.is_start_of(frame, start)
-  claim start.abs() <= frame.abs() * max_frame_samples
 }
 
 // The frame that a sample belongs to, which is the last one that starts at or before it.
@@ -174,25 +153,6 @@ inline fn Timebase.frame_at_near_sample(self, sample: Int) -> Int {
   frame = Int(u64(2 * sample + 1).mul_high(@frames_fraction))
   proof low_fraction_is_exact(2 * sample + 1, @frames_fraction, @rate.frames, @samples, frame)
   frame
-}
-
-// A fraction that's just below frames / (2 * samples) gives the last whole number below the exact
-// product, since its error is less than the gap between two such products.
-proof fn low_fraction_is_exact(
-  count: Int,
-  fraction: u64,
-  frames: Term,
-  samples: Product,
-  whole: Int,
-) {
-  require count > 0, count * samples <= 1 << 63
-  require 0 < frames * (1 << 64) - fraction * 2 * samples <= 2 * samples
-  require whole * (1 << 64) <= count * fraction < (whole + 1) * (1 << 64)
-  claim 2 * whole * samples < count * frames <= 2 * (whole + 1) * samples
-
-  prove whole * (1 << 64) * samples
-    <= count * fraction * samples
-    < (whole + 1) * (1 << 64) * samples
 }
 
 fn Timebase.frame_at_any_sample(self, sample: Int) -> Int {
@@ -251,23 +211,4 @@ internal spec fn Timebase.lasts_about(self, samples: Int, frames: Int) -> Bool {
   opaque
   length = @sample_rate * @rate.seconds
   -length < 2 * (samples * @rate.frames - frames * length) < length
-}
-
-internal proof fn lengths_between_are_about(
-  timebase: Timebase,
-  shortest: Int,
-  length: Int,
-  longest: Int,
-) {
-  require timebase.lasts_about(shortest, 1),
-    timebase.lasts_about(longest, 1),
-    shortest <= length <= longest
-  claim timebase.lasts_about(length, 1)
-}
-
-internal proof fn frames_have_samples(timebase: Timebase, samples: Int, frames: Int) {
-  require frames > 0, timebase.lasts_about(samples, frames)
-  claim samples >= frames
-
-  mul_monotonic(2 * timebase.rate.frames, timebase.samples, 2 * frames - 1)
 }

@@ -1,4 +1,4 @@
-// Why a printed label splits back into its fields.
+// Why a printed label splits back into its fields, and why a move can be taken back.
 
 part of promises
 
@@ -30,4 +30,12 @@ proof fn fields_are_split(text: [u8], h: [u8], m: [u8], s: [u8], separator: u8, 
   field_is_split_off(m, ':', s + [separator] + f)                // then the minutes,
   field_is_split_off(s, separator, f)                            // and then the seconds,
   field_is_split_off(f, ':', [])                                 // which leaves the frames whole.
+}
+
+proof fn comes_back(rate: Rate, label: Label, frames: Int, there: Label, back: Label) {
+  require rate.has(label), rate.leads_to(label, frames, there), rate.leads_to(there, -frames, back)
+  claim back == label
+
+  numbering.wrapping_can_wait(rate.rule, rate.frame_number(label) + frames, -frames)
+  numbering.numbers_keep_order(rate.rule, back.word, label.word)
 }
