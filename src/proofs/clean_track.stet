@@ -37,9 +37,7 @@ proof fn each_bit_has_two_halves(edges: Edges, first: Int, last: Int) {
   claim edges.span(first, last) == 2 * edges.bits(first, last).size - 1
   claim edges.has_no_damage(first, last)
 
-  if first + 1 < last {
-    each_bit_has_two_halves(edges, if edges.gap(first) == 2 { first + 1 } else { first + 2 }, last)
-  }
+  if first + 1 < last { each_bit_has_two_halves(edges, edges.after_bit(first), last) }
 }
 
 // Another frame can't fit inside one, even with the half bit before it.

@@ -5,11 +5,7 @@ part of track
 // The edge that's so many bits after another.
 spec fn Edges.after_bits(self, first: Int, count: Int) -> Int {
   opaque
-  if count <= 0 {
-    first
-  } else {
-    @after_bits(first + (if @gap(first) == 2 { 1 } else { 2 }), count - 1)
-  }
+  if count <= 0 { first } else { @after_bits(@after_bit(first), count - 1) }
 }
 
 proof fn bits_are_passed(edges: Edges, first: Int, last: Int, count: Int) {
@@ -19,8 +15,7 @@ proof fn bits_are_passed(edges: Edges, first: Int, last: Int, count: Int) {
   claim edges.bits(edges.after_bits(first, count), last) == edges.bits(first, last)[count..]
 
   if count > 0 {
-    next = first + (if edges.gap(first) == 2 { 1 } else { 2 })
-    bits_are_passed(edges, next, last, count - 1)
+    bits_are_passed(edges, edges.after_bit(first), last, count - 1)
   }
 }
 
@@ -30,9 +25,7 @@ proof fn zero_is_in_step(edges: Edges, first: Int, zero: Int, last: Int) {
   decreases zero - first
   claim edges.is_unbroken(zero, last)
 
-  if first < zero {
-    zero_is_in_step(edges, first + (if edges.gap(first) == 2 { 1 } else { 2 }), zero, last)
-  }
+  if first < zero { zero_is_in_step(edges, edges.after_bit(first), zero, last) }
 }
 
 proof fn longer_ends_with(edges: Edges, long: Int, short: Int, last: Int) {
@@ -43,9 +36,8 @@ proof fn longer_ends_with(edges: Edges, long: Int, short: Int, last: Int) {
   claim all.size >= rest.size and all[all.size - rest.size..] == rest
 
   if long < short {
-    next = long + (if edges.gap(long) == 2 { 1 } else { 2 })
     if edges.gap(long) == 1 { halves_pair_one_way(edges, long, last) }
-    longer_ends_with(edges, next, short, last)
+    longer_ends_with(edges, edges.after_bit(long), short, last)
   }
 }
 
@@ -56,8 +48,7 @@ proof fn longer_starts_with(edges: Edges, first: Int, end: Int, last: Int) {
   spec (some_bits, all) = (edges.bits(first, end), edges.bits(first, last))
   claim some_bits.size < all.size and some_bits.is_prefix_of(all)
 
-  next = first + (if edges.gap(first) == 2 { 1 } else { 2 })
-  if first + 1 < end { longer_starts_with(edges, next, end, last) }
+  if first + 1 < end { longer_starts_with(edges, edges.after_bit(first), end, last) }
 }
 
 // A frame that ended inside this one would have its sync word among these 96 bits.

@@ -2,6 +2,11 @@
 
 part of track
 
+// The edge that ends the bit which begins at this one. A 0 is one whole gap, and a 1 is two halves.
+spec fn Edges.after_bit(self, first: Int) -> Int {
+  if @gap(first) == 2 { first + 1 } else { first + 2 }
+}
+
 // Whether the gaps between two edges spell what could be a frame's bits from `index` on.
 internal spec fn Edges.is_tail(self, first: Int, last: Int, index: Int) -> Bool {
   bits = @bits(first, last)
@@ -29,7 +34,7 @@ proof fn longer_passes_through(edges: Edges, long: Int, short: Int, last: Int) {
   spec (all, rest) = (edges.bits(long, last), edges.bits(short, last))
   claim all.size > rest.size and all[all.size - rest.size - 1] == (edges.gap(short - 1) == 1)
 
-  next = if edges.gap(long) == 2 { long + 1 } else { long + 2 }
+  next = edges.after_bit(long)
   if edges.gap(long) == 1 { halves_pair_one_way(edges, long, last) }
   if next < short { longer_passes_through(edges, next, short, last) }
 }
@@ -39,9 +44,7 @@ internal proof fn last_gap_is_half(edges: Edges, first: Int, last: Int) {
   decreases max(last - first, 0)
   claim edges.gap(last - 1) == 1
 
-  if first + 1 < last {
-    last_gap_is_half(edges, if edges.gap(first) == 2 { first + 1 } else { first + 2 }, last)
-  }
+  if first + 1 < last { last_gap_is_half(edges, edges.after_bit(first), last) }
 }
 
 // Any frame that ends with a tail has it as its own.
