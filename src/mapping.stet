@@ -37,6 +37,11 @@ internal spec fn Mapping.is_place(self, at: Int, ahead: Int, place: Place) -> Bo
     and place.is_estimated == (ahead > 0)
 }
 
+// Whether a place is unconfirmed just if its run has one frame.
+pub spec fn Place.is_marked_by(self, runs: [Run]) -> Bool {
+  @run < runs.size and @is_unconfirmed == (runs[@run].frames == 1)
+}
+
 // Whether a reading's run goes on to the next one that's kept.
 internal spec fn Mapping.continues(self, at: Int) -> Bool {
   opaque

@@ -113,3 +113,54 @@ inline fn Piece.is_followed_by(self, run: Int, key: Key) -> Bool {
 inline fn Piece.can_hold(self, flags: u8, length: Int) -> Bool {
   @is_loose or (flags == @flags and 0 <= length - @base <= steps.max_step)
 }
+
+// Indexes the packed pieces, which finishes a tape.
+inline fn Tape.of_parts(
+  take packer: Packer,
+  take runs: List<Run>,
+  take rejected: List<Size>,
+  take overruled: List<Size>,
+) -> Tape {
+  proved require lists_runs(runs, packer.places),
+    frames_before(runs, runs.size) == packer.places.size
+  claim result.places == packer.places,
+    result.rule == packer.steady.rule,
+    result.rejected == rejected,
+    result.overruled == overruled
+
+  spec packed = packer
+  proof pieces_can_be_indexed(packer)
+  proof places_are_marked(packer.steady.rule, runs, packer.places, runs.size)
+  Packer { dial, steady, pieces, ends, steps: encoded, loose_frames, places, .. } = take packer
+  by_key = SpanIndex.new(pieces.map(piece => Span { first: piece.key, size: piece.frames }))
+  by_end = EndIndex.new(pieces.first()?.start else 0, ends)
+  all_steps = Steps.new(encoded)
+  totaled = with_totals(pieces, all_steps)
+  proof totals_keep_pieces(packed, totaled, all_steps.bytes)
+  Tape {
+    runs: fitted(runs),
+    rejected: fitted(rejected),
+    overruled: fitted(overruled),
+    dial,
+    pieces: totaled,
+    steps: all_steps,
+    loose_frames: fitted(loose_frames),
+    by_key,
+    by_end,
+    places,
+    rule: steady.rule,
+  }
+}
+
+inline fn with_totals(take pieces: List<Piece>, all_steps: Steps) -> List<Piece> {
+  proved require every piece in pieces { piece.is_loose or piece.from < all_steps.bytes.size }
+  claim differ_in_totals(result, pieces), has_totals(result, all_steps.bytes, result.size)
+
+  var totaled = fitted(pieces)
+  for index in 0..totaled.size {
+    edit piece = totaled[index]
+    if not piece.is_loose { piece.total_before = all_steps.total_before(piece.from) }
+  }
+
+  totaled
+}
