@@ -23,37 +23,57 @@ type Piece {
 
 type LooseFrame { end: Int, flags: Flags, is_estimated: Bool }
 
+// Every place that a search returns is made here.
+inline fn Piece.place(self, label: Label, start: Int, end: Int, is_estimated: Bool) -> Place {
+  Place { label, run: @run, start, end, is_estimated, is_unconfirmed: @is_unconfirmed }
+}
+
 // The place of a piece's frame, given the time on its label.
 inline fn Tape.place(self, index: Size, frame: Int, time: Digits) -> Place {
   proved require @has_frame(index, frame), time == @place_in(index, frame).label.time()
   claim result == @place_in(index, frame)
 
+  if @pieces[index].is_loose { return @loose_place(index, frame, time) }
+  start = @pieces[index].start + @offset_of(index, frame)
+  @packed_place(index, frame, time, start, start + @length_of(index, frame))
+}
+
+inline fn Tape.loose_place(self, index: Size, frame: Int, time: Digits) -> Place {
+  proved require @has_frame(index, frame), @pieces[index].is_loose
+  proved require time == @place_in(index, frame).label.time()
+  claim result == @place_in(index, frame)
+
+  proof frame_is_stored(self, index, frame)
+  proof frame_is_stored(self, index, frame - 1)
+  proof label.parts_make_label(@place_in(index, frame).label)
+  piece = @pieces[index]
+  LooseFrame { end, flags, is_estimated } = @loose_frames[piece.from + frame]
+  start = if frame == 0 { piece.start } else { @loose_frames[piece.from + frame - 1].end }
+  piece.place(Label.of_parts(time, flags), start, end, is_estimated)
+}
+
+// The caller gives the frame's samples, since a search by sample has already worked them out.
+inline fn Tape.packed_place(
+  self,
+  index: Size,
+  frame: Int,
+  time: Digits,
+  start: Int,
+  end: Int,
+) -> Place {
+  proved require @is_frame(index, frame, start, end), not @pieces[index].is_loose
+  proved require time == @place_in(index, frame).label.time()
+  claim result == @place_in(index, frame)
+
   proof frame_is_stored(self, index, frame)
   proof label.parts_make_label(@place_in(index, frame).label)
   piece = @pieces[index]
-  if piece.is_loose {
-    proof frame_is_stored(self, index, frame - 1)
-    LooseFrame { end, flags, is_estimated } = @loose_frames[piece.from + frame]
-    start = if frame == 0 { piece.start } else { @loose_frames[piece.from + frame - 1].end }
-    return Place {
-      label: Label.of_parts(time, flags),
-      run: piece.run,
-      start,
-      end,
-      is_estimated,
-      is_unconfirmed: piece.is_unconfirmed,
-    }
-  }
-
-  start = piece.start + @offset_of(index, frame)
-  Place {
-    label: Label.of_parts(time, piece.flags),
-    run: piece.run,
+  piece.place(
+    Label.of_parts(time, piece.flags),
     start,
-    end: start + @length_of(index, frame),
-    is_estimated: @steps.is_estimated(piece.from + frame),
-    is_unconfirmed: piece.is_unconfirmed,
-  }
+    end,
+    @steps.is_estimated(piece.from + frame),
+  )
 }
 
 // How many samples come before a frame, in a piece that isn't loose.

@@ -61,7 +61,7 @@ inline fn Tape.loose_place_at(self, index: Size, sample: Int) -> Place {
   frame = frames.partition_point(each => each.end <= sample)
   prove frame < piece.frames, sample < frames[frame].end
   proof frame_is_stored(self, index, frame)
-  @place(index, frame, @time_in(index, frame))
+  @loose_place(index, frame, @time_in(index, frame))
 }
 
 // Guesses as if the piece's frames were all one length, and then walks to the right one.
@@ -96,17 +96,5 @@ inline fn Tape.packed_place_at(self, index: Size, end: Int, sample: Int) -> Plac
     (begins, ends) = (ends, ends + @length_of(index, frame))
   }
 
-  proof frame_is_stored(self, index, frame)
-  proof label.parts_make_label(@place_in(index, frame).label)
-  place = Place {
-    label: Label.of_parts(@time_in(index, frame), piece.flags),
-    run: piece.run,
-    start: begins,
-    end: ends,
-    is_estimated: @steps.is_estimated(piece.from + frame),
-    is_unconfirmed: piece.is_unconfirmed,
-  }
-
-  prove place == @place_in(index, frame)
-  place
+  @packed_place(index, frame, @time_in(index, frame), begins, ends)
 }
