@@ -15,16 +15,22 @@ type Packer {
   loose_frames: List<LooseFrame> = [],
   misfits: Size = 0,
   places: ProofOnly<List<Place>> = proof_only([]),
+  rule: ProofOnly<Numbering>,
 }
-  claim are_in_order(@steady.rule, @places), @dial.per_second == @steady.rule.per_second
+  claim @steady.rule == @rule
+  claim are_in_order(@rule, @places), @dial.per_second == @rule.per_second
   claim @layout().is_cut_into(@pieces), lists_ends(@ends, @pieces, @places)
   claim if @pieces.last() is some(open) { @layout().ends_with(open) }
   claim @places.size == @steps.size + @loose_frames.size, @misfits <= @pieces.size
 
 fn Packer.new(timebase: Timebase, readings: Size) -> Packer {
-  claim result.places.is_empty(), result.steady.suits(timebase)
+  claim result.places.is_empty(), result.rule == timebase.rate.rule, result.steady.suits(timebase)
 
-  var packer = Packer { dial: timebase.rate.dial, steady: Steady.new(timebase, readings) }
+  var packer = Packer {
+    dial: timebase.rate.dial,
+    steady: Steady.new(timebase, readings),
+    rule: timebase.rate.rule,
+  }
 
   // This leaves room for a few estimated frames, and for the padding.
   packer.steps.reserve_exact(readings + readings / 32 + 32)
@@ -32,10 +38,10 @@ fn Packer.new(timebase: Timebase, readings: Size) -> Packer {
 }
 
 fn Packer.add(edit self, place: Place) {
-  proved require can_follow(@steady.rule, @places.last(), place)
+  proved require can_follow(@rule, @places.last(), place)
   claim @places == old @places + [place], identical(@steady, old @steady)
 
-  proof order_is_extended(@steady.rule, @places, place)
+  proof order_is_extended(@rule, @places, place)
   (key, flags, length) = (key_of(@dial, place.label), place.label.flags(), place.end - place.start)
   is_next = @pieces.last() is some(open) and open.is_followed_by(place.run, key)
   if not (is_next and @pieces[@pieces.size - 1].can_hold(flags, length)) {
@@ -87,8 +93,8 @@ fn Packer.piece_for(self, first: Place, key: Key, misfits: Int) -> Piece {
 // Adds the steady frames at the start of `readings` to the latest piece, and returns how many. The
 // first reading is `first`, which hasn't been added yet.
 inline fn Packer.add_steady(edit self, run: Size, first: Label, readings: [Reading]) -> Size {
-  proved require readings.size > 0, readings[0].word == first.word, @steady.rule.has(first.word)
-  proved require is_next_start(@steady.rule, @places.last(), run, first.word, readings[0].sample)
+  proved require readings.size > 0, readings[0].word == first.word, @rule.has(first.word)
+  proved require is_next_start(@rule, @places.last(), run, first.word, readings[0].sample)
   claim result < readings.size, identical(@steady, old @steady)
   claim @places == old @places + places_as_read(readings, run, result)
   claim every at in 0..result { @steady.is_steady(readings, at) }
@@ -124,14 +130,14 @@ inline fn Tape.of_parts(
   proved require lists_runs(runs, packer.places),
     frames_before(runs, runs.size) == packer.places.size
   claim result.places == packer.places,
-    result.rule == packer.steady.rule,
+    result.rule == packer.rule,
     result.rejected == rejected,
     result.overruled == overruled
 
   spec packed = packer
   proof pieces_can_be_indexed(packer)
-  proof places_are_marked(packer.steady.rule, runs, packer.places, runs.size)
-  Packer { dial, steady, pieces, ends, steps: encoded, loose_frames, places, .. } = take packer
+  proof places_are_marked(packer.rule, runs, packer.places, runs.size)
+  Packer { dial, pieces, ends, steps: encoded, loose_frames, places, rule, .. } = take packer
   by_key = SpanIndex.new(pieces.map(piece => Span { first: piece.key, size: piece.frames }))
   by_end = EndIndex.new(pieces.first()?.start else 0, ends)
   all_steps = Steps.new(encoded)
@@ -148,7 +154,7 @@ inline fn Tape.of_parts(
     by_key,
     by_end,
     places,
-    rule: steady.rule,
+    rule,
   }
 }
 

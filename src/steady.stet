@@ -11,6 +11,8 @@ type Steady {
   // The lengths that continue a run.
   shortest: Int,
   longest: Int,
+
+  // The numbering that `low_digits` was made for.
   rule: ProofOnly<Numbering>,
 }
   claim @shortest > 0, @low_digits.size <= 10 * @rule.per_second

@@ -5,7 +5,7 @@ part of tape
 
 spec fn Packer.layout(self) -> Layout {
   Layout {
-    per_second: @steady.rule.per_second,
+    per_second: @rule.per_second,
     places: @places,
     steps: @steps,
     loose_frames: @loose_frames,
@@ -224,16 +224,14 @@ proof fn stretch_is_stored(
 
   require not piece.is_loose, piece.run == run, piece.flags == digits.flags(first.word)
   require label.is_label(first.word), was.steady.can_start(piece, first)
-  require is_next_start(was.steady.rule, was.places.last(), run, first.word, first.sample)
-  require layout.per_second == was.steady.rule.per_second,
-    layout.steps.size == was.steps.size + count
+  require is_next_start(was.rule, was.places.last(), run, first.word, first.sample)
+  require layout.per_second == was.rule.per_second, layout.steps.size == was.steps.size + count
   require layout.places == was.places + places_as_read(readings, run, count)
   require every at in 0..count {
     was.steady.allows(piece.base, readings, at, layout.steps[was.steps.size + at])
   }
 
-  claim are_in_order(was.steady.rule, layout.places),
-    layout.places.last()?.end == readings[count].sample
+  claim are_in_order(was.rule, layout.places), layout.places.last()?.end == readings[count].sample
   claim every at in was.places.size..layout.places.size {
     layout.stores(piece, at - piece.first, layout.places[at])
   }
@@ -251,7 +249,7 @@ proof fn stretch_is_stored(
     frame_is_steady(steady, piece.base, readings, frame, layout.steps[from + frame])
   }
 
-  prove every at in 0..places.size { can_follow(steady.rule, places.get(at - 1), places[at]) } by {
+  prove every at in 0..places.size { can_follow(was.rule, places.get(at - 1), places[at]) } by {
     frame = at - was.places.size
     if frame <= 0 { prove places.get(at - 1) == was.places.get(at - 1) }
     if frame > 0 {
@@ -295,7 +293,7 @@ proof fn ends_rise(packer: Packer, a: Int, b: Int) {
   require 0 <= a <= b < packer.pieces.size
   claim -max_sample <= packer.pieces[0].start <= packer.ends[a] <= packer.ends[b] <= 2 * max_sample
 
-  (rule, places, pieces) = (packer.steady.rule, packer.places, packer.pieces)
+  (rule, places, pieces) = (packer.rule, packer.places, packer.pieces)
   (last_a, last_b) =
     (places_before_piece(pieces, a + 1) - 1, places_before_piece(pieces, b + 1) - 1)
   pieces_are_sorted(packer.layout(), pieces, a + 1, b + 1)
