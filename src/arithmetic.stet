@@ -133,8 +133,10 @@ inline fn Rate.gaps_before(self, label: Label) -> Int {
 inline fn Rate.uncounted_gaps(self, a: Label, b: Label, sum: Label) -> Int {
   claim result == missing_gaps(@rule, a.word, b.word, sum.word)
 
+  // The table's index is packed digits, so this is minute 59, which counts the whole hour's gaps.
+  gaps_per_hour = @minutes[0x59].gaps_through
   has_carried = digits.within_hour(sum.word) < digits.within_hour(a.word)
-  (plain, carried) = (-@gaps_before(b), @minutes[0x59].gaps_through - @gaps_before(b))
+  (plain, carried) = (-@gaps_before(b), gaps_per_hour - @gaps_before(b))
   @gaps_before(sum) - @gaps_before(a) + (if has_carried { carried } else { plain })
 }
 

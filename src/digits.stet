@@ -224,6 +224,8 @@ internal inline fn rise_before(word: u64) -> u64 {
 const rises: List<u8> = List.filled_by(256, pair => rise_to(from_pair(u8(pair)) + 1))
 const falls: List<u8> = List.filled_by(256, pair => rise_to(from_pair(u8(pair))))
 
+// How much the packed frames go up as the count reaches this number. It's more than 1 where a digit
+// carries: 0x09 to 0x10 is 7, and 0x099 to 0x100 is 0x67.
 fn rise_to(frames: Int) -> u8 {
   if frames % 100 == 0 { 0x67 } else if frames % 10 == 0 { 7 } else { 1 }
 }

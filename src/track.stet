@@ -8,7 +8,8 @@ import ./ltc_word
 import ./tape { Reading, max_sample }
 import ./timebase { Timebase }
 
-// The arguments of `Reader.new`, and all the audio that's been read.
+// One channel's audio, and the settings that it's read with. `Multitrack.track` picks it out of
+// what a reader is given.
 pub spec data Track { timebase: Timebase, threshold: Int, audio: List<i32> }
 
 pub spec fn Track.followed_by(self, block: [i32]) -> Track {

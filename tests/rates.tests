@@ -123,7 +123,8 @@ test "text that isn't a label is refused" {
 
 type Width = Int where 1 <= it <= 5
 
-// Reading and printing have no proof, so this builds each text from the plain clock's numbers.
+// No proof covers a printed label's padding, or which separator is the `;`. So this builds each
+// text from the plain clock's numbers.
 test "any spelling of a label is read, and one is printed" (
   plain: PlainRate,
   spot: Spot,
