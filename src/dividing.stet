@@ -24,6 +24,7 @@ type Divider {
 }
   claim @max_dropout == @mapping.max_dropout, @packer.steady.suits(@mapping.timebase)
   claim @mapping.explains(@packer.places), lists_runs(@runs, @packer.places)
+  claim are_marked_so_far(@runs, @packer.places)
 
 fn Divider.divide(edit self, timebase: Timebase, capture: [Reading]) fails InvalidCapture {
   proved require identical(@mapping.timebase, timebase), @mapping.capture == capture
@@ -219,10 +220,12 @@ fn Divider.end_run(edit self, timebase: Timebase, open: OpenRun, next_start: Int
 
   OpenRun { first, last, frames, .. } = open
   end = min(last.start + timebase.frame_length(), next_start)
+
+  // A run's length is only known as it ends. If that's one frame, this is its only place.
   place = Place { ..last.until(end, @runs.size), is_unconfirmed: frames == 0 }
   proof run_is_ended(@mapping, open.at, last, place)
-  proof if frames == 0 { last_run_is_over(@runs, @packer.places) }
-  @add(place)
+  proof if frames == 0 { no_run_is_open(@packer.rule, @runs, @packer.places) }
+  @packer.add(place)
   run = Run { first: first.label, last: last.label, frames: frames + 1, start: first.start, end }
   proof run_is_listed(@runs, @packer.places, run)
   @runs.push(run)
@@ -251,10 +254,11 @@ inline fn Divider.add_steady(edit self, open: OpenRun, capture: [Reading], at: S
   OpenRun { first: open.first, last, frames: open.frames + count, at: proof_only(at + count) }
 }
 
-// Adds a frame to the open run.
+// Adds a frame to the open run, which goes on after it.
 inline fn Divider.add(edit self, place: Place) {
   proved require @mapping.has_place(@packer.places.size, place)
   proved require can_follow(@mapping.rule(), @packer.places.last(), place)
+  proved require place.run == @runs.size, not place.is_unconfirmed
   claim @has_verdicts_of(old self),
     @runs == old @runs,
     @packer.places == old @packer.places + [place]

@@ -8,13 +8,19 @@ part of tape
 // The arguments of `Tape.new`. Each `at` below is a position in the capture.
 pub spec data Mapping { timebase: Timebase, capture: List<Reading>, max_dropout: Size }
 
-// Whether a tape has every place that the kept readings give, and no other.
+// Whether a tape has every place that the kept readings give, and no other, each rightly marked.
 pub spec fn Mapping.gives(self, tape: Tape) -> Bool {
   tape.places.size == @places_before(@capture.size)
     and @explains(tape.places)
+    and (every place in tape.places { place.is_marked_by(tape.runs) })
     and tape.rejected == @rejected_before(@capture.size)
     and tape.overruled == @overruled_before(@capture.size)
     and tape.rule == @rule()
+}
+
+// This is the whole rule for the mark: a place is unconfirmed just if its run has one frame.
+pub spec fn Place.is_marked_by(self, runs: [Run]) -> Bool {
+  @run < runs.size and @is_unconfirmed == (runs[@run].frames == 1)
 }
 
 internal spec fn Mapping.explains(self, places: [Place]) -> Bool {
@@ -35,11 +41,6 @@ internal spec fn Mapping.is_place(self, at: Int, ahead: Int, place: Place) -> Bo
     and place.start == @start_of(at, ahead)
     and place.end == (if @continues(at) { @start_of(at, ahead + 1) } else { @end_of_run(at) })
     and place.is_estimated == (ahead > 0)
-}
-
-// Whether a place is unconfirmed just if its run has one frame.
-pub spec fn Place.is_marked_by(self, runs: [Run]) -> Bool {
-  @run < runs.size and @is_unconfirmed == (runs[@run].frames == 1)
 }
 
 // Whether a reading's run goes on to the next one that's kept.

@@ -39,6 +39,7 @@ fn Packer.new(timebase: Timebase, readings: Size) -> Packer {
 
 fn Packer.add(edit self, place: Place) {
   proved require can_follow(@rule, @places.last(), place)
+  proved require @can_mark(place.run, place.is_unconfirmed)
   claim @places == old @places + [place], identical(@steady, old @steady)
 
   proof order_is_extended(@rule, @places, place)
@@ -95,6 +96,7 @@ fn Packer.piece_for(self, first: Place, key: Key, misfits: Int) -> Piece {
 inline fn Packer.add_steady(edit self, run: Size, first: Label, readings: [Reading]) -> Size {
   proved require readings.size > 0, readings[0].word == first.word, @rule.has(first.word)
   proved require is_next_start(@rule, @places.last(), run, first.word, readings[0].sample)
+  proved require @can_mark(run, false)
   claim result < readings.size, identical(@steady, old @steady)
   claim @places == old @places + places_as_read(readings, run, result)
   claim every at in 0..result { @steady.is_steady(readings, at) }
@@ -129,6 +131,7 @@ inline fn Tape.of_parts(
 ) -> Tape {
   proved require lists_runs(runs, packer.places),
     frames_before(runs, runs.size) == packer.places.size
+  proved require are_marked_so_far(runs, packer.places)
   claim result.places == packer.places,
     result.rule == packer.rule,
     result.rejected == rejected,
@@ -136,7 +139,7 @@ inline fn Tape.of_parts(
 
   spec packed = packer
   proof pieces_can_be_indexed(packer)
-  proof places_are_marked(packer.rule, runs, packer.places, runs.size)
+  proof no_run_is_open(packer.rule, runs, packer.places)
   Packer { dial, pieces, ends, steps: encoded, loose_frames, places, rule, .. } = take packer
   by_key = SpanIndex.new(pieces.map(piece => Span { first: piece.key, size: piece.frames }))
   by_end = EndIndex.new(pieces.first()?.start else 0, ends)

@@ -17,7 +17,7 @@ type Piece {
   total_before: u16 = 0,  // This is the tape's total of steps at `from`.
   flags: Flags,
   is_loose: Bool,
-  is_unconfirmed: Bool,   // This is kept here so that a search needn't read the run.
+  is_unconfirmed: Bool,   // This is its run's mark, so that a search needn't read the run.
   first: ProofOnly<Int>,  // This is where its frames begin, among the tape's places.
 }
 

@@ -8,8 +8,7 @@ internal spec fn are_in_order(rule: Numbering, places: [Place]) -> Bool {
   every at, place in places { can_follow(rule, places.get(at - 1), place) }
 }
 
-// Within a run, a place has the next label, and starts just where the one before it ends. Neither
-// of the two is unconfirmed.
+// Within a run, a place has the next label, and starts just where the one before it ends.
 internal spec fn can_follow(rule: Numbering, before: Place?, place: Place) -> Bool {
   opaque
 
@@ -20,15 +19,13 @@ internal spec fn can_follow(rule: Numbering, before: Place?, place: Place) -> Bo
   rule.has(place.label.word)
     and place.start < place.end <= 2 * max_sample
     and is_next_start(rule, before, place.run, place.label.word, place.start)
-    and not (place.is_unconfirmed and before?.run == place.run)
 }
 
 spec fn is_next_start(rule: Numbering, before: Place?, run: Int, word: u64, start: Int) -> Bool {
   start >= -max_sample and match before {
     none => run == 0
-    some(last) if run == last.run => start == last.end
-      and not last.is_unconfirmed
-      and rule.number(word) == rule.in_day(rule.number(last.label.word) + 1)
+    some(last) if run == last.run =>
+      start == last.end and rule.number(word) == rule.in_day(rule.number(last.label.word) + 1)
     some(last) => run == last.run + 1 and start >= last.end
   }
 }
@@ -48,7 +45,6 @@ internal spec fn Run.sums_up(self, index: Int, places: [Place], from: Int) -> Bo
     and last.run == index
     and last.label == @last
     and last.end == @end
-    and last.is_unconfirmed == (@frames == 1)
 }
 
 internal spec fn frames_before(runs: [Run], index: Int) -> Int {

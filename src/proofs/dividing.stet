@@ -10,6 +10,14 @@ spec fn Divider.has_verdicts_of(self, was: Divider) -> Bool {
     and @suspect == was.suspect
 }
 
+// The places of the runs that have ended are rightly marked. The open run's aren't marked, since
+// each has a frame after it.
+spec fn are_marked_so_far(runs: [Run], places: [Place]) -> Bool {
+  every place in places {
+    if place.run < runs.size { place.is_marked_by(runs) } else { not place.is_unconfirmed }
+  }
+}
+
 // Whether all that comes before the frame that's so far ahead of a reading has been added.
 spec fn Divider.is_before(self, at: Int, ahead: Int) -> Bool {
   @packer.places.size == @mapping.places_before(at) + ahead
@@ -188,9 +196,18 @@ proof fn run_is_ended(mapping: Mapping, at: Int, last: Frame, place: Place) {
   reading_is_first_frame(mapping, at, last)
 }
 
-proof fn last_run_is_over(runs: [Run], places: [Place]) {
-  require lists_runs(runs, places), frames_before(runs, runs.size) == places.size
-  claim places.last()?.run != runs.size
+proof fn no_run_is_open(rule: Numbering, runs: [Run], places: [Place]) {
+  require are_in_order(rule, places), lists_runs(runs, places)
+  require frames_before(runs, runs.size) == places.size
+  claim every place in places { place.run < runs.size }
+
+  if runs.size > 0 {
+    prove runs[runs.size - 1].sums_up(runs.size - 1, places, frames_before(runs, runs.size - 1))
+  }
+
+  prove every at, place in places { place.run < runs.size } by {
+    places_are_sorted(rule, places, at, places.size - 1)
+  }
 }
 
 proof fn run_is_listed(runs: [Run], places: [Place], run: Run) {
@@ -200,23 +217,6 @@ proof fn run_is_listed(runs: [Run], places: [Place], run: Run) {
   require lists_runs(runs, places), run.sums_up(runs.size, places, from)
 
   claim lists_runs(longer, places), frames_before(longer, longer.size) == from + run.frames
-}
-
-// No place of a run but its last can be unconfirmed, and the run says whether that one is.
-proof fn places_are_marked(rule: Numbering, runs: [Run], places: [Place], count: Int) {
-  require are_in_order(rule, places), lists_runs(runs, places), 0 <= count <= runs.size
-  decreases count
-  claim every at, place in places { at >= frames_before(runs, count) or place.is_marked_by(runs) }
-
-  if count > 0 {
-    (from, to) = (frames_before(runs, count - 1), frames_before(runs, count))
-    places_are_marked(rule, runs, places, count - 1)
-    prove runs[count - 1].sums_up(count - 1, places, from), to == from + runs[count - 1].frames
-    prove every at in from..to { places[at].is_marked_by(runs) } by {
-      places_are_sorted(rule, places, from, at)
-      if at + 1 < to { place_follows(rule, places, at + 1) }
-    }
-  }
 }
 
 // A steady frame passes the full check.

@@ -12,6 +12,11 @@ spec fn Packer.layout(self) -> Layout {
   }
 }
 
+// A piece has one mark for all its frames, so a run's next place has to have the same as its last.
+spec fn Packer.can_mark(self, run: Int, is_unconfirmed: Bool) -> Bool {
+  @places.last()?.run != run or @places.last()?.is_unconfirmed == is_unconfirmed
+}
+
 // Whether the next frame of a piece would go at the end of its list.
 spec fn Layout.ends_with(self, piece: Piece) -> Bool {
   piece.from + piece.frames == if piece.is_loose { @loose_frames.size } else { @steps.size }
@@ -223,7 +228,7 @@ proof fn stretch_is_stored(
   spec first = readings[0]
 
   require not piece.is_loose, piece.run == run, piece.flags == digits.flags(first.word)
-  require label.is_label(first.word), was.steady.can_start(piece, first)
+  require label.is_label(first.word), was.steady.can_start(piece, first), was.can_mark(run, false)
   require is_next_start(was.rule, was.places.last(), run, first.word, first.sample)
   require layout.per_second == was.rule.per_second, layout.steps.size == was.steps.size + count
   require layout.places == was.places + places_as_read(readings, run, count)

@@ -154,7 +154,6 @@ internal proof fn place_follows(rule: Numbering, places: [Place], at: Int) {
   claim if at > 0 {
     if places[at - 1].run == place.run {
       places[at - 1].end == place.start
-        and not places[at - 1].is_unconfirmed
         and rule.number(place.label.word) == rule.in_day(rule.number(places[at - 1].label.word) + 1)
     } else {
       places[at - 1].end <= place.start and places[at - 1].run < place.run
