@@ -58,6 +58,41 @@ fn describe(place: Place) -> Text {
   warning = if place.is_unconfirmed { " (unconfirmed)" } else { "" }
   "{place.label} is at sample {place.start}{warning}"
 }
+
+fn main() {
+  // There are two takes of three frames, and then one of a single frame.
+  blocks = record([0, 1, 2, 0, 1, 2, 1])
+  for place in find_cue(blocks, "00:00:00:01") { Console.print(describe(place)) }
+}
+
+// This stands in for your audio. It makes a block for each frame number, which has to be 0 to 9.
+fn record(frames: [Int]) -> List<List<i32>> {
+  var blocks = List<List<i32>>(), level = i32(-2_000_000)
+  for frame in frames {
+    // A frame is 64 bits, with the lowest first, and then the sync word.
+    bits = frame.to_radix(2, 64).bytes.reversed() + "0011111111111101".bytes
+    var block = List<i32>()
+    for bit in bits {
+      // The level turns as each bit begins, and again in the middle of a 1.
+      level = -level
+      block.grow_by(24, level)
+      if bit == '1' { level = -level }
+      block.grow_by(24, level)
+    }
+
+    blocks.push(block)
+  }
+
+  blocks
+}
+```
+
+It prints:
+
+```text
+00:00:00:01 is at sample 3840
+00:00:00:01 is at sample 15360
+00:00:00:01 is at sample 23040 (unconfirmed)
 ```
 
 Blocks can be any size, even empty, and the track can be wired either way up. Each block gives the readings that it completes, so there's nothing to flush at the end. A reading's sample is the edge that begins its frame, counted from the first block's first sample. So make a new reader for each track.

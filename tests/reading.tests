@@ -1,7 +1,7 @@
 // Reads tracks of one channel that were worked out by hand.
 
 import timecode {
-  Flag, Place, Rate, Reader, Reading, Tape, Timebase, fps_25, fps_29_97, fps_29_97_drop, fps_30,
+  Flag, Rate, Reader, Reading, Tape, Timebase, fps_25, fps_29_97, fps_29_97_drop, fps_30,
 }
 import /support/ltc { frame, frames, square_wave, sync, user_bits }
 import ./captures { spans }
@@ -132,33 +132,4 @@ test "a frame with the most edges is read, but not if any bit of its sync word i
     wrong = if bits[at] == '1' { "0" } else { "1" }
     expect read(pal(), square_wave("{bits[..at]}{wrong}{bits[at + 1..]}0")) == []
   }
-}
-
-// This is README.md's example.
-fn find_cue(blocks: [List<i32>], cue: Str) -> List<Place> {
-  timebase = Timebase.new(timecode.fps_25, 96_000)
-  var reader = Reader.new(timebase, threshold: 256_000), capture = List<Reading>()
-  for block in blocks { capture.append(reader.read(block)) }
-
-  tape = Tape.new(timebase, capture, max_dropout: 10)
-  tape.places_of(timebase.rate.parse(cue))
-}
-
-// An unconfirmed place may be a misread, so someone should listen there before it's used.
-fn describe(place: Place) -> Text {
-  warning = if place.is_unconfirmed { " (unconfirmed)" } else { "" }
-  "{place.label} is at sample {place.start}{warning}"
-}
-
-test "a cue is found in both takes of a track" {
-  one_take = square_wave(frames([0, 1, 2]), 48.0)
-  audio = (one_take + silence(5000) + one_take).map(sample => sample * 256)
-  places = find_cue(audio.chunks(4096).map(block => copy block), "00:00:00:01")
-  expect places.map(place => (place.run, place.start)) == [(0, 3840), (1, 20_360)]
-}
-
-test "the example describes each place, and warns of one that's unconfirmed" {
-  audio = square_wave(frames([0, 1, 2, 1]), 48.0).map(sample => sample * 256)
-  expect find_cue([audio], "00:00:00:01").map(describe)
-    == ["00:00:00:01 is at sample 3840", "00:00:00:01 is at sample 11520 (unconfirmed)"]
 }
