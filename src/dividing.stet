@@ -167,6 +167,7 @@ inline fn Divider.bridge(edit self, timebase: Timebase, open: OpenRun, next: Fra
   proof bridge_has_ends(@mapping, open.at, open.last, frames, next)
   var frame = open.last
   for ahead in 1..frames + 1 {
+    // Each frame before `frame` has been added, and nothing else has changed.
     invariant @has_verdicts_of(old self), @is_before(open.at, ahead - 1)
     invariant @awaits(open.first, open.frames + ahead - 1, frame)
     invariant if ahead <= frames {

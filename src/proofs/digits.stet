@@ -30,8 +30,6 @@ proof fn columns_add_up(a: u64, b: u64, sum: u64) {
   claim is_sum(a, b, sum, 10_000, 100)
   claim carry(a, b, 10) == Int(hours(sum) < hours(a) + hours(b))
 
-  unfold is_digit_sum(a, b, sum)
-
   prove seconds(a) + seconds(b) + carry(a, b, 4) == seconds(sum) + 60 * carry(a, b, 6)
 
   prove minutes(a) + minutes(b) + carry(a, b, 6) == minutes(sum) + 60 * carry(a, b, 8)
