@@ -1,12 +1,11 @@
 // Divides a captured stream of labels into continuous runs, and maps them onto samples.
 //
 // A tape is never quite at its nominal speed, so each frame keeps the sample at which it was read.
-//
+
 // This file has the public types and `Tape.new`. The module's parts have the rest:
 // - mapping says what a capture's tape has to be, and tape_specs says what holds of every tape.
 // - dividing goes through a capture, and packing and steady store the frames that it finds.
 // - pieces says how they're stored, and searching finds them again.
-
 part dividing, mapping, packing, pieces, searching, steady, tape_specs
 part proofs/dividing, proofs/mapping, proofs/packing, proofs/searching
 
