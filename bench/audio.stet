@@ -3,7 +3,7 @@
 
 import random { Rng }
 import timecode { Reader, Timebase }
-import /support/ltc { square_wave, sync }
+import ../support/ltc { square_wave, sync }
 
 const sample_rate = 96_000
 const seconds = 1800

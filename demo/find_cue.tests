@@ -1,5 +1,5 @@
 import system { FakeLog, FakeStdout }
-import /support/ltc { frames, square_wave }
+import ../support/ltc { frames, square_wave }
 
 const readme: Str = embed "../README.md"
 const program: Str = embed "find_cue.stet"

@@ -3,7 +3,7 @@
 // channels.
 
 import timecode { Label, Reader, Reading, Tape, Timebase }
-import /support/ltc { Wave }
+import ../support/ltc { Wave }
 
 const rate: timecode.Rate = timecode.fps_29_97_drop
 const frames = 53_946

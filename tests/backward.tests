@@ -2,7 +2,7 @@
 
 import random
 import timecode { Rate, Skip, Tape, Timebase, fps_30_drop }
-import /support/ltc { frame, square_wave, take_bits, user_bits }
+import ../support/ltc { frame, square_wave, take_bits, user_bits }
 import ./tracks { read }
 
 fn forty() -> Timebase {

@@ -1,7 +1,7 @@
 // Reads timecode from one channel of interleaved audio.
 
 import timecode { Reader, Reading, Tape, Timebase, fps_25 }
-import /support/ltc { frames, square_wave }
+import ../support/ltc { frames, square_wave }
 import ./captures { spans }
 import ./tracks { interleaved, pal, read, silence }
 

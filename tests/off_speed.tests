@@ -2,7 +2,7 @@
 // are within 10% are in reader_model.tests.
 
 import timecode { Rate, Tape, Timebase, fps_25 }
-import /support/ltc { square_wave, take_bits }
+import ../support/ltc { square_wave, take_bits }
 import ./captures { capture_of, marks, numbered, spans, tape_of }
 import ./tracks { read_tape }
 

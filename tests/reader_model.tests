@@ -3,7 +3,7 @@
 import random { Rng }
 import timecode { Rate, Reading, Tape, Timebase, fps_23_976, fps_25, fps_29_97_drop, fps_30 }
 import ./plain_reader { read_plainly }
-import /support/ltc { Wave, frame, frames, nearest, square_wave, sync, user_bits }
+import ../support/ltc { Wave, frame, frames, nearest, square_wave, sync, user_bits }
 import ./tracks { interleaved, negated, read }
 
 type Format = pal | ntsc | film | shortest | barely_longer | forty

@@ -3,7 +3,7 @@
 import timecode {
   Flag, Rate, Reader, Reading, Tape, Timebase, fps_25, fps_29_97, fps_29_97_drop, fps_30,
 }
-import /support/ltc { frame, frames, square_wave, sync, user_bits }
+import ../support/ltc { frame, frames, square_wave, sync, user_bits }
 import ./captures { spans }
 import ./tracks { negated, pal, read, silence }
 

@@ -2,7 +2,7 @@
 // was never recorded there.
 
 import timecode { Place, Rate, Reading, Tape, Timebase, fps_25 }
-import /support/ltc { frames, square_wave, take_bits }
+import ../support/ltc { frames, square_wave, take_bits }
 import ./captures { capture_of, marks, numbered, round_numbers, spans, tape_of_frames }
 import ./tracks { pal, read_tape }
 
